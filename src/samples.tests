@@ -1,0 +1,10 @@
+// The examples that README.md uses, for the tests to share.
+import json
+import ./yard { Layout }
+
+// Its lanes fork after the first bay, so one lap can't pass both the north and the south bay.
+pub const layout_json: Str = embed "../examples/yard.json"
+
+pub fn layout() -> Layout {
+  json.try_decode<Layout>(layout_json) else panic("it's a layout")
+}

@@ -1,0 +1,23 @@
+// These tests break each rule in `State.rules` on purpose. The routes never do, so nothing else
+// would notice if a rule were weakened or removed.
+import ./samples
+
+// Returns whether the rules let a member make this edit to a State that has the sample yard.
+fn is_allowed(user_id: Str, role: Int, make_edit: fn(edit State)) -> Bool {
+  var before = State {}
+  before.yards.put(the_yard, Yard { layout: samples.layout() })
+  var after = copy before, tx = saved_state.fake_tx(user_id, Moment.epoch(), role)
+  make_edit(edit after)
+  saved_state.run_rules(before, after, edit tx)
+  tx.broken_rule is none
+}
+
+fn lengthen_lane(edit state: State) {
+  expect state.yards.update(the_yard, yard => yard.layout.lanes[0].meters = 99)
+}
+
+test "only a manager describes the yard" {
+  expect is_allowed("max", 2, lengthen_lane)
+  expect not is_allowed("ann", each(0, 1), lengthen_lane)
+  expect not is_allowed("ann", 1, state => state.yards.remove(the_yard))
+}

@@ -1,0 +1,53 @@
+// The yard: its places, and the one-way lanes between them.
+import graph
+import json { Json }
+import ./names { check_distinct, check_field, Label, Wording }
+
+pub data Place is Json { id: Label, name: Wording }
+
+pub type Meters = Int where 1 <= it <= 100_000
+pub data Lane is Json { from: Label, to: Label, meters: Meters }
+
+pub type Places = List<Place> where 2 <= it.size <= 60, "must have 2 to 60 places"
+pub type Lanes = List<Lane> where it.size <= 200, "must have at most 200 lanes"
+
+// The places are in driving order, from the entrance to the exit.
+pub data Layout is Json { places: Places, lanes: Lanes }
+
+pub fn Layout.find_place(self, id: Str) -> Size? { @places.find_where(place => place.id == id) }
+
+// Fails with a 400 that names the first mistake.
+pub fn Layout.validate(self) {
+  check_distinct(@places.map(place => place.id), "places")
+  for at, lane in @lanes {
+    check_field(@find_place(lane.from) is not none, "lanes[{at}].from", "isn't a place")
+    check_field(@find_place(lane.to) is not none, "lanes[{at}].to", "isn't a place")
+    check_field(lane.from != lane.to, "lanes[{at}].to", "is where the lane starts")
+    is_repeat = @lanes[..at].any(other => other.from == lane.from and other.to == lane.to)
+    check_field(not is_repeat, "lanes[{at}]", "is listed twice")
+  }
+
+  // Wherever a resident is when a container closes, she has to be able to reach another.
+  roads = @roads()
+  (from_entrance, to_entrance) = (roads.reached([0]), roads.reversed().reached([0]))
+  for at in 0..@places.size {
+    check_field(from_entrance[at], "places[{at}]", "can't be reached from the entrance")
+    check_field(to_entrance[at], "places[{at}]", "has no way back round to the entrance")
+  }
+}
+
+// The positions in `places` of where a lane starts and ends.
+pub fn Layout.ends_of(self, lane: Lane) -> (Size, Size) {
+  (
+    @find_place(lane.from) else panic("a lane starts at a place"),
+    @find_place(lane.to) else panic("a lane ends at a place"),
+  )
+}
+
+fn Layout.roads(self) -> graph.Graph {
+  var edges = List<(Int, Int)>()
+  for lane in @lanes { edges.push(@ends_of(lane)) }
+  graph.Graph.from_edges(@places.size, edges) else panic("every lane joins two places")
+}
+
+pub data Yard is Json { layout: Layout }
