@@ -5,6 +5,8 @@ import error
 // have only one spelling.
 pub type Label = Text where is_label(it), "must be 1 to 40 lower-case letters, digits, _ or -"
 
+pub type Labels = List<Label> where it.size <= 32, "must have at most 32 labels"
+
 // Words that a resident reads.
 pub type Wording = Text where not it.is_blank() and it.size <= 500, "must be 1 to 500 bytes"
 

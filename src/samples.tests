@@ -1,5 +1,6 @@
 // The examples that README.md uses, for the tests to share.
 import json
+import ./containers { Container }
 import ./yard { Layout }
 
 // Its lanes fork after the first bay, so one lap can't pass both the north and the south bay.
@@ -7,4 +8,8 @@ pub const layout_json: Str = embed "../examples/yard.json"
 
 pub fn layout() -> Layout {
   json.try_decode<Layout>(layout_json) else panic("it's a layout")
+}
+
+pub fn container(id: Str) -> Container {
+  layout().containers.first_where(each => each.id == id) else panic("the sample has it")
 }

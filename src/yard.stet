@@ -1,6 +1,7 @@
-// The yard: its places, and the one-way lanes between them.
+// The yard: its places, the one-way lanes between them, and the containers that stand there.
 import graph
 import json { Json }
+import ./containers { Container, Makeup }
 import ./names { check_distinct, check_field, Label, Wording }
 
 pub data Place is Json { id: Label, name: Wording }
@@ -10,15 +11,33 @@ pub data Lane is Json { from: Label, to: Label, meters: Meters }
 
 pub type Places = List<Place> where 2 <= it.size <= 60, "must have 2 to 60 places"
 pub type Lanes = List<Lane> where it.size <= 200, "must have at most 200 lanes"
+pub type Containers = List<Container> where it.size <= 100, "must have at most 100 containers"
 
 // The places are in driving order, from the entrance to the exit.
-pub data Layout is Json { places: Places, lanes: Lanes }
+pub data Layout is Json { places: Places, lanes: Lanes, containers: Containers }
 
 pub fn Layout.find_place(self, id: Str) -> Size? { @places.find_where(place => place.id == id) }
 
 // Fails with a 400 that names the first mistake.
 pub fn Layout.validate(self) {
   check_distinct(@places.map(place => place.id), "places")
+  @validate_lanes()
+  @validate_containers()
+}
+
+fn Layout.validate_containers(self) {
+  check_distinct(@containers.map(container => container.id), "containers")
+  for at, container in @containers {
+    field = "containers[{at}]"
+    check_field(@find_place(container.place) is not none, "{field}.place", "isn't a place")
+    check_field(not container.materials.is_empty(), "{field}.materials", "can't be empty")
+    listed = Makeup { materials: container.materials, contaminants: container.tolerates }
+    crushes_batteries = container.is_compactor and listed.has_battery()
+    check_field(not crushes_batteries, field, "is a compactor, so it can't take batteries")
+  }
+}
+
+fn Layout.validate_lanes(self) {
   for at, lane in @lanes {
     check_field(@find_place(lane.from) is not none, "lanes[{at}].from", "isn't a place")
     check_field(@find_place(lane.to) is not none, "lanes[{at}].to", "isn't a place")

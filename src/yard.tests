@@ -22,3 +22,10 @@ test "every place has to be reachable from every other" {
   expect refused_field(layout => layout.lanes[2].to = "last") == "places[3]"
   expect refused_field(layout => layout.lanes[7].to = "last") == "places[1]"
 }
+
+test "a container's mistakes are named" {
+  expect refused_field(layout => layout.containers[1].id = "metal") == "containers[1].id"
+  expect refused_field(layout => layout.containers[1].place = "moon") == "containers[1].place"
+  expect refused_field(layout => layout.containers[1].materials = []) == "containers[1].materials"
+  expect refused_field(layout => layout.containers[2].is_compactor = true) == "containers[2]"
+}
