@@ -1,12 +1,16 @@
-// Signing up, logging in and leaving.
+// Signing up, logging in and leaving, and appointing staff.
+import error
+import json { Json }
 import server/account
 import server/http { Anyone, NoLimit, Request, Response, SignedIn }
 import server/members
 import server/verbs { Verbs }
+import ./access { Manager, Role }
 import ./state { database, State }
 
 pub fn add_routes(edit router: http.Router<Text>) {
   router.write("POST /logout", log_out)
+  router.write("PUT /roles", appoint)
 
   // These hash a password, so they get a longer time limit.
   router.with(members.slow, group => {
@@ -35,4 +39,14 @@ fn log_out(caller: SignedIn<Text>, request: Request) -> Response {
 fn leave(caller: SignedIn<Text>, request: Request) -> Response {
   password = account.password_if_sent(request)
   members.delete_account(request, caller, password, database, password_grace: 600s)
+}
+
+data Appointment is Json { name: Text, role: Role }
+
+fn appoint(manager: Manager, request: Request, appointment: Appointment) -> Response {
+  database.write(request, manager, (_, tx) => {
+    member = error.found(tx.members.by_name(appointment.name))
+    members.set_role(edit tx, member.id, appointment.role.rank, members.as_staff(manager), database)
+    http.empty(204)
+  })
 }

@@ -1,7 +1,9 @@
 // These tests run the real server on a simulated network, disk and clock.
+import json
+import tasks
 import server/access_test { Customer }
 import server/request_search
-import server/scenarios { TestClient, anonymous, as_user, day, wait }
+import server/scenarios { Reply, TestClient, anonymous, as_user, day, power_loss, start, wait }
 import ./samples
 
 fn with_server(scene: fn()) {
@@ -29,17 +31,82 @@ test "a manager describes the yard, and is told of a mistake" with scenarios {
   })
 }
 
+fn appoint(name: Str, role: Str) -> Reply {
+  log_in("max").put("/roles", json.object().put("name", name).put("role", role).finish())
+}
+
+// Describes the sample yard, and returns its attendant.
+fn open_yard() -> TestClient {
+  expect log_in("max").put("/yard", samples.layout_json).status() == 204
+  attendant = sign_up("otto")
+  expect appoint("otto", "attendant").status() == 204
+  attendant
+}
+
+fn close(client: TestClient, container: Str) -> Reply {
+  client.put("/yard/containers/{container}", `{"is_open":false}`)
+}
+
+fn reopen(client: TestClient, container: Str) -> Reply {
+  client.put("/yard/containers/{container}", `{"is_open":true}`)
+}
+
+test "a container stays closed through a crash and a new layout, until it's reopened"
+    with scenarios {
+  with_server(() => {
+    expect anonymous().get("/yard").status() == 404
+    otto = open_yard()
+    for _ in 0..2 { expect close(otto, "metal").status() == 204 }
+    expect close(otto, "moon").status() == 404
+
+    power_loss()
+    start([])
+    expect log_in("max").put("/yard", samples.layout_json).status() == 204
+    expect anonymous().get("/yard").json_at("closed") == `["metal"]`
+    expect reopen(otto, "metal").status() == 204
+    expect anonymous().get("/yard").json_at("closed") == "[]"
+  })
+}
+
+test "an attendant only closes containers, and only until they're dismissed" with scenarios {
+  with_server(() => {
+    otto = open_yard()
+    expect otto.put("/yard", samples.layout_json).status() == 403
+    expect otto.put("/roles", `{"name":"otto","role":"manager"}`).status() == 403
+    expect appoint("nobody", "attendant").status() == 404
+    expect appoint("otto", "resident").status() == 204
+    expect close(otto, "metal").status() == 403
+  })
+}
+
+test "staff who act at the same time don't undo each other's work" with scenarios {
+  with_server(() => {
+    (otto, manager) = (open_yard(), log_in("max"))
+    _ = simulate(
+      only: [],
+      () => tasks.all(
+        () => close(otto, "metal"),
+        () => close(manager, "glass"),
+        () => manager.put("/yard", samples.layout_json),
+      ),
+    )
+    expect anonymous().get("/yard").int_at("closed.size") == 2
+  })
+}
+
 // Creates one resident. The next two tests find each route by themselves, and copy the requests
 // that are sent here.
 fn set_up_customer(name: Str) -> Customer {
   (resident, manager) = (sign_up(name), log_in("max"))
   expect manager.put("/yard", samples.layout_json).status() == 204
-  Customer { people: [resident], staff: [manager], staff_only: ["PUT /yard"] }
+  expect close(manager, "cable").status() == 204
+  expect appoint(name, "resident").status() == 204
+  Customer { people: [resident], staff: [manager], staff_only: ["PUT /yard/*", "PUT /roles"] }
 }
 
 test "each route keeps residents apart" with scenarios {
   set_time_limit(5m)
-  access_test.run(with_server, set_up_customer)
+  access_test.run(with_server, set_up_customer, [:shared("GET /yard")])
 }
 
 // This sends thousands of generated requests, and fails if one breaks a rule in state.stet, causes

@@ -30,5 +30,11 @@ pub State is saved_state.Stored {
       "only a manager describes the yard",
       is_manager or yards.all_changes(before.yards, (_, was, now) => was?.layout == now?.layout),
     )
+
+    is_attendant = tx.role >= access.attendant_role
+    tx.guard_rule(
+      "only staff close and reopen containers",
+      is_attendant or yards.all_changes(before.yards, (_, was, now) => was?.closed == now?.closed),
+    )
   }
 }

@@ -21,3 +21,12 @@ test "only a manager describes the yard" {
   expect not is_allowed("ann", each(0, 1), lengthen_lane)
   expect not is_allowed("ann", 1, state => state.yards.remove(the_yard))
 }
+
+fn close_metal(edit state: State) {
+  expect state.yards.update(the_yard, yard => yard.closed.push("metal"))
+}
+
+test "only staff close and reopen containers" {
+  expect is_allowed("otto", each(1, 2), close_metal)
+  expect not is_allowed("ann", 0, close_metal)
+}

@@ -1,4 +1,5 @@
 // The yard: its places, the one-way lanes between them, and the containers that stand there.
+import error
 import graph
 import json { Json }
 import ./containers { Container, Makeup }
@@ -69,4 +70,22 @@ fn Layout.roads(self) -> graph.Graph {
   graph.Graph.from_edges(@places.size, edges) else panic("every lane joins two places")
 }
 
-pub data Yard is Json { layout: Layout }
+pub fn Layout.container(self, id: Str) -> Container? {
+  @containers.first_where(container => container.id == id)
+}
+
+// `closed` has the ids of the containers that an attendant has closed.
+pub data Yard { layout: Layout, closed: List<Label> = [] }
+
+// A container that's closed stays closed, so a manager's edit can't undo an attendant's work.
+pub fn Yard.rearrange(edit self, layout: Layout) {
+  @closed.retain(id => layout.container(id) is not none)
+  @layout = layout
+}
+
+pub fn Yard.set_open(edit self, id: Label, is_open: Bool) {
+  claim if succeeds { @closed.has(id) == not is_open }
+
+  _ = error.found(@layout.container(id))
+  if is_open { @closed.retain(other => other != id) } else { @closed.push_unique(id) }
+}
