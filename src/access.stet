@@ -15,5 +15,5 @@ pub table Role | rank: Int {
 // Closes and reopens containers.
 pub type Attendant = verbs.HasRole<Text, attendant_role>
 
-// Describes the yard, and appoints staff.
+// Describes the yard and the catalog, and appoints staff.
 pub type Manager = http.Staff<Text>

@@ -11,11 +11,13 @@ import server/members
 import server/saved_state
 import ./access
 import ./accounts
+import ./catalog_routes
 import ./state { database }
 import ./yard_routes
 
 fn add_routes(edit router: http.Router<Text>) {
   accounts.add_routes(edit router)
+  catalog_routes.add_routes(edit router)
   yard_routes.add_routes(edit router)
   router.health("/healthz", () => true)
 }

@@ -35,9 +35,15 @@ fn appoint(name: Str, role: Str) -> Reply {
   log_in("max").put("/roles", json.object().put("name", name).put("role", role).finish())
 }
 
-// Describes the sample yard, and returns its attendant.
+fn describe_samples(manager: TestClient) {
+  expect manager.put("/yard", samples.layout_json).status() == 204
+  expect manager.put("/catalog/lamp", samples.lamp_json).status() == 204
+  expect manager.put("/catalog/toy", samples.toy_json).status() == 204
+}
+
+// Describes the sample yard and items, and returns an attendant.
 fn open_yard() -> TestClient {
-  expect log_in("max").put("/yard", samples.layout_json).status() == 204
+  describe_samples(log_in("max"))
   attendant = sign_up("otto")
   expect appoint("otto", "attendant").status() == 204
   attendant
@@ -94,19 +100,42 @@ test "staff who act at the same time don't undo each other's work" with scenario
   })
 }
 
+test "anyone reads the catalog, and a manager edits it" with scenarios {
+  with_server(() => {
+    (otto, manager) = (open_yard(), log_in("max"))
+    first_page = anonymous().get("/catalog?limit=1")
+    expect first_page.json_at("kinds") == `[{"id":"lamp","name":"Old lamp"}]`
+    expect anonymous().get("/catalog?from={first_page.text_at("next")}").text_at("kinds.0.id")
+      == "toy"
+    expect samples.description(anonymous().get("/catalog/lamp").body) == samples.lamp()
+
+    refused = manager.put("/catalog/toy", samples.toy_json.replace(`"yes"`, `"unsure"`))
+    expect refused.status() == 400
+    expect refused.text_at("field") == "parts[1].questions[0].choices[0].id"
+    expect otto.delete("/catalog/toy").status() == 403
+    expect manager.delete("/catalog/toy").status() == 204
+    expect manager.delete("/catalog/toy").status() == 404
+    expect anonymous().get("/catalog/toy").status() == 404
+  })
+}
+
 // Creates one resident. The next two tests find each route by themselves, and copy the requests
 // that are sent here.
 fn set_up_customer(name: Str) -> Customer {
   (resident, manager) = (sign_up(name), log_in("max"))
-  expect manager.put("/yard", samples.layout_json).status() == 204
+  describe_samples(manager)
   expect close(manager, "cable").status() == 204
   expect appoint(name, "resident").status() == 204
-  Customer { people: [resident], staff: [manager], staff_only: ["PUT /yard/*", "PUT /roles"] }
+  Customer {
+    people: [resident],
+    staff: [manager],
+    staff_only: ["PUT /yard/*", "PUT DELETE /catalog/*", "PUT /roles"],
+  }
 }
 
 test "each route keeps residents apart" with scenarios {
   set_time_limit(5m)
-  access_test.run(with_server, set_up_customer, [:shared("GET /yard")])
+  access_test.run(with_server, set_up_customer, [:shared("GET /yard"), :shared("GET /catalog/*")])
 }
 
 // This sends thousands of generated requests, and fails if one breaks a rule in state.stet, causes

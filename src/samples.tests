@@ -1,5 +1,6 @@
 // The examples that README.md uses, for the tests to share.
 import json
+import ./catalog { Description }
 import ./containers { Container }
 import ./yard { Layout }
 
@@ -12,4 +13,14 @@ pub fn layout() -> Layout {
 
 pub fn container(id: Str) -> Container {
   layout().containers.first_where(each => each.id == id) else panic("the sample has it")
+}
+
+pub const lamp_json: Str = embed "../examples/lamp.json"
+pub const toy_json: Str = embed "../examples/toy.json"
+
+pub fn lamp() -> Description { description(lamp_json) }
+pub fn toy() -> Description { description(toy_json) }
+
+pub fn description(text: Str) -> Description {
+  json.try_decode<Description>(text) else panic("it's a description")
 }

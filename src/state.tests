@@ -30,3 +30,8 @@ test "only staff close and reopen containers" {
   expect is_allowed("otto", each(1, 2), close_metal)
   expect not is_allowed("ann", 0, close_metal)
 }
+
+test "only a manager changes the catalog" {
+  expect is_allowed("max", 2, state => state.catalog.put("lamp", samples.lamp()))
+  expect not is_allowed("ann", each(0, 1), state => state.catalog.put("lamp", samples.lamp()))
+}

@@ -1,0 +1,97 @@
+// How staff describe a kind of item: as parts that are attached to each other, with questions
+// about each part's material and contamination.
+import json { Json }
+import ./containers { Makeup }
+import ./names { check_distinct, check_field, Label, Labels, Wording }
+
+// A resident may give this answer to any question, so no choice may have it as its id.
+pub const unsure = "unsure"
+
+// An answer that adds to its part's makeup, or says that this item doesn't have the part.
+pub data Choice is Json {
+  id: Label,
+  text: Wording,
+  materials: Labels = [],
+  contaminants: Labels = [],
+  is_missing: Bool = false,
+}
+
+pub type Choices = List<Choice> where 2 <= it.size <= 10, "must have 2 to 10 choices"
+pub data Question is Json { id: Label, text: Wording, choices: Choices }
+
+// It takes all of the tools. With none, the part comes off by hand.
+pub data Removal is Json { how: Wording, tools: Labels = [] }
+
+pub type Questions = List<Question> where it.size <= 6, "must have at most 6 questions"
+
+pub data Part is Json {
+  id: Label,
+  name: Wording,
+  materials: Labels = [],
+  contaminants: Labels = [],
+  attached_to: Label?,  // An earlier part. Only the first has none.
+  removal: Removal?,    // A part that has none can't be taken off.
+  questions: Questions = [],
+}
+
+pub type Parts = List<Part> where 1 <= it.size <= 24, "must have 1 to 24 parts"
+pub data Description is Json { name: Wording, parts: Parts }
+
+pub fn Part.makeup(self) -> Makeup {
+  Makeup { materials: @materials, contaminants: @contaminants }
+}
+
+pub fn Choice.makeup(self) -> Makeup {
+  Makeup { materials: @materials, contaminants: @contaminants }
+}
+
+pub fn Question.asks_if_present(self) -> Bool { @choices.any(choice => choice.is_missing) }
+
+// Fails with a 400 that names the first mistake.
+pub fn Description.validate(self) {
+  check_distinct(@parts.map(part => part.id), "parts")
+  for at, part in @parts {
+    field = "parts[{at}]"
+    if at == 0 {
+      is_free = part.attached_to is none and part.removal is none
+      check_field(is_free, field, "is the main part, so it isn't attached to anything")
+    } else {
+      has_holder = @parts[..at].any(earlier => some(earlier.id) == part.attached_to)
+      check_field(has_holder, "{field}.attached_to", "has to be an earlier part")
+    }
+
+    part.validate_questions("{field}.questions")
+
+    // Every container would accept a part that's made of nothing.
+    check_field(part.always_has_material(), field, "needs a material, whatever the answers are")
+
+    if part.questions.any(question => question.asks_if_present()) {
+      is_leaf = at > 0 and not @parts.any(other => other.attached_to == some(part.id))
+      check_field(is_leaf, field, "may be missing, so it can't be the main part or hold another")
+    }
+  }
+}
+
+fn Part.validate_questions(self, field: Str) {
+  check_distinct(@questions.map(question => question.id), field)
+  presence_questions = @questions.count(question => question.asks_if_present())
+  check_field(presence_questions <= 1, field, "can ask only once whether the part is missing")
+  for at, question in @questions { question.validate("{field}[{at}].choices") }
+}
+
+fn Question.validate(self, field: Str) {
+  check_distinct(@choices.map(choice => choice.id), field)
+  can_be_present = @choices.any(choice => not choice.is_missing)
+  check_field(can_be_present, field, "needs a choice in which the part is there")
+  for at, choice in @choices {
+    check_field(choice.id != unsure, "{field}[{at}].id", "is reserved")
+    is_clear = not choice.is_missing or choice.makeup() == Makeup {}
+    check_field(is_clear, "{field}[{at}]", "says that the part is missing, so it can't describe it")
+  }
+}
+
+fn Part.always_has_material(self) -> Bool {
+  not @materials.is_empty() or @questions.any(question => {
+    question.choices.all(choice => choice.is_missing or not choice.materials.is_empty())
+  })
+}
