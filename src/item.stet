@@ -1,0 +1,154 @@
+// An item in a resident's load: what she has said about it, what she has taken off it, and which
+// of its pieces she has dropped.
+import error
+import server/store
+import ./catalog { Description }
+import ./containers { Container }
+import ./loaded_part { Drop, Joint, LoadedPart }
+import ./names { Label, Wording }
+
+// Identical items share their answers, and are taken apart and dropped together.
+pub type Quantity = Int where 1 <= it <= 1_000
+
+// It keeps its own copy of the description, so that an edit of the catalog can't add or lose a part
+// of something that's half unloaded.
+pub type Item {
+  pub readonly kind: Label,
+  pub readonly name: Wording,
+  pub readonly quantity: Quantity,
+  pub readonly parts: List<LoadedPart>,
+}
+  claim every at, part in @parts {
+    if part.holder is some(holder) { holder < at }
+  }
+
+  // Parts that are still joined are in the same place.
+  claim every part in @parts {
+    if part.holder is some(holder) and part.joint is not :removed {
+      holder < @parts.size and part.drop == @parts[holder].drop
+    }
+  }
+
+  // Nothing that might contain a battery is in a compactor.
+  claim every part in @parts {
+    if part.drop is some(drop) and drop.is_compactor { not part.might_have_battery() }
+  }
+
+pub Item is store.Row
+pub Item is Equal
+
+pub fn Item.new(kind: Label, description: Description, quantity: Quantity) -> Item {
+  parts = List.filled_by(description.parts.size, at => {
+    described = description.parts[at]
+    holder = description.parts[..at].find_where(other => some(other.id) == described.attached_to)
+    LoadedPart { described, holder }
+  })
+
+  Item { kind, name: description.name, quantity, parts }
+}
+
+fn Item.find_part(self, id: Str) -> Size {
+  @parts.find_where(part => part.described.id == id) else fail error.not_found("no such part")
+}
+
+fn already_dropped() -> error.Error {
+  error.conflict("that piece has already been dropped", code: "already_dropped")
+}
+
+fn removed_yet_missing() -> error.Error {
+  error.conflict("a part can't be both missing and removed", code: "contradiction")
+}
+
+// Records an answer, or corrects one.
+pub fn Item.answer(edit self, part_id: Str, question_id: Str, answer: Label) {
+  at = @find_part(part_id)
+  var part = copy @parts[at]  // so that a refusal changes nothing
+  question = part.described.questions.first_where(question => question.id == question_id)
+    else fail error.not_found("no such question")
+  if answer != catalog.unsure and not question.choices.any(choice => choice.id == answer) {
+    fail error.not_found("no such choice")
+  }
+
+  if part.drop is not none { fail already_dropped() }
+  part.answers[question_id] = answer
+  if part.is_missing() and part.joint is :removed { fail removed_yet_missing() }
+  @parts[at] = part
+}
+
+// Records whether a part came off. She may have found a way without the tools that it calls for.
+pub fn Item.report_joint(edit self, part_id: Str, joint: Joint) {
+  at = @find_part(part_id)
+  part = @parts[at]
+  (some(holder), some(_)) = (part.holder, part.described.removal)
+    else fail error.conflict("that part doesn't come off", code: "not_removable")
+  if part.drop is not none or @parts[holder].drop is not none { fail already_dropped() }
+  if part.is_missing() and joint is :removed { fail removed_yet_missing() }
+  @parts[at].joint = joint
+}
+
+// For each part, the main part of the piece that it's in once the `separations` are made too.
+pub fn Item.main_parts(self, separations: [Size] = []) -> List<Size> {
+  claim result.size == @parts.size
+  claim every at, part in @parts {
+    result[at] <= at
+      and result[at] == match part.holder {
+        some(holder) if part.joint is not :removed and not separations.has(at) => result[holder]
+        else => at
+      }
+  }
+
+  claim every at, part in @parts { part.drop == @parts[result[at]].drop }
+
+  var mains = List<Size>()
+  for at, part in @parts {
+    mains.push(match part.holder {
+      some(holder) if part.joint is not :removed and not separations.has(at) => mains[holder]
+      else => at
+    })
+  }
+
+  mains
+}
+
+// Puts a piece in a container. Only the separations that she has reported count here, and not those
+// that were suggested, so a battery that she forgot to take out stops the whole piece.
+pub fn Item.drop(edit self, main_part_id: Str, container: Container) {
+  claim if fails { identical(self, old self) }
+
+  // A part only ever goes from the car to this container, which accepts it, at this fee.
+  claim @parts.size == (old @parts).size
+  claim every at, was in old @parts {
+    @parts[at].drop == was.drop
+      or (was.drop is none
+        and was.fits(container)
+        and @parts[at].drop is some(drop)
+        and drop.container == container.id
+        and drop.fee_cents == container.fee_cents)
+  }
+
+  main = @find_part(main_part_id)
+  if @parts[main].drop is not none { fail already_dropped() }
+  if not @parts[main].is_loose() {
+    fail error.conflict("that part is still attached to another", code: "still_attached")
+  }
+
+  mains = @main_parts()
+  for at, part in @parts {
+    if mains[at] == main and not part.fits(container) {
+      fail error.conflict("that container doesn't accept all of the piece", code: "not_accepted")
+    }
+  }
+
+  drop = Drop {
+    container: container.id,
+    container_name: container.name,
+    is_compactor: container.is_compactor,
+    fee_cents: container.fee_cents,
+  }
+
+  @parts = List.filled_by(@parts.size, at => {
+    if mains[at] == main { LoadedPart { ..@parts[at], drop } } else { @parts[at] }
+  })
+}
+
+pub fn Item.has_drops(self) -> Bool { @parts.any(part => part.drop is not none) }

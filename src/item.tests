@@ -1,0 +1,63 @@
+import ./samples { container }
+
+fn lamp() -> Item { Item("lamp", samples.lamp(), 1) }
+fn toy() -> Item { Item("toy", samples.toy(), 1) }
+
+// The container that each part is in, or "" if it's still in the car.
+fn Item.whereabouts(self) -> List<Text> { @parts.map(part => part.drop?.container else "") }
+
+test "a toy stays out of the compactor while it might have a battery" {
+  var item = toy()
+  answer: Label? = each(none, "unsure", "yes")
+  if answer is some(given) { item.answer("battery", "present", given) }
+  item.report_joint("battery", each(:attached, :stuck))
+  expect item.drop("body", container("press")) fails e and e.client_code() == "not_accepted"
+  expect not item.has_drops()
+
+  item.report_joint("battery", :removed)
+  expect item.drop("battery", container("press")) fails e and e.client_code() == "not_accepted"
+  item.drop("body", container("press"))
+  expect item.whereabouts() == ["press", ""]
+}
+
+test "a toy with no battery can be compacted, and can't gain one afterward" {
+  var item = toy()
+  item.answer("battery", "present", "no")
+  item.drop("body", container("press"))
+  expect item.answer("battery", "present", "yes") fails e and e.client_code() == "already_dropped"
+}
+
+test "a battery can't turn out to be stuck in something that's been dropped" {
+  var item = toy()
+  item.report_joint("battery", :removed)
+  item.drop("body", container("press"))
+  expect item.report_joint("battery", :stuck) fails e and e.client_code() == "already_dropped"
+}
+
+test "a piece is dropped once, with all that's attached to it" {
+  var item = lamp()
+  expect item.drop("base", container("electricals")) fails e and e.client_code() == "not_accepted"
+  item.answer("base", "oil", "no")
+  expect item.drop("cable", container("cable")) fails e and e.client_code() == "still_attached"
+  item.report_joint("cable", :removed)
+  item.drop("base", container("electricals"))
+  expect item.whereabouts() == ["electricals", "electricals", "", "electricals"]
+  expect item.drop(each("base", "shade"), container("electricals")) fails e
+    and e.client_code() == "already_dropped"
+}
+
+test "a part isn't both missing and removed" {
+  var removed = toy(), missing = toy()
+  removed.report_joint("battery", :removed)
+  expect removed.answer("battery", "present", "no") fails e and e.client_code() == "contradiction"
+  missing.answer("battery", "present", "no")
+  expect missing.report_joint("battery", :removed) fails e and e.client_code() == "contradiction"
+}
+
+test "a report has to match the description" {
+  var item = lamp()
+  expect item.answer("bulb", "oil", "no") fails e and e.status == 404
+  expect item.answer("shade", "oil", "no") fails e and e.status == 404
+  expect item.answer("base", "oil", "glass") fails e and e.status == 404
+  expect item.report_joint("base", :removed) fails e and e.client_code() == "not_removable"
+}

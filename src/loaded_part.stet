@@ -1,0 +1,55 @@
+// One part of an item in a resident's load, and what's known about it.
+import ./catalog { Choice, Part, Question }
+import ./containers { Container, Fee }
+import ./names { Label, Wording }
+
+// What the resident has reported. `stuck` means that she tried to take the part off and couldn't.
+pub type Joint = attached | removed | stuck
+
+// Where a piece went, and its fee at that time. The yard may change afterward.
+pub data Drop { container: Label, container_name: Wording, is_compactor: Bool, fee_cents: Fee }
+
+pub data LoadedPart {
+  described: Part,
+  holder: Size?,                      // The position of the part that it's attached to, or was.
+  answers: Map<Text, Label> = Map(),  // A choice's id or "unsure", by the question's id.
+  joint: Joint = :attached,
+  drop: Drop? = none,
+}
+
+// Whether it's the main part of a piece, and isn't held by another part.
+pub fn LoadedPart.is_loose(self) -> Bool { @holder is none or @joint is :removed }
+
+// Returns none if she hasn't answered, or isn't sure.
+pub fn LoadedPart.chosen(self, question: Question) -> read Choice? {
+  answer = try @answers.get(question.id)
+  question.choices.first_where(choice => choice.id == answer)
+}
+
+pub fn LoadedPart.is_missing(self) -> Bool {
+  @described.questions.any(question => @chosen(question)?.is_missing == true)
+}
+
+// Whether the container accepts every answer to the question that could still be true.
+pub fn LoadedPart.settles(self, question: Question, container: Container) -> Bool {
+  if @chosen(question) is some(choice) { return container.accepts(choice.makeup()) }
+  question.choices.all(choice => container.accepts(choice.makeup()))
+}
+
+// Whether the container accepts this part, whatever the truth is about what she hasn't told us.
+pub fn LoadedPart.fits(self, container: Container) -> Bool {
+  claim if result and container.is_compactor { not @might_have_battery() }
+
+  @is_missing()
+    or (container.accepts(@described.makeup())
+      and @described.questions.all(question => @settles(question, container)))
+}
+
+pub fn LoadedPart.might_have_battery(self) -> Bool {
+  not @is_missing()
+    and (@described.makeup().has_battery()
+      or @described.questions.any(question => match @chosen(question) {
+        some(choice) => choice.makeup().has_battery()
+        none => question.choices.any(choice => choice.makeup().has_battery())
+      }))
+}
