@@ -30,6 +30,16 @@ pub fn LoadedPart.is_missing(self) -> Bool {
   @described.questions.any(question => @chosen(question)?.is_missing == true)
 }
 
+// Whether we may suggest that she takes it off.
+pub fn LoadedPart.can_remove(self, tools: [Label]) -> Bool {
+  claim if result {
+    @described.removal is some(removal) and every tool in removal.tools { tools.has(tool) }
+  }
+
+  removal = @described.removal else return false
+  @joint is :attached and not @is_missing() and removal.tools.all(tool => tools.has(tool))
+}
+
 // Whether the container accepts every answer to the question that could still be true.
 pub fn LoadedPart.settles(self, question: Question, container: Container) -> Bool {
   if @chosen(question) is some(choice) { return container.accepts(choice.makeup()) }
