@@ -30,6 +30,11 @@ pub fn LoadedPart.is_missing(self) -> Bool {
   @described.questions.any(question => @chosen(question)?.is_missing == true)
 }
 
+// Whether the question could still be put to her.
+pub fn LoadedPart.is_open(self, question: Question) -> Bool {
+  @drop is none and not @answers.has(question.id) and not @is_missing()
+}
+
 // Whether we may suggest that she takes it off.
 pub fn LoadedPart.can_remove(self, tools: [Label]) -> Bool {
   claim if result {
