@@ -1,9 +1,10 @@
-// Small random items and containers. They share a few labels, so that they often match.
+// Small random items, containers and yards. They share a few labels, so that they often match.
 import random { Rng }
 import ./catalog { Choice, Description, Part, Question, Removal }
 import ./containers { Container, Grade }
 import ./item { Item }
 import ./names { Label }
+import ./yard { Lane, Layout, Place }
 
 const materials: List<Label> = ["metal", "glass", "battery"]
 const contaminants: List<Label> = ["oil"]
@@ -97,4 +98,33 @@ pub fn item(edit rng: Rng, containers: [Container]) -> Item {
   }
 
   made
+}
+
+// A yard with no containers, whose lanes join the places at these positions.
+pub fn layout_of(place_count: Size, joins: [(Int, Int)], meters: fn(Int, Int) -> Int) -> Layout {
+  made = Layout {
+    places: List.filled_by(place_count, at => Place { id: "place-{at}", name: "Place" }),
+    lanes: joins.map(((from, to)) => Lane {
+      from: "place-{from}",
+      to: "place-{to}",
+      meters: meters(from, to),
+    }),
+    containers: [],
+  }
+
+  made.validate() catch e { panic("the sample isn't valid: {e}") }
+  made
+}
+
+// A yard of up to 8 places and no containers, with forks, shortcuts and several ways back.
+pub fn roads(edit rng: Rng) -> Layout {
+  count = 2 + rng.below(7)
+  var joins: List<(Int, Int)> = [(count - 1, 0)]
+  for place in 1..count {
+    joins.push_unique((max(place - 1 - rng.below(2), 0), place))
+    joins.push_unique((place - 1, min(place + rng.below(2), count - 1)))
+    if rng.below(4) == 0 { joins.push_unique((place, rng.below(place))) }
+  }
+
+  layout_of(count, joins, (_, _) => 1 + rng.below(50))
 }

@@ -64,6 +64,17 @@ pub fn Layout.ends_of(self, lane: Lane) -> (Size, Size) {
   )
 }
 
+pub fn Layout.exit(self) -> Size { @places.size - 1 }
+
+// A lane back to an earlier place starts another lap. Nobody passes a place twice without taking
+// one.
+pub fn Layout.starts_lap(self, lane: Lane) -> Bool {
+  (from, to) = @ends_of(lane)
+  to < from
+}
+
+pub fn Layout.laps_started(self, lanes: [Lane]) -> Size { lanes.count(lane => @starts_lap(lane)) }
+
 fn Layout.roads(self) -> graph.Graph {
   var edges = List<(Int, Int)>()
   for lane in @lanes { edges.push(@ends_of(lane)) }
