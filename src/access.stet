@@ -1,6 +1,11 @@
 // Who may do what. Handlers don't test the caller themselves.
+import error
 import server/http
+import server/private_rows { Private, Reader }
+import server/saved_state { Tx }
 import server/verbs
+import ./state { State }
+import ./visit { Visit }
 
 // A role may do all that a lower one may.
 pub const attendant_role = 1
@@ -12,8 +17,61 @@ pub table Role | rank: Int {
   manager      | manager_role
 }
 
+// Anyone who has an account.
+pub type Resident = http.SignedIn<Text>
+
 // Closes and reopens containers.
 pub type Attendant = verbs.HasRole<Text, attendant_role>
 
 // Describes the yard and the catalog, and appoints staff.
 pub type Manager = http.Staff<Text>
+
+// Who is asking. The field is private, so that handlers can't read a row themselves.
+pub check Viewer { reader: Reader }
+
+pub fn viewer_for(caller: Resident) -> Viewer {
+  claim result.reader.owner == caller.id
+
+  Viewer { reader: private_rows.read_as(caller.id) }
+}
+
+// Who a change is for, which a handler can't set.
+pub fn writer_for(tx: Tx) -> Viewer {
+  claim result.reader.owner == tx.user_id
+
+  Viewer { reader: private_rows.read_as(tx.user_id) }
+}
+
+// The key of one of the viewer's visits.
+pub fn Viewer.key(self, id: Str) -> (Text, Text) { (@reader.owner, id) }
+
+// Someone else's visit gets 404, as if it didn't exist.
+pub fn visit(state: State, viewer: Viewer, id: Str) -> Visit {
+  stored = error.found(state.visits.get(viewer.key(id)))
+  error.found(stored.read(viewer.reader))
+}
+
+// Describes each of the viewer's visits, oldest first.
+pub fn visits<T: Owned>(state: State, viewer: Viewer, describe: fn(Str, Visit) -> T) -> List<T> {
+  var described = List<T>()
+  for row in state.visits.all().under(viewer.reader.owner) {
+    stored = row.value()
+    visit = stored.read(viewer.reader) else panic("a visit is stored under its owner")
+    described.push(describe(row.key().1, visit))
+  }
+
+  described
+}
+
+pub fn edit_visit<T: Owned>(
+  edit state: State,
+  tx: Tx,
+  id: Str,
+  change: fn(edit Visit) -> T fails error.Error,
+) -> T {
+  viewer = writer_for(tx)
+  var edited = visit(state, viewer, id)
+  outcome = change(edit edited)
+  state.visits.put(viewer.key(id), Private(tx.user_id, edited))
+  outcome
+}

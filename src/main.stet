@@ -8,16 +8,23 @@ import server/auth
 import server/config
 import server/http
 import server/members
+import server/private_rows
 import server/saved_state
 import ./access
 import ./accounts
 import ./catalog_routes
 import ./state { database }
+import ./visit_routes
 import ./yard_routes
+
+// A saved visit can only be read for its owner, once she has signed in or in a change that's made
+// for her. That takes this claim and the two in src/access.stet.
+claim never uses private_rows.read_as except [access.viewer_for, access.writer_for]
 
 fn add_routes(edit router: http.Router<Text>) {
   accounts.add_routes(edit router)
   catalog_routes.add_routes(edit router)
+  visit_routes.add_routes(edit router)
   yard_routes.add_routes(edit router)
   router.health("/healthz", () => true)
 }

@@ -119,15 +119,79 @@ test "anyone reads the catalog, and a manager edits it" with scenarios {
   })
 }
 
+// A resident, and the path of one of her visits.
+data Trip { resident: TestClient, path: Text }
+
+fn start_trip(resident: TestClient, tools: List<Text>, kinds: [Str]) -> Trip {
+  started = resident.post("/visits", json.object().put("tools", tools).finish())
+  trip = Trip { resident, path: "/visits/{started.text_at("id")}" }
+  for kind in kinds { expect trip.add(kind).status() == 201 }
+  trip
+}
+
+fn Trip.guide(self) -> Reply { @resident.get(@path) }
+
+fn Trip.add(self, kind: Str, quantity: Int = 1) -> Reply {
+  @resident.post(
+    "{@path}/items",
+    json.object().put("kind", kind).put("quantity", quantity).finish(),
+  )
+}
+
+fn Trip.answer(self, item: Int, part: Str, question: Str, answer: Str) -> Reply {
+  body = json.object().put("item", item).put("part", part).put("question", question)
+  @resident.post("{@path}/answers", body.put("answer", answer).finish())
+}
+
+fn Trip.report(self, item: Int, part: Str, joint: Str) -> Reply {
+  body = json.object().put("item", item).put("part", part).put("joint", joint)
+  @resident.post("{@path}/separations", body.finish())
+}
+
+test "a resident lists her load, and says what she knows of it" with scenarios {
+  with_server(() => {
+    ann = sign_up("ann")
+    expect ann.post("/visits", `{"tools":[]}`).text_at("error") == "no_yard"
+    _ = open_yard()
+    trip = start_trip(ann, [], ["toy", "lamp"])
+    expect trip.add("piano").status() == 404 and trip.add("lamp", 0).status() == 400
+    expect ann.delete("{trip.path}/items/1").status() == 204
+    expect trip.add("toy", 3).int_at("number") == 3
+    expect trip.answer(1, "battery", "present", "no").status() == 404
+    expect trip.answer(2, "base", "oil", "no").status() == 204
+    expect trip.report(2, "shade", "removed").status() == 204
+    expect ann.put("{trip.path}/tools", `{"tools":["saw"]}`).status() == 204
+
+    power_loss()
+    start([])
+    guide = trip.guide()
+    expect guide.json_at("tools") == `["saw"]` and guide.int_at("items.1.quantity") == 3
+    expect guide.json_at("items.0.parts.0.answers") == `{"oil":"no"}`
+    expect guide.text_at("items.0.parts.1.joint") == "removed"
+    expect sign_up("bo").get(trip.path).status() == 404
+    expect log_in("max").get(trip.path).status() == 404
+
+    expect ann.get("/visits").int_at("visits.size") == 1
+    expect ann.delete(trip.path).status() == 204 and trip.guide().status() == 404
+  })
+}
+
 // Creates one resident. The next two tests find each route by themselves, and copy the requests
 // that are sent here.
 fn set_up_customer(name: Str) -> Customer {
-  (resident, manager) = (sign_up(name), log_in("max"))
+  (resident, spare, manager) = (sign_up(name), log_in(name), log_in("max"))
   describe_samples(manager)
+  soiled = samples.toy_json.replace(`"name": "Body",`, `"name": "Body", "contaminants": ["paint"],`)
+  expect manager.put("/catalog/painted-toy", soiled).status() == 204
   expect close(manager, "cable").status() == 204
   expect appoint(name, "resident").status() == 204
+
+  trip = start_trip(resident, [name], ["lamp", "toy"])
+  expect trip.answer(1, "base", "oil", "no").status() == 204
+  expect trip.report(1, "shade", "removed").status() == 204
   Customer {
     people: [resident],
+    leavers: [(spare, spare.new_request("POST", "/logout", ""))],
     staff: [manager],
     staff_only: ["PUT /yard/*", "PUT DELETE /catalog/*", "PUT /roles"],
   }

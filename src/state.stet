@@ -1,9 +1,12 @@
 // The stored data, and the rules that it follows. Rows are kept in memory, and each change is
 // synced to a log on disk before its response is sent.
+import error
+import server/private_rows { Private }
 import server/saved_state { Tx }
 import server/store
 import ./access
 import ./catalog { Description }
+import ./visit { Visit }
 import ./yard { Yard }
 
 // The service has one yard, which is stored under this key once a manager has described it.
@@ -12,15 +15,22 @@ pub const the_yard = "yard"
 pub type State {
   pub yards: store.Table<Text, Yard> = store.Table(),
   pub catalog: store.Table<Text, Description> = store.Table(),
+  pub visits: store.Table<(Text, Text), Private<Visit>> = store.Table(),  // by resident and id
 }
 
 pub State is store.Tables
 
 pub const database = saved_state.Database<State>.new()
 
-// Deletes a removed member's rows. The library calls it as that member.
-pub fn State.remove_member(edit self, edit _tx: Tx, _member_id: Str) {
-  State { yards: _, catalog: _ } = self  // A new table won't compile until it's listed here.
+pub fn State.yard(self) -> Yard {
+  @yards.get(the_yard)
+    else fail error.conflict("the yard hasn't been described yet", code: "no_yard")
+}
+
+// Deletes a removed member's visits. The library calls it as that member.
+pub fn State.remove_member(edit self, edit tx: Tx, _member_id: Str) {
+  State { yards: _, catalog: _, visits: _ } = self  // A new table won't compile until it's here.
+  _ = @visits.remove_range(:under(tx.user_id))
 }
 
 pub State is saved_state.Stored {
@@ -28,7 +38,7 @@ pub State is saved_state.Stored {
 
   // This runs after every change, whichever route made it. If a rule is broken, nothing is saved.
   fn rules(before: State, after: State, edit tx: Tx) {
-    State { yards, catalog } = after  // A new table won't compile until it's listed here.
+    State { yards, catalog, visits } = after  // A new table won't compile until it's listed here.
 
     is_manager = tx.role >= access.manager_role
     tx.guard_rule(
@@ -45,6 +55,19 @@ pub State is saved_state.Stored {
     tx.guard_rule(
       "only staff close and reopen containers",
       is_attendant or yards.all_changes(before.yards, (_, was, now) => was?.closed == now?.closed),
+    )
+
+    tx.guard_rule(
+      "a resident changes only her own visits",
+      visits.all_changes(before.visits, ((owner, _), _, _) => owner == tx.user_id)
+        and visits.all_new_values(before.visits, row => row.owner, id => id == tx.user_id),
+    )
+
+    // A request may break this rule. It has a message, so that gets 409 and not 500.
+    tx.guard_rule(
+      "a resident has at most 100 visits",
+      visits.count_under(tx.user_id) <= 100,
+      message: "You have too many visits. Delete an old one.",
     )
   }
 }

@@ -2,10 +2,12 @@
 // would notice if a rule were weakened or removed.
 import ./samples
 
-// Returns whether the rules let a member make this edit to a State that has the sample yard.
+// Returns whether the rules let a member make this edit to a State that has the sample yard and
+// a visit of Ann's.
 fn is_allowed(user_id: Str, role: Int, make_edit: fn(edit State)) -> Bool {
   var before = State {}
   before.yards.put(the_yard, Yard { layout: samples.layout() })
+  add_visit(edit before, "ann", 0)
   var after = copy before, tx = saved_state.fake_tx(user_id, Moment.epoch(), role)
   make_edit(edit after)
   saved_state.run_rules(before, after, edit tx)
@@ -34,4 +36,32 @@ test "only staff close and reopen containers" {
 test "only a manager changes the catalog" {
   expect is_allowed("max", 2, state => state.catalog.put("lamp", samples.lamp()))
   expect not is_allowed("ann", each(0, 1), state => state.catalog.put("lamp", samples.lamp()))
+}
+
+fn add_visit(edit state: State, owner: Str, number: Int) {
+  state.visits.put((owner, "{number}"), Private(owner, Visit {
+    started_at: Moment.epoch(),
+    tools: [],
+  }))
+}
+
+test "a resident changes only her own visits" {
+  expect is_allowed("ann", 0, state => state.visits.remove(("ann", "0")))
+  expect not is_allowed("bo", each(0, 2), state => state.visits.remove(("ann", "0")))
+  expect not is_allowed("bo", 0, state => add_visit(edit state, "ann", 1))
+
+  planted = Private("ann", Visit { started_at: Moment.epoch(), tools: [] })
+  expect not is_allowed("bo", 0, state => state.visits.insert(("bo", "1"), planted))
+}
+
+test "a resident has at most 100 visits" {
+  expect is_allowed("ann", 0, state => for i in 1..100 { add_visit(edit state, "ann", i) })
+  expect not is_allowed("ann", 0, state => for i in 1..101 { add_visit(edit state, "ann", i) })
+}
+
+test "a removed member's visits are deleted, and nobody else's are" {
+  var state = State {}, tx = saved_state.fake_tx("ann", Moment.epoch())
+  for owner in ["ann", "bo"] { add_visit(edit state, owner, 0) }
+  state.remove_member(edit tx, "ann")
+  expect state.visits.size() == 1 and state.visits.has(("bo", "0"))
 }

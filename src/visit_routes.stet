@@ -1,0 +1,117 @@
+// The routes for a resident's visits. A write only records what she says, and she reads the visit
+// again to see what to do next.
+import error
+import json { Json }
+import server/http { Created, Reply, Request, Response }
+import server/private_rows { Private }
+import server/verbs { Verbs }
+import ./access { Resident }
+import ./guide { Guide }
+import ./item { Item, Quantity }
+import ./loaded_part { Joint }
+import ./names { Label, Labels }
+import ./state { database }
+import ./visit { Visit }
+
+pub fn add_routes(edit router: http.Router<Text>) {
+  router.read("GET /visits", list)
+  router.write("POST /visits", start)
+  router.read("GET /visits/:id", show)
+  router.write("DELETE /visits/:id", delete)
+  router.write("PUT /visits/:id/tools", set_tools)
+  router.write("POST /visits/:id/items", add_item)
+  router.write("DELETE /visits/:id/items/:number", remove_item)
+  router.write("POST /visits/:id/answers", answer)
+  router.write("POST /visits/:id/separations", report_joint)
+}
+
+data Summary { id: Text, started_at: Moment }
+data Summaries is Json { visits: List<Summary> }
+
+fn list(resident: Resident, request: Request) -> Summaries {
+  database.read(request, state => {
+    visits = access.visits(state, access.viewer_for(resident), (id, visit) => {
+      Summary { id, started_at: visit.started_at }
+    })
+
+    Summaries { visits }
+  })
+}
+
+data Toolbox is Json { tools: Labels }
+data Started is Json { id: Text }
+
+fn start(resident: Resident, request: Request, toolbox: Toolbox) -> Response {
+  database.write(request, resident, (state, tx) => {
+    _ = state.yard()
+    id = tx.new_id()
+    visit = Visit { started_at: tx.now, tools: toolbox.tools }
+    state.visits.insert(access.writer_for(tx).key(id), Private(tx.user_id, visit))
+    Created(Started { id }).respond()
+  })
+}
+
+fn show(resident: Resident, request: Request, id: Str) -> Guide {
+  database.read(request, state => Guide(access.visit(state, access.viewer_for(resident), id)))
+}
+
+fn delete(resident: Resident, request: Request, id: Str) -> Response {
+  database.write(request, resident, (state, tx) => {
+    viewer = access.writer_for(tx)
+    _ = access.visit(state, viewer, id)
+    state.visits.remove(viewer.key(id))
+    http.empty(204)
+  })
+}
+
+fn set_tools(resident: Resident, request: Request, id: Str, toolbox: Toolbox) -> Response {
+  database.write(request, resident, (state, tx) => {
+    access.edit_visit(edit state, tx, id, visit => visit.tools = toolbox.tools)
+    http.empty(204)
+  })
+}
+
+data NewItem is Json { kind: Label, quantity: Quantity = 1 }
+data AddedItem is Json { number: Int }
+
+fn add_item(resident: Resident, request: Request, id: Str, new: NewItem) -> Response {
+  database.write(request, resident, (state, tx) => {
+    description = state.catalog.get(new.kind) else fail error.not_found("no such kind of item")
+    number = access.edit_visit(edit state, tx, id, visit => {
+      visit.add_item(Item(new.kind, description, new.quantity))
+    })
+
+    Created(AddedItem { number }).respond()
+  })
+}
+
+fn remove_item(resident: Resident, request: Request, id: Str, number: Int) -> Response {
+  database.write(request, resident, (state, tx) => {
+    access.edit_visit(edit state, tx, id, visit => visit.remove_item(number))
+    http.empty(204)
+  })
+}
+
+data Answer is Json { item: Int, part: Label, question: Label, answer: Label }
+
+fn answer(resident: Resident, request: Request, id: Str, given: Answer) -> Response {
+  database.write(request, resident, (state, tx) => {
+    access.edit_visit(edit state, tx, id, visit => {
+      visit.edit_item(given.item, item => item.answer(given.part, given.question, given.answer))
+    })
+
+    http.empty(204)
+  })
+}
+
+data JointReport is Json { item: Int, part: Label, joint: Joint }
+
+fn report_joint(resident: Resident, request: Request, id: Str, report: JointReport) -> Response {
+  database.write(request, resident, (state, tx) => {
+    access.edit_visit(edit state, tx, id, visit => {
+      visit.edit_item(report.item, item => item.report_joint(report.part, report.joint))
+    })
+
+    http.empty(204)
+  })
+}
