@@ -97,6 +97,7 @@ pub fn Item.main_parts(self, separations: [Size] = []) -> List<Size> {
       }
   }
 
+  claim every main in result { main < result.size and result[main] == main }
   claim every at, part in @parts { part.drop == @parts[result[at]].drop }
 
   var mains = List<Size>()

@@ -85,8 +85,20 @@ pub fn Layout.container(self, id: Str) -> Container? {
   @containers.first_where(container => container.id == id)
 }
 
+pub fn Layout.place_of(self, container: Container) -> Size {
+  @find_place(container.place) else panic("a container stands at a place")
+}
+
 // `closed` has the ids of the containers that an attendant has closed.
 pub data Yard { layout: Layout, closed: List<Label> = [] }
+
+pub fn Yard.open_containers(self) -> List<Container> {
+  claim every container: Container {
+    result.has(container) == (@layout.containers.has(container) and not @closed.has(container.id))
+  }
+
+  @layout.containers.filter(container => not @closed.has(container.id))
+}
 
 // A container that's closed stays closed, so a manager's edit can't undo an attendant's work.
 pub fn Yard.rearrange(edit self, layout: Layout) {

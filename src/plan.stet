@@ -1,0 +1,84 @@
+// The plan for the rest of a visit, as the yard is now.
+import ./containers { Container }
+import ./item { Item }
+import ./names { Label }
+import ./pieces { Piece }
+import ./questions { Asked }
+import ./route { Route }
+import ./separations { Solution }
+import ./visit { Visit }
+import ./yard { Yard }
+
+// The pieces are what she'll hold once she has made the `separations`.
+pub data ItemPlan {
+  number: Int,
+  item: read Item,
+  questions: List<Asked>,
+  separations: List<Size>,
+  pieces: List<Piece>,
+}
+
+pub data Plan { items: List<ItemPlan>, route: Route }
+
+data Draft { number: Int, item: read Item, solution: Solution }
+
+// A piece is only sent to an open container that accepts all of it.
+spec fn is_safe(item: Item, placed: [Piece], yard: Yard) -> Bool {
+  every piece in placed {
+    if piece.fate is :bound_for(container) {
+      yard.layout.containers.has(container)
+        and not yard.closed.has(container.id)
+        and every at in piece.parts { at < item.parts.size and item.parts[at].fits(container) }
+    }
+  }
+}
+
+pub fn Plan.new(visit: Visit, yard: Yard) -> Plan {
+  claim result.items.size == visit.items.size
+
+  // Every part is in exactly one piece.
+  claim every each in result.items {
+    every at in 0..each.item.parts.size { each.pieces.count(piece => piece.parts.has(at)) == 1 }
+  }
+
+  claim every each in result.items { is_safe(each.item, each.pieces, yard) }
+
+  claim every each in result.items {
+    every at in each.separations {
+      at < each.item.parts.size and each.item.parts[at].can_remove(visit.tools)
+    }
+  }
+
+  layout = yard.layout
+  open = yard.open_containers()
+
+  // What comes apart doesn't depend on the route, since every container can be reached.
+  var drafts = List<Draft>(), needs = List<List<Size>>()
+  for number, item in visit.items {
+    solution = separations.solve(item, visit.tools, open, separations.known_fits(item, open))
+    for options in pieces.options(item, solution.separations, open) {
+      needs.push(options.map(container => layout.place_of(container)))
+    }
+
+    drafts.push(Draft { number, item, solution })
+  }
+
+  way = route.plan(layout, 0, needs)
+  stops: List<Text> = way.stops.map(leg => layout.places[leg.to].id)
+  var items = List<ItemPlan>()
+  for Draft { number, item, solution } in drafts {
+    invariant every each in items { is_safe(each.item, each.pieces, yard) }
+
+    placed = pieces.place(item, solution.separations, open, stops)
+    prove is_safe(item, placed, yard)
+    items.push(ItemPlan {
+      number,
+      item,
+      questions: questions.worth_asking(item, visit.tools, open, solution),
+      separations: solution.separations,
+      pieces: placed,
+    })
+  }
+
+  Plan { items, route: way }
+}
