@@ -1,17 +1,163 @@
-// What a resident is shown about her visit.
+// What a resident is shown about her visit: its plan, with names in place of positions.
 import json { Json }
+import ./catalog
 import ./item { Item }
 import ./loaded_part { Joint }
 import ./names { Label, Labels }
+import ./pieces { Piece }
+import ./plan { ItemPlan, Plan }
 import ./visit { Visit }
+import ./yard { Lane, Layout, Yard }
 
-pub data Guide is Json { tools: Labels, items: List<ItemView> }
+pub data Guide is Json {
+  laps: Int,
+  questions: List<QuestionView>,
+  separations: List<SeparationView>,
+  stops: List<Stop>,
+  way_out: List<Direction>,
+  take_home: List<TakeHome>,
+  fees: Fees,
+  tools: Labels,
+  items: List<ItemView>,
+}
+
+data Named { id: Text, name: Text }
+data ChoiceView { id: Text, text: Text }
+data QuestionView { item: Int, part: Text, question: Text, text: Text, choices: List<ChoiceView> }
+data SeparationView { item: Int, part: Text, name: Text, how: Text, tools: Labels }
+
+// `part` is the main part, by which a request names the piece.
+data PieceView { item: Int, part: Text, name: Text, quantity: Int, parts: List<Text> }
+
+// The fee is for the whole quantity.
+data DropView { piece: PieceView, container: Named, fee_cents: Int }
+
+data Direction { from: Text, to: Text, meters: Int, starts_lap: Bool }
+data Stop { place: Named, lap: Int, directions: List<Direction>, drops: List<DropView> }
+
+type HomeReason = container_closed | no_open_container
+data TakeHome { piece: PieceView, reason: HomeReason }
+
+data Fees { total_cents: Int }
 
 data ItemView { number: Int, kind: Text, name: Text, quantity: Int, parts: List<PartView> }
 data PartView { id: Text, name: Text, joint: Joint?, answers: Map<Text, Label> }
 
-pub fn Guide.new(visit: Visit) -> Guide {
-  Guide { tools: visit.tools, items: visit.items.map((number, item) => ItemView(number, item)) }
+pub fn Guide.new(visit: Visit, yard: Yard) -> Guide {
+  planned = Plan(visit, yard)
+  var stops = empty_stops(planned, yard.layout), take_home = List<TakeHome>()
+  for each in planned.items {
+    for piece in each.pieces {
+      view = PieceView(each, piece)
+      match piece.fate {
+        :dropped(_) => {}
+        :take_home =>
+          take_home.push(TakeHome { piece: view, reason: home_reason(each.item, piece, yard) })
+        :bound_for(container) => {
+          edit stop = stops.first_where(stop => stop.place.id == container.place)
+            else panic("a piece is only bound for a stop")
+          stop.drops.push(DropView(view, container.id, container.name, container.fee_cents))
+        }
+      }
+    }
+  }
+
+  Guide {
+    laps: 1 + planned.route.new_laps(yard.layout),
+    questions: planned.items.flat_map(question_views),
+    separations: planned.items.flat_map(separation_views),
+    way_out: directions(yard.layout, planned.route.way_out.lanes),
+    fees: Fees { total_cents: stops.sum(stop => stop.drops.sum(drop => drop.fee_cents)) },
+    stops,
+    take_home,
+    tools: visit.tools,
+    items: visit.items.map((number, item) => ItemView(number, item)),
+  }
+}
+
+fn empty_stops(planned: Plan, layout: Layout) -> List<Stop> {
+  var stops = List<Stop>(), lap = 1
+  for leg in planned.route.stops {
+    lap += layout.laps_started(leg.lanes)
+    place = layout.places[leg.to]
+    stops.push(Stop {
+      place: Named { id: place.id, name: place.name },
+      lap,
+      directions: directions(layout, leg.lanes),
+      drops: [],
+    })
+  }
+
+  stops
+}
+
+fn directions(layout: Layout, lanes: [Lane]) -> List<Direction> {
+  lanes.map(lane => {
+    Direction {
+      from: lane.from,
+      to: lane.to,
+      meters: lane.meters,
+      starts_lap: layout.starts_lap(lane),
+    }
+  })
+}
+
+fn home_reason(item: Item, piece: Piece, yard: Yard) -> HomeReason {
+  would_fit = yard.layout.containers.any(container => {
+    yard.closed.has(container.id) and piece.parts.all(at => item.parts[at].fits(container))
+  })
+
+  if would_fit { :container_closed } else { :no_open_container }
+}
+
+fn question_views(each: ItemPlan) -> List<QuestionView> {
+  each.questions.map(asked => {
+    part = each.item.parts[asked.part].described
+    question = part.questions[asked.question]
+    QuestionView {
+      item: each.number,
+      part: part.id,
+      question: question.id,
+      text: "{each.item.name}: {question.text}",
+      choices: question.choices.map(choice => ChoiceView { id: choice.id, text: choice.text })
+        + [ChoiceView { id: catalog.unsure, text: "Not sure" }],
+    }
+  })
+}
+
+fn separation_views(each: ItemPlan) -> List<SeparationView> {
+  each.separations.map(at => {
+    part = each.item.parts[at].described
+    removal = part.removal else panic("only a removable part is taken off")
+    SeparationView {
+      item: each.number,
+      part: part.id,
+      name: "{each.item.name}: {part.name}",
+      how: removal.how,
+      tools: removal.tools,
+    }
+  })
+}
+
+// A part that she has said is missing isn't shown.
+fn PieceView.new(each: ItemPlan, piece: Piece) -> PieceView {
+  parts = each.item.parts
+  present = piece.parts.filter(at => not parts[at].is_missing())
+  PieceView {
+    item: each.number,
+    part: parts[piece.main].described.id,
+    name: "{each.item.name}: {present.map(at => parts[at].described.name).join(" + ")}",
+    quantity: each.item.quantity,
+    parts: present.map(at => parts[at].described.id),
+  }
+}
+
+fn DropView.new(take piece: PieceView, container_id: Str, name: Str, fee_cents: Int) -> DropView {
+  DropView {
+    fee_cents: fee_cents * piece.quantity,
+    piece,
+    container: Named { id: container_id, name },
+  }
 }
 
 fn ItemView.new(number: Int, item: Item) -> ItemView {

@@ -176,6 +176,63 @@ test "a resident lists her load, and says what she knows of it" with scenarios {
   })
 }
 
+// One field of each entry of a list in the reply.
+fn column(reply: Reply, list: Str, field: Str) -> List<Text> {
+  List.filled_by(reply.int_at("{list}.size"), at => reply.text_at("{list}.{at}.{field}"))
+}
+
+fn Trip.answer_for_lamp(self, item: Int) {
+  expect @answer(item, "base", "oil", "no").status() == 204
+  expect @answer(item, "shade", "material", "glass").status() == 204
+  expect @answer(item, "battery", "present", "yes").status() == 204
+}
+
+test "the guide asks, suggests separations and orders the stops" with scenarios {
+  with_server(() => {
+    _ = open_yard()
+    trip = start_trip(sign_up("ann"), ["cutters", "screwdriver"], ["lamp"])
+    expect column(trip.guide(), "questions", "question") == ["oil", "material", "present"]
+    expect column(trip.guide(), "questions.0.choices", "id") == ["yes", "no", "unsure"]
+
+    trip.answer_for_lamp(1)
+    guide = trip.guide()
+    expect guide.int_at("questions.size") == 0
+    expect column(guide, "separations", "part") == ["shade", "cable", "battery"]
+    expect column(guide, "stops", "place.id") == ["first", "north", "last"]
+    expect column(guide, "stops.1.drops", "container.id") == ["glass", "batteries"]
+    expect column(guide, "stops.0.directions", "to") == ["first"]
+    expect column(guide, "way_out", "to") == ["out"]
+    expect guide.int_at("laps") == 1 and guide.int_at("fees.total_cents") == 0
+  })
+}
+
+test "closing a container updates the stops, the fees and the take-home list" with scenarios {
+  with_server(() => {
+    otto = open_yard()
+    trip = start_trip(sign_up("ann"), [], [])
+    expect trip.add("toy", 3).status() == 201
+    expect column(trip.guide(), "stops", "place.id") == ["south"]
+    expect trip.guide().int_at("fees.total_cents") == 600
+
+    expect close(otto, "electricals").status() == 204
+    expect column(trip.guide(), "take_home", "piece.name") == ["Plastic toy: Body + Battery"]
+    expect trip.guide().text_at("take_home.0.reason") == "container_closed"
+    expect trip.guide().int_at("fees.total_cents") == 0
+
+    // Only now does it matter whether there's a battery.
+    expect column(trip.guide(), "questions", "question") == ["present"]
+    expect trip.answer(1, "battery", "present", "no").status() == 204
+    guide = trip.guide()
+    expect column(guide, "stops.0.drops", "container.id") == ["press"]
+    expect guide.json_at("stops.0.drops.0.piece.parts") == `["body"]`
+    expect guide.int_at("take_home.size") == 0 and guide.int_at("fees.total_cents") == 1_500
+
+    expect trip.add("lamp").status() == 201
+    expect trip.answer(2, "base", "oil", "yes").status() == 204
+    expect trip.guide().text_at("take_home.0.reason") == "no_open_container"
+  })
+}
+
 // Creates one resident. The next two tests find each route by themselves, and copy the requests
 // that are sent here.
 fn set_up_customer(name: Str) -> Customer {

@@ -52,7 +52,9 @@ fn start(resident: Resident, request: Request, toolbox: Toolbox) -> Response {
 }
 
 fn show(resident: Resident, request: Request, id: Str) -> Guide {
-  database.read(request, state => Guide(access.visit(state, access.viewer_for(resident), id)))
+  database.read(request, state => {
+    Guide(access.visit(state, access.viewer_for(resident), id), state.yard())
+  })
 }
 
 fn delete(resident: Resident, request: Request, id: Str) -> Response {
