@@ -6,15 +6,19 @@ import ./loaded_part { Joint }
 import ./names { Label, Labels }
 import ./pieces { Piece }
 import ./plan { ItemPlan, Plan }
-import ./visit { Visit }
+import ./visit { Stage, Visit }
 import ./yard { Lane, Layout, Yard }
 
 pub data Guide is Json {
+  stage: Stage,
+  place: Named?,
+  lap: Int,
   laps: Int,
   questions: List<QuestionView>,
   separations: List<SeparationView>,
   stops: List<Stop>,
   way_out: List<Direction>,
+  dropped: List<DropView>,
   take_home: List<TakeHome>,
   fees: Fees,
   tools: Labels,
@@ -35,24 +39,29 @@ data DropView { piece: PieceView, container: Named, fee_cents: Int }
 data Direction { from: Text, to: Text, meters: Int, starts_lap: Bool }
 data Stop { place: Named, lap: Int, directions: List<Direction>, drops: List<DropView> }
 
-type HomeReason = container_closed | no_open_container
+type HomeReason = container_closed | no_open_container | finished
 data TakeHome { piece: PieceView, reason: HomeReason }
 
-data Fees { total_cents: Int }
+data Fees { dropped_cents: Int, planned_cents: Int, total_cents: Int }
 
 data ItemView { number: Int, kind: Text, name: Text, quantity: Int, parts: List<PartView> }
 data PartView { id: Text, name: Text, joint: Joint?, answers: Map<Text, Label> }
 
 pub fn Guide.new(visit: Visit, yard: Yard) -> Guide {
+  layout = yard.layout
   planned = Plan(visit, yard)
-  var stops = empty_stops(planned, yard.layout), take_home = List<TakeHome>()
+  var stops = empty_stops(planned, layout, visit.lap)
+  var dropped = List<DropView>(), take_home = List<TakeHome>()
   for each in planned.items {
     for piece in each.pieces {
       view = PieceView(each, piece)
       match piece.fate {
-        :dropped(_) => {}
-        :take_home =>
-          take_home.push(TakeHome { piece: view, reason: home_reason(each.item, piece, yard) })
+        :dropped(drop) =>
+          dropped.push(DropView(view, drop.container, drop.container_name, drop.fee_cents))
+        :take_home => take_home.push(TakeHome {
+          piece: view,
+          reason: home_reason(visit, each.item, piece, yard),
+        })
         :bound_for(container) => {
           edit stop = stops.first_where(stop => stop.place.id == container.place)
             else panic("a piece is only bound for a stop")
@@ -63,25 +72,38 @@ pub fn Guide.new(visit: Visit, yard: Yard) -> Guide {
   }
 
   Guide {
-    laps: 1 + planned.route.new_laps(yard.layout),
+    stage: visit.stage,
+    place: visit.position(layout).map(at => named_place(layout, at)),
+    lap: visit.lap,
+    laps: visit.lap + planned.route.new_laps(layout),
     questions: planned.items.flat_map(question_views),
     separations: planned.items.flat_map(separation_views),
-    way_out: directions(yard.layout, planned.route.way_out.lanes),
-    fees: Fees { total_cents: stops.sum(stop => stop.drops.sum(drop => drop.fee_cents)) },
+    way_out: directions(layout, planned.route.way_out.lanes),
+    fees: Fees(dropped, stops),
     stops,
+    dropped,
     take_home,
     tools: visit.tools,
     items: visit.items.map((number, item) => ItemView(number, item)),
   }
 }
 
-fn empty_stops(planned: Plan, layout: Layout) -> List<Stop> {
-  var stops = List<Stop>(), lap = 1
+fn Fees.new(dropped: [DropView], stops: [Stop]) -> Fees {
+  dropped_cents = dropped.sum(drop => drop.fee_cents)
+  planned_cents = stops.sum(stop => stop.drops.sum(drop => drop.fee_cents))
+  Fees { dropped_cents, planned_cents, total_cents: dropped_cents + planned_cents }
+}
+
+fn named_place(layout: Layout, at: Size) -> Named {
+  Named { id: layout.places[at].id, name: layout.places[at].name }
+}
+
+fn empty_stops(planned: Plan, layout: Layout, first_lap: Int) -> List<Stop> {
+  var stops = List<Stop>(), lap = first_lap
   for leg in planned.route.stops {
     lap += layout.laps_started(leg.lanes)
-    place = layout.places[leg.to]
     stops.push(Stop {
-      place: Named { id: place.id, name: place.name },
+      place: named_place(layout, leg.to),
       lap,
       directions: directions(layout, leg.lanes),
       drops: [],
@@ -102,7 +124,8 @@ fn directions(layout: Layout, lanes: [Lane]) -> List<Direction> {
   })
 }
 
-fn home_reason(item: Item, piece: Piece, yard: Yard) -> HomeReason {
+fn home_reason(visit: Visit, item: Item, piece: Piece, yard: Yard) -> HomeReason {
+  if visit.stage is not :unloading { return :finished }
   would_fit = yard.layout.containers.any(container => {
     yard.closed.has(container.id) and piece.parts.all(at => item.parts[at].fits(container))
   })

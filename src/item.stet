@@ -34,6 +34,13 @@ pub type Item {
     if part.drop is some(drop) and drop.is_compactor { not part.might_have_battery() }
   }
 
+  // What has been dropped stays where it is, at the same fee.
+  claim every method {
+    @quantity == old @quantity
+      and @parts.size == (old @parts).size
+      and every at, was in old @parts { was.drop is none or @parts[at].drop == was.drop }
+  }
+
 pub Item is store.Row
 pub Item is Equal
 

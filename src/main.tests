@@ -233,6 +233,106 @@ test "closing a container updates the stops, the fees and the take-home list" wi
   })
 }
 
+fn Trip.arrive(self, place: Str) -> Reply {
+  @resident.post("{@path}/arrivals", json.object().put("place", place).finish())
+}
+
+fn Trip.drop(self, item: Int, part: Str, container: Str) -> Reply {
+  body = json.object().put("item", item).put("part", part).put("container", container)
+  @resident.post("{@path}/drops", body.finish())
+}
+
+fn Trip.finish(self) -> Reply { @resident.post("{@path}/finish", "") }
+
+test "a drop needs an open container where she is, and its fee is then fixed" with scenarios {
+  with_server(() => {
+    otto = open_yard()
+    trip = start_trip(sign_up("ann"), [], ["toy", "toy"])
+    expect trip.drop(1, "body", "electricals").text_at("error") == "wrong_place"
+    expect trip.arrive("moon").status() == 404 and trip.arrive("south").status() == 204
+    expect trip.drop(1, "body", "moon").status() == 404
+    expect trip.drop(1, "body", "electricals").status() == 204
+    expect trip.drop(1, "body", "electricals").text_at("error") == "already_dropped"
+    expect trip.resident.delete("{trip.path}/items/1").text_at("error") == "already_dropped"
+
+    dearer = samples.layout_json.replace(`"fee_cents": 200`, `"fee_cents": 350`)
+    expect log_in("max").put("/yard", dearer).status() == 204
+    expect trip.guide().json_at("fees")
+      == `{"dropped_cents":200,"planned_cents":350,"total_cents":550}`
+
+    expect close(otto, "electricals").status() == 204
+    expect trip.drop(2, "body", "electricals").text_at("error") == "container_closed"
+    expect column(trip.guide(), "dropped", "container.id") == ["electricals"]
+    expect trip.guide().int_at("fees.total_cents") == 200
+  })
+}
+
+test "when she finishes early, the rest goes home and she's led to the exit" with scenarios {
+  with_server(() => {
+    _ = open_yard()
+    trip = start_trip(sign_up("ann"), [], ["toy"])
+    expect trip.arrive("north").status() == 204 and trip.guide().int_at("laps") == 2
+    expect trip.finish().status() == 204
+    guide = trip.guide()
+    expect guide.text_at("stage") == "leaving" and guide.int_at("laps") == 1
+    expect column(guide, "way_out", "to") == ["last", "out"]
+    expect column(guide, "take_home", "reason") == ["finished"]
+    expect trip.add("lamp").text_at("error") == "finished"
+    expect trip.drop(1, "body", "batteries").text_at("error") == "finished"
+
+    expect trip.arrive("out").status() == 204 and trip.guide().text_at("stage") == "left"
+    expect trip.arrive("gate").text_at("error") == "finished"
+  })
+}
+
+// Each run has another order of the server's tasks.
+test "of drops that race with each other and with a closure, at most one is charged"
+    with scenarios {
+  with_server(() => {
+    otto = open_yard()
+    trip = start_trip(sign_up("ann"), [], ["toy"])
+    expect trip.arrive("south").status() == 204
+    statuses = simulate(only: [], () => tasks.map_index(3, caller => {
+      if caller == 0 {
+        close(otto, "electricals").status()
+      } else {
+        trip.drop(1, "body", "electricals").status()
+      }
+    }))
+
+    drops = statuses[1..].count(status => status == 204)
+    guide = trip.guide()
+    expect statuses[0] == 204
+      and drops <= 1
+      and statuses.count(status => status == 409) == 2 - drops
+    expect guide.int_at("dropped.size") == drops and guide.int_at("take_home.size") == 1 - drops
+    expect guide.int_at("fees.total_cents") == 200 * drops
+  })
+}
+
+fn drop_toy(trip: Trip, number: Int) -> Reply {
+  resident = trip.resident.with_header("idempotency-key", "toy-{number}")
+  Trip { ..trip, resident }.drop(number, "body", "electricals")
+}
+
+// Each run has another fault: a crash, a power loss, a full disk or a failed sync.
+test "whatever fails, an acknowledged drop is kept and a retry isn't charged twice" with scenarios {
+  with_server(() => {
+    _ = open_yard()
+    trip = start_trip(sign_up("ann"), [], ["toy", "toy"])
+    expect trip.arrive("south").status() == 204
+    replies = simulate(() => tasks.map_index(2, at => drop_toy(trip, at + 1)))
+
+    dropped = column(trip.guide(), "dropped", "piece.item")
+    for at, reply in replies {
+      if reply.end is :status(204) { expect dropped.has("{at + 1}") }
+    }
+
+    expect tasks.map_index(2, at => drop_toy(trip, at + 1)).all(reply => reply.status() == 204)
+    expect trip.guide().int_at("fees.dropped_cents") == 400
+  })
+}
+
 // Creates one resident. The next two tests find each route by themselves, and copy the requests
 // that are sent here.
 fn set_up_customer(name: Str) -> Customer {
@@ -246,6 +346,8 @@ fn set_up_customer(name: Str) -> Customer {
   trip = start_trip(resident, [name], ["lamp", "toy"])
   expect trip.answer(1, "base", "oil", "no").status() == 204
   expect trip.report(1, "shade", "removed").status() == 204
+  expect trip.arrive("south").status() == 204
+  expect trip.drop(2, "body", "electricals").status() == 204
   Customer {
     people: [resident],
     leavers: [(spare, spare.new_request("POST", "/logout", ""))],

@@ -50,7 +50,7 @@ pub fn Plan.new(visit: Visit, yard: Yard) -> Plan {
   }
 
   layout = yard.layout
-  open = yard.open_containers()
+  open = if visit.stage is :unloading { yard.open_containers() } else { [] }
 
   // What comes apart doesn't depend on the route, since every container can be reached.
   var drafts = List<Draft>(), needs = List<List<Size>>()
@@ -63,7 +63,9 @@ pub fn Plan.new(visit: Visit, yard: Yard) -> Plan {
     drafts.push(Draft { number, item, solution })
   }
 
-  way = route.plan(layout, 0, needs)
+  // If her place is gone from the layout, the route is from the entrance until she says where she
+  // is.
+  way = route.plan(layout, visit.position(layout) else 0, needs)
   stops: List<Text> = way.stops.map(leg => layout.places[leg.to].id)
   var items = List<ItemPlan>()
   for Draft { number, item, solution } in drafts {

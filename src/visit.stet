@@ -2,19 +2,39 @@
 // worked out afresh at each request, so it's never out of date.
 import error
 import ./item { Item }
-import ./names { Labels }
+import ./names { Label, Labels }
+import ./roads { Roads }
+import ./yard { Layout, Yard }
 
 pub const max_items = 50
+
+// Once she's `leaving`, she takes home whatever is still in the car.
+pub type Stage = unloading | leaving | left
 
 pub data Visit {
   started_at: Moment,
   tools: Labels,
   items: Map<Int, Item> = Map(),  // by number
   last_number: Int = 0,  // Numbers aren't reused, so a late request can't hit another item.
+  stage: Stage = :unloading,
+  place: Label? = none,  // Where she last said she was. Until then, she's at the entrance.
+  lap: Int = 1,
+}
+
+// Her position in the layout, or none if a manager has since removed that place.
+pub fn Visit.position(self, layout: Layout) -> Size? {
+  if @stage is :left { return layout.exit() }
+  layout.find_place(@place else return 0)
+}
+
+pub fn Visit.set_tools(edit self, tools: Labels) {
+  @check_unloading()
+  @tools = tools
 }
 
 // Returns the item's number.
 pub fn Visit.add_item(edit self, take item: Item) -> Int {
+  @check_unloading()
   if @items.size >= max_items {
     fail error.conflict("a load has at most {max_items} items", code: "load_full")
   }
@@ -25,6 +45,7 @@ pub fn Visit.add_item(edit self, take item: Item) -> Int {
 }
 
 pub fn Visit.remove_item(edit self, number: Int) {
+  @check_unloading()
   if (@items.get(number) else fail no_such_item()).has_drops() {
     fail error.conflict("some of that item has been dropped", code: "already_dropped")
   }
@@ -33,8 +54,53 @@ pub fn Visit.remove_item(edit self, number: Int) {
 }
 
 pub fn Visit.edit_item(edit self, number: Int, change: fn(edit Item) fails error.Error) {
+  @check_unloading()
   edit item = @items.get(number) else fail no_such_item()
   change(edit item)
 }
+
+// Records where she is. That may be anywhere, since she may have missed a bay. We take it that she
+// came by the way that we'd have sent her, so a place behind her means another lap.
+pub fn Visit.arrive(edit self, place: Label, layout: Layout) {
+  if @stage is :left { fail finished() }
+  to = layout.find_place(place) else fail error.not_found("no such place")
+  if @position(layout) is some(from) {
+    @lap += layout.laps_started(Roads(layout).lanes(layout, from, to))
+  }
+
+  @place = place
+  if @stage is :leaving and to == layout.exit() { @stage = :left }
+}
+
+// She may use any open container that accepts the piece, even if it isn't the one in the plan.
+pub fn Visit.drop(edit self, number: Int, main_part: Str, container_id: Label, yard: Yard) {
+  claim before Item.drop(_, _, container) {
+    yard.layout.containers.has(container) and not yard.closed.has(container.id)
+  }
+
+  @check_unloading()
+  container = yard.layout.container(container_id) else fail error.not_found("no such container")
+  if yard.closed.has(container.id) {
+    fail error.conflict("that container is closed", code: "container_closed")
+  }
+
+  if @position(yard.layout) != yard.layout.place_of(container) {
+    fail error.conflict("that container is at another place", code: "wrong_place")
+  }
+
+  edit item = @items.get(number) else fail no_such_item()
+  item.drop(main_part, container)
+}
+
+// She may stop at any time, as when she doesn't want another lap or a fee.
+pub fn Visit.finish(edit self, layout: Layout) {
+  @stage = if @position(layout) == layout.exit() { :left } else { :leaving }
+}
+
+fn Visit.check_unloading(self) {
+  if @stage is not :unloading { fail finished() }
+}
+
+fn finished() -> error.Error { error.conflict("this visit is finished", code: "finished") }
 
 fn no_such_item() -> error.Error { error.not_found("no such item") }

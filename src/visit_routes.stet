@@ -23,6 +23,9 @@ pub fn add_routes(edit router: http.Router<Text>) {
   router.write("DELETE /visits/:id/items/:number", remove_item)
   router.write("POST /visits/:id/answers", answer)
   router.write("POST /visits/:id/separations", report_joint)
+  router.write("POST /visits/:id/arrivals", arrive)
+  router.write("POST /visits/:id/drops", drop)
+  router.write("POST /visits/:id/finish", finish)
 }
 
 data Summary { id: Text, started_at: Moment }
@@ -68,7 +71,7 @@ fn delete(resident: Resident, request: Request, id: Str) -> Response {
 
 fn set_tools(resident: Resident, request: Request, id: Str, toolbox: Toolbox) -> Response {
   database.write(request, resident, (state, tx) => {
-    access.edit_visit(edit state, tx, id, visit => visit.tools = toolbox.tools)
+    access.edit_visit(edit state, tx, id, visit => visit.set_tools(toolbox.tools))
     http.empty(204)
   })
 }
@@ -114,6 +117,40 @@ fn report_joint(resident: Resident, request: Request, id: Str, report: JointRepo
       visit.edit_item(report.item, item => item.report_joint(report.part, report.joint))
     })
 
+    http.empty(204)
+  })
+}
+
+data Arrival is Json { place: Label }
+
+fn arrive(resident: Resident, request: Request, id: Str, arrival: Arrival) -> Response {
+  database.write(request, resident, (state, tx) => {
+    yard = state.yard()
+    access.edit_visit(edit state, tx, id, visit => visit.arrive(arrival.place, yard.layout))
+    http.empty(204)
+  })
+}
+
+data NewDrop is Json { item: Int, part: Label, container: Label }
+
+// The yard is read in the same change, so a container can't close between the check and the drop.
+fn drop(resident: Resident, request: Request, id: Str, new: NewDrop) -> Response {
+  database.write(request, resident, (state, tx) => {
+    yard = state.yard()
+    access.edit_visit(
+      edit state,
+      tx,
+      id,
+      visit => visit.drop(new.item, new.part, new.container, yard),
+    )
+    http.empty(204)
+  })
+}
+
+fn finish(resident: Resident, request: Request, id: Str) -> Response {
+  database.write(request, resident, (state, tx) => {
+    yard = state.yard()
+    access.edit_visit(edit state, tx, id, visit => visit.finish(yard.layout))
     http.empty(204)
   })
 }
