@@ -4,12 +4,15 @@ import ./catalog
 import ./item { Item }
 import ./loaded_part { Joint }
 import ./names { Label, Labels }
+import ./next_step { Step }
 import ./pieces { Piece }
 import ./plan { ItemPlan, Plan }
+import ./route { Leg }
 import ./visit { Stage, Visit }
 import ./yard { Lane, Layout, Yard }
 
 pub data Guide is Json {
+  next: Next,
   stage: Stage,
   place: Named?,
   lap: Int,
@@ -24,6 +27,9 @@ pub data Guide is Json {
   tools: Labels,
   items: List<ItemView>,
 }
+
+// A step is about the first of the questions, the separations or the stops.
+data Next { step: Step, text: Text = "" }
 
 data Named { id: Text, name: Text }
 data ChoiceView { id: Text, text: Text }
@@ -71,11 +77,12 @@ pub fn Guide.new(visit: Visit, yard: Yard) -> Guide {
     }
   }
 
-  Guide {
+  var guide = Guide {
+    next: Next { step: next_step.choose(visit, planned, layout) },
     stage: visit.stage,
     place: visit.position(layout).map(at => named_place(layout, at)),
     lap: visit.lap,
-    laps: visit.lap + planned.route.new_laps(layout),
+    laps: planned.laps(visit, layout),
     questions: planned.items.flat_map(question_views),
     separations: planned.items.flat_map(separation_views),
     way_out: directions(layout, planned.route.way_out.lanes),
@@ -86,6 +93,35 @@ pub fn Guide.new(visit: Visit, yard: Yard) -> Guide {
     tools: visit.tools,
     items: visit.items.map((number, item) => ItemView(number, item)),
   }
+
+  guide.next.text = guide.instruction(layout, next_step.next_leg(planned))
+  guide
+}
+
+// The next step, in words.
+fn Guide.instruction(self, layout: Layout, leg: Leg) -> Text {
+  match @next.step {
+    :report_place => "The yard has been rearranged. Tell us where you are."
+    :answer => @questions[0].text
+    :take_apart => "Take this off. {@separations[0].name}. {@separations[0].how}"
+    :confirm_laps => "Your route now takes {@laps} laps of the yard, and you're on lap {@lap}."
+    :drive => driving_instruction(layout, leg, @lap)
+    :drop => "Put this in {@stops[0].drops[0].container.name}. {@stops[0].drops[0].piece.name}."
+    :finish => "There's nothing more to drop."
+    :done => "Your visit is over."
+  }
+}
+
+fn driving_instruction(layout: Layout, leg: Leg, lap: Int) -> Text {
+  names: List<Text> = leg.lanes.map(lane => layout.places[layout.ends_of(lane).1].name)
+  new_laps = layout.laps_started(leg.lanes)
+  warning = if new_laps > 0 {
+    " This takes you round again, on to lap {lap + new_laps}."
+  } else {
+    ""
+  }
+
+  "Drive to {names.join(", then ")}.{warning}"
 }
 
 fn Fees.new(dropped: [DropView], stops: [Stop]) -> Fees {

@@ -285,6 +285,75 @@ test "when she finishes early, the rest goes home and she's led to the exit" wit
   })
 }
 
+fn Trip.confirm(self, laps: Int) -> Reply {
+  @resident.post("{@path}/laps", json.object().put("laps", laps).finish())
+}
+
+fn Trip.next(self) -> Text {
+  guide = @guide()
+  "{guide.text_at("next.step")}: {guide.text_at("next.text")}"
+}
+
+test "she's led from bay to bay, and told of a second lap before a closure sends her on it"
+    with scenarios {
+  with_server(() => {
+    otto = open_yard()
+    trip = start_trip(sign_up("ann"), ["cutters", "screwdriver"], ["lamp"])
+    expect trip.next() == "answer: Old lamp: Is the base oily?"
+    trip.answer_for_lamp(1)
+    expect trip.next() == "take_apart: Take this off. Old lamp: Shade. Lift the shade off."
+    for part in ["shade", "cable", "battery"] {
+      expect trip.report(1, part, "removed").status() == 204
+    }
+
+    expect trip.next() == "drive: Drive to First bay."
+    expect trip.confirm(2).text_at("error") == "not_announced"
+    expect trip.arrive("first").status() == 204
+    expect trip.next() == "drop: Put this in Scrap metal. Old lamp: Base."
+    expect trip.drop(1, "base", "metal").status() == 204
+    expect trip.arrive("north").status() == 204
+    expect trip.drop(1, "shade", "glass").status() == 204
+
+    expect close(otto, "batteries").status() == 204
+    expect trip.next()
+      == "confirm_laps: Your route now takes 2 laps of the yard, and you're on lap 1."
+    expect trip.guide().int_at("fees.total_cents") == 200
+    expect trip.confirm(2).status() == 204
+    expect trip.next() == "drive: Drive to Last bay."
+    expect trip.arrive("last").status() == 204
+    expect trip.drop(1, "cable", "cable").status() == 204
+    expect trip.next()
+      == "drive: Drive to First bay, then South bay. This takes you round again, on to lap 2."
+    expect trip.arrive("south").status() == 204
+
+    // Confirming a second lap doesn't cover a third.
+    expect close(otto, "electricals").status() == 204 and reopen(otto, "batteries").status() == 204
+    expect trip.next()
+      == "confirm_laps: Your route now takes 3 laps of the yard, and you're on lap 2."
+    expect reopen(otto, "electricals").status() == 204 and close(otto, "batteries").status() == 204
+    expect trip.drop(1, "battery", "electricals").status() == 204
+    expect trip.next() == "drive: Drive to Last bay, then Exit gate."
+    expect trip.arrive("out").status() == 204
+    expect trip.next() == "finish: There's nothing more to drop."
+    expect trip.finish().status() == 204
+    expect trip.next() == "done: Your visit is over."
+  })
+}
+
+test "if her place is taken out of the layout, she's asked where she is" with scenarios {
+  with_server(() => {
+    _ = open_yard()
+    trip = start_trip(sign_up("ann"), [], ["toy"])
+    expect trip.arrive("south").status() == 204
+    expect log_in("max").put("/yard", samples.layout_json.replace(`"south"`, `"east"`)).status()
+      == 204
+    expect trip.guide().text_at("next.step") == "report_place"
+    expect trip.drop(1, "body", "electricals").text_at("error") == "wrong_place"
+    expect trip.arrive("east").status() == 204
+    expect trip.guide().text_at("next.step") == "drop"
+  })
+}
+
 // Each run has another order of the server's tasks.
 test "of drops that race with each other and with a closure, at most one is charged"
     with scenarios {
@@ -348,6 +417,7 @@ fn set_up_customer(name: Str) -> Customer {
   expect trip.report(1, "shade", "removed").status() == 204
   expect trip.arrive("south").status() == 204
   expect trip.drop(2, "body", "electricals").status() == 204
+  expect trip.confirm(1).status() == 204
   Customer {
     people: [resident],
     leavers: [(spare, spare.new_request("POST", "/logout", ""))],

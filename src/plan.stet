@@ -7,7 +7,7 @@ import ./questions { Asked }
 import ./route { Route }
 import ./separations { Solution }
 import ./visit { Visit }
-import ./yard { Yard }
+import ./yard { Layout, Yard }
 
 // The pieces are what she'll hold once she has made the `separations`.
 pub data ItemPlan {
@@ -84,3 +84,6 @@ pub fn Plan.new(visit: Visit, yard: Yard) -> Plan {
 
   Plan { items, route: way }
 }
+
+// How many laps the whole visit takes, including those that she has driven.
+pub fn Plan.laps(self, visit: Visit, layout: Layout) -> Int { visit.lap + @route.new_laps(layout) }

@@ -19,6 +19,7 @@ pub data Visit {
   stage: Stage = :unloading,
   place: Label? = none,  // Where she last said she was. Until then, she's at the entrance.
   lap: Int = 1,
+  confirmed_laps: Int = 1,  // The most laps that she has confirmed being told of.
 }
 
 // Her position in the layout, or none if a manager has since removed that place.
@@ -71,6 +72,8 @@ pub fn Visit.arrive(edit self, place: Label, layout: Layout) {
   @place = place
   if @stage is :leaving and to == layout.exit() { @stage = :left }
 }
+
+pub fn Visit.confirm_laps(edit self, laps: Int) { @confirmed_laps = max(@confirmed_laps, laps) }
 
 // She may use any open container that accepts the piece, even if it isn't the one in the plan.
 pub fn Visit.drop(edit self, number: Int, main_part: Str, container_id: Label, yard: Yard) {

@@ -10,6 +10,7 @@ import ./guide { Guide }
 import ./item { Item, Quantity }
 import ./loaded_part { Joint }
 import ./names { Label, Labels }
+import ./plan { Plan }
 import ./state { database }
 import ./visit { Visit }
 
@@ -24,6 +25,7 @@ pub fn add_routes(edit router: http.Router<Text>) {
   router.write("POST /visits/:id/answers", answer)
   router.write("POST /visits/:id/separations", report_joint)
   router.write("POST /visits/:id/arrivals", arrive)
+  router.write("POST /visits/:id/laps", confirm_laps)
   router.write("POST /visits/:id/drops", drop)
   router.write("POST /visits/:id/finish", finish)
 }
@@ -127,6 +129,28 @@ fn arrive(resident: Resident, request: Request, id: Str, arrival: Arrival) -> Re
   database.write(request, resident, (state, tx) => {
     yard = state.yard()
     access.edit_visit(edit state, tx, id, visit => visit.arrive(arrival.place, yard.layout))
+    http.empty(204)
+  })
+}
+
+type LapCount = Int where it >= 1
+data Laps is Json { laps: LapCount }
+
+// A client can't confirm laps in advance, which would silence their announcement. Planning is too
+// slow to do while other writers wait, and needn't be: she has seen a plan with this many laps,
+// whatever it becomes before the write.
+fn confirm_laps(resident: Resident, request: Request, id: Str, confirmed: Laps) -> Response {
+  planned_laps = database.read(request, state => {
+    (visit, yard) = (access.visit(state, access.viewer_for(resident), id), state.yard())
+    Plan(visit, yard).laps(visit, yard.layout)
+  })
+
+  database.write(request, resident, (state, tx) => {
+    if confirmed.laps > planned_laps {
+      fail error.conflict("the route doesn't take that many laps", code: "not_announced")
+    }
+
+    access.edit_visit(edit state, tx, id, visit => visit.confirm_laps(confirmed.laps))
     http.empty(204)
   })
 }

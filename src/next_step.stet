@@ -1,0 +1,35 @@
+// The one thing that a resident should do next.
+import ./plan { Plan }
+import ./route { Leg }
+import ./visit { Visit }
+import ./yard { Layout }
+
+pub type Step = report_place | answer | take_apart | confirm_laps | drive | drop | finish | done
+
+// The drive to her next stop, or to the exit if there's none.
+pub fn next_leg(planned: Plan) -> Leg { planned.route.stops.first() else planned.route.way_out }
+
+pub fn choose(visit: Visit, planned: Plan, layout: Layout) -> Step {
+  // She isn't sent on at all while the rest of her route has a lap that she hasn't confirmed.
+  claim if result is :drive and planned.route.new_laps(layout) > 0 {
+    planned.laps(visit, layout) <= visit.confirmed_laps
+  }
+
+  // The same from her side: if the lanes ahead take her back round, she knows of a further lap.
+  claim if result is :drive and next_leg(planned).lanes.any(lane => layout.starts_lap(lane)) {
+    visit.lap < visit.confirmed_laps
+  }
+
+  // She's only told to drop a piece once it has really come apart as the plan supposes.
+  claim if result is :drop {
+    every each in planned.items { each.separations.is_empty() }
+  }
+
+  if visit.stage is :left { return :done }
+  if visit.position(layout) is none { return :report_place }
+  if planned.items.any(each => not each.questions.is_empty()) { return :answer }
+  if planned.items.any(each => not each.separations.is_empty()) { return :take_apart }
+  if planned.laps(visit, layout) > max(visit.lap, visit.confirmed_laps) { return :confirm_laps }
+  if not next_leg(planned).lanes.is_empty() { return :drive }
+  if planned.route.stops.is_empty() { :finish } else { :drop }
+}
