@@ -45,10 +45,13 @@ pub fn writer_for(tx: Tx) -> Viewer {
 // The key of one of the viewer's visits.
 pub fn Viewer.key(self, id: Str) -> (Text, Text) { (@reader.owner, id) }
 
-// Someone else's visit gets 404, as if it didn't exist.
+// Someone else's visit gets 404, as if it didn't exist. Both the guide and the check of a drop get
+// their visit here, so both see the catalog's latest corrections.
 pub fn visit(state: State, viewer: Viewer, id: Str) -> Visit {
   stored = error.found(state.visits.get(viewer.key(id)))
-  error.found(stored.read(viewer.reader))
+  var found: Visit = error.found(stored.read(viewer.reader))
+  found.revise(kind => state.catalog.get(kind))
+  found
 }
 
 // Describes each of the viewer's visits, oldest first.

@@ -45,6 +45,11 @@ pub fn Choice.makeup(self) -> Makeup {
   Makeup { materials: @materials, contaminants: @contaminants }
 }
 
+pub fn Part.mentions_battery(self) -> Bool {
+  @makeup().has_battery()
+    or @questions.any(question => question.choices.any(choice => choice.makeup().has_battery()))
+}
+
 pub fn Question.asks_if_present(self) -> Bool { @choices.any(choice => choice.is_missing) }
 
 // Fails with a 400 that names the first mistake.

@@ -50,7 +50,15 @@ data TakeHome { piece: PieceView, reason: HomeReason }
 
 data Fees { dropped_cents: Int, planned_cents: Int, total_cents: Int }
 
-data ItemView { number: Int, kind: Text, name: Text, quantity: Int, parts: List<PartView> }
+data ItemView {
+  number: Int,
+  kind: Text,
+  name: Text,
+  quantity: Int,
+  has_battery_warning: Bool,
+  parts: List<PartView>,
+}
+
 data PartView { id: Text, name: Text, joint: Joint?, answers: Map<Text, Label> }
 
 pub fn Guide.new(visit: Visit, yard: Yard) -> Guide {
@@ -227,5 +235,12 @@ fn ItemView.new(number: Int, item: Item) -> ItemView {
     answers: part.answers,
   })
 
-  ItemView { number, kind: item.kind, name: item.name, quantity: item.quantity, parts }
+  ItemView {
+    number,
+    kind: item.kind,
+    name: item.name,
+    quantity: item.quantity,
+    has_battery_warning: item.parts.any(part => part.has_battery_warning),
+    parts,
+  }
 }

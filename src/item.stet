@@ -45,6 +45,8 @@ pub Item is store.Row
 pub Item is Equal
 
 pub fn Item.new(kind: Label, description: Description, quantity: Quantity) -> Item {
+  claim not result.has_drops()
+
   parts = List.filled_by(description.parts.size, at => {
     described = description.parts[at]
     holder = description.parts[..at].find_where(other => some(other.id) == described.attached_to)
@@ -52,6 +54,40 @@ pub fn Item.new(kind: Label, description: Description, quantity: Quantity) -> It
   })
 
   Item { kind, name: description.name, quantity, parts }
+}
+
+// The item as it should be treated now that the catalog describes it this way.
+pub fn Item.revised(take self, current: Description) -> Item {
+  // What has been dropped stays where it is.
+  claim if (old self).has_drops() {
+    result.parts.size == (old @parts).size
+      and every at, was in old @parts { result.parts[at].drop == was.drop }
+  }
+
+  if not @has_drops() {
+    // What she has said still holds for the parts whose description is the same.
+    fresh = Item(@kind, current, @quantity)
+    parts = fresh.parts.map(
+      part => match @parts.first_where(was => was.described == part.described) {
+        some(was) => LoadedPart { ..part, answers: was.answers, joint: was.joint }
+        none => part
+      }
+    )
+
+    return Item { ..fresh, parts }
+  }
+
+  // It's too late to change its parts, but not to keep the rest of it out of the compactors.
+  has_new_battery = current.parts.any(part => {
+    part.mentions_battery() and not @parts.any(was => was.described == part)
+  })
+
+  if not has_new_battery { return self }
+  parts = @parts.map(part => {
+    if part.drop is none { LoadedPart { ..part, has_battery_warning: true } } else { part }
+  })
+
+  Item { ..self, parts }
 }
 
 fn Item.find_part(self, id: Str) -> Size {

@@ -61,3 +61,39 @@ test "a report has to match the description" {
   expect item.answer("base", "oil", "glass") fails e and e.status == 404
   expect item.report_joint("base", :removed) fails e and e.client_code() == "not_removable"
 }
+
+// The lamp as it was described before staff knew of its battery.
+fn lamp_without_battery() -> Item {
+  Item("lamp", Description { name: "Lamp", parts: copy samples.lamp().parts[..3] }, 1)
+}
+
+test "a corrected description keeps what she said of the parts that didn't change" {
+  var item = lamp_without_battery(), corrected = samples.lamp()
+  item.answer("base", "oil", "no")
+  for part in ["shade", "cable"] { item.report_joint(part, :removed) }
+  corrected.parts[2].contaminants = ["oil"]
+
+  revised = item.revised(corrected)
+  expect revised.parts.map(part => part.described) == corrected.parts
+  expect revised.parts.map(part => part.joint) == [:attached, :removed, :attached, :attached]
+  expect revised.parts[0].answers.get("oil") == "no"
+}
+
+test "if a battery is found in something half unloaded, the rest stays out of the compactor" {
+  var item = lamp_without_battery()
+  for part in ["shade", "cable"] { item.report_joint(part, :removed) }
+  item.drop("cable", container("cable"))
+  expect item.parts[1].fits(container("press"))
+
+  revised = item.revised(samples.lamp())
+  expect revised.whereabouts() == ["", "", "cable"]
+  expect not revised.parts[1].fits(container("press"))
+  expect revised.parts[1].fits(container("electricals"))
+}
+
+test "a description that hasn't changed changes nothing" {
+  var item = toy()
+  item.report_joint("battery", :removed)
+  if each(true, false) { item.drop("battery", container("batteries")) }
+  expect item.revised(samples.toy()) == item
+}

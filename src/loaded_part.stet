@@ -15,6 +15,7 @@ pub data LoadedPart {
   answers: Map<Text, Label> = Map(),  // A choice's id or "unsure", by the question's id.
   joint: Joint = :attached,
   drop: Drop? = none,
+  has_battery_warning: Bool = false,  // Staff have since found that the item may hold a battery.
 }
 
 // Whether it's the main part of a piece, and isn't held by another part.
@@ -51,18 +52,23 @@ pub fn LoadedPart.settles(self, question: Question, container: Container) -> Boo
   question.choices.all(choice => container.accepts(choice.makeup()))
 }
 
+pub fn LoadedPart.fits_apart_from_questions(self, container: Container) -> Bool {
+  container.accepts(@described.makeup()) and not (container.is_compactor and @has_battery_warning)
+}
+
 // Whether the container accepts this part, whatever the truth is about what she hasn't told us.
 pub fn LoadedPart.fits(self, container: Container) -> Bool {
   claim if result and container.is_compactor { not @might_have_battery() }
 
   @is_missing()
-    or (container.accepts(@described.makeup())
+    or (@fits_apart_from_questions(container)
       and @described.questions.all(question => @settles(question, container)))
 }
 
 pub fn LoadedPart.might_have_battery(self) -> Bool {
   not @is_missing()
-    and (@described.makeup().has_battery()
+    and (@has_battery_warning
+      or @described.makeup().has_battery()
       or @described.questions.any(question => match @chosen(question) {
         some(choice) => choice.makeup().has_battery()
         none => question.choices.any(choice => choice.makeup().has_battery())

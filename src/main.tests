@@ -354,6 +354,23 @@ test "if her place is taken out of the layout, she's asked where she is" with sc
   })
 }
 
+test "a battery that staff add to a description keeps an open visit from the compactor"
+    with scenarios {
+  with_server(() => {
+    (_, manager) = (open_yard(), log_in("max"))
+    expect manager.put(
+      "/catalog/duck",
+      `{"name":"Duck","parts":[{"id":"body","name":"Body","materials":["plastic"]}]}`,
+    ).status() == 204
+    trip = start_trip(sign_up("ann"), [], ["duck"])
+    expect trip.arrive("last").status() == 204
+
+    expect manager.put("/catalog/duck", samples.toy_json).status() == 204
+    expect trip.drop(1, "body", "press").text_at("error") == "not_accepted"
+    expect trip.guide().json_at("stops.0.drops.0.piece.parts") == `["body","battery"]`
+  })
+}
+
 // Each run has another order of the server's tasks.
 test "of drops that race with each other and with a closure, at most one is charged"
     with scenarios {

@@ -87,9 +87,8 @@ fn Outlook.new(part: LoadedPart, containers: [Container]) -> Outlook {
     return Outlook { own: List.filled(containers.size, true), questions: [] }
   }
 
-  makeup = part.described.makeup()
   Outlook {
-    own: containers.map(container => container.accepts(makeup)),
+    own: containers.map(container => part.fits_apart_from_questions(container)),
     questions: part.described.questions.map(question => Prospect {
       known: containers.map(container => part.settles(question, container)),
       at_best: containers.map(container => accepts_some_answer(container, question)),

@@ -1,6 +1,7 @@
 // One resident's trip to the yard. It holds only what she has told us. What she should do next is
 // worked out afresh at each request, so it's never out of date.
 import error
+import ./catalog { Description }
 import ./item { Item }
 import ./names { Label, Labels }
 import ./roads { Roads }
@@ -26,6 +27,14 @@ pub data Visit {
 pub fn Visit.position(self, layout: Layout) -> Size? {
   if @stage is :left { return layout.exit() }
   layout.find_place(@place else return 0)
+}
+
+// Follows the corrections that staff have made to the catalog since she listed her load.
+pub fn Visit.revise(edit self, look_up: fn(Str) -> Description?) {
+  if @stage is not :unloading { return }
+  for _, edit item in @items {
+    if look_up(item.kind) is some(current) { item = item.revised(current) }
+  }
 }
 
 pub fn Visit.set_tools(edit self, tools: Labels) {
