@@ -20,8 +20,8 @@ fn some_of(edit rng: Rng, labels: [Label], percent: Int) -> List<Label> {
 
 pub fn tools(edit rng: Rng) -> List<Label> { some_of(edit rng, all_tools, 70) }
 
-pub fn containers(edit rng: Rng, places: [Label] = ["gate"]) -> List<Container> {
-  List.filled_by(rng.below(5), at => {
+pub fn containers(edit rng: Rng, places: [Label] = ["gate"], most: Size = 4) -> List<Container> {
+  List.filled_by(rng.below(most + 1), at => {
     var accepted = some_of(edit rng, materials, 45)
     accepted.push_unique(one_of(edit rng, materials))
     Container {
