@@ -74,6 +74,16 @@ test "a container stays closed through a crash and a new layout, until it's reop
   })
 }
 
+test "a resident hears at once that a container has closed" with scenarios {
+  with_server(() => {
+    otto = open_yard()
+    events = sign_up("ann").stream("/yard/events")
+    expect events.next(1s).contains("changed") and events.read_for(3s).is_empty()
+    expect close(otto, "metal").status() == 204
+    expect events.next(1s).contains("changed")
+  })
+}
+
 test "an attendant only closes containers, and only until they're dismissed" with scenarios {
   with_server(() => {
     otto = open_yard()
@@ -445,7 +455,7 @@ fn set_up_customer(name: Str) -> Customer {
 
 test "each route keeps residents apart" with scenarios {
   set_time_limit(5m)
-  access_test.run(with_server, set_up_customer, [:shared("GET /yard"), :shared("GET /catalog/*")])
+  access_test.run(with_server, set_up_customer, [:shared("GET /yard/*"), :shared("GET /catalog/*")])
 }
 
 // This sends thousands of generated requests, and fails if one breaks a rule in state.stet, causes

@@ -89,8 +89,9 @@ pub fn Layout.place_of(self, container: Container) -> Size {
   @find_place(container.place) else panic("a container stands at a place")
 }
 
-// `closed` has the ids of the containers that an attendant has closed.
-pub data Yard { layout: Layout, closed: List<Label> = [] }
+// `closed` has the ids of the containers that an attendant has closed. `revision` rises with each
+// change, so that a listener notices even one that has been undone.
+pub data Yard { layout: Layout, closed: List<Label> = [], revision: Int = 0 }
 
 pub fn Yard.open_containers(self) -> List<Container> {
   claim every container: Container {
@@ -104,6 +105,7 @@ pub fn Yard.open_containers(self) -> List<Container> {
 pub fn Yard.rearrange(edit self, layout: Layout) {
   @closed.retain(id => layout.container(id) is not none)
   @layout = layout
+  @revision += 1
 }
 
 pub fn Yard.set_open(edit self, id: Label, is_open: Bool) {
@@ -111,4 +113,5 @@ pub fn Yard.set_open(edit self, id: Label, is_open: Bool) {
 
   _ = error.found(@layout.container(id))
   if is_open { @closed.retain(other => other != id) } else { @closed.push_unique(id) }
+  @revision += 1
 }

@@ -2,14 +2,16 @@
 import error
 import json { Json }
 import server/http { Anyone, Request, Response }
+import server/updates
 import server/verbs { Verbs }
-import ./access { Attendant, Manager }
+import ./access { Attendant, Manager, Resident }
 import ./names { Label }
 import ./state { database, the_yard }
 import ./yard { Layout, Yard }
 
 pub fn add_routes(edit router: http.Router<Text>) {
   router.read("GET /yard", show)
+  router.stream("GET /yard/events", watch)
   router.write("PUT /yard", describe)
   router.write("PUT /yard/containers/:id", set_status)
 }
@@ -19,6 +21,13 @@ data YardResponse is Json { layout: Layout, closed: List<Label> }
 fn show(_: Anyone) -> YardResponse {
   yard = error.found(database.state().yards.get(the_yard))
   YardResponse { layout: yard.layout, closed: yard.closed }
+}
+
+// A resident's app listens to this, and reads her visit again at each event.
+fn watch(resident: Resident, edit out: http.Stream, request: Request) {
+  updates.notify_on_change(request, resident.id, edit out, () => {
+    some(database.state().yards.read(the_yard, yard => yard.revision))
+  })
 }
 
 fn describe(manager: Manager, request: Request, layout: Layout) -> Response {
