@@ -52,9 +52,25 @@ pub fn Part.mentions_battery(self) -> Bool {
 
 pub fn Question.asks_if_present(self) -> Bool { @choices.any(choice => choice.is_missing) }
 
+// Each label is compared with every container's at each request, so this bounds a guide's time.
+const max_labels = 500
+
+fn Part.label_count(self) -> Int {
+  in_choices = @questions.sum(question => {
+    question.choices.sum(choice => choice.materials.size + choice.contaminants.size)
+  })
+
+  @materials.size + @contaminants.size + in_choices
+}
+
 // Fails with a 400 that names the first mistake.
 pub fn Description.validate(self) {
   check_distinct(@parts.map(part => part.id), "parts")
+  check_field(
+    @parts.sum(part => part.label_count()) <= max_labels,
+    "parts",
+    "can list at most {max_labels} materials and contaminants in all",
+  )
   for at, part in @parts {
     field = "parts[{at}]"
     if at == 0 {

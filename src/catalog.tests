@@ -46,3 +46,15 @@ test "a question's mistakes are named" {
   expect refused_field(parts => parts[3].questions[0].choices[1].materials = ["battery"])
     == "{choices}[1]"
 }
+
+test "a description lists at most 500 materials and contaminants" {
+  extra = each(0, 1)
+  expect refused_field(parts => {
+    // The lamp has 6 of its own.
+    for number in 0..19 {
+      parts.push(Part { ..parts[2], id: "wire-{number}", materials: List.filled(26, "cable") })
+    }
+
+    parts[0].contaminants = List.filled(extra, "rust")
+  }) == if extra == 0 { "" } else { "parts" }
+}
