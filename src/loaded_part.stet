@@ -28,6 +28,15 @@ pub fn LoadedPart.chosen(self, question: Question) -> read Choice? {
 }
 
 pub fn LoadedPart.is_missing(self) -> Bool {
+  // Only her own word makes a part missing.
+  claim if result {
+    any question in @described.questions {
+      any choice in question.choices {
+        choice.is_missing and @answers.get(question.id) == choice.id
+      }
+    }
+  }
+
   @described.questions.any(question => @chosen(question)?.is_missing == true)
 }
 
@@ -59,6 +68,17 @@ pub fn LoadedPart.fits_apart_from_questions(self, container: Container) -> Bool 
 // Whether the container accepts this part, whatever the truth is about what she hasn't told us.
 pub fn LoadedPart.fits(self, container: Container) -> Bool {
   claim if result and container.is_compactor { not @might_have_battery() }
+
+  // Nothing is assumed in her favor: a choice is ruled out only by her picking another.
+  claim if result and not @is_missing() {
+    container.accepts(@described.makeup()) and every question in @described.questions {
+      every choice in question.choices {
+        container.accepts(choice.makeup()) or any other in question.choices {
+          other != choice and @answers.get(question.id) == other.id
+        }
+      }
+    }
+  }
 
   @is_missing()
     or (@fits_apart_from_questions(container)

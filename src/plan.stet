@@ -33,8 +33,18 @@ spec fn is_safe(item: Item, placed: [Piece], yard: Yard) -> Bool {
   }
 }
 
+spec fn can_make(item: Item, suggested: [Size], tools: [Label]) -> Bool {
+  every at in suggested { at < item.parts.size and item.parts[at].can_remove(tools) }
+}
+
+spec fn is_in_load(visit: Visit, number: Int, item: Item) -> Bool {
+  visit.items.get(number) is some(listed) and identical(listed, item)
+}
+
 pub fn Plan.new(visit: Visit, yard: Yard) -> Plan {
-  claim result.items.size == visit.items.size
+  // It has each of her items once.
+  claim result.items.map(each => each.number) == visit.items.keys()
+  claim every each in result.items { is_in_load(visit, each.number, each.item) }
 
   // Every part is in exactly one piece.
   claim every each in result.items {
@@ -43,18 +53,22 @@ pub fn Plan.new(visit: Visit, yard: Yard) -> Plan {
 
   claim every each in result.items { is_safe(each.item, each.pieces, yard) }
 
-  claim every each in result.items {
-    every at in each.separations {
-      at < each.item.parts.size and each.item.parts[at].can_remove(visit.tools)
-    }
-  }
+  claim every each in result.items { can_make(each.item, each.separations, visit.tools) }
 
   layout = yard.layout
   open = if visit.stage is :unloading { yard.open_containers() } else { [] }
 
   // What comes apart doesn't depend on the route, since every container can be reached.
   var drafts = List<Draft>(), needs = List<List<Size>>()
-  for number, item in visit.items {
+  numbers = visit.items.keys()
+  for done, number in numbers {
+    invariant drafts.map(draft => draft.number) == numbers[..done]
+    invariant every draft in drafts { is_in_load(visit, draft.number, draft.item) }
+    invariant every draft in drafts {
+      can_make(draft.item, draft.solution.separations, visit.tools)
+    }
+
+    item = visit.items.get(number) else panic("it's one of the keys")
     solution = separations.solve(item, visit.tools, open, separations.known_fits(item, open))
     for options in pieces.options(item, solution.separations, open) {
       needs.push(options.map(container => layout.place_of(container)))
@@ -68,7 +82,10 @@ pub fn Plan.new(visit: Visit, yard: Yard) -> Plan {
   way = route.plan(layout, visit.position(layout) else 0, needs)
   stops: List<Text> = way.stops.map(leg => layout.places[leg.to].id)
   var items = List<ItemPlan>()
-  for Draft { number, item, solution } in drafts {
+  for done, Draft { number, item, solution } in drafts {
+    invariant items.map(each => each.number) == numbers[..done]
+    invariant every each in items { is_in_load(visit, each.number, each.item) }
+    invariant every each in items { can_make(each.item, each.separations, visit.tools) }
     invariant every each in items { is_safe(each.item, each.pieces, yard) }
 
     placed = pieces.place(item, solution.separations, open, stops)
