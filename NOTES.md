@@ -20,3 +20,27 @@
 5. I'm asked only what can change how my load is disposed of, and told to take apart only what my
    tools allow.
 6. Only I can see or change my visit, and only staff can change the yard and its catalog.
+
+## Other rules
+- A plan recycles as well as it can (sorted, then mixed, then waste, then home), then costs her
+  least, and then takes the fewest separations. So she may be sent to a container that has a fee,
+  or round another lap, when a worse one is free or nearer.
+- Among equally good containers, the route takes the fewest laps and then the fewest meters. With
+  more than 8 useful places it's a good route, but may not be the best.
+- A question that didn't matter may be asked later, after another answer or a closure.
+- She may drop a piece in any open container at her place that accepts it, even off the plan.
+- She may correct an answer or a separation until that piece, or the one it came off, is dropped.
+  An item can't be taken out of the load once some of it is dropped.
+- Items with a quantity are identical, and are answered for and dropped together.
+- Directions start from the place that she last reported. She may report any place, and one that's
+  behind her counts as another lap.
+- She confirms a number of laps once. She's asked again only if the route comes to take more.
+- A new layout leaves closed containers closed. If it removes her place, she's asked where she is.
+- An open visit follows a corrected description, and forgets what she said of the parts that changed.
+  An item that's partly dropped keeps its old parts, but if a part that mentions a battery was added
+  or changed, the rest of it stays out of compactors. An item that's withdrawn from the catalog stays
+  in the loads that have it.
+- Limits: a yard has 60 places, 200 lanes and 100 containers. A description has 24 parts, 6 questions
+  for each part, 10 choices for each question and 500 materials and contaminants in all. A list of
+  labels has 32. A load has 50 items, each up to 1,000 times. A resident keeps 100 visits, until she
+  deletes them. A request's body has 64 KiB.
