@@ -95,6 +95,15 @@ test "an attendant only closes containers, and only until they're dismissed" wit
   })
 }
 
+test "a manager can appoint another" with scenarios {
+  with_server(() => {
+    mia = sign_up("mia")
+    expect appoint("mia", "manager").status() == 204
+    describe_samples(mia)
+    expect appoint("mia", "resident").status() == 403
+  })
+}
+
 test "staff who act at the same time don't undo each other's work" with scenarios {
   with_server(() => {
     (otto, manager) = (open_yard(), log_in("max"))

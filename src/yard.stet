@@ -49,6 +49,8 @@ fn Layout.validate_lanes(self) {
 
   // Wherever a resident is when a container closes, she has to be able to reach another.
   roads = @roads()
+
+  // allow(slow-guard): the list of starts that it checks has one entry.
   (from_entrance, to_entrance) = (roads.reached([0]), roads.reversed().reached([0]))
   for at in 0..@places.size {
     check_field(from_entrance[at], "places[{at}]", "can't be reached from the entrance")
