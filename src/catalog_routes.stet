@@ -38,15 +38,14 @@ fn show(_: Anyone, id: Label) -> Description { error.found(database.state().cata
 fn describe(manager: Manager, request: Request, id: Label, description: Description) -> Response {
   description.validate()
   database.write(request, manager, (state, _) => {
-    state.catalog.put(id, description)
+    state.describe(id, description)
     http.empty(204)
   })
 }
 
 fn withdraw(manager: Manager, request: Request, id: Label) -> Response {
   database.write(request, manager, (state, _) => {
-    if not state.catalog.has(id) { fail error.not_found() }
-    state.catalog.remove(id)
+    state.withdraw(id)
     http.empty(204)
   })
 }

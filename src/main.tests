@@ -390,6 +390,46 @@ test "a battery that staff add to a description keeps an open visit from the com
   })
 }
 
+fn describe_teddy(manager: TestClient, has_battery: Bool) {
+  expect manager.put("/catalog/teddy", json.encode(samples.teddy(has_battery))).status() == 204
+}
+
+// She stands at the press with a teddy that it would take. Its bell is off, and may be dropped.
+fn bring_teddy(manager: TestClient, is_half_unloaded: Bool) -> Trip {
+  describe_samples(manager)
+  describe_teddy(manager, has_battery: false)
+  trip = start_trip(sign_up("ann"), [], ["teddy"])
+  expect trip.report(1, "bell", "removed").status() == 204
+  if is_half_unloaded {
+    expect trip.arrive("first").status() == 204 and trip.drop(1, "bell", "metal").status() == 204
+  }
+
+  expect trip.arrive("last").status() == 204
+  expect column(trip.guide(), "stops.0.drops", "container.id") == ["press"]
+  trip
+}
+
+fn Trip.expect_teddy_goes_home(self) {
+  expect column(@guide(), "take_home", "piece.part") == ["body"]
+  expect @drop(1, "body", "press").text_at("error") == "not_accepted"
+}
+
+test "a battery that staff have found isn't forgotten when they withdraw the item" with scenarios {
+  is_half_unloaded = each(false, true)
+  with_server(() => {
+    manager = log_in("max")
+    trip = bring_teddy(manager, is_half_unloaded)
+    describe_teddy(manager, has_battery: true)
+    trip.expect_teddy_goes_home()
+
+    expect manager.delete("/catalog/teddy").status() == 204
+    power_loss()
+    start([])
+    trip.expect_teddy_goes_home()
+    expect trip.add("teddy").status() == 404
+  })
+}
+
 // Each run has another order of the server's tasks.
 test "of drops that race with each other and with a closure, at most one is charged"
     with scenarios {

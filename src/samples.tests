@@ -21,6 +21,18 @@ pub const toy_json: Str = embed "../examples/toy.json"
 pub fn lamp() -> Description { description(lamp_json) }
 pub fn toy() -> Description { description(toy_json) }
 
+// Its body may go in the press, unless there's a battery sewn into it.
+pub fn teddy(has_battery: Bool) -> Description {
+  parts = [
+    `{"id":"body","name":"Body","materials":["textile"]}`,
+    `{"id":"bell","name":"Bell","materials":["metal"],"attached_to":"body","removal":{"how":"Cut"}}`,
+    `{"id":"cell","name":"Cell","materials":["battery"],"attached_to":"body"}`,
+  ]
+
+  listed = parts.first_items(if has_battery { 3 } else { 2 }).join(",")
+  description("\{\"name\":\"Teddy\",\"parts\":[{listed}]}")
+}
+
 pub fn description(text: Str) -> Description {
   json.try_decode<Description>(text) else panic("it's a description")
 }

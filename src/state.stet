@@ -16,6 +16,9 @@ pub type State {
   pub yards: store.Table<Text, Yard> = store.Table(),
   pub catalog: store.Table<Text, Description> = store.Table(),
   pub visits: store.Table<(Text, Text), Private<Visit>> = store.Table(),  // by resident and id
+
+  // The last description of each kind that's no longer in the catalog, for the loads that have one.
+  withdrawn: store.Table<Text, Description> = store.Table(),
 }
 
 pub State is store.Tables
@@ -27,10 +30,32 @@ pub fn State.yard(self) -> Yard {
     else fail error.conflict("the yard hasn't been described yet", code: "no_yard")
 }
 
+// What staff last said of a kind of item, even if they have since withdrawn it.
+pub fn State.latest_description(self, kind: Str) -> Description? {
+  @catalog.get(kind) else @withdrawn.get(kind)
+}
+
+pub fn State.describe(edit self, kind: Str, description: Description) {
+  @withdrawn.remove(kind)
+  @catalog.put(kind, description)
+}
+
+pub fn State.withdraw(edit self, kind: Str) {
+  @withdrawn.put(kind, error.found(@catalog.get(kind)))
+  @catalog.remove(kind)
+}
+
 // Deletes a removed member's visits. The library calls it as that member.
 pub fn State.remove_member(edit self, edit tx: Tx, _member_id: Str) {
-  State { yards: _, catalog: _, visits: _ } = self  // A new table won't compile until it's here.
+  // A new table won't compile until it's here.
+  State { yards: _, catalog: _, visits: _, withdrawn: _ } = self
   _ = @visits.remove_range(:under(tx.user_id))
+}
+
+// Whether a kind's description has either been kept, or replaced by one that's in the catalog.
+fn State.remembers(self, before: State, kind: Str) -> Bool {
+  was = before.latest_description(kind) else return true
+  @catalog.has(kind) or @latest_description(kind) == was
 }
 
 pub State is saved_state.Stored {
@@ -38,7 +63,8 @@ pub State is saved_state.Stored {
 
   // This runs after every change, whichever route made it. If a rule is broken, nothing is saved.
   fn rules(before: State, after: State, edit tx: Tx) {
-    State { yards, catalog, visits } = after  // A new table won't compile until it's listed here.
+    // A new table won't compile until it's listed here.
+    State { yards, catalog, visits, withdrawn } = after
 
     is_manager = tx.role >= access.manager_role
     tx.guard_rule(
@@ -46,10 +72,15 @@ pub State is saved_state.Stored {
       is_manager or yards.all_changes(before.yards, (_, was, now) => was?.layout == now?.layout),
     )
 
-    tx.guard_rule(
-      "only a manager changes the catalog",
-      is_manager or catalog.all_changes(before.catalog, (_, was, now) => was == now),
-    )
+    is_same_catalog = catalog.all_changes(before.catalog, (_, was, now) => was == now)
+      and withdrawn.all_changes(before.withdrawn, (_, was, now) => was == now)
+    tx.guard_rule("only a manager changes the catalog", is_manager or is_same_catalog)
+
+    // A visit only catches up when it's read, so the catalog has to remember for it.
+    remembers = catalog.all_changes(before.catalog, (kind, _, _) => after.remembers(before, kind))
+      and withdrawn.all_changes(before.withdrawn, (kind, _, _) => after.remembers(before, kind))
+    kept_findings = tx.keeps_rule("what staff have found isn't forgotten", remembers)
+    proved require kept_findings
 
     is_attendant = tx.role >= access.attendant_role
     tx.guard_rule(

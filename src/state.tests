@@ -2,11 +2,14 @@
 // would notice if a rule were weakened or removed.
 import ./samples
 
-// Returns whether the rules let a member make this edit to a State that has the sample yard and
-// a visit of Ann's.
+// Returns whether the rules let a member make this edit to a State that has the sample yard, a
+// teddy, a withdrawn toy and a visit of Ann's.
 fn is_allowed(user_id: Str, role: Int, make_edit: fn(edit State)) -> Bool {
   var before = State {}
   before.yards.put(the_yard, Yard { layout: samples.layout() })
+  before.describe("teddy", samples.teddy(has_battery: false))
+  before.describe("toy", samples.toy())
+  before.withdraw("toy")
   add_visit(edit before, "ann", 0)
   var after = copy before, tx = saved_state.fake_tx(user_id, Moment.epoch(), role)
   make_edit(edit after)
@@ -36,6 +39,15 @@ test "only staff close and reopen containers" {
 test "only a manager changes the catalog" {
   expect is_allowed("max", 2, state => state.catalog.put("lamp", samples.lamp()))
   expect not is_allowed("ann", each(0, 1), state => state.catalog.put("lamp", samples.lamp()))
+  expect not is_allowed("ann", each(0, 1), state => state.withdrawn.put("lamp", samples.lamp()))
+}
+
+test "a description is only ever replaced by another" {
+  expect is_allowed("max", 2, state => state.withdraw("teddy"))
+  expect is_allowed("max", 2, state => state.describe("toy", samples.teddy(has_battery: false)))
+  expect not is_allowed("max", 2, state => state.catalog.remove("teddy"))
+  expect not is_allowed("max", 2, state => state.withdrawn.remove("toy"))
+  expect not is_allowed("max", 2, state => state.withdrawn.put("toy", samples.lamp()))
 }
 
 fn add_visit(edit state: State, owner: Str, number: Int) {
