@@ -50,7 +50,7 @@ pub fn Viewer.key(self, id: Str) -> (Text, Text) { (@reader.owner, id) }
 pub fn visit(state: State, viewer: Viewer, id: Str) -> Visit {
   stored = error.found(state.visits.get(viewer.key(id)))
   var found: Visit = error.found(stored.read(viewer.reader))
-  found.revise(kind => state.latest_description(kind))
+  found.revise(kind => state.findings(kind))
   found
 }
 

@@ -50,6 +50,15 @@ pub fn Part.mentions_battery(self) -> Bool {
     or @questions.any(question => question.choices.any(choice => choice.makeup().has_battery()))
 }
 
+// Whether a part that mentions a battery has been added or changed since the `earlier` parts.
+pub fn Description.has_new_battery(self, earlier: [Part]) -> Bool {
+  @parts.any(part => part.mentions_battery() and not earlier.has(part))
+}
+
+// What staff know of a kind of item. `battery_alerts` counts the corrections that have had a new
+// battery, including those that were later replaced.
+pub data Findings { description: Description, battery_alerts: Int = 0 }
+
 pub fn Question.asks_if_present(self) -> Bool { @choices.any(choice => choice.is_missing) }
 
 // Each label is compared with every container's at each request, so this bounds a guide's time.

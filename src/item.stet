@@ -2,7 +2,7 @@
 // of its pieces she has dropped.
 import error
 import server/store
-import ./catalog { Description }
+import ./catalog { Description, Findings }
 import ./containers { Container }
 import ./loaded_part { Drop, Joint, LoadedPart }
 import ./names { Label, Wording }
@@ -17,6 +17,7 @@ pub type Item {
   pub readonly name: Wording,
   pub readonly quantity: Quantity,
   pub readonly parts: List<LoadedPart>,
+  pub readonly battery_alerts: Int = 0,  // The catalog's count when the parts were last revised.
 }
   claim every at, part in @parts {
     if part.holder is some(holder) { holder < at }
@@ -56,8 +57,8 @@ pub fn Item.new(kind: Label, description: Description, quantity: Quantity) -> It
   Item { kind, name: description.name, quantity, parts }
 }
 
-// The item as it should be treated now that the catalog describes it this way.
-pub fn Item.revised(take self, current: Description) -> Item {
+// The item as it should be treated now that staff have found this.
+pub fn Item.revised(take self, found: Findings) -> Item {
   // What has been dropped stays where it is.
   claim if (old self).has_drops() {
     result.parts.size == (old @parts).size
@@ -66,7 +67,7 @@ pub fn Item.revised(take self, current: Description) -> Item {
 
   if not @has_drops() {
     // What she has said still holds for the parts whose description is the same.
-    fresh = Item(@kind, current, @quantity)
+    fresh = Item(@kind, found.description, @quantity)
     parts = fresh.parts.map(
       part => match @parts.first_where(was => was.described == part.described) {
         some(was) => LoadedPart { ..part, answers: was.answers, joint: was.joint }
@@ -74,14 +75,12 @@ pub fn Item.revised(take self, current: Description) -> Item {
       }
     )
 
-    return Item { ..fresh, parts }
+    return Item { ..fresh, parts, battery_alerts: found.battery_alerts }
   }
 
   // It's too late to change its parts, but not to keep the rest of it out of the compactors.
-  has_new_battery = current.parts.any(part => {
-    part.mentions_battery() and not @parts.any(was => was.described == part)
-  })
-
+  has_new_battery = found.battery_alerts > @battery_alerts
+    or found.description.has_new_battery(@parts.map(part => part.described))
   if not has_new_battery { return self }
   parts = @parts.map(part => {
     if part.drop is none { LoadedPart { ..part, has_battery_warning: true } } else { part }

@@ -63,9 +63,11 @@ test "a report has to match the description" {
 }
 
 // The lamp as it was described before staff knew of its battery.
-fn lamp_without_battery() -> Item {
-  Item("lamp", Description { name: "Lamp", parts: copy samples.lamp().parts[..3] }, 1)
+fn batteryless_lamp() -> Description {
+  Description { name: "Lamp", parts: copy samples.lamp().parts[..3] }
 }
+
+fn lamp_without_battery() -> Item { Item("lamp", batteryless_lamp(), 1) }
 
 test "a corrected description keeps what she said of the parts that didn't change" {
   var item = lamp_without_battery(), corrected = samples.lamp()
@@ -73,7 +75,7 @@ test "a corrected description keeps what she said of the parts that didn't chang
   for part in ["shade", "cable"] { item.report_joint(part, :removed) }
   corrected.parts[2].contaminants = ["oil"]
 
-  revised = item.revised(corrected)
+  revised = item.revised(Findings { description: corrected })
   expect revised.parts.map(part => part.described) == corrected.parts
   expect revised.parts.map(part => part.joint) == [:attached, :removed, :attached, :attached]
   expect revised.parts[0].answers.get("oil") == "no"
@@ -85,7 +87,12 @@ test "if a battery is found in something half unloaded, the rest stays out of th
   item.drop("cable", container("cable"))
   expect item.parts[1].fits(container("press"))
 
-  revised = item.revised(samples.lamp())
+  revised = item.revised(
+    each(
+      Findings { description: samples.lamp() },
+      Findings { description: batteryless_lamp(), battery_alerts: 1 },
+    )
+  )
   expect revised.whereabouts() == ["", "", "cable"]
   expect not revised.parts[1].fits(container("press"))
   expect revised.parts[1].fits(container("electricals"))
@@ -95,5 +102,5 @@ test "a description that hasn't changed changes nothing" {
   var item = toy()
   item.report_joint("battery", :removed)
   if each(true, false) { item.drop("battery", container("batteries")) }
-  expect item.revised(samples.toy()) == item
+  expect item.revised(Findings { description: samples.toy() }) == item
 }

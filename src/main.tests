@@ -430,6 +430,32 @@ test "a battery that staff have found isn't forgotten when they withdraw the ite
   })
 }
 
+test "a half-unloaded item keeps its warning, even if the battery is then struck out"
+    with scenarios {
+  withdraws_first = each(false, true)
+  with_server(() => {
+    manager = log_in("max")
+    trip = bring_teddy(manager, is_half_unloaded: true)
+    describe_teddy(manager, has_battery: true)
+    if withdraws_first { expect manager.delete("/catalog/teddy").status() == 204 }
+    describe_teddy(manager, has_battery: false)
+    trip.expect_teddy_goes_home()
+  })
+}
+
+test "a battery that was struck out before she began to unload doesn't stop her" with scenarios {
+  with_server(() => {
+    manager = log_in("max")
+    trip = bring_teddy(manager, is_half_unloaded: false)
+    for has_battery in [true, false] { describe_teddy(manager, has_battery) }
+    expect trip.arrive("first").status() == 204 and trip.drop(1, "bell", "metal").status() == 204
+
+    // Nor does saving the same description again.
+    describe_teddy(manager, has_battery: false)
+    expect trip.arrive("last").status() == 204 and trip.drop(1, "body", "press").status() == 204
+  })
+}
+
 // Each run has another order of the server's tasks.
 test "of drops that race with each other and with a closure, at most one is charged"
     with scenarios {

@@ -5,7 +5,7 @@ import server/private_rows { Private }
 import server/saved_state { Tx }
 import server/store
 import ./access
-import ./catalog { Description }
+import ./catalog { Description, Findings }
 import ./visit { Visit }
 import ./yard { Yard }
 
@@ -19,6 +19,7 @@ pub type State {
 
   // The last description of each kind that's no longer in the catalog, for the loads that have one.
   withdrawn: store.Table<Text, Description> = store.Table(),
+  battery_alerts: store.Table<Text, Int> = store.Table(),  // by kind
 }
 
 pub State is store.Tables
@@ -30,12 +31,19 @@ pub fn State.yard(self) -> Yard {
     else fail error.conflict("the yard hasn't been described yet", code: "no_yard")
 }
 
-// What staff last said of a kind of item, even if they have since withdrawn it.
-pub fn State.latest_description(self, kind: Str) -> Description? {
-  @catalog.get(kind) else @withdrawn.get(kind)
+// What staff know of a kind of item, even if they have since withdrawn it.
+pub fn State.findings(self, kind: Str) -> Findings? {
+  Findings {
+    description: try (@catalog.get(kind) else @withdrawn.get(kind)),
+    battery_alerts: @battery_alerts.get(kind) else 0,
+  }
 }
 
 pub fn State.describe(edit self, kind: Str, description: Description) {
+  if @findings(kind) is some(was) and description.has_new_battery(was.description.parts) {
+    @battery_alerts.put(kind, was.battery_alerts + 1)
+  }
+
   @withdrawn.remove(kind)
   @catalog.put(kind, description)
 }
@@ -48,14 +56,19 @@ pub fn State.withdraw(edit self, kind: Str) {
 // Deletes a removed member's visits. The library calls it as that member.
 pub fn State.remove_member(edit self, edit tx: Tx, _member_id: Str) {
   // A new table won't compile until it's here.
-  State { yards: _, catalog: _, visits: _, withdrawn: _ } = self
+  State { yards: _, catalog: _, visits: _, withdrawn: _, battery_alerts: _ } = self
   _ = @visits.remove_range(:under(tx.user_id))
 }
 
-// Whether a kind's description has either been kept, or replaced by one that's in the catalog.
+// Whether a kind's description has either been kept, or replaced by one that's in the catalog, and
+// its alerts count any new battery.
 fn State.remembers(self, before: State, kind: Str) -> Bool {
-  was = before.latest_description(kind) else return true
-  @catalog.has(kind) or @latest_description(kind) == was
+  was = before.findings(kind) else return true
+  now = @findings(kind) else return false
+  has_new_battery = now.description.has_new_battery(was.description.parts)
+  (@catalog.has(kind) or now.description == was.description)
+    and now.battery_alerts >= was.battery_alerts
+    and (now.battery_alerts > was.battery_alerts or not has_new_battery)
 }
 
 pub State is saved_state.Stored {
@@ -64,7 +77,7 @@ pub State is saved_state.Stored {
   // This runs after every change, whichever route made it. If a rule is broken, nothing is saved.
   fn rules(before: State, after: State, edit tx: Tx) {
     // A new table won't compile until it's listed here.
-    State { yards, catalog, visits, withdrawn } = after
+    State { yards, catalog, visits, withdrawn, battery_alerts } = after
 
     is_manager = tx.role >= access.manager_role
     tx.guard_rule(
@@ -74,11 +87,16 @@ pub State is saved_state.Stored {
 
     is_same_catalog = catalog.all_changes(before.catalog, (_, was, now) => was == now)
       and withdrawn.all_changes(before.withdrawn, (_, was, now) => was == now)
+      and battery_alerts.all_changes(before.battery_alerts, (_, was, now) => was == now)
     tx.guard_rule("only a manager changes the catalog", is_manager or is_same_catalog)
 
     // A visit only catches up when it's read, so the catalog has to remember for it.
     remembers = catalog.all_changes(before.catalog, (kind, _, _) => after.remembers(before, kind))
       and withdrawn.all_changes(before.withdrawn, (kind, _, _) => after.remembers(before, kind))
+      and battery_alerts.all_changes(
+        before.battery_alerts,
+        (kind, _, _) => after.remembers(before, kind),
+      )
     kept_findings = tx.keeps_rule("what staff have found isn't forgotten", remembers)
     proved require kept_findings
 

@@ -50,6 +50,16 @@ test "a description is only ever replaced by another" {
   expect not is_allowed("max", 2, state => state.withdrawn.put("toy", samples.lamp()))
 }
 
+test "each new battery is counted, for good" {
+  expect is_allowed("max", 2, state => state.describe("teddy", samples.teddy(has_battery: true)))
+  expect not is_allowed("max", 2, state => {
+    state.catalog.put("teddy", samples.teddy(has_battery: true))
+  })
+
+  expect not is_allowed("max", 2, state => state.battery_alerts.put("toy", -1))
+  expect not is_allowed("ann", each(0, 1), state => state.battery_alerts.put("toy", 1))
+}
+
 fn add_visit(edit state: State, owner: Str, number: Int) {
   state.visits.put((owner, "{number}"), Private(owner, Visit {
     started_at: Moment.epoch(),

@@ -1,7 +1,7 @@
 // One resident's trip to the yard. It holds only what she has told us. What she should do next is
 // worked out afresh at each request, so it's never out of date.
 import error
-import ./catalog { Description }
+import ./catalog { Findings }
 import ./item { Item }
 import ./names { Label, Labels }
 import ./roads { Roads }
@@ -30,10 +30,10 @@ pub fn Visit.position(self, layout: Layout) -> Size? {
 }
 
 // Follows the corrections that staff have made to the catalog since she listed her load.
-pub fn Visit.revise(edit self, look_up: fn(Str) -> Description?) {
+pub fn Visit.revise(edit self, look_up: fn(Str) -> Findings?) {
   if @stage is not :unloading { return }
   for _, edit item in @items {
-    if look_up(item.kind) is some(current) { item = item.revised(current) }
+    if look_up(item.kind) is some(found) { item = item.revised(found) }
   }
 }
 
