@@ -40,6 +40,7 @@
   An item that's partly dropped keeps its old parts, but if a part that mentions a battery was added
   or changed, the rest of it stays out of compactors, even if staff then undo that. An item that's
   withdrawn from the catalog stays in the loads that have it, which follow its last description.
+- While she says that an item has a battery, it doesn't follow a correction that mentions none.
 - A manager can appoint another manager, but can't demote one.
 - Limits: a yard has 60 places, 200 lanes and 100 containers. A description has 24 parts, 6 questions
   for each part, 10 choices for each question and 500 materials and contaminants in all. A list of

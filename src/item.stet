@@ -66,6 +66,12 @@ pub fn Item.revised(take self, found: Findings) -> Item {
   }
 
   if not @has_drops() {
+    // She has this one in her hands, so staff can't talk her out of its battery.
+    if @parts.any(part => part.has_reported_battery())
+        and not found.description.parts.any(part => part.mentions_battery()) {
+      return Item { ..self, battery_alerts: found.battery_alerts }
+    }
+
     // What she has said still holds for the parts whose description is the same.
     fresh = Item(@kind, found.description, @quantity)
     parts = fresh.parts.map(

@@ -104,3 +104,34 @@ test "a description that hasn't changed changes nothing" {
   if each(true, false) { item.drop("battery", container("batteries")) }
   expect item.revised(Findings { description: samples.toy() }) == item
 }
+
+test "a battery that she has seen isn't lost when staff strike it from the description" {
+  var item = Item("lamp", samples.lamp(), 1)
+  corrected = Findings { description: batteryless_lamp() }
+  expect item.revised(corrected).parts.size == 3
+
+  if each(true, false) {
+    item.answer("battery", "present", "yes")
+  } else {
+    item.report_joint("battery", each(:removed, :stuck))
+  }
+
+  expect item.revised(corrected) == item
+}
+
+test "once she takes back her word of a battery, the item follows the catalog again" {
+  var item = Item("lamp", samples.lamp(), 1)
+  item.answer("battery", "present", "yes")
+  item.answer("battery", "present", each("no", "unsure"))
+  expect item.revised(Findings { description: batteryless_lamp() }).parts.size == 3
+}
+
+test "an answer that names a battery is her word of one too" {
+  var described = samples.lamp()
+  described.parts = copy described.parts[..3]
+  described.parts[0].questions[0].choices[0].contaminants = ["battery_acid"]
+  var item = Item("lamp", described, 1)
+  answer: Label = each("yes", "no")
+  item.answer("base", "oil", answer)
+  expect (item.revised(Findings { description: batteryless_lamp() }) == item) == (answer == "yes")
+}

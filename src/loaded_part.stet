@@ -94,3 +94,13 @@ pub fn LoadedPart.might_have_battery(self) -> Bool {
         none => question.choices.any(choice => choice.makeup().has_battery())
       }))
 }
+
+// Whether she has told us of a battery in this part, by an answer or by trying to take it off.
+pub fn LoadedPart.has_reported_battery(self) -> Bool {
+  is_battery = @described.makeup().has_battery()
+  not @is_missing()
+    and ((is_battery and @joint is not :attached) or @described.questions.any(question => {
+      choice = @chosen(question) else return false
+      choice.makeup().has_battery() or (is_battery and question.asks_if_present())
+    }))
+}
