@@ -4,6 +4,7 @@ import server/http
 import server/private_rows { Private, Reader }
 import server/saved_state { Tx }
 import server/verbs
+import ./drop_rules
 import ./state { State }
 import ./visit { Visit }
 
@@ -45,11 +46,19 @@ pub fn writer_for(tx: Tx) -> Viewer {
 // The key of one of the viewer's visits.
 pub fn Viewer.key(self, id: Str) -> (Text, Text) { (@reader.owner, id) }
 
-// Someone else's visit gets 404, as if it didn't exist. Both the guide and the check of a drop get
-// their visit here, so both see the catalog's latest corrections.
-pub fn visit(state: State, viewer: Viewer, id: Str) -> Visit {
+// The visit exactly as it's stored, or none if it's someone else's.
+pub fn Viewer.stored_visit(self, stored: Private<Visit>) -> read Visit? { stored.read(@reader) }
+
+// Someone else's visit gets 404, as if it didn't exist.
+fn saved_visit(state: State, viewer: Viewer, id: Str) -> Visit {
   stored = error.found(state.visits.get(viewer.key(id)))
-  var found: Visit = error.found(stored.read(viewer.reader))
+  error.found(stored.read(viewer.reader))
+}
+
+// Both the guide and the check of a drop get their visit here, so both see the catalog's latest
+// corrections.
+pub fn visit(state: State, viewer: Viewer, id: Str) -> Visit {
+  var found = saved_visit(state, viewer, id)
   found.revise(kind => state.findings(kind))
   found
 }
@@ -74,7 +83,9 @@ pub fn edit_visit<T: Owned>(
 ) -> T {
   viewer = writer_for(tx)
   var edited = visit(state, viewer, id)
+  spec revised = edited
   outcome = change(edit edited)
+  proof drop_rules.keeps_drops_twice(saved_visit(state, viewer, id), revised, edited)
   state.visits.put(viewer.key(id), Private(tx.user_id, edited))
   outcome
 }

@@ -32,7 +32,7 @@ fn World.new(edit rng: Rng) -> World {
   var layout = random_samples.roads(edit rng)
   places = layout.places.map(place => place.id)
   layout.containers = random_samples.containers(edit rng, places, most: 8)
-  var visit = Visit { started_at: Moment.epoch(), tools: random_samples.tools(edit rng) }
+  var visit = Visit(Moment.epoch(), random_samples.tools(edit rng))
   var car = List<RealPart>()
   for _ in 0..rng.below(5) {
     description = random_samples.description(edit rng)
@@ -62,7 +62,7 @@ fn World.answer(edit self, edit rng: Rng, asked: QuestionView) {
   number =
     real.part.questions.find_where(each => each.id == asked.question) else panic("it's asked")
   answer: Label = if rng.below(4) == 0 { "unsure" } else { real.truth[number].id }
-  @visit.edit_item(asked.item, item => item.answer(asked.part, asked.question, answer))
+  @visit.answer(asked.item, asked.part, asked.question, answer)
 }
 
 fn World.take_apart(edit self, edit rng: Rng, separation: SeparationView) {
@@ -70,7 +70,7 @@ fn World.take_apart(edit self, edit rng: Rng, separation: SeparationView) {
   expect real.part.removal is some(removal) and removal.tools.all(tool => @visit.tools.has(tool))
   real.is_off = real.exists() and rng.below(5) > 0
   joint: Joint = if real.is_off { :removed } else { :stuck }
-  @visit.edit_item(separation.item, item => item.report_joint(separation.part, joint))
+  @visit.report_joint(separation.item, separation.part, joint)
 }
 
 // She may report her place before she reaches the stop.

@@ -4,6 +4,7 @@ import error
 import server/store
 import ./catalog { Description, Findings }
 import ./containers { Container }
+import ./drop_rules
 import ./loaded_part { Drop, Joint, LoadedPart }
 import ./names { Label, Wording }
 
@@ -36,11 +37,7 @@ pub type Item {
   }
 
   // What has been dropped stays where it is, at the same fee.
-  claim every method {
-    @quantity == old @quantity
-      and @parts.size == (old @parts).size
-      and every at, was in old @parts { was.drop is none or @parts[at].drop == was.drop }
-  }
+  claim every method { drop_rules.has_drops_of(self, old self) }
 
 pub Item is store.Row
 pub Item is Equal
@@ -60,10 +57,7 @@ pub fn Item.new(kind: Label, description: Description, quantity: Quantity) -> It
 // The item as it should be treated now that staff have found this.
 pub fn Item.revised(take self, found: Findings) -> Item {
   // What has been dropped stays where it is.
-  claim if (old self).has_drops() {
-    result.parts.size == (old @parts).size
-      and every at, was in old @parts { result.parts[at].drop == was.drop }
-  }
+  claim if (old self).has_drops() { drop_rules.has_drops_of(result, old self) }
 
   if not @has_drops() {
     // She has this one in her hands, so staff can't talk her out of its battery.

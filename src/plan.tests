@@ -6,7 +6,7 @@ fn lamp_visit() -> Visit {
   lamp.answer("base", "oil", "no")
   lamp.answer("shade", "material", "glass")
   lamp.answer("battery", "present", "yes")
-  var visit = Visit { started_at: Moment.epoch(), tools: ["cutters", "screwdriver"] }
+  var visit = Visit(Moment.epoch(), ["cutters", "screwdriver"])
   _ = visit.add_item(lamp)
   visit
 }

@@ -6,6 +6,7 @@ import server/saved_state { Tx }
 import server/store
 import ./access
 import ./catalog { Description, Findings }
+import ./drop_rules
 import ./visit { Visit }
 import ./yard { Yard }
 
@@ -111,6 +112,17 @@ pub State is saved_state.Stored {
       visits.all_changes(before.visits, ((owner, _), _, _) => owner == tx.user_id)
         and visits.all_new_values(before.visits, row => row.owner, id => id == tx.user_id),
     )
+
+    viewer = access.writer_for(tx)
+    keeps_drops = visits.all_changes(before.visits, (_, was, now) => {
+      (some(old_row), some(new_row)) = (was, now) else return true  // She may delete a whole visit.
+      earlier = viewer.stored_visit(old_row) else return false
+      later = viewer.stored_visit(new_row) else return false
+      drop_rules.keeps_drops(earlier, later)
+    })
+
+    kept_drops = tx.keeps_rule("what's been dropped stays dropped, at its fee", keeps_drops)
+    proved require kept_drops
 
     // A request may break this rule. It has a message, so that gets 409 and not 500.
     tx.guard_rule(

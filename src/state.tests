@@ -1,20 +1,29 @@
 // These tests break each rule in `State.rules` on purpose. The routes never do, so nothing else
 // would notice if a rule were weakened or removed.
+import ./item { Item }
 import ./samples
 
-// Returns whether the rules let a member make this edit to a State that has the sample yard, a
-// teddy, a withdrawn toy and a visit of Ann's.
-fn is_allowed(user_id: Str, role: Int, make_edit: fn(edit State)) -> Bool {
-  var before = State {}
-  before.yards.put(the_yard, Yard { layout: samples.layout() })
-  before.describe("teddy", samples.teddy(has_battery: false))
-  before.describe("toy", samples.toy())
-  before.withdraw("toy")
-  add_visit(edit before, "ann", 0)
+// The sample yard, a teddy, a withdrawn toy and a visit of Ann's.
+fn sample_state() -> State {
+  var state = State {}
+  state.yards.put(the_yard, Yard { layout: samples.layout() })
+  state.describe("teddy", samples.teddy(has_battery: false))
+  state.describe("toy", samples.toy())
+  state.withdraw("toy")
+  add_visit(edit state, "ann", 0)
+  state
+}
+
+// Returns the rule that a member breaks by making this edit, or "" if there's none.
+fn broken_rule(before: State, user_id: Str, role: Int, make_edit: fn(edit State)) -> Text {
   var after = copy before, tx = saved_state.fake_tx(user_id, Moment.epoch(), role)
   make_edit(edit after)
   saved_state.run_rules(before, after, edit tx)
-  tx.broken_rule is none
+  "{tx.broken_rule else return ""}"
+}
+
+fn is_allowed(user_id: Str, role: Int, make_edit: fn(edit State)) -> Bool {
+  broken_rule(sample_state(), user_id, role, make_edit) == ""
 }
 
 fn lengthen_lane(edit state: State) {
@@ -61,10 +70,7 @@ test "each new battery is counted, for good" {
 }
 
 fn add_visit(edit state: State, owner: Str, number: Int) {
-  state.visits.put((owner, "{number}"), Private(owner, Visit {
-    started_at: Moment.epoch(),
-    tools: [],
-  }))
+  state.visits.put((owner, "{number}"), Private(owner, Visit(Moment.epoch(), [])))
 }
 
 test "a resident changes only her own visits" {
@@ -72,7 +78,7 @@ test "a resident changes only her own visits" {
   expect not is_allowed("bo", each(0, 2), state => state.visits.remove(("ann", "0")))
   expect not is_allowed("bo", 0, state => add_visit(edit state, "ann", 1))
 
-  planted = Private("ann", Visit { started_at: Moment.epoch(), tools: [] })
+  planted = Private("ann", Visit(Moment.epoch(), []))
   expect not is_allowed("bo", 0, state => state.visits.insert(("bo", "1"), planted))
 }
 
@@ -86,4 +92,44 @@ test "a removed member's visits are deleted, and nobody else's are" {
   for owner in ["ann", "bo"] { add_visit(edit state, owner, 0) }
   state.remove_member(edit tx, "ann")
   expect state.visits.size() == 1 and state.visits.has(("bo", "0"))
+}
+
+// Ann has taken the bell off her teddies, and stands at the first bay.
+fn teddy_visit(quantity: Int = 1) -> Visit {
+  var visit = Visit(Moment.epoch(), [])
+  _ = visit.add_item(Item("teddy", samples.teddy(has_battery: false), quantity))
+  visit.report_joint(1, "bell", :removed)
+  visit.arrive("first", samples.layout())
+  visit
+}
+
+// The visit once she has dropped the bell, in a yard that's been edited.
+fn bell_dropped(take visit: Visit, make_edit: fn(edit Yard)) -> Visit {
+  var yard = Yard { layout: samples.layout() }
+  make_edit(edit yard)
+  visit.drop(1, "bell", yard.layout.containers[0].id, yard)
+  visit
+}
+
+// The rule that's broken by saving `now` over `was`.
+fn broken_by_saving(take state: State, was: Visit, now: Visit) -> Text {
+  state.visits.put(("ann", "0"), Private("ann", was))
+  broken_rule(state, "ann", 0, after => after.visits.put(("ann", "0"), Private("ann", now)))
+}
+
+test "a saved drop can't be undone, moved, repriced or made for another quantity" {
+  dropped = bell_dropped(teddy_visit(), _ => {})
+  var later = copy dropped
+  later.finish(samples.layout())
+  expect broken_by_saving(sample_state(), dropped, later) == ""
+
+  rewritten = each(
+    Visit(Moment.epoch(), []),
+    teddy_visit(),
+    bell_dropped(teddy_visit(), yard => yard.layout.containers[0].id = "other"),
+    bell_dropped(teddy_visit(), yard => yard.layout.containers[0].fee_cents = 1),
+    bell_dropped(teddy_visit(quantity: 2), _ => {}),
+  )
+
+  expect broken_by_saving(sample_state(), dropped, rewritten).contains("stays dropped")
 }

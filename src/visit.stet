@@ -1,8 +1,11 @@
 // One resident's trip to the yard. It holds only what she has told us. What she should do next is
 // worked out afresh at each request, so it's never out of date.
 import error
+import server/store
 import ./catalog { Findings }
+import ./drop_rules
 import ./item { Item }
+import ./loaded_part { Joint }
 import ./names { Label, Labels }
 import ./roads { Roads }
 import ./yard { Layout, Yard }
@@ -12,16 +15,26 @@ pub const max_items = 50
 // Once she's `leaving`, she takes home whatever is still in the car.
 pub type Stage = unloading | leaving | left
 
-pub data Visit {
-  started_at: Moment,
-  tools: Labels,
-  items: Map<Int, Item> = Map(),  // by number
-  last_number: Int = 0,  // Numbers aren't reused, so a late request can't hit another item.
-  stage: Stage = :unloading,
-  place: Label? = none,  // Where she last said she was. Until then, she's at the entrance.
-  lap: Int = 1,
-  confirmed_laps: Int = 1,  // The most laps that she has confirmed being told of.
+pub type Visit {
+  pub readonly started_at: Moment,
+  pub readonly tools: Labels,
+  pub readonly items: Map<Int, Item> = Map(),  // by number
+  last_number: Int = 0,
+  pub readonly stage: Stage = :unloading,
+  pub readonly place: Label? = none,  // Where she last said she was. At first, it's the entrance.
+  pub readonly lap: Int = 1,
+  pub readonly confirmed_laps: Int = 1,  // The most laps that she has confirmed being told of.
 }
+  // Numbers aren't reused, so a new item can't replace another, and a late request can't hit one.
+  claim every number, _ in @items { number <= @last_number }
+  claim every method { @last_number >= old @last_number }
+
+  claim every method { drop_rules.keeps_drops(old self, self) }
+
+pub Visit is store.Row
+pub Visit is Equal
+
+pub fn Visit.new(started_at: Moment, tools: Labels) -> Visit { Visit { started_at, tools } }
 
 // Her position in the layout, or none if a manager has since removed that place.
 pub fn Visit.position(self, layout: Layout) -> Size? {
@@ -63,10 +76,16 @@ pub fn Visit.remove_item(edit self, number: Int) {
   @items.retain((other, _) => other != number)
 }
 
-pub fn Visit.edit_item(edit self, number: Int, change: fn(edit Item) fails error.Error) {
+pub fn Visit.answer(edit self, number: Int, part: Str, question: Str, answer: Label) {
   @check_unloading()
   edit item = @items.get(number) else fail no_such_item()
-  change(edit item)
+  item.answer(part, question, answer)
+}
+
+pub fn Visit.report_joint(edit self, number: Int, part: Str, joint: Joint) {
+  @check_unloading()
+  edit item = @items.get(number) else fail no_such_item()
+  item.report_joint(part, joint)
 }
 
 // Records where she is. That may be anywhere, since she may have missed a bay. We take it that she

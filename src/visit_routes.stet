@@ -50,7 +50,7 @@ fn start(resident: Resident, request: Request, toolbox: Toolbox) -> Response {
   database.write(request, resident, (state, tx) => {
     _ = state.yard()
     id = tx.new_id()
-    visit = Visit { started_at: tx.now, tools: toolbox.tools }
+    visit = Visit(tx.now, toolbox.tools)
     state.visits.insert(access.writer_for(tx).key(id), Private(tx.user_id, visit))
     Created(Started { id }).respond()
   })
@@ -104,7 +104,7 @@ data Answer is Json { item: Int, part: Label, question: Label, answer: Label }
 fn answer(resident: Resident, request: Request, id: Str, given: Answer) -> Response {
   database.write(request, resident, (state, tx) => {
     access.edit_visit(edit state, tx, id, visit => {
-      visit.edit_item(given.item, item => item.answer(given.part, given.question, given.answer))
+      visit.answer(given.item, given.part, given.question, given.answer)
     })
 
     http.empty(204)
@@ -116,7 +116,7 @@ data JointReport is Json { item: Int, part: Label, joint: Joint }
 fn report_joint(resident: Resident, request: Request, id: Str, report: JointReport) -> Response {
   database.write(request, resident, (state, tx) => {
     access.edit_visit(edit state, tx, id, visit => {
-      visit.edit_item(report.item, item => item.report_joint(report.part, report.joint))
+      visit.report_joint(report.item, report.part, report.joint)
     })
 
     http.empty(204)
