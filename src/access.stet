@@ -7,6 +7,7 @@ import server/verbs
 import ./drop_rules
 import ./state { State }
 import ./visit { Visit }
+import ./yard { Yard }
 
 // A role may do all that a lower one may.
 pub const attendant_role = 1
@@ -58,6 +59,8 @@ fn saved_visit(state: State, viewer: Viewer, id: Str) -> Visit {
 // Both the guide and the check of a drop get their visit here, so both see the catalog's latest
 // corrections.
 pub fn visit(state: State, viewer: Viewer, id: Str) -> Visit {
+  claim if succeeds { drop_rules.follows_catalog(state, result) }
+
   var found = saved_visit(state, viewer, id)
   found.revise(kind => state.findings(kind))
   found
@@ -75,17 +78,20 @@ pub fn visits<T: Owned>(state: State, viewer: Viewer, describe: fn(Str, Visit) -
   described
 }
 
+// `change` gets the yard as it is in this change, so a container can't close between the check of a
+// drop and its saving.
 pub fn edit_visit<T: Owned>(
   edit state: State,
   tx: Tx,
   id: Str,
-  change: fn(edit Visit) -> T fails error.Error,
+  change: fn(edit Visit, Yard) -> T fails error.Error,
 ) -> T {
   viewer = writer_for(tx)
   var edited = visit(state, viewer, id)
   spec revised = edited
-  outcome = change(edit edited)
-  proof drop_rules.keeps_drops_twice(saved_visit(state, viewer, id), revised, edited)
+  yard = state.yard()
+  outcome = change(edit edited, yard)
+  proof drop_rules.write_keeps_rules(state, yard, saved_visit(state, viewer, id), revised, edited)
   state.visits.put(viewer.key(id), Private(tx.user_id, edited))
   outcome
 }

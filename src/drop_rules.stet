@@ -1,6 +1,11 @@
 // The rules about drops that every change to a saved visit has to keep. State.rules applies them.
+import ./catalog { Findings }
 import ./item { Item }
+import ./loaded_part { Drop, LoadedPart }
+import ./names { Label }
+import ./state { State, the_yard }
 import ./visit { Visit }
+import ./yard { Yard }
 
 // Whether all that she had dropped is still in the same container, at the same fee.
 pub fn keeps_drops(was: Visit, now: Visit) -> Bool {
@@ -9,19 +14,135 @@ pub fn keeps_drops(was: Visit, now: Visit) -> Bool {
   }
 }
 
+// Whether it's the same item, with the same parts, and has lost none of its drops or warnings.
 pub fn has_drops_of(later: Item, earlier: Item) -> Bool {
   later.kind == earlier.kind
     and later.quantity == earlier.quantity
+    and later.battery_alerts == earlier.battery_alerts
     and later.parts.size == earlier.parts.size
     and every at, part in earlier.parts {
       later.parts[at].described == part.described
         and later.parts[at].holder == part.holder
+        and (later.parts[at].has_battery_warning or not part.has_battery_warning)
         and (part.drop is none
           or (later.parts[at].drop == part.drop and later.parts[at].joint == part.joint))
     }
 }
 
-// A write first follows the catalog, and then records what she says.
-pub proof fn keeps_drops_twice(first: Visit, second: Visit, third: Visit) {
-  claim if keeps_drops(first, second) and keeps_drops(second, third) { keeps_drops(first, third) }
+// Whether the item's own copy of its description has every battery that staff have found.
+fn knows_batteries(item: Item, found: Findings) -> Bool {
+  item.battery_alerts >= found.battery_alerts and found.description.parts.all(described => {
+    not described.mentions_battery() or item.parts.any(part => part.described == described)
+  })
+}
+
+// If it doesn't, what's still in the car has to be under a warning.
+pub spec fn is_up_to_date(item: Item, found: Findings) -> Bool {
+  knows_batteries(item, found)
+    or every part in item.parts { part.drop is not none or part.has_battery_warning }
+}
+
+// Whether each part that has been dropped since `was` could go where it did, in this state.
+pub fn allows_new_drops(state: State, was: Visit?, now: Visit) -> Bool {
+  every number, item in now.items {
+    every at in 0..item.parts.size { is_allowed(state, was, now, number, item, at) }
+  }
+}
+
+fn is_allowed(state: State, was: Visit?, now: Visit, number: Int, item: Item, at: Size) -> Bool {
+  part = item.parts[at]
+  drop = part.drop else return true
+  if was_dropped(was, number, at) { return true }
+  yard = state.yards.get(the_yard) else return false
+  is_accepted(yard, now.place, part, drop)
+    and (not drop.is_compactor or may_crush(item, part, state.findings(item.kind)))
+}
+
+fn was_dropped(was: Visit?, number: Int, at: Size) -> Bool {
+  visit = was else return false
+  item = visit.items.get(number) else return false
+  at < item.parts.size and item.parts[at].drop is not none
+}
+
+// Whether the drop describes an open container, where she is, that accepts the part.
+fn is_accepted(yard: Yard, place: Label?, part: LoadedPart, drop: Drop) -> Bool {
+  not yard.closed.has(drop.container) and yard.layout.containers.any(container => {
+    container.id == drop.container
+      and container.place == (place else yard.layout.places[0].id)
+      and container.is_compactor == drop.is_compactor
+      and container.fee_cents == drop.fee_cents
+      and part.fits(container)
+  })
+}
+
+// A part that she has said is missing isn't really crushed.
+fn may_crush(item: Item, part: LoadedPart, found: Findings?) -> Bool {
+  part.is_missing() or knows_batteries(item, found else return true)
+}
+
+// Nothing is dropped in `now` that wasn't already.
+pub spec fn adds_no_drops(was: Visit, now: Visit) -> Bool {
+  opaque
+  every number, item in now.items {
+    every at, part in item.parts { part.drop is none or was_dropped(was, number, at) }
+  }
+}
+
+// The load is the same, and each new drop is in a container that may take it.
+pub spec fn only_drops(was: Visit, now: Visit, yard: Yard) -> Bool {
+  opaque
+  was.stage is :unloading and every number, item in now.items {
+    was.items.get(number) is some(earlier)
+      and has_drops_of(item, earlier)
+      and every at, part in item.parts {
+        if part.drop is some(drop) and earlier.parts[at].drop is none {
+          is_accepted(yard, now.place, part, drop)
+        }
+      }
+  }
+}
+
+// Until she finishes, each item is up to date with what staff know of its kind.
+pub spec fn follows_catalog(state: State, visit: Visit) -> Bool {
+  opaque
+  visit.stage is not :unloading or every _, item in visit.items {
+    if state.findings(item.kind) is some(found) { is_up_to_date(item, found) }
+  }
+}
+
+// A write first follows the catalog, and then records what she says. The rules compare its ends.
+pub proof fn write_keeps_rules(
+  state: State,
+  yard: Yard,
+  saved: Visit,
+  revised: Visit,
+  edited: Visit,
+) {
+  require state.yards.get(the_yard) is some(stored) and identical(stored, yard)
+  require keeps_drops(saved, revised) and adds_no_drops(saved, revised)
+  require follows_catalog(state, revised) and keeps_drops(revised, edited)
+  require adds_no_drops(revised, edited) or only_drops(revised, edited, yard)
+  claim keeps_drops(saved, edited)
+  claim allows_new_drops(state, saved, edited)
+
+  if only_drops(revised, edited, yard) {
+    prove every number, item in edited.items {
+      every at, part in item.parts { is_allowed(state, saved, edited, number, item, at) }
+    } by {
+      if revised.items.get(number) is some(earlier) {
+        prove has_drops_of(item, earlier)
+        if state.findings(item.kind) is some(found) {
+          prove is_up_to_date(earlier, found)
+          stays_up_to_date(earlier, item, found)
+        }
+      }
+    }
+  }
+}
+
+proof fn stays_up_to_date(earlier: Item, later: Item, found: Findings) {
+  require has_drops_of(later, earlier) and is_up_to_date(earlier, found)
+  claim knows_batteries(later, found) or every at, part in later.parts {
+    earlier.parts[at].drop is not none or part.has_battery_warning
+  }
 }

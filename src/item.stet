@@ -59,6 +59,19 @@ pub fn Item.revised(take self, found: Findings) -> Item {
   // What has been dropped stays where it is.
   claim if (old self).has_drops() { drop_rules.has_drops_of(result, old self) }
 
+  // No battery that staff have found is overlooked.
+  claim result.kind == old @kind and drop_rules.is_up_to_date(result, found)
+
+  // Until she starts to drop it, it has the catalog's parts, unless she has seen a battery.
+  claim if not (old self).has_drops() {
+    not result.has_drops()
+      and result.quantity == old @quantity
+      and result.battery_alerts == found.battery_alerts
+      and (result.parts.map(part => part.described) == found.description.parts
+        or (identical(result.parts, old @parts)
+          and result.parts.any(part => part.has_reported_battery())))
+  }
+
   if not @has_drops() {
     // She has this one in her hands, so staff can't talk her out of its battery.
     if @parts.any(part => part.has_reported_battery())
@@ -166,6 +179,7 @@ pub fn Item.drop(edit self, main_part_id: Str, container: Container) {
         and was.fits(container)
         and @parts[at].drop is some(drop)
         and drop.container == container.id
+        and drop.is_compactor == container.is_compactor
         and drop.fee_cents == container.fee_cents)
   }
 

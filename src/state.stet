@@ -28,6 +28,10 @@ pub State is store.Tables
 pub const database = saved_state.Database<State>.new()
 
 pub fn State.yard(self) -> Yard {
+  claim if succeeds {
+    @yards.get(the_yard) is some(stored) and identical(stored, result)
+  }
+
   @yards.get(the_yard)
     else fail error.conflict("the yard hasn't been described yet", code: "no_yard")
 }
@@ -113,6 +117,7 @@ pub State is saved_state.Stored {
         and visits.all_new_values(before.visits, row => row.owner, id => id == tx.user_id),
     )
 
+    // A rule reads a visit as the member that the change is for.
     viewer = access.writer_for(tx)
     keeps_drops = visits.all_changes(before.visits, (_, was, now) => {
       (some(old_row), some(new_row)) = (was, now) else return true  // She may delete a whole visit.
@@ -123,6 +128,19 @@ pub State is saved_state.Stored {
 
     kept_drops = tx.keeps_rule("what's been dropped stays dropped, at its fee", keeps_drops)
     proved require kept_drops
+
+    allows_drops = visits.all_changes(before.visits, (_, was, now) => {
+      later = viewer.stored_visit(now else return true) else return false
+      earlier = match was {
+        some(old_row) => viewer.stored_visit(old_row)
+        none => none
+      }
+
+      drop_rules.allows_new_drops(before, earlier, later)
+    })
+
+    kept_safe_drops = tx.keeps_rule("a part is only dropped where it may go", allows_drops)
+    proved require kept_safe_drops
 
     // A request may break this rule. It has a message, so that gets 409 and not 500.
     tx.guard_rule(

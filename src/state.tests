@@ -133,3 +133,39 @@ test "a saved drop can't be undone, moved, repriced or made for another quantity
 
   expect broken_by_saving(sample_state(), dropped, rewritten).contains("stays dropped")
 }
+
+test "a new drop has to be in an open container that takes it, where she is, at today's fee" {
+  (was, dropped) = (teddy_visit(), bell_dropped(teddy_visit(), _ => {}))
+  expect broken_by_saving(sample_state(), was, dropped) == ""
+
+  var state = sample_state()
+  expect state.yards.update(the_yard, yard => match each(0..6) {
+    0 => yard.closed.push("metal")
+    1 => yard.layout.containers[0].id = "other"
+    2 => yard.layout.containers[0].place = "last"
+    3 => yard.layout.containers[0].materials = ["wood"]
+    4 => yard.layout.containers[0].fee_cents = 1
+    else => yard.layout.containers[0].is_compactor = true
+  })
+
+  expect broken_by_saving(state, was, dropped).contains("where it may go")
+}
+
+test "a visit that has overlooked a battery can't be saved with a drop in a compactor" {
+  yard = Yard { layout: samples.layout() }
+  var was = bell_dropped(teddy_visit(), _ => {})
+  was.arrive("last", yard.layout)
+  var crushed = copy was, state = sample_state()
+  crushed.drop(1, "body", "press", yard)
+  expect broken_by_saving(sample_state(), was, crushed) == ""
+
+  // The first is a battery that was found before alerts were counted.
+  if each(true, false) {
+    state.catalog.put("teddy", samples.teddy(has_battery: true))
+  } else {
+    for has_battery in [true, false] { state.describe("teddy", samples.teddy(has_battery)) }
+  }
+
+  if each(true, false) { state.withdraw("teddy") }
+  expect broken_by_saving(state, was, crushed).contains("where it may go")
+}

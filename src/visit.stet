@@ -30,6 +30,7 @@ pub type Visit {
   claim every method { @last_number >= old @last_number }
 
   claim every method { drop_rules.keeps_drops(old self, self) }
+  claim every method except [add_item, drop] { drop_rules.adds_no_drops(old self, self) }
 
 pub Visit is store.Row
 pub Visit is Equal
@@ -44,6 +45,12 @@ pub fn Visit.position(self, layout: Layout) -> Size? {
 
 // Follows the corrections that staff have made to the catalog since she listed her load.
 pub fn Visit.revise(edit self, look_up: fn(Str) -> Findings?) {
+  claim if @stage is :unloading {
+    every _, item in @items {
+      if look_up(item.kind) is some(found) { drop_rules.is_up_to_date(item, found) }
+    }
+  }
+
   if @stage is not :unloading { return }
   for _, edit item in @items {
     if look_up(item.kind) is some(found) { item = item.revised(found) }
@@ -57,6 +64,8 @@ pub fn Visit.set_tools(edit self, tools: Labels) {
 
 // Returns the item's number.
 pub fn Visit.add_item(edit self, take item: Item) -> Int {
+  claim if not (old item).has_drops() { drop_rules.adds_no_drops(old self, self) }
+
   @check_unloading()
   if @items.size >= max_items {
     fail error.conflict("a load has at most {max_items} items", code: "load_full")
@@ -105,6 +114,7 @@ pub fn Visit.confirm_laps(edit self, laps: Int) { @confirmed_laps = max(@confirm
 
 // She may use any open container that accepts the piece, even if it isn't the one in the plan.
 pub fn Visit.drop(edit self, number: Int, main_part: Str, container_id: Label, yard: Yard) {
+  claim if succeeds { drop_rules.only_drops(old self, self, yard) }
   claim before Item.drop(_, _, container) {
     yard.layout.containers.has(container) and not yard.closed.has(container.id)
   }

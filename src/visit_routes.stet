@@ -73,7 +73,7 @@ fn delete(resident: Resident, request: Request, id: Str) -> Response {
 
 fn set_tools(resident: Resident, request: Request, id: Str, toolbox: Toolbox) -> Response {
   database.write(request, resident, (state, tx) => {
-    access.edit_visit(edit state, tx, id, visit => visit.set_tools(toolbox.tools))
+    access.edit_visit(edit state, tx, id, (visit, _) => visit.set_tools(toolbox.tools))
     http.empty(204)
   })
 }
@@ -84,7 +84,7 @@ data AddedItem is Json { number: Int }
 fn add_item(resident: Resident, request: Request, id: Str, new: NewItem) -> Response {
   database.write(request, resident, (state, tx) => {
     description = state.catalog.get(new.kind) else fail error.not_found("no such kind of item")
-    number = access.edit_visit(edit state, tx, id, visit => {
+    number = access.edit_visit(edit state, tx, id, (visit, _) => {
       visit.add_item(Item(new.kind, description, new.quantity))
     })
 
@@ -94,7 +94,7 @@ fn add_item(resident: Resident, request: Request, id: Str, new: NewItem) -> Resp
 
 fn remove_item(resident: Resident, request: Request, id: Str, number: Int) -> Response {
   database.write(request, resident, (state, tx) => {
-    access.edit_visit(edit state, tx, id, visit => visit.remove_item(number))
+    access.edit_visit(edit state, tx, id, (visit, _) => visit.remove_item(number))
     http.empty(204)
   })
 }
@@ -103,7 +103,7 @@ data Answer is Json { item: Int, part: Label, question: Label, answer: Label }
 
 fn answer(resident: Resident, request: Request, id: Str, given: Answer) -> Response {
   database.write(request, resident, (state, tx) => {
-    access.edit_visit(edit state, tx, id, visit => {
+    access.edit_visit(edit state, tx, id, (visit, _) => {
       visit.answer(given.item, given.part, given.question, given.answer)
     })
 
@@ -115,7 +115,7 @@ data JointReport is Json { item: Int, part: Label, joint: Joint }
 
 fn report_joint(resident: Resident, request: Request, id: Str, report: JointReport) -> Response {
   database.write(request, resident, (state, tx) => {
-    access.edit_visit(edit state, tx, id, visit => {
+    access.edit_visit(edit state, tx, id, (visit, _) => {
       visit.report_joint(report.item, report.part, report.joint)
     })
 
@@ -127,8 +127,7 @@ data Arrival is Json { place: Label }
 
 fn arrive(resident: Resident, request: Request, id: Str, arrival: Arrival) -> Response {
   database.write(request, resident, (state, tx) => {
-    yard = state.yard()
-    access.edit_visit(edit state, tx, id, visit => visit.arrive(arrival.place, yard.layout))
+    access.edit_visit(edit state, tx, id, (visit, yard) => visit.arrive(arrival.place, yard.layout))
     http.empty(204)
   })
 }
@@ -150,31 +149,26 @@ fn confirm_laps(resident: Resident, request: Request, id: Str, confirmed: Laps) 
       fail error.conflict("the route doesn't take that many laps", code: "not_announced")
     }
 
-    access.edit_visit(edit state, tx, id, visit => visit.confirm_laps(confirmed.laps))
+    access.edit_visit(edit state, tx, id, (visit, _) => visit.confirm_laps(confirmed.laps))
     http.empty(204)
   })
 }
 
 data NewDrop is Json { item: Int, part: Label, container: Label }
 
-// The yard is read in the same change, so a container can't close between the check and the drop.
 fn drop(resident: Resident, request: Request, id: Str, new: NewDrop) -> Response {
   database.write(request, resident, (state, tx) => {
-    yard = state.yard()
-    access.edit_visit(
-      edit state,
-      tx,
-      id,
-      visit => visit.drop(new.item, new.part, new.container, yard),
-    )
+    access.edit_visit(edit state, tx, id, (visit, yard) => {
+      visit.drop(new.item, new.part, new.container, yard)
+    })
+
     http.empty(204)
   })
 }
 
 fn finish(resident: Resident, request: Request, id: Str) -> Response {
   database.write(request, resident, (state, tx) => {
-    yard = state.yard()
-    access.edit_visit(edit state, tx, id, visit => visit.finish(yard.layout))
+    access.edit_visit(edit state, tx, id, (visit, yard) => visit.finish(yard.layout))
     http.empty(204)
   })
 }
