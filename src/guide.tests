@@ -147,7 +147,7 @@ test "a resident who follows the guide comes to no harm, whatever closes" (seed:
       :take_apart => world.take_apart(edit rng, guide.separations[0])
       :confirm_laps => {
         world.laps_told_of = guide.laps
-        world.visit.confirm_laps(guide.laps)
+        world.visit.confirm_laps(guide.laps, planned_laps: guide.laps)
       }
       :drive => world.drive(edit rng, guide.stops.first()?.directions else guide.way_out)
       :drop => world.drop(guide.stops[0].drops[0])

@@ -10,15 +10,32 @@ pub type Step = report_place | answer | take_apart | confirm_laps | drive | drop
 pub fn next_leg(planned: Plan) -> Leg { planned.route.stops.first() else planned.route.way_out }
 
 pub fn choose(visit: Visit, planned: Plan, layout: Layout) -> Step {
+  spec laps_ahead = planned.route.all_lanes().count(lane => layout.goes_back(lane))
+
   // She isn't sent on at all while the rest of her route has a lap that she hasn't confirmed.
-  claim if result is :drive and planned.route.new_laps(layout) > 0 {
-    planned.laps(visit, layout) <= visit.confirmed_laps
-  }
+  claim if result is :drive and laps_ahead > 0 { visit.lap + laps_ahead <= visit.confirmed_laps }
 
   // The same from her side: if the lanes ahead take her back round, she knows of a further lap.
-  claim if result is :drive and next_leg(planned).lanes.any(lane => layout.starts_lap(lane)) {
+  claim if result is :drive and next_leg(planned).lanes.any(lane => layout.goes_back(lane)) {
     visit.lap < visit.confirmed_laps
   }
+
+  // She's only asked to confirm a lap that's really ahead, and only once.
+  claim if result is :confirm_laps {
+    laps_ahead > 0 and visit.lap + laps_ahead > visit.confirmed_laps
+  }
+
+  // She isn't told to drop, or that she's done, while she has yet to drive there.
+  claim if result is :drop {
+    planned.route.stops.first() is some(stop) and stop.lanes.is_empty()
+  }
+
+  claim if result is :finish {
+    planned.route.stops.is_empty() and planned.route.way_out.lanes.is_empty()
+  }
+
+  claim (result is :done) == (visit.stage is :left)
+  claim (result is :report_place) == (visit.position(layout) is none)
 
   // She's only told to drop a piece once it has really come apart as the plan supposes.
   claim if result is :drop {

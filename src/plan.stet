@@ -55,6 +55,9 @@ pub fn Plan.new(visit: Visit, yard: Yard) -> Plan {
 
   claim every each in result.items { can_make(each.item, each.separations, visit.tools) }
 
+  // The route leads from where she is to the exit.
+  claim result.route.joins_up(yard.layout, visit.position(yard.layout) else 0)
+
   layout = yard.layout
   open = if visit.stage is :unloading { yard.open_containers() } else { [] }
 
@@ -103,4 +106,8 @@ pub fn Plan.new(visit: Visit, yard: Yard) -> Plan {
 }
 
 // How many laps the whole visit takes, including those that she has driven.
-pub fn Plan.laps(self, visit: Visit, layout: Layout) -> Int { visit.lap + @route.new_laps(layout) }
+pub fn Plan.laps(self, visit: Visit, layout: Layout) -> Int {
+  claim result == visit.lap + @route.all_lanes().count(lane => layout.goes_back(lane))
+
+  visit.lap + @route.new_laps(layout)
+}

@@ -27,7 +27,8 @@ pub fn Roads.cost(self, from: Size, to: Size) -> Int {
 
 // The lanes to drive, in order. There are none if she's already there.
 pub fn Roads.lanes(self, layout: Layout, from: Size, to: Size) -> List<Lane> {
-  claim is_drivable(layout, layout.places[from].id, result, layout.places[to].id)
+  claim from < layout.places.size and to < layout.places.size
+  claim leads(layout, layout.places[from].id, result, layout.places[to].id)
 
   path = @from[from].path(to) else panic("every place leads to every other")
   lanes = path.edges.map(edge => layout.lanes[edge])
@@ -40,11 +41,36 @@ pub fn Roads.lanes(self, layout: Layout, from: Size, to: Size) -> List<Lane> {
 
 // Whether these are lanes of the yard, each of which starts where the one before it ends.
 pub fn is_drivable(layout: Layout, from: Str, lanes: [Lane], to: Str) -> Bool {
+  claim result == leads(layout, from, lanes, to)
+
   var place = from
-  for lane in lanes {
+  for at, lane in lanes {
+    invariant leads(layout, from, lanes[..at], place)
+
     if lane.from != place or not layout.lanes.has(lane) { return false }
     place = lane.to
   }
 
   place == to
+}
+
+// Driving these lanes of the yard, each the right way, takes her from one place to the other.
+pub spec fn leads(layout: Layout, from: Str, lanes: [Lane], to: Str) -> Bool {
+  if lanes.is_empty() { return from == to }
+  lanes[0].from == from
+    and lanes[lanes.size - 1].to == to
+    and (every lane in lanes { layout.lanes.has(lane) })
+    and every at in 1..lanes.size { lanes[at].from == lanes[at - 1].to }
+}
+
+// No way of driving gets her to an earlier place without a lane that counts as a lap.
+pub proof fn going_back_takes_a_lap(layout: Layout, from: Str, lanes: [Lane], to: Str) {
+  require leads(layout, from, lanes, to)
+  claim lanes.any(lane => layout.goes_back(lane))
+    or (layout.find_place(from) else layout.places.size)
+      <= (layout.find_place(to) else layout.places.size)
+
+  if lanes.last() is some(lane) {
+    going_back_takes_a_lap(layout, from, lanes[..lanes.size - 1], lane.from)
+  }
 }

@@ -14,11 +14,36 @@ pub data Leg { lanes: List<Lane>, to: Size }
 
 pub data Route { stops: List<Leg>, way_out: Leg }
 
+// Every lane of the route, in the order that she drives them.
+pub spec fn Route.all_lanes(self) -> [Lane] { @stops.flat_map(leg => leg.lanes) + @way_out.lanes }
+
+// Each leg starts where the one before it ends, and the last one ends at the exit.
+pub spec fn Route.joins_up(self, layout: Layout, start: Size) -> Bool {
+  @way_out.to == layout.places.size - 1
+    and is_leg_from(layout, @stops.last()?.to else start, @way_out)
+    and every at, leg in @stops {
+      is_leg_from(layout, if at == 0 { start } else { @stops[at - 1].to }, leg)
+    }
+}
+
+pub spec fn is_leg_from(layout: Layout, from: Size, leg: Leg) -> Bool {
+  from < layout.places.size
+    and leg.to < layout.places.size
+    and roads.leads(layout, layout.places[from].id, leg.lanes, layout.places[leg.to].id)
+}
+
 // Each of the `needs` is a list of places, and the route stops at one of them or more.
 pub fn plan(layout: Layout, start: Size, needs: [List<Size>]) -> Route {
+  claim result.joins_up(layout, start)
+
   roads = Roads(layout)
   var stops = List<Leg>(), place = start
   for stop in Search(layout, roads, needs).best_stops(roads, start) {
+    invariant place == (stops.last()?.to else start)
+    invariant every at, leg in stops {
+      is_leg_from(layout, if at == 0 { start } else { stops[at - 1].to }, leg)
+    }
+
     stops.push(Leg { lanes: roads.lanes(layout, place, stop), to: stop })
     place = stop
   }
@@ -31,7 +56,17 @@ pub fn plan(layout: Layout, start: Size, needs: [List<Size>]) -> Route {
 
 // How many more laps she starts on this route.
 pub fn Route.new_laps(self, layout: Layout) -> Int {
+  claim result == @all_lanes().count(lane => layout.goes_back(lane))
+
+  proof laps_add_up(layout, @stops)
   @stops.sum(leg => layout.laps_started(leg.lanes)) + layout.laps_started(@way_out.lanes)
+}
+
+proof fn laps_add_up(layout: Layout, legs: [Leg]) {
+  claim legs.flat_map(leg => leg.lanes).count(lane => layout.goes_back(lane))
+    == legs.sum(leg => leg.lanes.count(lane => layout.goes_back(lane)))
+
+  if not legs.is_empty() { laps_add_up(layout, legs[..legs.size - 1]) }
 }
 
 // For each place, the needs that it meets, and those that take another lap to reach from it.

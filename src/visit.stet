@@ -32,6 +32,10 @@ pub type Visit {
   claim every method { drop_rules.keeps_drops(old self, self) }
   claim every method except [add_item, drop] { drop_rules.adds_no_drops(old self, self) }
 
+  // Only driving starts a lap, and only she can confirm one.
+  claim every method except [arrive] { @lap == old @lap and @place == old @place }
+  claim every method except [confirm_laps] { @confirmed_laps == old @confirmed_laps }
+
 pub Visit is store.Row
 pub Visit is Equal
 
@@ -39,6 +43,14 @@ pub fn Visit.new(started_at: Moment, tools: Labels) -> Visit { Visit { started_a
 
 // Her position in the layout, or none if a manager has since removed that place.
 pub fn Visit.position(self, layout: Layout) -> Size? {
+  claim if @stage is not :left {
+    match (@place, result) {
+      (none, _) => result == 0
+      (some(id), some(at)) => at < layout.places.size and layout.places[at].id == id
+      (some(id), none) => every place in layout.places { place.id != id }
+    }
+  }
+
   if @stage is :left { return layout.exit() }
   layout.find_place(@place else return 0)
 }
@@ -100,17 +112,38 @@ pub fn Visit.report_joint(edit self, number: Int, part: Str, joint: Joint) {
 // Records where she is. That may be anywhere, since she may have missed a bay. We take it that she
 // came by the way that we'd have sent her, so a place behind her means another lap.
 pub fn Visit.arrive(edit self, place: Label, layout: Layout) {
+  claim succeeds == (old @stage is not :left and layout.find_place(place) is not none)
+  claim if succeeds { @place == place and @lap >= old @lap }
+  claim if succeeds
+      and (old self).position(layout) is some(from)
+      and layout.find_place(place) is some(to) {
+    if to < from { @lap > old @lap }
+  }
+
   if @stage is :left { fail finished() }
   to = layout.find_place(place) else fail error.not_found("no such place")
   if @position(layout) is some(from) {
-    @lap += layout.laps_started(Roads(layout).lanes(layout, from, to))
+    lanes = Roads(layout).lanes(layout, from, to)
+    proof roads.going_back_takes_a_lap(layout, layout.places[from].id, lanes, place)
+    @lap += layout.laps_started(lanes)
   }
 
   @place = place
   if @stage is :leaving and to == layout.exit() { @stage = :left }
 }
 
-pub fn Visit.confirm_laps(edit self, laps: Int) { @confirmed_laps = max(@confirmed_laps, laps) }
+// She can't confirm laps in advance, which would silence their announcement.
+pub fn Visit.confirm_laps(edit self, laps: Int, planned_laps: Int) {
+  claim succeeds == (laps <= planned_laps)
+  claim @confirmed_laps
+    == if succeeds { max(old @confirmed_laps, laps) } else { old @confirmed_laps }
+
+  if laps > planned_laps {
+    fail error.conflict("the route doesn't take that many laps", code: "not_announced")
+  }
+
+  @confirmed_laps = max(@confirmed_laps, laps)
+}
 
 // She may use any open container that accepts the piece, even if it isn't the one in the plan.
 pub fn Visit.drop(edit self, number: Int, main_part: Str, container_id: Label, yard: Yard) {

@@ -135,9 +135,8 @@ fn arrive(resident: Resident, request: Request, id: Str, arrival: Arrival) -> Re
 type LapCount = Int where it >= 1
 data Laps is Json { laps: LapCount }
 
-// A client can't confirm laps in advance, which would silence their announcement. Planning is too
-// slow to do while other writers wait, and needn't be: she has seen a plan with this many laps,
-// whatever it becomes before the write.
+// Planning is too slow to do while other writers wait, and needn't be: she has seen a plan with
+// this many laps, whatever it becomes before the write.
 fn confirm_laps(resident: Resident, request: Request, id: Str, confirmed: Laps) -> Response {
   planned_laps = database.read(request, state => {
     (visit, yard) = (access.visit(state, access.viewer_for(resident), id), state.yard())
@@ -145,11 +144,10 @@ fn confirm_laps(resident: Resident, request: Request, id: Str, confirmed: Laps) 
   })
 
   database.write(request, resident, (state, tx) => {
-    if confirmed.laps > planned_laps {
-      fail error.conflict("the route doesn't take that many laps", code: "not_announced")
-    }
+    access.edit_visit(edit state, tx, id, (visit, _) => {
+      visit.confirm_laps(confirmed.laps, planned_laps)
+    })
 
-    access.edit_visit(edit state, tx, id, (visit, _) => visit.confirm_laps(confirmed.laps))
     http.empty(204)
   })
 }

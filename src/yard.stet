@@ -71,11 +71,24 @@ pub fn Layout.exit(self) -> Size { @places.size - 1 }
 // A lane back to an earlier place starts another lap. Nobody passes a place twice without taking
 // one.
 pub fn Layout.starts_lap(self, lane: Lane) -> Bool {
+  claim result == @goes_back(lane)
+
   (from, to) = @ends_of(lane)
   to < from
 }
 
-pub fn Layout.laps_started(self, lanes: [Lane]) -> Size { lanes.count(lane => @starts_lap(lane)) }
+// Going through the places in order, she'd come to the lane's end before its start.
+pub spec fn Layout.goes_back(self, lane: Lane) -> Bool {
+  any at, place in @places {
+    place.id == lane.to and every earlier in 0..=at { @places[earlier].id != lane.from }
+  }
+}
+
+pub fn Layout.laps_started(self, lanes: [Lane]) -> Size {
+  claim result == lanes.count(lane => @goes_back(lane))
+
+  lanes.count(lane => @starts_lap(lane))
+}
 
 fn Layout.roads(self) -> graph.Graph {
   var edges = List<(Int, Int)>()
