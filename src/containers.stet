@@ -33,12 +33,17 @@ pub data Container is Json {
 }
 
 pub fn Container.accepts(self, makeup: Makeup) -> Bool {
-  claim if result {
-    (every material in makeup.materials { @materials.has(material) })
-      and every contaminant in makeup.contaminants { @tolerates.has(contaminant) }
-  }
+  claim result
+    == ((every material in makeup.materials { @materials.has(material) })
+      and (every contaminant in makeup.contaminants { @tolerates.has(contaminant) })
+      and not (@is_compactor and makeup.has_battery()))
 
-  claim if result and @is_compactor { not makeup.has_battery() }
+  // A compactor takes nothing with a battery's label, even if staff list it.
+  claim if result and @is_compactor {
+    every label in makeup.materials + makeup.contaminants {
+      not label.contains("battery") and not label.contains("batteries")
+    }
+  }
 
   makeup.materials.all(material => @materials.has(material))
     and makeup.contaminants.all(contaminant => @tolerates.has(contaminant))

@@ -80,12 +80,29 @@ pub fn LoadedPart.fits(self, container: Container) -> Bool {
     }
   }
 
+  // Nor is it refused without a reason, such as an answer that she gave or hasn't ruled out.
+  claim result
+    or not container.accepts(@described.makeup())
+    or (container.is_compactor and @has_battery_warning)
+    or any question in @described.questions {
+      any choice in question.choices {
+        not container.accepts(choice.makeup())
+          and (@answers.get(question.id) == choice.id
+            or every other in question.choices { @answers.get(question.id) != other.id })
+      }
+    }
+
+  claim if @is_missing() { result }
+
   @is_missing()
     or (@fits_apart_from_questions(container)
       and @described.questions.all(question => @settles(question, container)))
 }
 
 pub fn LoadedPart.might_have_battery(self) -> Bool {
+  // What staff's corrections are searched for covers every battery that she could have.
+  claim if result { @has_battery_warning or @described.mentions_battery() }
+
   not @is_missing()
     and (@has_battery_warning
       or @described.makeup().has_battery()

@@ -22,6 +22,12 @@ pub fn accepts_piece(container: Container, item: Item, mains: [Size], main: Size
   true
 }
 
+// The yard prefers a better grade, and then a lower fee.
+pub spec fn is_as_good(chosen: Container, other: Container) -> Bool {
+  chosen.grade.loss < other.grade.loss
+    or (chosen.grade.loss == other.grade.loss and chosen.fee_cents <= other.fee_cents)
+}
+
 // The containers that are equally good for a piece: those of the best grade that accepts it, and
 // then of the lowest fee.
 fn best_containers(
@@ -33,6 +39,12 @@ fn best_containers(
   require mains.size == item.parts.size
   claim every best in result {
     containers.has(best) and accepts_piece(best, item, mains, main)
+  }
+
+  claim every best in result {
+    every other in containers {
+      if accepts_piece(other, item, mains, main) { is_as_good(best, other) }
+    }
   }
 
   claim if result.is_empty() {
@@ -59,6 +71,48 @@ pub fn options(item: Item, separations: [Size], containers: [Container]) -> List
   found
 }
 
+// The piece is what she'll really hold: its main part is loose, and every other part is in it just
+// if its holder is, and it hasn't been taken off and isn't to be.
+pub spec fn is_whole(item: Item, separations: [Size], piece: Piece) -> Bool {
+  piece.main < item.parts.size
+    and every at, part in item.parts {
+      piece.parts.has(at) == match part.holder {
+        some(holder) if part.joint is not :removed and not separations.has(at) =>
+          piece.parts.has(holder)
+        else => at == piece.main
+      }
+    }
+    and piece.parts.has(piece.main)
+}
+
+pub spec fn takes_all(container: Container, item: Item, piece: Piece) -> Bool {
+  every at in piece.parts { at < item.parts.size and item.parts[at].fits(container) }
+}
+
+// A piece that's still in the car goes to the best container that takes it, and home only if none
+// does.
+pub spec fn has_best_fate(item: Item, piece: Piece, containers: [Container]) -> Bool {
+  every other in containers {
+    if takes_all(other, item, piece) {
+      match piece.fate {
+        :dropped(_) => true
+        :bound_for(chosen) => is_as_good(chosen, other)
+        :take_home => false
+      }
+    }
+  }
+}
+
+// A piece counts as dropped just if each of its parts was.
+pub spec fn has_true_drop(item: Item, piece: Piece) -> Bool {
+  every at in piece.parts {
+    at < item.parts.size and match piece.fate {
+      :dropped(drop) => item.parts[at].drop == some(drop)
+      else => item.parts[at].drop is none
+    }
+  }
+}
+
 // Decides where each piece goes. `stops` has the places on a route that was planned for `options`.
 pub fn place(
   item: Item,
@@ -69,19 +123,15 @@ pub fn place(
   // Every part is in exactly one piece.
   claim every at in 0..item.parts.size { result.count(piece => piece.parts.has(at)) == 1 }
 
+  claim every piece in result { has_true_drop(item, piece) }
   claim every piece in result {
-    every at in piece.parts {
-      at < item.parts.size and match piece.fate {
-        :dropped(drop) => item.parts[at].drop == some(drop)
-        :bound_for(container) => item.parts[at].drop is none and item.parts[at].fits(container)
-        :take_home => item.parts[at].drop is none
-      }
+    if piece.fate is :bound_for(container) {
+      containers.has(container) and takes_all(container, item, piece)
     }
   }
 
-  claim every piece in result {
-    if piece.fate is :bound_for(container) { containers.has(container) }
-  }
+  claim every piece in result { is_whole(item, separations, piece) }
+  claim every piece in result { has_best_fate(item, piece, containers) }
 
   // Nothing that might contain a battery is sent to a compactor.
   claim every piece in result {
@@ -129,6 +179,9 @@ fn fate(item: Item, mains: [Size], main: Size, containers: [Container], stops: [
     :bound_for(container) => item.parts[main].drop is none
       and containers.has(container)
       and accepts_piece(container, item, mains, main)
+      and every other in containers {
+        if accepts_piece(other, item, mains, main) { is_as_good(container, other) }
+      }
     // She takes home only what no container accepts.
     :take_home => item.parts[main].drop is none
       and every container in containers { not accepts_piece(container, item, mains, main) }

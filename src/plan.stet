@@ -33,6 +33,20 @@ spec fn is_safe(item: Item, placed: [Piece], yard: Yard) -> Bool {
   }
 }
 
+// Each piece is what she'll really hold. While she's unloading it goes to the best open container
+// that takes it, if there's any, and once she has finished it goes home.
+spec fn is_helpful(each: ItemPlan, visit: Visit, yard: Yard) -> Bool {
+  every piece in each.pieces {
+    pieces.is_whole(each.item, each.separations, piece)
+      and pieces.has_true_drop(each.item, piece)
+      and if visit.stage is :unloading {
+        pieces.has_best_fate(each.item, piece, yard.open_containers())
+      } else {
+        piece.fate is not :bound_for(_)
+      }
+  }
+}
+
 spec fn can_make(item: Item, suggested: [Size], tools: [Label]) -> Bool {
   every at in suggested { at < item.parts.size and item.parts[at].can_remove(tools) }
 }
@@ -52,7 +66,7 @@ pub fn Plan.new(visit: Visit, yard: Yard) -> Plan {
   }
 
   claim every each in result.items { is_safe(each.item, each.pieces, yard) }
-
+  claim every each in result.items { is_helpful(each, visit, yard) }
   claim every each in result.items { can_make(each.item, each.separations, visit.tools) }
 
   // The route leads from where she is to the exit.
@@ -90,6 +104,7 @@ pub fn Plan.new(visit: Visit, yard: Yard) -> Plan {
     invariant every each in items { is_in_load(visit, each.number, each.item) }
     invariant every each in items { can_make(each.item, each.separations, visit.tools) }
     invariant every each in items { is_safe(each.item, each.pieces, yard) }
+    invariant every each in items { is_helpful(each, visit, yard) }
 
     placed = pieces.place(item, solution.separations, open, stops)
     prove is_safe(item, placed, yard)
