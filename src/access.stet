@@ -86,6 +86,14 @@ pub fn edit_visit<T: Owned>(
   id: Str,
   change: fn(edit Visit, Yard) -> T fails error.Error,
 ) -> T {
+  claim state.visits.differs_only_at((old state).visits, (tx.user_id, id))
+  claim if succeeds {
+    was = (old state).visits.row((tx.user_id, id))
+    now = state.visits.row((tx.user_id, id))
+    drop_rules.row_keeps_drops(writer_for(tx), was, now)
+      and drop_rules.row_has_allowed_drops(old state, writer_for(tx), was, now)
+  }
+
   viewer = writer_for(tx)
   var edited = visit(state, viewer, id)
   spec revised = edited

@@ -1,4 +1,6 @@
 // The rules about drops that every change to a saved visit has to keep. State.rules applies them.
+import server/private_rows { Private }
+import ./access { Viewer }
 import ./catalog { Findings }
 import ./item { Item }
 import ./loaded_part { Drop, LoadedPart }
@@ -6,6 +8,24 @@ import ./names { Label }
 import ./state { State, the_yard }
 import ./visit { Visit }
 import ./yard { Yard }
+
+// `was` is none for a new visit, and `now` for one that she has deleted, which she may always do.
+pub fn row_keeps_drops(viewer: Viewer, was: Private<Visit>?, now: Private<Visit>?) -> Bool {
+  later = viewer.stored_visit(now else return true) else return false
+  earlier = viewer.stored_visit(was else return true) else return false
+  keeps_drops(earlier, later)
+}
+
+pub fn row_has_allowed_drops(
+  state: State,
+  viewer: Viewer,
+  was: Private<Visit>?,
+  now: Private<Visit>?,
+) -> Bool {
+  later = viewer.stored_visit(now else return true) else return false
+  old_row = was else return allows_new_drops(state, none, later)
+  allows_new_drops(state, viewer.stored_visit(old_row) else return false, later)
+}
 
 // Whether all that she had dropped is still in the same container, at the same fee.
 pub fn keeps_drops(was: Visit, now: Visit) -> Bool {
@@ -43,7 +63,7 @@ pub spec fn is_up_to_date(item: Item, found: Findings) -> Bool {
 }
 
 // Whether each part that has been dropped since `was` could go where it did, in this state.
-pub fn allows_new_drops(state: State, was: Visit?, now: Visit) -> Bool {
+fn allows_new_drops(state: State, was: Visit?, now: Visit) -> Bool {
   every number, item in now.items {
     every at in 0..item.parts.size { is_allowed(state, was, now, number, item, at) }
   }

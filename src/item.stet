@@ -102,8 +102,10 @@ pub fn Item.revised(take self, found: Findings) -> Item {
   Item { ..self, parts }
 }
 
+fn Item.position_of(self, id: Str) -> Size? { @parts.find_where(part => part.described.id == id) }
+
 fn Item.find_part(self, id: Str) -> Size {
-  @parts.find_where(part => part.described.id == id) else fail error.not_found("no such part")
+  @position_of(id) else fail error.not_found("no such part")
 }
 
 fn already_dropped() -> error.Error {
@@ -166,6 +168,14 @@ pub fn Item.main_parts(self, separations: [Size] = []) -> List<Size> {
   mains
 }
 
+// Whether this is the main part of a piece that's in the car, and the container takes all of it.
+pub spec fn Item.can_drop(self, main_part_id: Str, container: Container) -> Bool {
+  main = @position_of(main_part_id) else return false
+  @parts[main].drop is none and @parts[main].is_loose() and every at, its_main in @main_parts() {
+    if its_main == main { @parts[at].fits(container) }
+  }
+}
+
 // Puts a piece in a container. Only the separations that she has reported count here, and not those
 // that were suggested, so a battery that she forgot to take out stops the whole piece.
 pub fn Item.drop(edit self, main_part_id: Str, container: Container) {
@@ -181,6 +191,14 @@ pub fn Item.drop(edit self, main_part_id: Str, container: Container) {
         and drop.container == container.id
         and drop.is_compactor == container.is_compactor
         and drop.fee_cents == container.fee_cents)
+  }
+
+  // A loose piece that the container takes is never refused, and all of it goes in.
+  claim succeeds == (old self).can_drop(main_part_id, container)
+  claim if succeeds and (old self).position_of(main_part_id) is some(dropped) {
+    every at, its_main in (old self).main_parts() {
+      (@parts[at].drop is not none) == (its_main == dropped or (old @parts)[at].drop is not none)
+    }
   }
 
   main = @find_part(main_part_id)

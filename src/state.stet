@@ -120,23 +120,14 @@ pub State is saved_state.Stored {
     // A rule reads a visit as the member that the change is for.
     viewer = access.writer_for(tx)
     keeps_drops = visits.all_changes(before.visits, (_, was, now) => {
-      (some(old_row), some(new_row)) = (was, now) else return true  // She may delete a whole visit.
-      earlier = viewer.stored_visit(old_row) else return false
-      later = viewer.stored_visit(new_row) else return false
-      drop_rules.keeps_drops(earlier, later)
+      drop_rules.row_keeps_drops(viewer, was, now)
     })
 
     kept_drops = tx.keeps_rule("what's been dropped stays dropped, at its fee", keeps_drops)
     proved require kept_drops
 
     allows_drops = visits.all_changes(before.visits, (_, was, now) => {
-      later = viewer.stored_visit(now else return true) else return false
-      earlier = match was {
-        some(old_row) => viewer.stored_visit(old_row)
-        none => none
-      }
-
-      drop_rules.allows_new_drops(before, earlier, later)
+      drop_rules.row_has_allowed_drops(before, viewer, was, now)
     })
 
     kept_safe_drops = tx.keeps_rule("a part is only dropped where it may go", allows_drops)

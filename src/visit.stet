@@ -148,6 +148,16 @@ pub fn Visit.confirm_laps(edit self, laps: Int, planned_laps: Int) {
 // She may use any open container that accepts the piece, even if it isn't the one in the plan.
 pub fn Visit.drop(edit self, number: Int, main_part: Str, container_id: Label, yard: Yard) {
   claim if succeeds { drop_rules.only_drops(old self, self, yard) }
+
+  // At an open container, she's only refused a piece that it doesn't take.
+  claim if old @stage is :unloading
+      and yard.layout.container(container_id) is some(chosen)
+      and not yard.closed.has(container_id)
+      and (old self).position(yard.layout) == yard.layout.find_place(chosen.place)
+      and (old @items).get(number) is some(held) {
+    succeeds == held.can_drop(main_part, chosen)
+  }
+
   claim before Item.drop(_, _, container) {
     yard.layout.containers.has(container) and not yard.closed.has(container.id)
   }

@@ -118,6 +118,11 @@ pub fn Yard.open_containers(self) -> List<Container> {
 
 // A container that's closed stays closed, so a manager's edit can't undo an attendant's work.
 pub fn Yard.rearrange(edit self, layout: Layout) {
+  claim @layout == layout
+  claim every container in layout.containers {
+    @closed.has(container.id) == (old @closed).has(container.id)
+  }
+
   @closed.retain(id => layout.container(id) is not none)
   @layout = layout
   @revision += 1
@@ -125,6 +130,9 @@ pub fn Yard.rearrange(edit self, layout: Layout) {
 
 pub fn Yard.set_open(edit self, id: Label, is_open: Bool) {
   claim if succeeds { @closed.has(id) == not is_open }
+  claim every other: Label {
+    other == id or @closed.has(other) == (old @closed).has(other)
+  }
 
   _ = error.found(@layout.container(id))
   if is_open { @closed.retain(other => other != id) } else { @closed.push_unique(id) }
