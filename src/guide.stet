@@ -1,4 +1,6 @@
 // What a resident is shown about her visit: its plan, with names in place of positions.
+part guide_terms
+
 import json { Json }
 import ./catalog
 import ./item { Item }
@@ -62,29 +64,26 @@ data ItemView {
 data PartView { id: Text, name: Text, joint: Joint?, answers: Map<Text, Label> }
 
 pub fn Guide.new(visit: Visit, yard: Yard) -> Guide {
-  layout = yard.layout
-  planned = Plan(visit, yard)
-  var stops = empty_stops(planned, layout, visit.lap)
-  var dropped = List<DropView>(), take_home = List<TakeHome>()
-  for each in planned.items {
-    for piece in each.pieces {
-      view = PieceView(each, piece)
-      match piece.fate {
-        :dropped(drop) =>
-          dropped.push(DropView(view, drop.container, drop.container_name, drop.fee_cents))
-        :take_home => take_home.push(TakeHome {
-          piece: view,
-          reason: home_reason(visit, each.item, piece, yard),
-        })
-        :bound_for(container) => {
-          edit stop = stops.first_where(stop => stop.place.id == container.place)
-            else panic("a piece is only bound for a stop")
-          stop.drops.push(DropView(view, container.id, container.name, container.fee_cents))
-        }
-      }
-    }
+  spec plan = Plan(visit, yard)
+
+  // Each part is shown just where the plan has it, and just as often.
+  claim every mention: Mention {
+    times_shown(result.stops, result.dropped, result.take_home, mention)
+      == times_planned(plan.items, mention)
   }
 
+  // Each piece is charged once, and the fees are the totals of the entries that she's shown.
+  claim result.fees.dropped_cents
+    == plan.items.sum(each => each.pieces.sum(piece => paid(each, piece)))
+  claim result.fees.planned_cents
+    == plan.items.sum(each => each.pieces.sum(piece => due(each, piece)))
+  claim result.fees.dropped_cents == total(result.dropped)
+    and result.fees.planned_cents == result.stops.sum(stop => total(stop.drops))
+    and result.fees.total_cents == result.fees.dropped_cents + result.fees.planned_cents
+
+  layout = yard.layout
+  planned = Plan(visit, yard)
+  Lists { stops, dropped, take_home } = take Lists(planned, visit, yard)
   var guide = Guide {
     next: Next { step: next_step.choose(visit, planned, layout) },
     stage: visit.stage,
@@ -104,6 +103,62 @@ pub fn Guide.new(visit: Visit, yard: Yard) -> Guide {
 
   guide.next.text = guide.instruction(layout, next_step.next_leg(planned))
   guide
+}
+
+// Each piece is on one of these.
+data Lists { stops: List<Stop>, dropped: List<DropView> = [], take_home: List<TakeHome> = [] }
+
+fn Lists.new(planned: Plan, visit: Visit, yard: Yard) -> Lists {
+  claim every mention: Mention {
+    result.times(mention) == times_planned(planned.items, mention)
+  }
+
+  claim total(result.dropped)
+    == planned.items.sum(each => each.pieces.sum(piece => paid(each, piece)))
+  claim result.due() == planned.items.sum(each => each.pieces.sum(piece => due(each, piece)))
+
+  var lists = Lists { stops: empty_stops(planned, yard.layout, visit.lap) }
+  for done, each in planned.items {
+    invariant every mention: Mention {
+      lists.times(mention) == times_planned(planned.items[..done], mention)
+    }
+
+    spec before = lists
+    for at, piece in each.pieces {
+      invariant every mention: Mention {
+        lists.times(mention)
+          == before.times(mention)
+            + each.pieces[..at].count(other => calls_for(each, other, mention))
+      }
+
+      lists.add(each, piece, visit, yard)
+    }
+  }
+
+  lists
+}
+
+fn Lists.add(edit self, each: ItemPlan, piece: Piece, visit: Visit, yard: Yard) {
+  claim every mention: Mention {
+    @times(mention)
+      == (old self).times(mention) + if calls_for(each, piece, mention) { 1 } else { 0 }
+  }
+
+  claim total(@dropped) == total(old @dropped) + paid(each, piece)
+  claim @due() == (old self).due() + due(each, piece)
+
+  view = PieceView(each, piece)
+  match piece.fate {
+    :dropped(drop) =>
+      @dropped.push(DropView(view, drop.container, drop.container_name, drop.fee_cents))
+    :take_home =>
+      @take_home.push(TakeHome { piece: view, reason: home_reason(visit, each.item, piece, yard) })
+    :bound_for(container) => {
+      edit stop = @stops.first_where(stop => stop.place.id == container.place)
+        else panic("a piece is only bound for a stop")
+      stop.drops.push(DropView(view, container.id, container.name, container.fee_cents))
+    }
+  }
 }
 
 // The next step, in words.
@@ -143,6 +198,8 @@ fn named_place(layout: Layout, at: Size) -> Named {
 }
 
 fn empty_stops(planned: Plan, layout: Layout, first_lap: Int) -> List<Stop> {
+  claim every stop in result { stop.drops.is_empty() }
+
   var stops = List<Stop>(), lap = first_lap
   for leg in planned.route.stops {
     lap += layout.laps_started(leg.lanes)
@@ -208,6 +265,11 @@ fn separation_views(each: ItemPlan) -> List<SeparationView> {
 
 // A part that she has said is missing isn't shown.
 fn PieceView.new(each: ItemPlan, piece: Piece) -> PieceView {
+  claim result.quantity == each.item.quantity
+  claim every number: Int, part: Text {
+    result.has(number, part) == holds(each, piece, number, part)
+  }
+
   parts = each.item.parts
   present = piece.parts.filter(at => not parts[at].is_missing())
   PieceView {
