@@ -81,6 +81,13 @@ pub fn Guide.new(visit: Visit, yard: Yard) -> Guide {
     and result.fees.planned_cents == result.stops.sum(stop => total(stop.drops))
     and result.fees.total_cents == result.fees.dropped_cents + result.fees.planned_cents
 
+  // Her directions and her laps are the route's.
+  claim follows(yard.layout, result.stops, plan.route.stops)
+  claim describes(yard.layout, result.way_out, plan.route.way_out.lanes)
+  claim every stop in result.stops { has_its_containers(stop, yard) }
+  claim result.lap == visit.lap and result.laps == plan.laps(visit, yard.layout)
+  claim result.next.step == next_step.choose(visit, plan, yard.layout)
+
   layout = yard.layout
   planned = Plan(visit, yard)
   Lists { stops, dropped, take_home } = take Lists(planned, visit, yard)
@@ -109,6 +116,12 @@ pub fn Guide.new(visit: Visit, yard: Yard) -> Guide {
 data Lists { stops: List<Stop>, dropped: List<DropView> = [], take_home: List<TakeHome> = [] }
 
 fn Lists.new(planned: Plan, visit: Visit, yard: Yard) -> Lists {
+  proved require every each in planned.items {
+    every piece in each.pieces { is_for_open_container(piece, yard) }
+  }
+
+  claim follows(yard.layout, result.stops, planned.route.stops)
+  claim every stop in result.stops { has_its_containers(stop, yard) }
   claim every mention: Mention {
     result.times(mention) == times_planned(planned.items, mention)
   }
@@ -139,6 +152,13 @@ fn Lists.new(planned: Plan, visit: Visit, yard: Yard) -> Lists {
 }
 
 fn Lists.add(edit self, each: ItemPlan, piece: Piece, visit: Visit, yard: Yard) {
+  proved require is_for_open_container(piece, yard)
+  proved require every stop in @stops { has_its_containers(stop, yard) }
+  claim every stop in @stops { has_its_containers(stop, yard) }
+  claim @stops.size == (old @stops).size and every at, was in old @stops {
+    @stops[at].place == was.place and @stops[at].directions == was.directions
+  }
+
   claim every mention: Mention {
     @times(mention)
       == (old self).times(mention) + if calls_for(each, piece, mention) { 1 } else { 0 }
@@ -198,6 +218,7 @@ fn named_place(layout: Layout, at: Size) -> Named {
 }
 
 fn empty_stops(planned: Plan, layout: Layout, first_lap: Int) -> List<Stop> {
+  claim follows(layout, result, planned.route.stops)
   claim every stop in result { stop.drops.is_empty() }
 
   var stops = List<Stop>(), lap = first_lap
@@ -215,6 +236,8 @@ fn empty_stops(planned: Plan, layout: Layout, first_lap: Int) -> List<Stop> {
 }
 
 fn directions(layout: Layout, lanes: [Lane]) -> List<Direction> {
+  claim describes(layout, result, lanes)
+
   lanes.map(lane => {
     Direction {
       from: lane.from,

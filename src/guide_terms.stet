@@ -64,3 +64,36 @@ spec fn Lists.times(self, mention: Mention) -> Int {
 }
 
 spec fn Lists.due(self) -> Int { @stops.sum(stop => total(stop.drops)) }
+
+// The directions are these lanes, and say which of them start a lap.
+spec fn describes(layout: Layout, shown: [Direction], lanes: [Lane]) -> Bool {
+  shown.size == lanes.size and every at, lane in lanes {
+    shown[at].from == lane.from
+      and shown[at].to == lane.to
+      and shown[at].starts_lap == layout.goes_back(lane)
+  }
+}
+
+spec fn follows(layout: Layout, stops: [Stop], legs: [Leg]) -> Bool {
+  stops.size == legs.size and every at, leg in legs {
+    layout.places.get(leg.to)?.id == stops[at].place.id
+      and describes(layout, stops[at].directions, leg.lanes)
+  }
+}
+
+// Each container that a stop names is open, and stands at that stop.
+spec fn has_its_containers(stop: Stop, yard: Yard) -> Bool {
+  every drop in stop.drops {
+    any container in yard.layout.containers {
+      container.id == drop.container.id
+        and container.place == stop.place.id
+        and not yard.closed.has(container.id)
+    }
+  }
+}
+
+spec fn is_for_open_container(piece: Piece, yard: Yard) -> Bool {
+  if piece.fate is :bound_for(container) {
+    yard.layout.containers.has(container) and not yard.closed.has(container.id)
+  }
+}

@@ -47,8 +47,11 @@ spec fn is_helpful(each: ItemPlan, visit: Visit, yard: Yard) -> Bool {
   }
 }
 
+// Nothing comes off a piece that's been dropped, which would then be charged as two.
 spec fn can_make(item: Item, suggested: [Size], tools: [Label]) -> Bool {
-  every at in suggested { at < item.parts.size and item.parts[at].can_remove(tools) }
+  every at in suggested {
+    at < item.parts.size and item.parts[at].drop is none and item.parts[at].can_remove(tools)
+  }
 }
 
 spec fn is_in_load(visit: Visit, number: Int, item: Item) -> Bool {

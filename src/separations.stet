@@ -45,7 +45,9 @@ pub data Solution { cost: Cost, separations: List<Size> }
 data Best { cost: Cost, destination: Size }
 
 pub fn solve(item: Item, tools: [Label], containers: [Container], fits: Fits) -> Solution {
-  claim every at in result.separations { at < item.parts.size and item.parts[at].can_remove(tools) }
+  claim every at in result.separations {
+    at < item.parts.size and item.parts[at].drop is none and item.parts[at].can_remove(tools)
+  }
 
   // `costs[at][destination]` is the cost of a part and all that it holds, apart from its own
   // piece's fee, or none if it can't go there.
