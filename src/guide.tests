@@ -1,6 +1,6 @@
-// A simulated resident does what the guide says in a random yard, while an attendant closes and
-// reopens containers. The test knows what's really in her car, and judges by that, without asking
-// the code what fits where.
+// A simulated resident does what the guide says in a random yard, between surprises of her own
+// making and the staff's. The test knows what's really in her car, and judges by that, without
+// asking the code what fits where.
 import random { Rng }
 import ./catalog { Choice, Part }
 import ./containers { Container }
@@ -26,12 +26,20 @@ data World {
   lap: Int = 1,
   laps_told_of: Int = 1,
   paid_cents: Int = 0,
+  closed: Set<Label> = Set(),
+  has_finished: Bool = false,
+}
+
+fn random_layout(edit rng: Rng) -> Layout {
+  var layout = random_samples.roads(edit rng)
+  layout.containers =
+    random_samples.containers(edit rng, layout.places.map(place => place.id), most: 8)
+  layout
 }
 
 fn World.new(edit rng: Rng) -> World {
-  var layout = random_samples.roads(edit rng)
+  layout = random_layout(edit rng)
   places = layout.places.map(place => place.id)
-  layout.containers = random_samples.containers(edit rng, places, most: 8)
   var visit = Visit(Moment.epoch(), random_samples.tools(edit rng))
   var car = List<RealPart>()
   for _ in 0..rng.below(5) {
@@ -73,25 +81,96 @@ fn World.take_apart(edit self, edit rng: Rng, separation: SeparationView) {
   @visit.report_joint(separation.item, separation.part, joint)
 }
 
+// Drives down one lane, and returns whether that started a lap.
+fn World.take_lane(edit self, to: Str) -> Bool {
+  lane = @yard.layout.lanes.first_where(each => each.from == @place and each.to == to)
+    else panic("she's sent where no lane leads")
+  starts_lap =
+    @yard.layout.places.first_where(place => place.id == @place or place.id == to)?.id == lane.to
+  if starts_lap {
+    @lap += 1
+    @passed.clear()
+  }
+
+  @place = lane.to
+  expect @passed.add(@place)
+  starts_lap
+}
+
 // She may report her place before she reaches the stop.
 fn World.drive(edit self, edit rng: Rng, directions: [Direction]) {
   for direction in directions[..1 + rng.below(directions.size)] {
-    lane = @yard.layout.lanes.first_where(each => each.from == @place and each.to == direction.to)
-    @place = (lane else panic("she's sent where no lane leads")).to
-    if direction.starts_lap {
-      @lap += 1
-      @passed.clear()
-    }
-
-    expect @passed.add(@place) and @lap <= @laps_told_of
+    expect @take_lane(direction.to) == direction.starts_lap
+    expect @lap <= @laps_told_of
   }
 
-  @visit.arrive(@place, @yard.layout)
+  @report_place()
+}
+
+fn World.report_place(edit self) { @visit.arrive(@place, @yard.layout) }
+
+fn World.finish(edit self) {
+  @has_finished = true
+  @visit.finish(@yard.layout)
+}
+
+fn World.is_lost(self) -> Bool { not @yard.layout.places.any(place => place.id == @place) }
+
+// She drives past her bay, or takes the wrong fork. A lap that she starts herself needs no notice.
+fn World.miss_bay(edit self, edit rng: Rng) {
+  if @is_lost() { return }
+  _ = @take_lane(one_of(edit rng, @yard.layout.lanes.filter(lane => lane.from == @place)).to)
+  @laps_told_of = max(@laps_told_of, @lap)
+  @report_place()
+}
+
+// She looks again, and finds that any earlier answer was wrong.
+fn World.correct_answer(edit self, edit rng: Rng) {
+  if @car.is_empty() { return }
+  at = rng.below(@car.size)
+  real = @car[at]
+  if real.part.questions.is_empty() { return }
+  number = rng.below(real.part.questions.size)
+  question = real.part.questions[number]
+  choice = one_of(edit rng, question.choices)
+  is_too_late = @has_finished or real.is_dropped or (real.is_off and choice.is_missing)
+  @visit.answer(real.item, real.part.id, question.id, choice.id) catch e {
+    expect is_too_late and e.status == 409
+    return
+  }
+
+  expect not is_too_late
+  @car[at].truth[number] = choice
+}
+
+fn World.close_or_reopen(edit self, edit rng: Rng) {
+  if @yard.layout.containers.is_empty() { return }
+  (id, is_open) = (one_of(edit rng, @yard.layout.containers).id, rng.below(4) == 0)
+  if is_open { @closed.retain(other => other != id) } else { @closed.add(id) }
+  @yard.set_open(id, is_open)
+}
+
+// Places and containers keep their ids, but anything else about them may change.
+fn World.rearrange(edit self, edit rng: Rng) {
+  layout = random_layout(edit rng)
+  @closed.retain(id => layout.containers.any(container => container.id == id))
+  @passed = Set.of([@place])
+  @yard.rearrange(layout)
+}
+
+fn World.surprise(edit self, edit rng: Rng) {
+  match rng.below(12) {
+    0 => @finish()
+    1 | 2 => @rearrange(edit rng)
+    3 | 4 => @miss_bay(edit rng)
+    5..=7 => @correct_answer(edit rng)
+    else => @close_or_reopen(edit rng)
+  }
 }
 
 fn World.drop(edit self, drop: DropView) {
   container = @yard.layout.container(drop.container.id) else panic("it's in the yard")
-  expect container.place == @place and not @yard.closed.has(container.id)
+  expect container.place == @place and not @closed.has(container.id) and not @has_finished
   main = @find(drop.piece.item, drop.piece.part)
   for at in 0..@car.size {
     if @main_part(at) != main { continue }
@@ -129,36 +208,54 @@ fn World.expect_each_part_listed_once(self, guide: Guide) {
   }
 }
 
-test "a resident who follows the guide comes to no harm, whatever closes" (seed: u64) {
-  var rng = random.new(seed)
-  var world = World(edit rng), surprises = rng.below(6)
+// Does what the guide says, and returns whether the visit is over.
+fn World.take_step(edit self, edit rng: Rng) -> Bool {
+  guide = Guide(@visit, @yard)
+  @expect_each_part_listed_once(guide)
+  expect guide.fees.dropped_cents == @paid_cents and guide.lap == @lap
+  expect guide.stops.all(stop => not stop.drops.is_empty())
+  expect (guide.next.step is :report_place) == @is_lost()
+  if @has_finished {
+    expect guide.questions.is_empty() and guide.separations.is_empty() and guide.stops.is_empty()
+  }
+
+  match guide.next.step {
+    :answer => @answer(edit rng, guide.questions[0])
+    :take_apart => @take_apart(edit rng, guide.separations[0])
+    :confirm_laps => {
+      @laps_told_of = guide.laps
+      @visit.confirm_laps(guide.laps, planned_laps: guide.laps)
+    }
+    :drive => @drive(edit rng, guide.stops.first()?.directions else guide.way_out)
+    :drop => @drop(guide.stops[0].drops[0])
+    :finish => @finish()
+    :report_place => {
+      @place = one_of(edit rng, @yard.layout.places).id
+      @passed = Set.of([@place])
+      @report_place()
+    }
+    :done => expect @has_finished and @place == @yard.layout.places.last()?.id
+  }
+
+  guide.next.step is :done
+}
+
+fn run_visit(edit rng: Rng) {
+  var world = World(edit rng), surprises = rng.below(12)
   for _ in 0..500 {
-    if surprises > 0 and rng.below(4) == 0 and not world.yard.layout.containers.is_empty() {
+    // Several may come between two looks at the guide.
+    while surprises > 0 and world.visit.stage is not :left and rng.below(3) == 0 {
       surprises -= 1
-      world.yard.set_open(one_of(edit rng, world.yard.layout.containers).id, rng.below(4) == 0)
+      world.surprise(edit rng)
     }
 
-    guide = Guide(world.visit, world.yard)
-    world.expect_each_part_listed_once(guide)
-    expect guide.fees.dropped_cents == world.paid_cents and guide.lap == world.lap
-    expect guide.stops.all(stop => not stop.drops.is_empty())
-    match guide.next.step {
-      :answer => world.answer(edit rng, guide.questions[0])
-      :take_apart => world.take_apart(edit rng, guide.separations[0])
-      :confirm_laps => {
-        world.laps_told_of = guide.laps
-        world.visit.confirm_laps(guide.laps, planned_laps: guide.laps)
-      }
-      :drive => world.drive(edit rng, guide.stops.first()?.directions else guide.way_out)
-      :drop => world.drop(guide.stops[0].drops[0])
-      :finish => world.visit.finish(world.yard.layout)
-      :report_place => panic("the layout hasn't changed")
-      :done => {
-        expect world.place == world.yard.layout.places.last()?.id
-        return
-      }
-    }
+    if world.take_step(edit rng) { return }
   }
 
   panic("the visit never ends")
+}
+
+test "a resident who follows the guide comes to no harm, whatever happens" (seed: u64) {
+  var rng = random.new(seed)
+  for _ in 0..3 { run_visit(edit rng) }
 }
