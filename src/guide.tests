@@ -1,10 +1,15 @@
 // A simulated resident does what the guide says in a random yard, between surprises of her own
 // making and the staff's. The test knows what's really in her car, and judges by that, without
 // asking the code what fits where.
+import error
 import random { Rng }
-import ./catalog { Choice, Part }
+import server/private_rows { Private }
+import server/saved_state
+import ./access
+import ./catalog { Choice, Description, Part }
 import ./containers { Container }
 import ./random_samples { one_of }
+import ./state { State, the_yard }
 
 // A part as it really is. `truth` has the right choice for each of its questions.
 data RealPart {
@@ -13,13 +18,17 @@ data RealPart {
   truth: List<Choice>,
   is_off: Bool = false,
   is_dropped: Bool = false,
+  is_known: Bool = true,       // Whether her guide should list it.
+  is_warned_of: Bool = false,  // Whether staff found a battery too late for it to be listed.
 }
 
 fn RealPart.exists(self) -> Bool { not @truth.any(choice => choice.is_missing) }
 
+// The state is read and saved as the routes do it, so a look at the guide saves nothing.
 data World {
-  yard: Yard,
-  visit: Visit,
+  state: State,
+  tools: Labels,
+  kinds: List<Description>,  // What staff last wrote for each item, whose number is 1 more.
   car: List<RealPart>,
   place: Label,
   passed: Set<Label>,  // on this lap
@@ -37,21 +46,53 @@ fn random_layout(edit rng: Rng) -> Layout {
   layout
 }
 
+fn kind_of(item: Int) -> Label { "kind-{item}" }
+
+// Each item has this battery, which staff may or may not have found.
+const hidden_cell = Part {
+  id: "cell",
+  name: "Cell",
+  materials: ["battery"],
+  attached_to: "part-0",
+  removal: none,
+}
+
 fn World.new(edit rng: Rng) -> World {
-  layout = random_layout(edit rng)
-  places = layout.places.map(place => place.id)
-  var visit = Visit(Moment.epoch(), random_samples.tools(edit rng))
-  var car = List<RealPart>()
-  for _ in 0..rng.below(5) {
+  (layout, tools) = (random_layout(edit rng), random_samples.tools(edit rng))
+  place = layout.places[0].id
+  var world = World { state: State {}, tools, kinds: [], car: [], place, passed: Set.of([place]) }
+  world.state.yards.put(the_yard, Yard { layout })
+  world.state.visits.put(("ann", "trip"), Private("ann", Visit(Moment.epoch(), tools)))
+  for item in 1..=rng.below(5) {
     description = random_samples.description(edit rng)
-    item = visit.add_item(Item("thing", description, 1 + rng.below(3)))
+    world.kinds.push(description)
+    world.state.describe(kind_of(item), description)
+    loaded = Item(kind_of(item), description, 1 + rng.below(3))
+    world.write((visit, _) => expect visit.add_item(loaded) == item)
     for part in description.parts {
       truth = part.questions.map(question => one_of(edit rng, question.choices))
-      car.push(RealPart { item, part, truth })
+      world.car.push(RealPart { item, part, truth })
     }
+
+    world.car.push(RealPart { item, part: hidden_cell, truth: [], is_known: false })
   }
 
-  World { yard: Yard { layout }, visit, car, place: places[0], passed: Set.of(places[..1]) }
+  world
+}
+
+fn World.yard(self) -> Yard { @state.yards.get(the_yard) else panic("it's described") }
+
+fn World.guide(self) -> Guide {
+  viewer = access.writer_for(saved_state.fake_tx("ann", Moment.epoch()))
+  Guide(access.visit(@state, viewer, "trip"), @yard())
+}
+
+fn World.write(edit self, change: fn(edit Visit, Yard) fails error.Error) {
+  before = copy @state
+  var tx = saved_state.fake_tx("ann", Moment.epoch())
+  access.edit_visit(edit @state, tx, "trip", change)
+  saved_state.run_rules(before, @state, edit tx)
+  expect tx.broken_rule is none
 }
 
 fn World.find(self, item: Int, part: Str) -> Size {
@@ -70,23 +111,23 @@ fn World.answer(edit self, edit rng: Rng, asked: QuestionView) {
   number =
     real.part.questions.find_where(each => each.id == asked.question) else panic("it's asked")
   answer: Label = if rng.below(4) == 0 { "unsure" } else { real.truth[number].id }
-  @visit.answer(asked.item, asked.part, asked.question, answer)
+  @write((visit, _) => visit.answer(asked.item, asked.part, asked.question, answer))
 }
 
 fn World.take_apart(edit self, edit rng: Rng, separation: SeparationView) {
   edit real = @car[@find(separation.item, separation.part)]
-  expect real.part.removal is some(removal) and removal.tools.all(tool => @visit.tools.has(tool))
+  expect real.part.removal is some(removal) and removal.tools.all(tool => @tools.has(tool))
   real.is_off = real.exists() and rng.below(5) > 0
   joint: Joint = if real.is_off { :removed } else { :stuck }
-  @visit.report_joint(separation.item, separation.part, joint)
+  @write((visit, _) => visit.report_joint(separation.item, separation.part, joint))
 }
 
 // Drives down one lane, and returns whether that started a lap.
 fn World.take_lane(edit self, to: Str) -> Bool {
-  lane = @yard.layout.lanes.first_where(each => each.from == @place and each.to == to)
+  lane = @yard().layout.lanes.first_where(each => each.from == @place and each.to == to)
     else panic("she's sent where no lane leads")
   starts_lap =
-    @yard.layout.places.first_where(place => place.id == @place or place.id == to)?.id == lane.to
+    @yard().layout.places.first_where(place => place.id == @place or place.id == to)?.id == lane.to
   if starts_lap {
     @lap += 1
     @passed.clear()
@@ -107,19 +148,22 @@ fn World.drive(edit self, edit rng: Rng, directions: [Direction]) {
   @report_place()
 }
 
-fn World.report_place(edit self) { @visit.arrive(@place, @yard.layout) }
+fn World.report_place(edit self) {
+  place = @place
+  @write((visit, yard) => visit.arrive(place, yard.layout))
+}
 
 fn World.finish(edit self) {
   @has_finished = true
-  @visit.finish(@yard.layout)
+  @write((visit, yard) => visit.finish(yard.layout))
 }
 
-fn World.is_lost(self) -> Bool { not @yard.layout.places.any(place => place.id == @place) }
+fn World.is_lost(self) -> Bool { not @yard().layout.places.any(place => place.id == @place) }
 
 // She drives past her bay, or takes the wrong fork. A lap that she starts herself needs no notice.
 fn World.miss_bay(edit self, edit rng: Rng) {
   if @is_lost() { return }
-  _ = @take_lane(one_of(edit rng, @yard.layout.lanes.filter(lane => lane.from == @place)).to)
+  _ = @take_lane(one_of(edit rng, @yard().layout.lanes.filter(lane => lane.from == @place)).to)
   @laps_told_of = max(@laps_told_of, @lap)
   @report_place()
 }
@@ -134,7 +178,7 @@ fn World.correct_answer(edit self, edit rng: Rng) {
   question = real.part.questions[number]
   choice = one_of(edit rng, question.choices)
   is_too_late = @has_finished or real.is_dropped or (real.is_off and choice.is_missing)
-  @visit.answer(real.item, real.part.id, question.id, choice.id) catch e {
+  @write((visit, _) => visit.answer(real.item, real.part.id, question.id, choice.id)) catch e {
     expect is_too_late and e.status == 409
     return
   }
@@ -144,10 +188,10 @@ fn World.correct_answer(edit self, edit rng: Rng) {
 }
 
 fn World.close_or_reopen(edit self, edit rng: Rng) {
-  if @yard.layout.containers.is_empty() { return }
-  (id, is_open) = (one_of(edit rng, @yard.layout.containers).id, rng.below(4) == 0)
+  if @yard().layout.containers.is_empty() { return }
+  (id, is_open) = (one_of(edit rng, @yard().layout.containers).id, rng.below(4) == 0)
   if is_open { @closed.retain(other => other != id) } else { @closed.add(id) }
-  @yard.set_open(id, is_open)
+  expect @state.yards.update(the_yard, yard => yard.set_open(id, is_open))
 }
 
 // Places and containers keep their ids, but anything else about them may change.
@@ -155,35 +199,96 @@ fn World.rearrange(edit self, edit rng: Rng) {
   layout = random_layout(edit rng)
   @closed.retain(id => layout.containers.any(container => container.id == id))
   @passed = Set.of([@place])
-  @yard.rearrange(layout)
+  expect @state.yards.update(the_yard, yard => yard.rearrange(layout))
+}
+
+fn World.is_half_unloaded(self, item: Int) -> Bool {
+  @car.any(real => real.item == item and real.is_dropped)
+}
+
+// Staff find a battery, or change what they had written of one.
+fn World.warn_of_battery(edit self, item: Int) {
+  for edit real in @car {
+    if real.item == item and not real.is_dropped { real.is_warned_of = true }
+  }
+}
+
+fn World.find_or_strike_cell(edit self, item: Int) {
+  edit described = @kinds[item - 1]
+  is_found = not described.parts.has(hidden_cell)
+  described.parts = if is_found {
+    described.parts + [hidden_cell]
+  } else {
+    described.parts.filter(part => part != hidden_cell)
+  }
+
+  if @has_finished { return }
+  if not @is_half_unloaded(item) {
+    @car[@find(item, hidden_cell.id)].is_known = is_found
+  } else if is_found {
+    @warn_of_battery(item)
+  }
+}
+
+// The guide forgets that a reworded part is off, so she puts it back on.
+fn World.reword(edit self, item: Int, at: Size) {
+  part = @kinds[item - 1].parts[at]
+  if part == hidden_cell { return }
+  @kinds[item - 1].parts[at].name = "{part.name}!"
+  if @has_finished { return }
+  materials = part.materials
+    + part.questions.flat_map(asked => asked.choices.flat_map(choice => choice.materials))
+  if not @is_half_unloaded(item) {
+    @car[@find(item, part.id)].is_off = false
+  } else if materials.has("battery") {
+    @warn_of_battery(item)
+  }
+}
+
+// Staff make a few changes to one kind, with no write of hers between them.
+fn World.edit_catalog(edit self, edit rng: Rng) {
+  if @kinds.is_empty() { return }
+  item = 1 + rng.below(@kinds.size)
+  for _ in 0..=rng.below(3) {
+    match rng.below(4) {
+      0 => @reword(item, rng.below(@kinds[item - 1].parts.size))
+      1 | 2 => @find_or_strike_cell(item)
+      else => {}
+    }
+
+    @state.describe(kind_of(item), @kinds[item - 1])
+    if rng.below(3) == 0 { @state.withdraw(kind_of(item)) }
+  }
 }
 
 fn World.surprise(edit self, edit rng: Rng) {
-  match rng.below(12) {
+  match rng.below(16) {
     0 => @finish()
     1 | 2 => @rearrange(edit rng)
     3 | 4 => @miss_bay(edit rng)
     5..=7 => @correct_answer(edit rng)
+    8..=11 => @edit_catalog(edit rng)
     else => @close_or_reopen(edit rng)
   }
 }
 
 fn World.drop(edit self, drop: DropView) {
-  container = @yard.layout.container(drop.container.id) else panic("it's in the yard")
+  container = @yard().layout.container(drop.container.id) else panic("it's in the yard")
   expect container.place == @place and not @closed.has(container.id) and not @has_finished
   main = @find(drop.piece.item, drop.piece.part)
   for at in 0..@car.size {
     if @main_part(at) != main { continue }
     expect not @car[at].is_dropped
     @car[at].is_dropped = true
-    if @car[at].exists() { expect_no_harm(@car[at], container) }
+    if @car[at].exists() and @car[at].is_known { expect_no_harm(@car[at], container) }
   }
 
   @paid_cents += container.fee_cents * drop.piece.quantity
-  @visit.drop(drop.piece.item, drop.piece.part, container.id, @yard)
+  @write((visit, yard) => visit.drop(drop.piece.item, drop.piece.part, container.id, yard))
 }
 
 fn expect_no_harm(real: RealPart, container: Container) {
+  expect not (container.is_compactor and real.is_warned_of)
   for material in real.part.materials + real.truth.flat_map(choice => choice.materials) {
     expect container.materials.has(material)
     expect not (container.is_compactor and material == "battery")
@@ -204,17 +309,23 @@ fn World.expect_each_part_listed_once(self, guide: Guide) {
       list.count(piece => piece.item == real.item and piece.parts.has(real.part.id))
     })
 
-    expect counts == if real.is_dropped { [1, 0] } else { [0, 1] }
+    expect counts
+      == if not real.is_known { [0, 0] } else if real.is_dropped { [1, 0] } else { [0, 1] }
   }
 }
 
 // Does what the guide says, and returns whether the visit is over.
 fn World.take_step(edit self, edit rng: Rng) -> Bool {
-  guide = Guide(@visit, @yard)
+  guide = @guide()
   @expect_each_part_listed_once(guide)
   expect guide.fees.dropped_cents == @paid_cents and guide.lap == @lap
   expect guide.stops.all(stop => not stop.drops.is_empty())
   expect (guide.next.step is :report_place) == @is_lost()
+  for shown in guide.items {
+    expect shown.has_battery_warning
+      == @car.any(real => real.item == shown.number and real.is_known and real.is_warned_of)
+  }
+
   if @has_finished {
     expect guide.questions.is_empty() and guide.separations.is_empty() and guide.stops.is_empty()
   }
@@ -224,27 +335,27 @@ fn World.take_step(edit self, edit rng: Rng) -> Bool {
     :take_apart => @take_apart(edit rng, guide.separations[0])
     :confirm_laps => {
       @laps_told_of = guide.laps
-      @visit.confirm_laps(guide.laps, planned_laps: guide.laps)
+      @write((visit, _) => visit.confirm_laps(guide.laps, planned_laps: guide.laps))
     }
     :drive => @drive(edit rng, guide.stops.first()?.directions else guide.way_out)
     :drop => @drop(guide.stops[0].drops[0])
     :finish => @finish()
     :report_place => {
-      @place = one_of(edit rng, @yard.layout.places).id
+      @place = one_of(edit rng, @yard().layout.places).id
       @passed = Set.of([@place])
       @report_place()
     }
-    :done => expect @has_finished and @place == @yard.layout.places.last()?.id
+    :done => expect @has_finished and @place == @yard().layout.places.last()?.id
   }
 
   guide.next.step is :done
 }
 
 fn run_visit(edit rng: Rng) {
-  var world = World(edit rng), surprises = rng.below(12)
+  var world = World(edit rng), surprises = rng.below(16)
   for _ in 0..500 {
     // Several may come between two looks at the guide.
-    while surprises > 0 and world.visit.stage is not :left and rng.below(3) == 0 {
+    while surprises > 0 and world.guide().stage is not :left and rng.below(3) == 0 {
       surprises -= 1
       world.surprise(edit rng)
     }

@@ -19,8 +19,8 @@ pub type State {
   pub visits: store.Table<(Text, Text), Private<Visit>> = store.Table(),  // by resident and id
 
   // The last description of each kind that's no longer in the catalog, for the loads that have one.
-  withdrawn: store.Table<Text, Description> = store.Table(),
-  battery_alerts: store.Table<Text, Int> = store.Table(),  // by kind
+  pub withdrawn: store.Table<Text, Description> = store.Table(),
+  pub battery_alerts: store.Table<Text, Int> = store.Table(),  // by kind
 }
 
 pub State is store.Tables
