@@ -44,6 +44,8 @@ pub fn writer_for(tx: Tx) -> Viewer {
   Viewer { reader: private_rows.read_as(tx.user_id) }
 }
 
+pub fn Viewer.owner(self) -> Str { @reader.owner }
+
 // The key of one of the viewer's visits.
 pub fn Viewer.key(self, id: Str) -> (Text, Text) { (@reader.owner, id) }
 

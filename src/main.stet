@@ -13,6 +13,7 @@ import server/saved_state
 import ./access
 import ./accounts
 import ./catalog_routes
+import ./privacy
 import ./state { database }
 import ./visit_routes
 import ./yard_routes

@@ -4,6 +4,7 @@ import tasks
 import server/access_test { Customer }
 import server/request_search
 import server/scenarios { Reply, TestClient, anonymous, as_user, day, power_loss, start, wait }
+import server/two_worlds
 import ./samples
 
 fn with_server(scene: fn()) {
@@ -546,5 +547,27 @@ test "an old session needs the password to delete the account" with scenarios {
     wait(day)
     expect ann.delete("/me").status() == 403
     expect ann.call("DELETE", "/me", `{"password":"ann password"}`).status() == 204
+  })
+}
+
+// The outsider calls every route with each id and word of the scene, so the scene is kept small.
+test "nobody else, even a manager, can tell that Ann has made a visit" with scenarios {
+  set_time_limit(5m)
+  is_manager = each(false, true)
+  two_worlds.run(with_server, worlds => {
+    (manager, ann, bo) = (log_in("max"), sign_up("ann"), sign_up("bo"))
+    expect manager.put("/yard", samples.layout_json).status() == 204
+    describe_teddy(manager, has_battery: false)
+    outsider = if is_manager { manager } else { bo }
+    expect start_trip(outsider, [], ["teddy"]).drop(1, "body", "press").status() == 409
+    started = worlds.secretly(owner: ann, outsiders: [outsider], () => {
+      reply = ann.post("/visits", `{"tools":["crowbar"]}`)
+      expect Trip { resident: ann, path: "/visits/{reply.text_at("id")}" }.add("teddy").status()
+        == 201
+      reply
+    })
+
+    stolen = Trip { resident: outsider, path: "/visits/{started.text_at("id")}" }
+    expect stolen.drop(1, "body", "press").status() == 404
   })
 }

@@ -111,11 +111,10 @@ pub State is saved_state.Stored {
       is_attendant or yards.all_changes(before.yards, (_, was, now) => was?.closed == now?.closed),
     )
 
-    tx.guard_rule(
-      "a resident changes only her own visits",
-      visits.all_changes(before.visits, ((owner, _), _, _) => owner == tx.user_id)
-        and visits.all_new_values(before.visits, row => row.owner, id => id == tx.user_id),
-    )
+    only_own = visits.all_changes(before.visits, ((owner, _), _, _) => owner == tx.user_id)
+      and visits.all_new_values(before.visits, row => row.owner, id => id == tx.user_id)
+    kept_own = tx.keeps_rule("a resident changes only her own visits", only_own)
+    proved require kept_own
 
     // A rule reads a visit as the member that the change is for.
     viewer = access.writer_for(tx)
