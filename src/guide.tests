@@ -248,7 +248,10 @@ fn World.reword(edit self, item: Int, at: Size) {
 // Staff make a few changes to one kind, with no write of hers between them.
 fn World.edit_catalog(edit self, edit rng: Rng) {
   if @kinds.is_empty() { return }
-  item = 1 + rng.below(@kinds.size)
+
+  // An item that's half unloaded is rare, and the hardest to follow.
+  begun = @car.first_where(real => not real.is_dropped and @is_half_unloaded(real.item))
+  item = begun?.item else (1 + rng.below(@kinds.size))
   for _ in 0..=rng.below(3) {
     match rng.below(4) {
       0 => @reword(item, rng.below(@kinds[item - 1].parts.size))
@@ -360,7 +363,13 @@ fn run_visit(edit rng: Rng) {
       world.surprise(edit rng)
     }
 
+    drops = world.car.count(real => real.is_dropped)
     if world.take_step(edit rng) { return }
+
+    // The surprises above are often over before she has dropped anything.
+    if world.car.count(real => real.is_dropped) > drops and rng.below(2) == 0 {
+      world.surprise(edit rng)
+    }
   }
 
   panic("the visit never ends")
@@ -368,5 +377,5 @@ fn run_visit(edit rng: Rng) {
 
 test "a resident who follows the guide comes to no harm, whatever happens" (seed: u64) {
   var rng = random.new(seed)
-  for _ in 0..3 { run_visit(edit rng) }
+  for _ in 0..10 { run_visit(edit rng) }
 }

@@ -44,6 +44,10 @@ pub Item is Equal
 
 pub fn Item.new(kind: Label, description: Description, quantity: Quantity) -> Item {
   claim not result.has_drops()
+  claim result.kind == kind and result.quantity == quantity
+  claim result.parts.map(part => part.described) == description.parts
+  claim result.is_joined_as_described()
+  claim every part in result.parts { part.answers.is_empty() and part.joint is :attached }
 
   parts = List.filled_by(description.parts.size, at => {
     described = description.parts[at]
@@ -52,6 +56,16 @@ pub fn Item.new(kind: Label, description: Description, quantity: Quantity) -> It
   })
 
   Item { kind, name: description.name, quantity, parts }
+}
+
+// A part that's described as attached to an earlier one is held by it, and no other part is held.
+spec fn Item.is_joined_as_described(self) -> Bool {
+  every at, part in @parts {
+    match part.holder {
+      some(holder) => part.described.attached_to == @parts[holder].described.id
+      none => every earlier in 0..at { part.described.attached_to != @parts[earlier].described.id }
+    }
+  }
 }
 
 // The item as it should be treated now that staff have found this.
@@ -70,6 +84,15 @@ pub fn Item.revised(take self, found: Findings) -> Item {
       and (result.parts.map(part => part.described) == found.description.parts
         or (identical(result.parts, old @parts)
           and result.parts.any(part => part.has_reported_battery())))
+  }
+
+  claim if (old self).is_joined_as_described() { result.is_joined_as_described() }
+
+  // An answer or a separation is only carried over to a part with the very same description.
+  claim every part in result.parts {
+    (part.answers.is_empty() and part.joint is :attached) or any was in old @parts {
+      was.described == part.described and was.answers == part.answers and was.joint == part.joint
+    }
   }
 
   if not @has_drops() {

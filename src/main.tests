@@ -482,6 +482,22 @@ test "of drops that race with each other and with a closure, at most one is char
   })
 }
 
+test "writes that race with a battery's finding and withdrawal can't lose it" with scenarios {
+  is_half_unloaded = each(false, true)
+  with_server(() => {
+    manager = log_in("max")
+    trip = bring_teddy(manager, is_half_unloaded)
+    statuses = simulate(only: [], () => tasks.map_index(3, caller => {
+      if caller > 0 { return trip.arrive("last").status() }
+      describe_teddy(manager, has_battery: true)
+      manager.delete("/catalog/teddy").status()
+    }))
+
+    expect statuses == [204, 204, 204]
+    trip.expect_teddy_goes_home()
+  })
+}
+
 fn drop_toy(trip: Trip, number: Int) -> Reply {
   resident = trip.resident.with_header("idempotency-key", "toy-{number}")
   Trip { ..trip, resident }.drop(number, "body", "electricals")
