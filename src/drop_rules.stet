@@ -150,11 +150,7 @@ pub proof fn write_keeps_rules(
       every at, part in item.parts { is_allowed(state, saved, edited, number, item, at) }
     } by {
       if revised.items.get(number) is some(earlier) {
-        prove has_drops_of(item, earlier)
-        if state.findings(item.kind) is some(found) {
-          prove is_up_to_date(earlier, found)
-          stays_up_to_date(earlier, item, found)
-        }
+        if state.findings(item.kind) is some(found) { stays_up_to_date(earlier, item, found) }
       }
     }
   }

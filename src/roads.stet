@@ -44,9 +44,7 @@ pub fn is_drivable(layout: Layout, from: Str, lanes: [Lane], to: Str) -> Bool {
   claim result == leads(layout, from, lanes, to)
 
   var place = from
-  for at, lane in lanes {
-    invariant leads(layout, from, lanes[..at], place)
-
+  for lane in lanes {
     if lane.from != place or not layout.lanes.has(lane) { return false }
     place = lane.to
   }

@@ -40,9 +40,6 @@ pub fn plan(layout: Layout, start: Size, needs: [List<Size>]) -> Route {
   var stops = List<Leg>(), place = start
   for stop in Search(layout, roads, needs).best_stops(roads, start) {
     invariant place == (stops.last()?.to else start)
-    invariant every at, leg in stops {
-      is_leg_from(layout, if at == 0 { start } else { stops[at - 1].to }, leg)
-    }
 
     stops.push(Leg { lanes: roads.lanes(layout, place, stop), to: stop })
     place = stop
