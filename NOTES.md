@@ -4,8 +4,11 @@
 - **Does an item stop counting as "might contain a battery" once the battery is out?** We say yes:
   the rule is applied to each piece that she holds. A piece counts as battery-free only once she has
   reported the battery removed, or answered that there is none. "Not sure" counts as a battery.
+- **If staff strike a battery from a description, may the item then be compacted?** We say yes, unless
+  she has said that hers has one, or it was added while the item was half unloaded.
 - **Who collects the fees?** The spec only says that they're updated. The service works them out and
-  shows them to the resident. It takes no payment, and staff can't see her visit.
+  shows them to the resident. It takes no payment, and staff can't see her visit. She may delete the
+  visit, and its fees with it.
 - **Is there one yard?** We assume one yard for each running service.
 - **Can she always go round again?** We assume so, and refuse a layout in which she can't. A yard with
   no return lane of its own describes the public road as a lane from its exit to its entrance.
@@ -13,7 +16,8 @@
 ## Rules that must always hold
 1. Every part of my load ends up in exactly one place: a container that accepts it, or my take-home
    list.
-2. Nothing that might contain a battery goes to a compactor.
+2. Nothing that might contain a battery goes to a compactor, even if staff only find the battery
+   after I've listed my load.
 3. I'm never sent the wrong way down a lane, and I'm told of another lap before I'm sent on it.
 4. I'm never sent to a closed container. What I've already dropped stays dropped, and I pay for it
    once, at the fee that applied then.
@@ -36,11 +40,13 @@
   behind her counts as another lap.
 - She confirms a number of laps once. She's asked again only if the route comes to take more.
 - A new layout leaves closed containers closed. If it removes her place, she's asked where she is.
-- An open visit follows a corrected description, and forgets what she said of the parts that changed.
-  An item that's partly dropped keeps its old parts, but if a part that mentions a battery was added
-  or changed, the rest of it stays out of compactors, even if staff then undo that. An item that's
-  withdrawn from the catalog stays in the loads that have it, which follow its last description.
+- An open visit follows a corrected description, and forgets what she said of the parts that changed,
+  unless staff change them back before she next tells us anything.
 - While she says that an item has a battery, it doesn't follow a correction that mentions none.
+- An item that's partly dropped keeps its old parts, but if a part that mentions a battery was added
+  or changed, the rest of it stays out of compactors, even if staff then undo that.
+- An item that's withdrawn from the catalog stays in the loads that have it, which follow its last
+  description. Describing that id again counts as a correction.
 - A manager can appoint another manager, but can't demote one.
 - Limits: a yard has 60 places, 200 lanes and 100 containers. A description has 24 parts, 6 questions
   for each part, 10 choices for each question and 500 materials and contaminants in all. A list of
