@@ -52,6 +52,13 @@ pub fn Part.mentions_battery(self) -> Bool {
 
 // Whether a part that mentions a battery has been added or changed since the `earlier` parts.
 pub fn Description.has_new_battery(self, earlier: [Part]) -> Bool {
+  // The rule on the catalog calls this too, so it needs a claim of its own.
+  claim result or every part in @parts {
+    if part.mentions_battery() {
+      any known in earlier { known == part }
+    }
+  }
+
   @parts.any(part => part.mentions_battery() and not earlier.has(part))
 }
 

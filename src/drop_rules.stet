@@ -56,10 +56,12 @@ fn knows_batteries(item: Item, found: Findings) -> Bool {
   })
 }
 
-// If it doesn't, what's still in the car has to be under a warning.
+// If it doesn't, what's still in the car has to be under a warning. Until the first drop its count
+// is exactly the catalog's, so that any later alert is noticed.
 pub spec fn is_up_to_date(item: Item, found: Findings) -> Bool {
-  knows_batteries(item, found)
-    or every part in item.parts { part.drop is not none or part.has_battery_warning }
+  (item.has_drops() or item.battery_alerts == found.battery_alerts)
+    and (knows_batteries(item, found)
+      or every part in item.parts { part.drop is not none or part.has_battery_warning })
 }
 
 // Whether each part that has been dropped since `was` could go where it did, in this state.

@@ -1,6 +1,6 @@
 // The examples that README.md uses, for the tests to share.
 import json
-import ./catalog { Description }
+import ./catalog { Description, Part, Removal }
 import ./containers { Container }
 import ./yard { Layout }
 
@@ -23,14 +23,24 @@ pub fn toy() -> Description { description(toy_json) }
 
 // Its body may go in the press, unless there's a battery sewn into it.
 pub fn teddy(has_battery: Bool) -> Description {
-  parts = [
-    `{"id":"body","name":"Body","materials":["textile"]}`,
-    `{"id":"bell","name":"Bell","materials":["metal"],"attached_to":"body","removal":{"how":"Cut"}}`,
-    `{"id":"cell","name":"Cell","materials":["battery"],"attached_to":"body"}`,
-  ]
+  body = Part { id: "body", name: "Body", materials: ["textile"], attached_to: none, removal: none }
+  cell = Part {
+    id: "cell",
+    name: "Cell",
+    materials: ["battery"],
+    attached_to: "body",
+    removal: none,
+  }
 
-  listed = parts.first_items(if has_battery { 3 } else { 2 }).join(",")
-  description("\{\"name\":\"Teddy\",\"parts\":[{listed}]}")
+  bell = Part {
+    ..cell,
+    id: "bell",
+    name: "Bell",
+    materials: ["metal"],
+    removal: Removal { how: "Cut it off." },
+  }
+
+  Description { name: "Teddy", parts: if has_battery { [body, bell, cell] } else { [body, bell] } }
 }
 
 pub fn description(text: Str) -> Description {
