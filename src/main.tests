@@ -5,6 +5,7 @@ import server/access_test { Customer }
 import server/request_search
 import server/scenarios { Reply, TestClient, anonymous, as_user, day, power_loss, start, wait }
 import server/two_worlds
+import ./catalog { Description, Part }
 import ./samples
 
 fn with_server(scene: fn()) {
@@ -454,6 +455,60 @@ test "a battery that was struck out before she began to unload doesn't stop her"
     // Nor does saving the same description again.
     describe_teddy(manager, has_battery: false)
     expect trip.arrive("last").status() == 204 and trip.drop(1, "body", "press").status() == 204
+  })
+}
+
+fn describe_toy(manager: TestClient, parts: List<Part>) {
+  expect manager.put("/catalog/toy", json.encode(Description { name: "Toy", parts })).status()
+    == 204
+}
+
+// She stands at the press with a toy that has these parts.
+fn bring_toy(manager: TestClient, parts: List<Part>) -> Trip {
+  describe_samples(manager)
+  describe_toy(manager, parts)
+  trip = start_trip(sign_up("ann"), [], ["toy"])
+  expect trip.arrive("last").status() == 204
+  trip
+}
+
+fn Trip.expect_toy_has_its_battery(self) {
+  expect @drop(1, "body", "press").status() == 409
+  expect @guide().json_at("stops.0.drops.0.piece.parts") == `["body","battery"]`
+}
+
+test "her word of a battery outlasts its being reworded and then struck out" with scenarios {
+  with_server(() => {
+    (manager, body, battery) = (log_in("max"), samples.toy().parts[0], samples.toy().parts[1])
+    trip = bring_toy(manager, [body, battery])
+    expect trip.answer(1, "battery", "present", "yes").status() == 204
+    describe_toy(manager, [body, Part { ..battery, name: "Button cell" }])
+    expect trip.arrive("last").status() == 204
+    describe_toy(manager, [body])
+    trip.expect_toy_has_its_battery()
+  })
+}
+
+test "her word of a battery outlasts a correction that only has another" with scenarios {
+  with_server(() => {
+    (manager, body, battery) = (log_in("max"), samples.toy().parts[0], samples.toy().parts[1])
+    spare = Part { ..battery, id: "spare" }
+    trip = bring_toy(manager, [body, battery, spare])
+    expect trip.answer(1, "battery", "present", "yes").status() == 204
+    expect trip.answer(1, "spare", "present", "no").status() == 204
+    describe_toy(manager, [body, spare])
+    trip.expect_toy_has_its_battery()
+  })
+}
+
+test "saying what state a battery is in is her word of it" with scenarios {
+  with_server(() => {
+    (manager, body) = (log_in("max"), samples.toy().parts[0])
+    trip = bring_toy(manager, [body, samples.battery_that_may_leak()])
+    expect trip.answer(1, "battery", "leak", "yes").status() == 204
+    describe_toy(manager, [body])
+    expect trip.drop(1, "body", "press").status() == 409
+    expect trip.guide().json_at("take_home.0.piece.parts") == `["body","battery"]`
   })
 }
 

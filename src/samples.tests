@@ -1,6 +1,6 @@
 // The examples that README.md uses, for the tests to share.
 import json
-import ./catalog { Description, Part, Removal }
+import ./catalog { Choice, Description, Part, Question, Removal }
 import ./containers { Container }
 import ./yard { Layout }
 
@@ -20,6 +20,19 @@ pub const toy_json: Str = embed "../examples/toy.json"
 
 pub fn lamp() -> Description { description(lamp_json) }
 pub fn toy() -> Description { description(toy_json) }
+
+// The toy's battery, with a second question.
+pub fn battery_that_may_leak() -> Part {
+  battery = toy().parts[1]
+  yes = Choice { id: "yes", text: "Yes", contaminants: ["acid"] }
+  leak = Question {
+    id: "leak",
+    text: "Is it leaking?",
+    choices: [yes, Choice { id: "no", text: "No" }],
+  }
+
+  Part { ..battery, questions: battery.questions + [leak] }
+}
 
 // Its body may go in the press, unless there's a battery sewn into it.
 pub fn teddy(has_battery: Bool) -> Description {
