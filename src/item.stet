@@ -76,6 +76,9 @@ pub fn Item.revised(take self, found: Findings) -> Item {
   // No battery that staff have found is overlooked.
   claim result.kind == old @kind and drop_rules.is_up_to_date(result, found)
 
+  // Nor is one that she has told us of, whatever staff have made of it.
+  claim result.has_batteries_reported_in(old self)
+
   // Until she starts to drop it, it has the catalog's parts, unless she has seen a battery.
   claim if not (old self).has_drops() {
     not result.has_drops()
@@ -123,6 +126,20 @@ pub fn Item.revised(take self, found: Findings) -> Item {
   })
 
   Item { ..self, parts }
+}
+
+// Each battery that she had reported still counts as reported, in the same part on the same holder.
+// A request reaches the part that `position_of` finds.
+pub spec fn Item.has_batteries_reported_in(self, earlier: Item) -> Bool {
+  every at, was in earlier.parts {
+    if was.has_reported_battery() and earlier.position_of(was.described.id) == at {
+      any part in @parts {
+        part.described.id == was.described.id
+          and part.described.attached_to == was.described.attached_to
+          and part.has_reported_battery()
+      }
+    }
+  }
 }
 
 fn Item.position_of(self, id: Str) -> Size? { @parts.find_where(part => part.described.id == id) }

@@ -1,3 +1,4 @@
+import ./catalog { Part, Removal }
 import ./samples { container }
 
 fn lamp() -> Item { Item("lamp", samples.lamp(), 1) }
@@ -134,4 +135,52 @@ test "an answer that names a battery is her word of one too" {
   answer: Label = each("yes", "no")
   item.answer("base", "oil", answer)
   expect (item.revised(Findings { description: batteryless_lamp() }) == item) == (answer == "yes")
+}
+
+// What staff may write of a toy's battery, which is really in its body. There may be a spare too.
+type BatteryEntry = as_it_was | reworded | renamed | in_the_lid | mislabeled | struck_out
+data Correction { entry: BatteryEntry, has_spare: Bool }
+
+fn Correction.description(self) -> Description {
+  (body, battery) = (samples.toy().parts[0], samples.battery_that_may_leak())
+  lid = Part { ..body, id: "lid", attached_to: "body", removal: Removal { how: "Lift it." } }
+  var parts: List<Part> = [body, lid]
+  match @entry {
+    :as_it_was => parts.push(battery)
+    :reworded => parts.push(Part { ..battery, name: "Button cell" })
+    :renamed => parts.push(Part { ..battery, id: "cell" })
+    :in_the_lid => parts.push(Part { ..battery, attached_to: "lid" })
+    :mislabeled => parts.push(Part { ..battery, materials: ["plastic"], questions: [] })
+    :struck_out => {}
+  }
+
+  if @has_spare { parts.push(Part { ..battery, id: "spare" }) }
+  Description { name: "Toy", parts }
+}
+
+test "no corrections get a battery that she has reported into the press" (
+  corrections: List<Correction>,
+) {
+  var item = Item("toy", Correction { entry: :as_it_was, has_spare: true }.description(), 1)
+  match each(0..3) {
+    0 => item.answer("battery", "present", "yes")
+    1 => item.answer("battery", "leak", "no")
+    else => item.report_joint("battery", :stuck)
+  }
+
+  for correction in corrections {
+    item = item.revised(Findings { description: correction.description() })
+
+    // She takes off the lid, and finds no other battery.
+    var stripped = copy item
+    stripped.report_joint("lid", :removed)
+    for part in item.parts {
+      if part.described.id is "cell" | "spare" {
+        stripped.answer(part.described.id, "present", "no")
+      }
+    }
+
+    expect stripped.drop("body", container("press")) fails e and e.client_code() == "not_accepted"
+    expect item.position_of("battery") is not none
+  }
 }

@@ -114,6 +114,14 @@ pub fn LoadedPart.might_have_battery(self) -> Bool {
 
 // Whether she has told us of a battery in this part, by an answer or by trying to take it off.
 pub fn LoadedPart.has_reported_battery(self) -> Bool {
+  // It's then kept from every compactor.
+  claim if result { @might_have_battery() }
+
+  // Any answer about a battery counts, unless it's that she isn't sure or that there's none.
+  claim if @described.makeup().has_battery() and not @is_missing() {
+    result or every question in @described.questions { @chosen(question) is none }
+  }
+
   is_battery = @described.makeup().has_battery()
   not @is_missing()
     and ((is_battery and @joint is not :attached) or @described.questions.any(question => {

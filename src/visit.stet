@@ -63,6 +63,10 @@ pub fn Visit.revise(edit self, look_up: fn(Str) -> Findings?) {
     }
   }
 
+  claim every number, was in old @items {
+    @items.get(number) is some(item) and item.has_batteries_reported_in(was)
+  }
+
   if @stage is not :unloading { return }
   for _, edit item in @items {
     if look_up(item.kind) is some(found) { item = item.revised(found) }
