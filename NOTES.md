@@ -17,7 +17,7 @@
 1. Every part of my load ends up in exactly one place: a container that accepts it, or my take-home
    list.
 2. Nothing that might contain a battery goes to a compactor, even if staff only find the battery
-   after I've listed my load.
+   after I've listed my load. A battery that I've reported counts until I take that back.
 3. I'm never sent the wrong way down a lane, and I'm told of another lap before I'm sent on it.
 4. I'm never sent to a closed container. What I've already dropped stays dropped, and I pay for it
    once, at the fee that applied then.
@@ -42,7 +42,11 @@
 - A new layout leaves closed containers closed. If it removes her place, she's asked where she is.
 - An open visit follows a corrected description, and forgets what she said of the parts that changed,
   unless staff change them back before she next tells us anything.
-- While she says that an item has a battery, it doesn't follow a correction that mentions none.
+- She has reported a battery if she has tried to take it off, or given any answer about it other
+  than that there's none or that she isn't sure. That's remembered when staff change the part.
+- While she says that a part has a battery, the item doesn't follow a correction that strikes that
+  battery out, gives the part another id or moves it. If the correction has a new battery, the item
+  stays out of compactors too.
 - An item that's partly dropped keeps its old parts, but if a part that mentions a battery was added
   or changed, the rest of it stays out of compactors, even if staff then undo that.
 - An item that's withdrawn from the catalog stays in the loads that have it, which follow its last

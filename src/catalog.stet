@@ -62,6 +62,13 @@ pub fn Description.has_new_battery(self, earlier: [Part]) -> Bool {
   @parts.any(part => part.mentions_battery() and not earlier.has(part))
 }
 
+// Whether it has a part that mentions a battery, with the `earlier` part's id and holder.
+pub fn Description.still_has_battery_in(self, earlier: Part) -> Bool {
+  @parts.any(part => {
+    part.id == earlier.id and part.attached_to == earlier.attached_to and part.mentions_battery()
+  })
+}
+
 // What staff know of a kind of item. `battery_alerts` counts the corrections that have had a new
 // battery, including those that were later replaced.
 pub data Findings { description: Description, battery_alerts: Int = 0 }

@@ -85,7 +85,7 @@ pub fn Item.revised(take self, found: Findings) -> Item {
       and result.quantity == old @quantity
       and result.battery_alerts == found.battery_alerts
       and (result.parts.map(part => part.described) == found.description.parts
-        or (identical(result.parts, old @parts)
+        or (result.parts.map(part => part.described) == (old @parts).map(part => part.described)
           and result.parts.any(part => part.has_reported_battery())))
   }
 
@@ -100,24 +100,15 @@ pub fn Item.revised(take self, found: Findings) -> Item {
 
   if not @has_drops() {
     // She has this one in her hands, so staff can't talk her out of its battery.
-    if @parts.any(part => part.has_reported_battery())
-        and not found.description.parts.any(part => part.mentions_battery()) {
-      return Item { ..self, battery_alerts: found.battery_alerts }
-    }
+    has_her_batteries = @parts.all(was => {
+      not was.has_reported_battery() or found.description.still_has_battery_in(was.described)
+    })
 
-    // What she has said still holds for the parts whose description is the same.
-    fresh = Item(@kind, found.description, @quantity)
-    parts = fresh.parts.map(
-      part => match @parts.first_where(was => was.described == part.described) {
-        some(was) => LoadedPart { ..part, answers: was.answers, joint: was.joint }
-        none => part
-      }
-    )
-
-    return Item { ..fresh, parts, battery_alerts: found.battery_alerts }
+    if has_her_batteries { return @corrected(found) }
+    @battery_alerts = found.battery_alerts
   }
 
-  // It's too late to change its parts, but not to keep the rest of it out of the compactors.
+  // Its parts can't be changed, but the rest of it can be kept out of the compactors.
   has_new_battery = found.battery_alerts > @battery_alerts
     or found.description.has_new_battery(@parts.map(part => part.described))
   if not has_new_battery { return self }
@@ -126,6 +117,22 @@ pub fn Item.revised(take self, found: Findings) -> Item {
   })
 
   Item { ..self, parts }
+}
+
+// What she has said still holds for the parts whose description is the same. Of the others, we only
+// remember that she has reported a battery.
+fn Item.corrected(self, found: Findings) -> Item {
+  fresh = Item(@kind, found.description, @quantity)
+  parts = fresh.parts.map(part => {
+    was = @parts[@position_of(part.described.id) else return part]
+    if was.described == part.described {
+      LoadedPart { ..was, holder: part.holder, drop: none, has_battery_warning: false }
+    } else {
+      LoadedPart { ..part, had_reported_battery: was.has_reported_battery() }
+    }
+  })
+
+  Item { ..fresh, parts, battery_alerts: found.battery_alerts }
 }
 
 // Each battery that she had reported still counts as reported, in the same part on the same holder.

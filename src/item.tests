@@ -184,3 +184,26 @@ test "no corrections get a battery that she has reported into the press" (
     expect item.position_of("battery") is not none
   }
 }
+
+test "she can take back her word of a battery that has since been reworded" {
+  var item = toy(), reworded = samples.toy()
+  reworded.parts[1].name = "Button cell"
+  item.answer("battery", "present", "yes")
+  item = item.revised(Findings { description: reworded })
+  expect item.parts.map(part => part.described) == reworded.parts
+
+  item.answer("battery", "present", "no")
+  item.drop("body", container("press"))
+}
+
+test "an item that keeps its parts for her battery is still warned of another" {
+  var item = toy(), renamed = samples.toy()
+  renamed.parts[1].id = "cell"
+  item.report_joint("battery", :removed)
+  item = item.revised(Findings { description: renamed })
+  expect item.drop("body", container("press")) fails e and e.client_code() == "not_accepted"
+
+  // She hadn't begun to drop it, so the warning goes when staff undo that.
+  item = item.revised(Findings { description: samples.toy(), battery_alerts: 2 })
+  item.drop("body", container("press"))
+}

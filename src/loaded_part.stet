@@ -15,7 +15,8 @@ pub data LoadedPart {
   answers: Map<Text, Label> = Map(),  // A choice's id or "unsure", by the question's id.
   joint: Joint = :attached,
   drop: Drop? = none,
-  has_battery_warning: Bool = false,  // Staff have since found that the item may hold a battery.
+  has_battery_warning: Bool = false,   // Staff have since found that the item may hold a battery.
+  had_reported_battery: Bool = false,  // She told us of one before staff changed this part.
 }
 
 // Whether it's the main part of a piece, and isn't held by another part.
@@ -124,8 +125,10 @@ pub fn LoadedPart.has_reported_battery(self) -> Bool {
 
   is_battery = @described.makeup().has_battery()
   not @is_missing()
-    and ((is_battery and @joint is not :attached) or @described.questions.any(question => {
-      choice = @chosen(question) else return false
-      choice.makeup().has_battery() or (is_battery and question.asks_if_present())
-    }))
+    and ((is_battery and (@joint is not :attached or @had_reported_battery))
+      or @described.questions.any(question => match @chosen(question) {
+        some(choice) => is_battery or choice.makeup().has_battery()
+        none =>
+          @had_reported_battery and question.choices.any(choice => choice.makeup().has_battery())
+      }))
 }
