@@ -512,6 +512,27 @@ test "saying what state a battery is in is her word of it" with scenarios {
   })
 }
 
+test "a battery that she finds after saying that there's none stays out of the press"
+    with scenarios {
+  is_stuck = each(true, false)
+  with_server(() => {
+    trip = bring_toy(log_in("max"), [samples.toy().parts[0], samples.battery_that_may_leak()])
+    expect trip.answer(1, "battery", "present", "no").status() == 204
+    found = if is_stuck {
+      trip.report(1, "battery", "stuck")
+    } else {
+      trip.answer(1, "battery", "leak", "yes")
+    }
+
+    expect found.status() == 204
+    expect trip.drop(1, "body", "press").text_at("error") == "not_accepted"
+
+    // If that was a slip, she says so again.
+    expect trip.answer(1, "battery", "present", "no").status() == 204
+    expect trip.drop(1, "body", "press").status() == 204
+  })
+}
+
 // Each run has another order of the server's tasks.
 test "of drops that race with each other and with a closure, at most one is charged"
     with scenarios {
