@@ -165,6 +165,17 @@ fn removed_yet_missing() -> error.Error {
 
 // Records an answer, or corrects one.
 pub fn Item.answer(edit self, part_id: Str, question_id: Str, answer: Label) {
+  // Her latest word counts: once she has described a part, it's only missing if she just said so.
+  claim if succeeds {
+    @position_of(part_id) is some(answered)
+      and @parts[answered].answers.get(question_id) == answer
+      and (answer == catalog.unsure
+        or not @parts[answered].is_missing()
+        or any asked in @parts[answered].described.questions {
+          asked.id == question_id and asked.asks_if_present()
+        })
+  }
+
   at = @find_part(part_id)
   var part = copy @parts[at]  // so that a refusal changes nothing
   question = part.described.questions.first_where(question => question.id == question_id)
@@ -181,6 +192,13 @@ pub fn Item.answer(edit self, part_id: Str, question_id: Str, answer: Label) {
 
 // Records whether a part came off. She may have found a way without the tools that it calls for.
 pub fn Item.report_joint(edit self, part_id: Str, joint: Joint) {
+  // Her latest word counts: a part that she has tried to take off is there.
+  claim if succeeds {
+    @position_of(part_id) is some(tried)
+      and @parts[tried].joint == joint
+      and (joint is :attached or not @parts[tried].is_missing())
+  }
+
   at = @find_part(part_id)
   part = @parts[at]
   (some(holder), some(_)) = (part.holder, part.described.removal)
