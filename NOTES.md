@@ -35,6 +35,8 @@
 - She may drop a piece in any open container at her place that accepts it, even off the plan.
 - She may correct an answer or a separation until that piece, or the one it came off, is dropped.
   An item can't be taken out of the load once some of it is dropped.
+- If she says that a part is missing, and then describes it or says that it's stuck, we forget that it
+  was missing. To report it removed, she first has to correct her answer.
 - Items with a quantity are identical, and are answered for and dropped together.
 - Directions start from the place that she last reported. She may report any place, and one that's
   behind her counts as another lap.

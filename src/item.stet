@@ -185,6 +185,7 @@ pub fn Item.answer(edit self, part_id: Str, question_id: Str, answer: Label) {
   }
 
   if part.drop is not none { fail already_dropped() }
+  if answer != catalog.unsure { part.mark_found() }
   part.answers[question_id] = answer
   if part.is_missing() and part.joint is :removed { fail removed_yet_missing() }
   @parts[at] = part
@@ -205,6 +206,7 @@ pub fn Item.report_joint(edit self, part_id: Str, joint: Joint) {
     else fail error.conflict("that part doesn't come off", code: "not_removable")
   if part.drop is not none or @parts[holder].drop is not none { fail already_dropped() }
   if part.is_missing() and joint is :removed { fail removed_yet_missing() }
+  if joint is :stuck { @parts[at].mark_found() }
   @parts[at].joint = joint
 }
 

@@ -41,6 +41,12 @@ pub fn LoadedPart.is_missing(self) -> Bool {
   @described.questions.any(question => @chosen(question)?.is_missing == true)
 }
 
+// Forgets any answer that it's missing, since she has now found it.
+pub fn LoadedPart.mark_found(edit self) {
+  missing = @described.questions.filter(question => @chosen(question)?.is_missing == true)
+  @answers.retain((id, _) => not missing.any(question => question.id == id))
+}
+
 // Whether the question could still be put to her.
 pub fn LoadedPart.is_open(self, question: Question) -> Bool {
   @drop is none and not @answers.has(question.id) and not @is_missing()

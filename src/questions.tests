@@ -71,7 +71,11 @@ fn completions(item: Item, skipped: Asked? = none) -> List<Item> {
     for number, question in part.described.questions {
       if part.answers.has(question.id) or part.drop is not none { continue }
       if skipped == Asked { part: at, question: number } { continue }
-      all = all.flat_map(each => answered(each, Asked { part: at, question: number }, true))
+      all = all.flat_map(each => {
+        // Describing a part that she has said is missing would take that answer back.
+        if each.parts[at].is_missing() { return [each] }
+        answered(each, Asked { part: at, question: number }, true)
+      })
     }
   }
 
