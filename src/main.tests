@@ -375,6 +375,24 @@ test "if her place is taken out of the layout, she's asked where she is" with sc
   })
 }
 
+test "after a drop at the entrance, her directions start there even if the entrance moves"
+    with scenarios {
+  with_server(() => {
+    (_, manager) = (open_yard(), log_in("max"))
+    var layout = samples.layout()
+    for edit container in layout.containers { container.place = "gate" }
+    expect manager.put("/yard", json.encode(layout)).status() == 204
+    trip = start_trip(sign_up("ann"), [], ["toy"])
+    expect trip.drop(1, "body", "electricals").status() == 204
+
+    // Cars now come in at the first bay, and the old gate is the way out.
+    layout.places = layout.places[1..] + [layout.places[0]]
+    expect manager.put("/yard", json.encode(layout)).status() == 204
+    expect trip.guide().text_at("place.id") == "gate"
+    expect trip.next() == "finish: There's nothing more to drop."
+  })
+}
+
 test "a battery that staff add to a description keeps an open visit from the compactor"
     with scenarios {
   with_server(() => {
