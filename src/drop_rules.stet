@@ -86,11 +86,12 @@ fn was_dropped(was: Visit?, number: Int, at: Size) -> Bool {
   at < item.parts.size and item.parts[at].drop is not none
 }
 
-// Whether the drop describes an open container, where she is, that accepts the part.
+// Whether the drop describes an open container that accepts the part, at the place that her visit
+// has recorded.
 fn is_accepted(yard: Yard, place: Label?, part: LoadedPart, drop: Drop) -> Bool {
   not yard.closed.has(drop.container) and yard.layout.containers.any(container => {
     container.id == drop.container
-      and container.place == (place else yard.layout.places[0].id)
+      and place == container.place
       and container.is_compactor == drop.is_compactor
       and container.fee_cents == drop.fee_cents
       and part.fits(container)
