@@ -38,8 +38,8 @@
 - If she says that a part is missing, and then describes it or says that it's stuck, we forget that it
   was missing. To report it removed, she first has to correct her answer.
 - Items with a quantity are identical, and are answered for and dropped together.
-- Directions start from the place that she last reported. She may report any place, and one that's
-  behind her counts as another lap.
+- Directions start where she last arrived or dropped something, and until then at the entrance. She
+  may report any place, and one that's behind her counts as another lap.
 - She confirms a number of laps once. She's asked again only if the route comes to take more.
 - A new layout leaves closed containers closed. If it removes her place, she's asked where she is.
 - An open visit follows a corrected description, and forgets what she said of the parts that changed,

@@ -21,7 +21,7 @@ pub type Visit {
   pub readonly items: Map<Int, Item> = Map(),  // by number
   last_number: Int = 0,
   pub readonly stage: Stage = :unloading,
-  pub readonly place: Label? = none,  // Where she last said she was. At first, it's the entrance.
+  pub readonly place: Label? = none,  // Where she last arrived or dropped, or none at the entrance.
   pub readonly lap: Int = 1,
   pub readonly confirmed_laps: Int = 1,  // The most laps that she has confirmed being told of.
 }
@@ -33,7 +33,8 @@ pub type Visit {
   claim every method except [add_item, drop] { drop_rules.adds_no_drops(old self, self) }
 
   // Only driving starts a lap, and only she can confirm one.
-  claim every method except [arrive] { @lap == old @lap and @place == old @place }
+  claim every method except [arrive] { @lap == old @lap }
+  claim every method except [arrive, drop] { @place == old @place }
   claim every method except [confirm_laps] { @confirmed_laps == old @confirmed_laps }
 
 pub Visit is store.Row
@@ -152,6 +153,7 @@ pub fn Visit.confirm_laps(edit self, laps: Int, planned_laps: Int) {
 // She may use any open container that accepts the piece, even if it isn't the one in the plan.
 pub fn Visit.drop(edit self, number: Int, main_part: Str, container_id: Label, yard: Yard) {
   claim if succeeds { drop_rules.only_drops(old self, self, yard) }
+  claim @position(yard.layout) == (old self).position(yard.layout)
 
   // At an open container, she's only refused a piece that it doesn't take.
   claim if old @stage is :unloading
@@ -178,6 +180,9 @@ pub fn Visit.drop(edit self, number: Int, main_part: Str, container_id: Label, y
 
   edit item = @items.get(number) else fail no_such_item()
   item.drop(main_part, container)
+
+  // At the entrance she needn't have reported a place, and a new layout may have another entrance.
+  @place = container.place
 }
 
 // She may stop at any time, as when she doesn't want another lap or a fee.
