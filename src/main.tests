@@ -434,6 +434,19 @@ fn Trip.expect_teddy_goes_home(self) {
   expect @drop(1, "body", "press").text_at("error") == "not_accepted"
 }
 
+test "a resident who has been sent to the press hears at once that staff have found a battery"
+    with scenarios {
+  with_server(() => {
+    manager = log_in("max")
+    trip = bring_teddy(manager, is_half_unloaded: false)
+    events = trip.resident.stream("/yard/events")
+    expect events.next(1s).contains("changed") and events.read_for(3s).is_empty()
+    describe_teddy(manager, has_battery: true)
+    expect events.next(1s).contains("changed")
+    trip.expect_teddy_goes_home()
+  })
+}
+
 test "a battery that staff have found isn't forgotten when they withdraw the item" with scenarios {
   is_half_unloaded = each(false, true)
   with_server(() => {
