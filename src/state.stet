@@ -36,6 +36,9 @@ pub fn State.yard(self) -> Yard {
     else fail error.conflict("the yard hasn't been described yet", code: "no_yard")
 }
 
+// What a resident's app listens to, so as to know when to read her guide again.
+pub fn State.revision(self) -> Int { @yards.read(the_yard, yard => yard.revision) else -1 }
+
 // What staff know of a kind of item, even if they have since withdrawn it.
 pub fn State.findings(self, kind: Str) -> Findings? {
   Findings {
@@ -110,6 +113,11 @@ pub State is saved_state.Stored {
       "only staff close and reopen containers",
       is_attendant or yards.all_changes(before.yards, (_, was, now) => was?.closed == now?.closed),
     )
+
+    is_same_yard = yards.all_changes(before.yards, (_, was, now) => was == now)
+    is_announced = (is_same_yard and is_same_catalog) or after.revision() > before.revision()
+    kept_news = tx.keeps_rule("listeners hear of each change that staff make", is_announced)
+    proved require kept_news
 
     only_own = visits.all_changes(before.visits, ((owner, _), _, _) => owner == tx.user_id)
       and visits.all_new_values(before.visits, row => row.owner, id => id == tx.user_id)

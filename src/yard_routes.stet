@@ -25,9 +25,7 @@ fn show(_: Anyone) -> YardResponse {
 
 // A resident's app listens to this, and reads her visit again at each event.
 fn watch(resident: Resident, edit out: http.Stream, request: Request) {
-  updates.notify_on_change(request, resident.id, edit out, () => {
-    some(database.state().yards.read(the_yard, yard => yard.revision))
-  })
+  updates.notify_on_change(request, resident.id, edit out, () => some(database.state().revision()))
 }
 
 fn describe(manager: Manager, request: Request, layout: Layout) -> Response {
