@@ -21,6 +21,7 @@ pub type State {
   // The last description of each kind that's no longer in the catalog, for the loads that have one.
   pub withdrawn: store.Table<Text, Description> = store.Table(),
   pub battery_alerts: store.Table<Text, Int> = store.Table(),  // by kind
+  pub catalog_revision: Int = 0,
 }
 
 pub State is store.Tables
@@ -37,7 +38,9 @@ pub fn State.yard(self) -> Yard {
 }
 
 // What a resident's app listens to, so as to know when to read her guide again.
-pub fn State.revision(self) -> Int { @yards.read(the_yard, yard => yard.revision) else -1 }
+pub fn State.revision(self) -> Int {
+  @catalog_revision + (@yards.read(the_yard, yard => yard.revision) else -1)
+}
 
 // What staff know of a kind of item, even if they have since withdrawn it.
 pub fn State.findings(self, kind: Str) -> Findings? {
@@ -54,17 +57,20 @@ pub fn State.describe(edit self, kind: Str, description: Description) {
 
   @withdrawn.remove(kind)
   @catalog.put(kind, description)
+  @catalog_revision += 1
 }
 
 pub fn State.withdraw(edit self, kind: Str) {
   @withdrawn.put(kind, error.found(@catalog.get(kind)))
   @catalog.remove(kind)
+  @catalog_revision += 1
 }
 
 // Deletes a removed member's visits. The library calls it as that member.
 pub fn State.remove_member(edit self, edit tx: Tx, _member_id: Str) {
   // A new table won't compile until it's here.
-  State { yards: _, catalog: _, visits: _, withdrawn: _, battery_alerts: _ } = self
+  State { yards: _, catalog: _, visits: _, withdrawn: _, battery_alerts: _, catalog_revision: _ } =
+    self
   _ = @visits.remove_range(:under(tx.user_id))
 }
 
@@ -85,7 +91,7 @@ pub State is saved_state.Stored {
   // This runs after every change, whichever route made it. If a rule is broken, nothing is saved.
   fn rules(before: State, after: State, edit tx: Tx) {
     // A new table won't compile until it's listed here.
-    State { yards, catalog, visits, withdrawn, battery_alerts } = after
+    State { yards, catalog, visits, withdrawn, battery_alerts, catalog_revision: _ } = after
 
     is_manager = tx.role >= access.manager_role
     tx.guard_rule(

@@ -14,9 +14,11 @@ fn sample_state() -> State {
   state
 }
 
-// Returns the rule that a member breaks by making this edit, or "" if there's none.
+// Returns the rule that a member breaks by making this edit, or "" if there's none. The edit is
+// announced, so that the rule on listeners can't stand in for the one that's being tested.
 fn broken_rule(before: State, user_id: Str, role: Int, make_edit: fn(edit State)) -> Text {
   var after = copy before, tx = saved_state.fake_tx(user_id, Moment.epoch(), role)
+  after.catalog_revision += 10
   make_edit(edit after)
   saved_state.run_rules(before, after, edit tx)
   "{tx.broken_rule else return ""}"
@@ -67,6 +69,22 @@ test "each new battery is counted, for good" {
 
   expect not is_allowed("max", 2, state => state.battery_alerts.put("toy", -1))
   expect not is_allowed("ann", each(0, 1), state => state.battery_alerts.put("toy", 1))
+}
+
+test "listeners hear of each change that staff make" {
+  before = sample_state()
+  broken = broken_rule(before, "max", 2, state => {
+    match each(0..4) {
+      0 => lengthen_lane(edit state)
+      1 => close_metal(edit state)
+      2 => state.describe("teddy", samples.teddy(has_battery: true))
+      else => state.withdraw("teddy")
+    }
+
+    state.catalog_revision = before.catalog_revision
+  })
+
+  expect broken.contains("listeners")
 }
 
 fn add_visit(edit state: State, owner: Str, number: Int) {
