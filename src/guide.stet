@@ -81,6 +81,12 @@ pub fn Guide.new(visit: Visit, yard: Yard) -> Guide {
     and result.fees.planned_cents == result.stops.sum(stop => total(stop.drops))
     and result.fees.total_cents == result.fees.dropped_cents + result.fees.planned_cents
 
+  // She's told to take off just the parts that the plan does.
+  claim every item: Int, part: Text {
+    result.separations.any(shown => shown.item == item and shown.part == part)
+      == plan.items.any(each => takes_off(each, item, part))
+  }
+
   // Her directions and her laps are the route's.
   claim follows(yard.layout, result.stops, plan.route.stops)
   claim describes(yard.layout, result.way_out, plan.route.way_out.lanes)
@@ -273,6 +279,10 @@ fn question_views(each: ItemPlan) -> List<QuestionView> {
 }
 
 fn separation_views(each: ItemPlan) -> List<SeparationView> {
+  claim every item: Int, part: Text {
+    result.any(shown => shown.item == item and shown.part == part) == takes_off(each, item, part)
+  }
+
   each.separations.map(at => {
     part = each.item.parts[at].described
     removal = part.removal else panic("only a removable part is taken off")

@@ -48,6 +48,12 @@ spec fn times_in(drops: [DropView], item: Int, part: Text, container: Text) -> I
   drops.count(drop => drop.piece.has(item, part) and drop.container.id == container)
 }
 
+spec fn takes_off(each: ItemPlan, item: Int, part: Text) -> Bool {
+  each.number == item and any at in each.separations {
+    at < each.item.parts.size and each.item.parts[at].described.id == part
+  }
+}
+
 // What she has been charged for a piece, and what she will be, for the item's whole quantity.
 spec fn paid(each: ItemPlan, piece: Piece) -> Int {
   if piece.fate is :dropped(drop) { drop.fee_cents * each.item.quantity } else { 0 }
