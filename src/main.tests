@@ -543,6 +543,17 @@ test "saying what state a battery is in is her word of it" with scenarios {
   })
 }
 
+test "she can report a battery without knowing its type" with scenarios {
+  with_server(() => {
+    (manager, body) = (log_in("max"), samples.toy().parts[0])
+    trip = bring_toy(manager, [body, samples.battery_of_either_type()])
+    expect trip.answer(1, "battery", "present", "yes").status() == 204
+    describe_toy(manager, [body])
+    expect trip.drop(1, "body", "press").status() == 409
+    expect trip.guide().json_at("take_home.0.piece.parts") == `["body","battery"]`
+  })
+}
+
 test "a battery that she finds after saying that there's none stays out of the press"
     with scenarios {
   is_stuck = each(true, false)

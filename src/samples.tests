@@ -34,6 +34,18 @@ pub fn battery_that_may_leak() -> Part {
   Part { ..battery, questions: battery.questions + [leak] }
 }
 
+// The same battery, where it takes an answer to say what it's made of.
+pub fn battery_of_either_type() -> Part {
+  choices: List<Choice> = [
+    Choice { id: "lead", text: "Lead", materials: ["lead_battery"] },
+    Choice { id: "lithium", text: "Lithium", materials: ["lithium_battery"] },
+  ]
+
+  battery = battery_that_may_leak()
+  asks_type = Question { id: "type", text: "What type is it?", choices }
+  Part { ..battery, materials: [], questions: battery.questions + [asks_type] }
+}
+
 // Its body may go in the press, unless there's a battery sewn into it.
 pub fn teddy(has_battery: Bool) -> Description {
   body = Part { id: "body", name: "Body", materials: ["textile"], attached_to: none, removal: none }
