@@ -45,6 +45,14 @@ pub fn Choice.makeup(self) -> Makeup {
   Makeup { materials: @materials, contaminants: @contaminants }
 }
 
+// Whether it's a battery whatever the answers are, if it's there at all.
+pub fn Part.is_battery(self) -> Bool {
+  @makeup().has_battery() or @questions.any(question => {
+    question.choices.any(choice => choice.makeup().has_battery())
+      and question.choices.all(choice => choice.is_missing or choice.makeup().has_battery())
+  })
+}
+
 pub fn Part.mentions_battery(self) -> Bool {
   @makeup().has_battery()
     or @questions.any(question => question.choices.any(choice => choice.makeup().has_battery()))

@@ -141,8 +141,8 @@ test "an answer that names a battery is her word of one too" {
 type BatteryEntry = as_it_was | reworded | renamed | in_the_lid | mislabeled | struck_out
 data Correction { entry: BatteryEntry, has_spare: Bool }
 
-fn Correction.description(self) -> Description {
-  (body, battery) = (samples.toy().parts[0], samples.battery_that_may_leak())
+fn Correction.description(self, battery: Part) -> Description {
+  body = samples.toy().parts[0]
   lid = Part { ..body, id: "lid", attached_to: "body", removal: Removal { how: "Lift it." } }
   var parts: List<Part> = [body, lid]
   match @entry {
@@ -161,7 +161,8 @@ fn Correction.description(self) -> Description {
 test "no corrections get a battery that she has reported into the press" (
   corrections: List<Correction>,
 ) {
-  var item = Item("toy", Correction { entry: :as_it_was, has_spare: true }.description(), 1)
+  battery = each(samples.battery_that_may_leak(), samples.battery_of_either_type())
+  var item = Item("toy", Correction { entry: :as_it_was, has_spare: true }.description(battery), 1)
   match each(0..3) {
     0 => item.answer("battery", "present", "yes")
     1 => item.answer("battery", "leak", "no")
@@ -169,7 +170,7 @@ test "no corrections get a battery that she has reported into the press" (
   }
 
   for correction in corrections {
-    item = item.revised(Findings { description: correction.description() })
+    item = item.revised(Findings { description: correction.description(battery) })
 
     // She takes off the lid, and finds no other battery.
     var stripped = copy item

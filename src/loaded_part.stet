@@ -124,9 +124,9 @@ pub fn LoadedPart.has_reported_battery(self) -> Bool {
   // It's then kept from every compactor.
   claim if result { @might_have_battery() }
 
-  // Any answer about a battery counts, unless it's that she isn't sure or that there's none.
-  claim if @described.makeup().has_battery() and not @is_missing() {
-    result or every question in @described.questions { @chosen(question) is none }
+  // All that she says of a battery counts, unless it's that she isn't sure or that there's none.
+  claim if @described.is_battery() and not @is_missing() and not result {
+    @joint is :attached and every question in @described.questions { @chosen(question) is none }
   }
 
   is_battery = @described.makeup().has_battery()
