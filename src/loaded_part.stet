@@ -129,7 +129,7 @@ pub fn LoadedPart.has_reported_battery(self) -> Bool {
     @joint is :attached and every question in @described.questions { @chosen(question) is none }
   }
 
-  is_battery = @described.makeup().has_battery()
+  is_battery = @described.is_battery()
   not @is_missing()
     and ((is_battery and (@joint is not :attached or @had_reported_battery))
       or @described.questions.any(question => match @chosen(question) {
