@@ -1,17 +1,28 @@
 # Notes
 
 ## Open questions about the spec
+- **Who may sign up, and how long are visits kept?** We let anyone join, and keep a visit until she
+  deletes it. So a stranger can fill the store, and staff can't remove what he has saved. Residents
+  then get 507, even for a drop, until the memory limit is raised. The alternatives are accounts
+  that staff approve, or visits that expire. A tighter quota wouldn't do, while accounts are free.
+- **Should a correction that an item can't follow keep it from other containers too?** An item
+  that's partly dropped, or whose reported battery was struck out, keeps its old parts. We only keep
+  it out of compactors, and only for a new battery. So a teddy in which staff have since found a
+  battery or asbestos can still be sent to the textiles. The alternative is to send all the rest of
+  it home.
 - **Does an item stop counting as "might contain a battery" once the battery is out?** We say yes:
   the rule is applied to each piece that she holds. A piece counts as battery-free only once she has
   reported the battery removed, or answered that there is none. "Not sure" counts as a battery.
-- **If staff strike a battery from a description, may the item then be compacted?** We say yes, unless
-  she has said that hers has one, or it was added while the item was half unloaded.
+- **If staff strike a battery from a description, may the item then be compacted?** We say yes,
+  unless she has said that hers has one, or it was added while the item was half unloaded.
 - **Who collects the fees?** The spec only says that they're updated. The service works them out and
   shows them to the resident. It takes no payment, and staff can't see her visit. She may delete the
   visit, and its fees with it.
+- **Who can dismiss a manager?** Nobody can, not even another manager. The alternative is a higher
+  role for the first one.
 - **Is there one yard?** We assume one yard for each running service.
-- **Can she always go round again?** We assume so, and refuse a layout in which she can't. A yard with
-  no return lane of its own describes the public road as a lane from its exit to its entrance.
+- **Can she always go round again?** We assume so, and refuse a layout in which she can't. A yard
+  with no return lane of its own describes the public road as a lane from its exit to its entrance.
 
 ## Rules that must always hold
 1. Every part of my load ends up in exactly one place: a container that accepts it, or my take-home
@@ -33,17 +44,19 @@
   more than 8 useful places it's a good route, but may not be the best.
 - A question that didn't matter may be asked later, after another answer or a closure.
 - She may drop a piece in any open container at her place that accepts it, even off the plan.
-- She may correct an answer or a separation until that piece, or the one it came off, is dropped.
+- She may correct an answer until that piece is dropped, and a separation until either piece is.
   An item can't be taken out of the load once some of it is dropped.
-- If she says that a part is missing, and then describes it or says that it's stuck, we forget that it
-  was missing. To report it removed, she first has to correct her answer.
+- If she says that a part is missing, and then describes it or says that it's stuck, we forget that
+  it was missing. To report it removed, she first has to correct her answer.
 - Items with a quantity are identical, and are answered for and dropped together.
 - Directions start where she last arrived or dropped something, and until then at the entrance. She
   may report any place, and one that's behind her counts as another lap.
 - She confirms a number of laps once. She's asked again only if the route comes to take more.
-- A new layout leaves closed containers closed. If it removes her place, she's asked where she is.
-- An open visit follows a corrected description, and forgets what she said of the parts that changed,
-  unless staff change them back before she next tells us anything.
+- A new layout leaves closed containers closed, but one that's taken out and later put back is open.
+- If a new layout removes her place, she's asked where she is. Until she says, her guide's route is
+  from the entrance.
+- An open visit follows a corrected description, and forgets what she said of the parts that
+  changed, unless staff change them back before she next tells us anything.
 - She has reported a battery if she has tried to take it off, or given any answer about it other
   than that there's none or that she isn't sure. That's remembered when staff change the part.
 - While she says that a part has a battery, the item doesn't follow a correction that strikes that
@@ -53,8 +66,8 @@
   or changed, the rest of it stays out of compactors, even if staff then undo that.
 - An item that's withdrawn from the catalog stays in the loads that have it, which follow its last
   description. Describing that id again counts as a correction.
-- A manager can appoint another manager, but can't demote one.
-- Limits: a yard has 60 places, 200 lanes and 100 containers. A description has 24 parts, 6 questions
-  for each part, 10 choices for each question and 500 materials and contaminants in all. A list of
-  labels has 32. A load has 50 items, each up to 1,000 times. A resident keeps 100 visits, until she
-  deletes them. A request's body has 64 KiB.
+- A manager can appoint another manager.
+- Limits: a yard has 60 places, 200 lanes and 100 containers. A description has 24 parts, 6
+  questions for each part, 10 choices for each question and 500 materials and contaminants in all. A
+  list of labels has 32. A load has 50 items, each up to 1,000 times. A resident keeps 100 visits,
+  until she deletes them. A request's body has 64 KiB.
