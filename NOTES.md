@@ -10,19 +10,6 @@
   it out of compactors, and only for a new battery. So a teddy in which staff have since found a
   battery or asbestos can still be sent to the textiles. The alternative is to send all the rest of
   it home.
-- **Does an item stop counting as "might contain a battery" once the battery is out?** We say yes:
-  the rule is applied to each piece that she holds. A piece counts as battery-free only once she has
-  reported the battery removed, or answered that there is none. "Not sure" counts as a battery.
-- **If staff strike a battery from a description, may the item then be compacted?** We say yes,
-  unless she has said that hers has one, or it was added while the item was half unloaded.
-- **Who collects the fees?** The spec only says that they're updated. The service works them out and
-  shows them to the resident. It takes no payment, and staff can't see her visit. She may delete the
-  visit, and its fees with it.
-- **Who can dismiss a manager?** Nobody can, not even another manager. The alternative is a higher
-  role for the first one.
-- **Is there one yard?** We assume one yard for each running service.
-- **Can she always go round again?** We assume so, and refuse a layout in which she can't. A yard
-  with no return lane of its own describes the public road as a lane from its exit to its entrance.
 
 ## Rules that must always hold
 1. Every part of my load ends up in exactly one place: a container that accepts it, or my take-home
@@ -35,8 +22,16 @@
 5. I'm asked only what can change how my load is disposed of, and told to take apart only what my
    tools allow.
 6. Only I can see or change my visit, and only staff can change the yard and its catalog.
+7. Dismissals never leave the yard without a manager.
 
 ## Other rules
+- The battery rule is for each piece that she holds. A piece is battery-free only once she has
+  reported the battery removed, or answered that there is none. "Not sure" counts as a battery.
+- If staff strike a battery from a description, the item may be compacted, unless she has said that
+  hers has one, or it was added while the item was half unloaded.
+- Fees are only shown. The service takes no payment, and a visit's fees go when it does.
+- A service has one yard. She can always go round again, and a layout in which she can't is refused.
+  A yard with no return lane describes the public road as a lane from its exit to its entrance.
 - A plan recycles as well as it can (sorted, then mixed, then waste, then home), then costs her
   least, and then takes the fewest separations. So she may be sent to a container that has a fee,
   or round another lap, when a worse one is free or nearer.
@@ -66,7 +61,9 @@
   or changed, the rest of it stays out of compactors, even if staff then undo that.
 - An item that's withdrawn from the catalog stays in the loads that have it, which follow its last
   description. Describing that id again counts as a correction.
-- A manager can appoint another manager.
+- Where `next.text` names an item, its quantity comes first if that's over 1, and its number after
+  if another item in the load has the same name, even one that's been dropped.
+- A manager can change anyone's role but their own, from that person's next request.
 - Limits: a yard has 60 places, 200 lanes and 100 containers. A description has 24 parts, 6
   questions for each part, 10 choices for each question and 500 materials and contaminants in all. A
   list of labels has 32. A load has 50 items, each up to 1,000 times. A resident keeps 100 visits,
