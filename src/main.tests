@@ -575,6 +575,119 @@ test "a battery that she finds after saying that there's none stays out of the p
   })
 }
 
+// The sample yard, with a container for textiles at the last bay.
+fn describe_yard_with_textiles(manager: TestClient) {
+  var layout = samples.layout()
+  layout.containers.push(samples.textiles())
+  expect manager.put("/yard", json.encode(layout)).status() == 204
+}
+
+fn correct_teddy(manager: TestClient, correct: fn(edit Description)) {
+  var teddy = samples.teddy_with_badge()
+  correct(edit teddy)
+  expect manager.put("/catalog/teddy", json.encode(teddy)).status() == 204
+}
+
+// She has dropped her teddy's badge, and stands at the textiles with its body.
+fn drop_badge(manager: TestClient) -> Trip {
+  describe_yard_with_textiles(manager)
+  correct_teddy(manager, _ => {})
+  trip = start_trip(sign_up("ann"), [], ["teddy"])
+  expect trip.report(1, "badge", "removed").status() == 204
+  expect trip.arrive("first").status() == 204 and trip.drop(1, "badge", "metal").status() == 204
+  expect trip.arrive("last").status() == 204
+  trip.expect_bound_for("textiles")
+  trip
+}
+
+fn Trip.expect_bound_for(self, container: Text) {
+  expect column(@guide(), "stops.0.drops", "container.id") == [container]
+}
+
+fn Trip.expect_correction_keeps_body_from(self, container: Str) {
+  expect @drop(1, "body", container).text_at("error") == "not_accepted"
+  guide = @guide()
+  expect column(guide, "take_home", "piece.part") == ["body"]
+  expect guide.text_at("take_home.0.reason") == "description_changed"
+  expect guide.int_at("stops.size") == 0 and guide.int_at("fees.total_cents") == 0
+}
+
+test "a half-unloaded teddy with asbestos goes home, until staff undo that" with scenarios {
+  with_server(() => {
+    manager = log_in("max")
+    trip = drop_badge(manager)
+    correct_teddy(manager, teddy => teddy.parts[0].contaminants = ["asbestos"])
+    trip.expect_correction_keeps_body_from("textiles")
+    expect column(trip.guide(), "dropped", "piece.part") == ["badge"]
+
+    expect manager.delete("/catalog/teddy").status() == 204
+    trip.expect_correction_keeps_body_from("textiles")
+    expect trip.arrive("last").status() == 204
+    power_loss()
+    start([])
+    trip.expect_correction_keeps_body_from("textiles")
+
+    correct_teddy(manager, _ => {})
+    expect trip.drop(1, "body", "textiles").status() == 204
+  })
+}
+
+test "a correction moves a half-unloaded teddy to another container, unless it's only wording"
+    with scenarios {
+  with_server(() => {
+    manager = log_in("max")
+    trip = drop_badge(manager)
+    correct_teddy(manager, teddy => teddy.parts[0].contaminants = ["paint"])
+    trip.expect_bound_for("press")
+    expect trip.guide().int_at("fees.total_cents") == 500
+
+    correct_teddy(manager, teddy => teddy.parts[0].name = "Fur")
+    trip.expect_bound_for("textiles")
+    correct_teddy(manager, teddy => teddy.parts[1] = Part {
+      ..teddy.parts[1],
+      name: "Pin",
+      removal: none,
+    })
+
+    trip.expect_bound_for("textiles")
+  })
+}
+
+const cell = Part {
+  id: "cell",
+  name: "Cell",
+  materials: ["battery"],
+  attached_to: "body",
+  removal: none,
+}
+
+test "a battery that's found and struck out again only leaves its warning against compactors"
+    with scenarios {
+  with_server(() => {
+    manager = log_in("max")
+    trip = drop_badge(manager)
+    correct_teddy(manager, teddy => teddy.parts = teddy.parts + [cell])
+    for container in ["textiles", "press"] { trip.expect_correction_keeps_body_from(container) }
+
+    correct_teddy(manager, _ => {})
+    trip.expect_bound_for("textiles")
+    expect trip.drop(1, "body", "press").text_at("error") == "not_accepted"
+  })
+}
+
+test "a toy that keeps its parts for her battery is still judged by the latest description"
+    with scenarios {
+  with_server(() => {
+    manager = log_in("max")
+    trip = bring_toy(manager, samples.toy().parts)
+    expect trip.answer(1, "battery", "present", "yes").status() == 204
+    describe_toy(manager, [Part { ..samples.toy().parts[0], contaminants: ["oil"] }])
+    expect trip.arrive("south").status() == 204
+    trip.expect_correction_keeps_body_from("electricals")
+    expect trip.guide().json_at("take_home.0.piece.parts") == `["body","battery"]`
+  })
+}
+
 // Each run has another order of the server's tasks.
 test "of drops that race with each other and with a closure, at most one is charged"
     with scenarios {

@@ -68,6 +68,24 @@ pub fn teddy(has_battery: Bool) -> Description {
   Description { name: "Teddy", parts: if has_battery { [body, bell, cell] } else { [body, bell] } }
 }
 
+pub fn teddy_with_badge() -> Description {
+  var made = teddy(has_battery: false)
+  made.parts[1] = Part { ..made.parts[1], id: "badge", name: "Badge" }
+  made
+}
+
+// It isn't in the sample yard, where a teddy's body can only go in the press.
+pub fn textiles() -> Container {
+  Container {
+    id: "textiles",
+    name: "Textiles",
+    place: "last",
+    grade: :sorted,
+    is_compactor: false,
+    materials: ["textile"],
+  }
+}
+
 pub fn description(text: Str) -> Description {
   json.try_decode<Description>(text) else panic("it's a description")
 }
