@@ -45,6 +45,22 @@ pub fn Choice.makeup(self) -> Makeup {
   Makeup { materials: @materials, contaminants: @contaminants }
 }
 
+// Whether the two differ in nothing but their wording and their removal.
+pub fn Part.is_like(self, other: Part) -> Bool {
+  @id == other.id
+    and @attached_to == other.attached_to
+    and @materials == other.materials
+    and @contaminants == other.contaminants
+    and @questions.size == other.questions.size
+    and every at, question in @questions { question.is_like(other.questions[at]) }
+}
+
+fn Question.is_like(self, other: Question) -> Bool {
+  @id == other.id and @choices.size == other.choices.size and every at, choice in @choices {
+    other.choices[at] == Choice { ..choice, text: other.choices[at].text }
+  }
+}
+
 // Whether it's a battery whatever the answers are, if it's there at all.
 pub fn Part.is_battery(self) -> Bool {
   @makeup().has_battery() or @questions.any(question => {

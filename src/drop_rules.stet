@@ -2,6 +2,7 @@
 import server/private_rows { Private }
 import ./access { Viewer }
 import ./catalog { Findings }
+import ./containers { Container }
 import ./item { Item }
 import ./loaded_part { Drop, LoadedPart }
 import ./names { Label }
@@ -76,7 +77,9 @@ fn is_allowed(state: State, was: Visit?, now: Visit, number: Int, item: Item, at
   drop = part.drop else return true
   if was_dropped(was, number, at) { return true }
   yard = state.yards.get(the_yard) else return false
+  container = yard.layout.container(drop.container) else return false
   is_accepted(yard, now.place, part, drop)
+    and takes_changed_parts(container, item, state.findings(item.kind))
     and (not drop.is_compactor or may_crush(item, part, state.findings(item.kind)))
 }
 
@@ -95,6 +98,17 @@ fn is_accepted(yard: Yard, place: Label?, part: LoadedPart, drop: Drop) -> Bool 
       and container.is_compactor == drop.is_compactor
       and container.fee_cents == drop.fee_cents
       and part.fits(container)
+  })
+}
+
+// Whether the container accepts all that's listed in each part of the latest description that the
+// item's own copy lacks, or has otherwise.
+pub fn takes_changed_parts(container: Container, item: Item, found: Findings?) -> Bool {
+  (found else return true).description.parts.all(described => {
+    item.has_part_like(described)
+      or (container.accepts(described.makeup()) and described.questions.all(question => {
+        question.choices.all(choice => container.accepts(choice.makeup()))
+      }))
   })
 }
 

@@ -230,16 +230,20 @@ fn World.find_or_strike_cell(edit self, item: Int) {
   }
 }
 
-// The guide forgets that a reworded part is off, so she puts it back on.
-fn World.reword(edit self, item: Int, at: Size) {
+// Staff reword a part, and may find oil on it. The guide forgets that the part is off, so she puts
+// it back on.
+fn World.correct_part(edit self, item: Int, at: Size, finds_oil: Bool) {
   part = @kinds[item - 1].parts[at]
   if part == hidden_cell { return }
   @kinds[item - 1].parts[at].name = "{part.name}!"
+  if finds_oil { @kinds[item - 1].parts[at].contaminants = ["oil"] }
   if @has_finished { return }
   materials = part.materials
     + part.questions.flat_map(asked => asked.choices.flat_map(choice => choice.materials))
   if not @is_half_unloaded(item) {
-    @car[@find(item, part.id)].is_off = false
+    edit real = @car[@find(item, part.id)]
+    real.is_off = false
+    real.part = @kinds[item - 1].parts[at]
   } else if materials.has("battery") {
     @warn_of_battery(item)
   }
@@ -254,7 +258,7 @@ fn World.edit_catalog(edit self, edit rng: Rng) {
   item = begun?.item else (1 + rng.below(@kinds.size))
   for _ in 0..=rng.below(3) {
     match rng.below(4) {
-      0 => @reword(item, rng.below(@kinds[item - 1].parts.size))
+      0 => @correct_part(item, rng.below(@kinds[item - 1].parts.size), rng.below(2) == 0)
       1 | 2 => @find_or_strike_cell(item)
       else => {}
     }
@@ -284,6 +288,15 @@ fn World.drop(edit self, drop: DropView) {
     expect not @car[at].is_dropped
     @car[at].is_dropped = true
     if @car[at].exists() and @car[at].is_known { expect_no_harm(@car[at], container) }
+  }
+
+  // What staff found too late for her guide to list it might be in any piece.
+  for part in @kinds[drop.piece.item - 1].parts {
+    real = @car[@find(drop.piece.item, part.id)]
+    if not real.is_known or real.part.contaminants != part.contaminants {
+      every_choice = part.questions.flat_map(asked => asked.choices)
+      expect_no_harm(RealPart { item: real.item, part, truth: every_choice }, container)
+    }
   }
 
   @paid_cents += container.fee_cents * drop.piece.quantity

@@ -2,7 +2,7 @@
 // of its pieces she has dropped.
 import error
 import server/store
-import ./catalog { Description, Findings }
+import ./catalog { Description, Findings, Part }
 import ./containers { Container }
 import ./drop_rules
 import ./loaded_part { Drop, Joint, LoadedPart }
@@ -147,6 +147,11 @@ pub spec fn Item.has_batteries_reported_in(self, earlier: Item) -> Bool {
       }
     }
   }
+}
+
+// Whether its copy of the description has this part, apart from wording and removal.
+pub fn Item.has_part_like(self, described: Part) -> Bool {
+  @parts.any(part => part.described.is_like(described))
 }
 
 fn Item.position_of(self, id: Str) -> Size? { @parts.find_where(part => part.described.id == id) }

@@ -187,3 +187,26 @@ test "a visit that has overlooked a battery can't be saved with a drop in a comp
   if each(true, false) { state.withdraw("teddy") }
   expect broken_by_saving(state, was, crushed).contains("where it may go")
 }
+
+test "a visit that has overlooked a correction can't be saved with a drop that it rules out" {
+  yard = Yard { layout: samples.layout() }
+  var was = bell_dropped(teddy_visit(), _ => {})
+  was.arrive("last", yard.layout)
+  var dropped = copy was, state = sample_state(), teddy = samples.teddy(has_battery: false)
+  dropped.drop(1, "body", "press", yard)
+  teddy.parts[0].contaminants = ["paint"]
+  teddy.parts[1].name = "Jingle"
+  state.describe("teddy", teddy)
+  expect broken_by_saving(copy state, was, dropped) == ""
+
+  match each(0..4) {
+    0 => teddy.parts[0].contaminants = ["asbestos"]
+    1 => teddy.parts[0].questions = samples.lamp().parts[0].questions
+    2 => teddy.parts[1].contaminants = ["paint"]  // The press takes no metal.
+    else => teddy.parts[1].id = "badge"
+  }
+
+  state.describe("teddy", teddy)
+  if each(true, false) { state.withdraw("teddy") }
+  expect broken_by_saving(state, was, dropped).contains("where it may go")
+}
