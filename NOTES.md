@@ -5,11 +5,6 @@
   deletes it. So a stranger can fill the store, and staff can't remove what he has saved. Residents
   then get 507, even for a drop, until the memory limit is raised. The alternatives are accounts
   that staff approve, or visits that expire. A tighter quota wouldn't do, while accounts are free.
-- **Should a correction that an item can't follow keep it from other containers too?** An item
-  that's partly dropped, or whose reported battery was struck out, keeps its old parts. We only keep
-  it out of compactors, and only for a new battery. So a teddy in which staff have since found a
-  battery or asbestos can still be sent to the textiles. The alternative is to send all the rest of
-  it home.
 
 ## Rules that must always hold
 1. Every part of my load ends up in exactly one place: a container that accepts it, or my take-home
@@ -23,6 +18,8 @@
    tools allow.
 6. Only I can see or change my visit, and only staff can change the yard and its catalog.
 7. Dismissals never leave the yard without a manager.
+8. Nothing goes into a container that doesn't accept what the catalog says it might hold, even if
+   I'd begun to unload it.
 
 ## Other rules
 - The battery rule is for each piece that she holds. A piece is battery-free only once she has
@@ -59,6 +56,10 @@
   stays out of compactors too.
 - An item that's partly dropped keeps its old parts, but if a part that mentions a battery was added
   or changed, the rest of it stays out of compactors, even if staff then undo that.
+- A part counts as changed even if staff only reorder its labels, questions or choices, and even if
+  she has dropped it or said that it's missing.
+- `description_changed` comes before `container_closed`. It's also the reason when only a compactor
+  would have taken the piece, for as long as a changed part lists a battery.
 - An item that's withdrawn from the catalog stays in the loads that have it, which follow its last
   description. Describing that id again counts as a correction.
 - Where `next.text` names an item, its quantity comes first if that's over 1, and its number after

@@ -64,7 +64,7 @@ pub fn visit(state: State, viewer: Viewer, id: Str) -> Visit {
   claim if succeeds { drop_rules.follows_catalog(state, result) }
 
   var found = saved_visit(state, viewer, id)
-  found.revise(kind => state.findings(kind))
+  found.revise(state.knowledge())
   found
 }
 

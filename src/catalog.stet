@@ -1,7 +1,8 @@
 // How staff describe a kind of item: as parts that are attached to each other, with questions
 // about each part's material and contamination.
 import json { Json }
-import ./containers { Makeup }
+import ./containers { Container, Makeup }
+import ./drop_rules
 import ./names { check_distinct, check_field, Label, Labels, Wording }
 
 // A resident may give this answer to any question, so no choice may have it as its id.
@@ -45,6 +46,23 @@ pub fn Choice.makeup(self) -> Makeup {
   Makeup { materials: @materials, contaminants: @contaminants }
 }
 
+// All that it lists, in any choice too.
+fn Part.possible_makeup(self) -> Makeup {
+  claim every container: Container {
+    container.accepts(result) == drop_rules.takes_part(container, self)
+  }
+
+  Makeup.union(@questions.map(question => question.possible_makeup()) + [@makeup()])
+}
+
+fn Question.possible_makeup(self) -> Makeup {
+  claim every container: Container {
+    container.accepts(result) == every choice in @choices { container.accepts(choice.makeup()) }
+  }
+
+  Makeup.union(@choices.map(choice => choice.makeup()))
+}
+
 // Whether the two differ in nothing but their wording and their removal.
 pub fn Part.is_like(self, other: Part) -> Bool {
   @id == other.id
@@ -84,6 +102,16 @@ pub fn Description.has_new_battery(self, earlier: [Part]) -> Bool {
   }
 
   @parts.any(part => part.mentions_battery() and not earlier.has(part))
+}
+
+// All that's listed in the parts that have been added or changed since the `earlier` ones.
+pub fn Description.changes_since(self, earlier: [Part]) -> Makeup {
+  claim every container: Container {
+    container.accepts(result) == drop_rules.takes_changed_parts(container, earlier, self)
+  }
+
+  changed = @parts.filter(part => not earlier.any(known => known.is_like(part)))
+  Makeup.union(changed.map(part => part.possible_makeup()))
 }
 
 // Whether it has a part that mentions a battery, with the `earlier` part's id and holder.

@@ -12,6 +12,18 @@ pub fn Makeup.has_battery(self) -> Bool {
   @materials.any(label => is_battery(label)) or @contaminants.any(label => is_battery(label))
 }
 
+// All that any of them lists, with each label once.
+pub fn Makeup.union(makeups: [Makeup]) -> Makeup {
+  claim every container: Container {
+    container.accepts(result) == every makeup in makeups { container.accepts(makeup) }
+  }
+
+  Makeup {
+    materials: Set.of(makeups.flat_map(makeup => makeup.materials)).keys(),
+    contaminants: Set.of(makeups.flat_map(makeup => makeup.contaminants)).keys(),
+  }
+}
+
 // How well a container's contents are recycled. The lower the loss, the more the yard prefers it.
 pub table Grade | loss: Int {
   sorted        | 0

@@ -1,7 +1,7 @@
 // The rules about drops that every change to a saved visit has to keep. State.rules applies them.
 import server/private_rows { Private }
 import ./access { Viewer }
-import ./catalog { Findings }
+import ./catalog { Description, Findings, Part }
 import ./containers { Container }
 import ./item { Item }
 import ./loaded_part { Drop, LoadedPart }
@@ -58,11 +58,15 @@ fn knows_batteries(item: Item, found: Findings) -> Bool {
 }
 
 // If it doesn't, what's still in the car has to be under a warning. Until the first drop its count
-// is exactly the catalog's, so that any later alert is noticed.
+// is exactly the catalog's, so that any later alert is noticed. What it's suspected of rules out
+// just the containers that the changed parts do.
 pub spec fn is_up_to_date(item: Item, found: Findings) -> Bool {
   (item.has_drops() or item.battery_alerts == found.battery_alerts)
     and (knows_batteries(item, found)
       or every part in item.parts { part.drop is not none or part.has_battery_warning })
+    and every container: Container {
+      container.accepts(item.suspected) == may_take(container, item, found)
+    }
 }
 
 // Whether each part that has been dropped since `was` could go where it did, in this state.
@@ -79,7 +83,7 @@ fn is_allowed(state: State, was: Visit?, now: Visit, number: Int, item: Item, at
   yard = state.yards.get(the_yard) else return false
   container = yard.layout.container(drop.container) else return false
   is_accepted(yard, now.place, part, drop)
-    and takes_changed_parts(container, item, state.findings(item.kind))
+    and may_take(container, item, state.findings(item.kind))
     and (not drop.is_compactor or may_crush(item, part, state.findings(item.kind)))
 }
 
@@ -101,15 +105,20 @@ fn is_accepted(yard: Yard, place: Label?, part: LoadedPart, drop: Drop) -> Bool 
   })
 }
 
-// Whether the container accepts all that's listed in each part of the latest description that the
-// item's own copy lacks, or has otherwise.
-pub fn takes_changed_parts(container: Container, item: Item, found: Findings?) -> Bool {
-  (found else return true).description.parts.all(described => {
-    item.has_part_like(described)
-      or (container.accepts(described.makeup()) and described.questions.all(question => {
-        question.choices.all(choice => container.accepts(choice.makeup()))
-      }))
+// Whether the container accepts all that's listed in each part of the latest description that her
+// own copy lacks, or has otherwise.
+pub fn takes_changed_parts(container: Container, own: [Part], latest: Description) -> Bool {
+  latest.parts.all(part => own.any(known => known.is_like(part)) or takes_part(container, part))
+}
+
+pub fn takes_part(container: Container, part: Part) -> Bool {
+  container.accepts(part.makeup()) and part.questions.all(question => {
+    question.choices.all(choice => container.accepts(choice.makeup()))
   })
+}
+
+fn may_take(container: Container, item: Item, found: Findings?) -> Bool {
+  takes_changed_parts(container, item.described_parts(), (found else return true).description)
 }
 
 // A part that she has said is missing isn't really crushed.
@@ -134,6 +143,8 @@ pub spec fn only_drops(was: Visit, now: Visit, yard: Yard) -> Bool {
       and every at, part in item.parts {
         if part.drop is some(drop) and earlier.parts[at].drop is none {
           is_accepted(yard, now.place, part, drop)
+            and yard.layout.container(drop.container) is some(container)
+            and container.accepts(earlier.suspected)
         }
       }
   }
@@ -177,5 +188,9 @@ proof fn stays_up_to_date(earlier: Item, later: Item, found: Findings) {
   require has_drops_of(later, earlier) and is_up_to_date(earlier, found)
   claim knows_batteries(later, found) or every at, part in later.parts {
     earlier.parts[at].drop is not none or part.has_battery_warning
+  }
+
+  claim every container: Container {
+    if container.accepts(earlier.suspected) { may_take(container, later, found) }
   }
 }

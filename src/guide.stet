@@ -3,8 +3,9 @@ part guide_terms
 
 import json { Json }
 import ./catalog
+import ./containers { Makeup }
 import ./item { Item }
-import ./loaded_part { Joint }
+import ./loaded_part { Joint, LoadedPart }
 import ./names { Label, Labels }
 import ./next_step { Step }
 import ./pieces { Piece }
@@ -47,7 +48,7 @@ data DropView { piece: PieceView, container: Named, fee_cents: Int }
 data Direction { from: Text, to: Text, meters: Int, starts_lap: Bool }
 data Stop { place: Named, lap: Int, directions: List<Direction>, drops: List<DropView> }
 
-type HomeReason = container_closed | no_open_container | finished
+type HomeReason = description_changed | container_closed | no_open_container | finished
 data TakeHome { piece: PieceView, reason: HomeReason }
 
 data Fees { dropped_cents: Int, planned_cents: Int, total_cents: Int }
@@ -256,11 +257,28 @@ fn directions(layout: Layout, lanes: [Lane]) -> List<Direction> {
 
 fn home_reason(visit: Visit, item: Item, piece: Piece, yard: Yard) -> HomeReason {
   if visit.stage is not :unloading { return :finished }
+  if is_held_back_by_correction(item, piece, yard) { return :description_changed }
   would_fit = yard.layout.containers.any(container => {
-    yard.closed.has(container.id) and piece.parts.all(at => item.parts[at].fits(container))
+    yard.closed.has(container.id)
+      and piece.parts.all(at => item.parts[at].fits(container))
+      and container.accepts(item.suspected)
   })
 
   if would_fit { :container_closed } else { :no_open_container }
+}
+
+// Whether an open container would have taken this piece, which is going home, but for the item's
+// changed parts. While those list a battery, the warning against compactors is their doing too.
+fn is_held_back_by_correction(item: Item, piece: Piece, yard: Yard) -> Bool {
+  if item.suspected == Makeup {} { return false }
+  parts = piece.parts.map(at => LoadedPart {
+    ..item.parts[at],
+    has_battery_warning: item.parts[at].has_battery_warning and not item.suspected.has_battery(),
+  })
+
+  yard.layout.containers.any(container => {
+    not yard.closed.has(container.id) and parts.all(part => part.fits(container))
+  })
 }
 
 fn question_views(each: ItemPlan) -> List<QuestionView> {

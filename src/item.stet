@@ -3,7 +3,7 @@
 import error
 import server/store
 import ./catalog { Description, Findings, Part }
-import ./containers { Container }
+import ./containers { Container, Makeup }
 import ./drop_rules
 import ./loaded_part { Drop, Joint, LoadedPart }
 import ./names { Label, Wording }
@@ -19,6 +19,10 @@ pub type Item {
   pub readonly quantity: Quantity,
   pub readonly parts: List<LoadedPart>,
   pub readonly battery_alerts: Int = 0,  // The catalog's count when the parts were last revised.
+
+  // What the latest description lists in the parts that this copy couldn't follow. Nobody knows
+  // which piece has it, so each one might.
+  pub readonly suspected: Makeup = Makeup {},
 }
   claim every at, part in @parts {
     if part.holder is some(holder) { holder < at }
@@ -73,7 +77,7 @@ pub fn Item.revised(take self, found: Findings) -> Item {
   // What has been dropped stays where it is.
   claim if (old self).has_drops() { drop_rules.has_drops_of(result, old self) }
 
-  // No battery that staff have found is overlooked.
+  // Nothing that staff have found is overlooked, and nothing else is suspected.
   claim result.kind == old @kind and drop_rules.is_up_to_date(result, found)
 
   // Nor is one that she has told us of, whatever staff have made of it.
@@ -108,9 +112,12 @@ pub fn Item.revised(take self, found: Findings) -> Item {
     @battery_alerts = found.battery_alerts
   }
 
-  // Its parts can't be changed, but the rest of it can be kept out of the compactors.
-  has_new_battery = found.battery_alerts > @battery_alerts
-    or found.description.has_new_battery(@parts.map(part => part.described))
+  // Its parts can't be changed, but the rest of it can be kept out of the wrong containers.
+  @suspected = found.description.changes_since(@described_parts())
+
+  // Unlike that, a warning against compactors outlasts the correction.
+  has_new_battery =
+    found.battery_alerts > @battery_alerts or found.description.has_new_battery(@described_parts())
   if not has_new_battery { return self }
   parts = @parts.map(part => {
     if part.drop is none { LoadedPart { ..part, has_battery_warning: true } } else { part }
@@ -149,10 +156,7 @@ pub spec fn Item.has_batteries_reported_in(self, earlier: Item) -> Bool {
   }
 }
 
-// Whether its copy of the description has this part, apart from wording and removal.
-pub fn Item.has_part_like(self, described: Part) -> Bool {
-  @parts.any(part => part.described.is_like(described))
-}
+pub fn Item.described_parts(self) -> List<Part> { @parts.map(part => part.described) }
 
 fn Item.position_of(self, id: Str) -> Size? { @parts.find_where(part => part.described.id == id) }
 
@@ -240,9 +244,19 @@ pub fn Item.main_parts(self, separations: [Size] = []) -> List<Size> {
   mains
 }
 
+// Those of the containers that any piece of this item may go in, if its own parts fit.
+pub fn Item.candidates(self, containers: [Container]) -> List<Container> {
+  claim every container: Container {
+    result.has(container) == (containers.has(container) and container.accepts(@suspected))
+  }
+
+  containers.filter(container => container.accepts(@suspected))
+}
+
 // Whether this is the main part of a piece that's in the car, and the container takes all of it.
 pub spec fn Item.can_drop(self, main_part_id: Str, container: Container) -> Bool {
   main = @position_of(main_part_id) else return false
+  if not container.accepts(@suspected) { return false }
   @parts[main].drop is none and @parts[main].is_loose() and every at, its_main in @main_parts() {
     if its_main == main { @parts[at].fits(container) }
   }
@@ -284,6 +298,13 @@ pub fn Item.drop(edit self, main_part_id: Str, container: Container) {
     if mains[at] == main and not part.fits(container) {
       fail error.conflict("that container doesn't accept all of the piece", code: "not_accepted")
     }
+  }
+
+  if not container.accepts(@suspected) {
+    fail error.conflict(
+      "that container doesn't accept all that the item's latest description lists",
+      code: "not_accepted",
+    )
   }
 
   drop = Drop {

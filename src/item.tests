@@ -134,7 +134,8 @@ test "an answer that names a battery is her word of one too" {
   var item = Item("lamp", described, 1)
   answer: Label = each("yes", "no")
   item.answer("base", "oil", answer)
-  expect (item.revised(Findings { description: batteryless_lamp() }) == item) == (answer == "yes")
+  revised = item.revised(Findings { description: batteryless_lamp() })
+  expect (revised.parts == item.parts) == (answer == "yes")
 }
 
 // What staff may write of a toy's battery, which is really in its body. There may be a spare too.
@@ -207,4 +208,42 @@ test "an item that keeps its parts for her battery is still warned of another" {
   // She hadn't begun to drop it, so the warning goes when staff undo that.
   item = item.revised(Findings { description: samples.toy(), battery_alerts: 2 })
   item.drop("body", container("press"))
+}
+
+// The lamp once she has dropped its cable, and staff have edited its battery.
+fn suspected_after(make_edit: fn(edit Part)) -> Makeup {
+  var item = lamp(), description = samples.lamp()
+  item.report_joint("cable", :removed)
+  item.drop("cable", container("cable"))
+  make_edit(edit description.parts[3])
+  item.revised(Findings { description }).suspected
+}
+
+test "a part isn't changed by its wording or its removal" {
+  suspected = suspected_after(part => match each(0..5) {
+    0 => part.name = "Cell"
+    1 => part.questions[0].text = "Any cells?"
+    2 => part.questions[0].choices[0].text = "There are"
+    3 => part.removal = Removal { how: "Pry it out.", tools: ["crowbar"] }
+    else => part.removal = none
+  })
+
+  expect suspected == Makeup {}
+}
+
+test "any other difference puts all that the part lists under suspicion" {
+  suspected = suspected_after(part => match each(0..10) {
+    0 => part.id = "cell"
+    1 => part.attached_to = "shade"
+    2 => part.materials = ["battery", "metal"]
+    3 => part.contaminants = ["acid"]
+    4 => part.questions = []
+    5 => part.questions[0].id = "there"
+    6 => part.questions[0].choices[0].id = "one"
+    7 => part.questions[0].choices[0].materials = ["metal"]
+    8 => part.questions[0].choices[0].contaminants = ["acid"]
+    else => part.questions[0].choices[1].is_missing = false
+  })
+
+  expect suspected.materials.has("battery") and not suspected.materials.has("glass")
 }

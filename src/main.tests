@@ -675,6 +675,42 @@ test "a battery that's found and struck out again only leaves its warning agains
   })
 }
 
+test "a piece's reason for going home is a correction only if it would otherwise be taken"
+    with scenarios {
+  with_server(() => {
+    manager = log_in("max")
+    trip = drop_badge(manager)
+    correct_teddy(manager, teddy => teddy.parts = teddy.parts + [cell])
+    expect close(manager, "textiles").status() == 204
+    expect trip.guide().text_at("take_home.0.reason") == "description_changed"
+
+    // Reopening would be no help.
+    expect close(manager, "press").status() == 204
+    expect trip.guide().text_at("take_home.0.reason") == "no_open_container"
+
+    correct_teddy(manager, _ => {})
+    expect reopen(manager, "press").status() == 204
+    expect trip.guide().text_at("take_home.0.reason") == "container_closed"
+  })
+}
+
+test "she isn't asked about, or told to take apart, what a correction sends home" with scenarios {
+  with_server(() => {
+    (_, manager) = (open_yard(), log_in("max"))
+    trip = start_trip(sign_up("ann"), ["cutters", "screwdriver"], ["lamp"])
+    expect trip.report(1, "cable", "removed").status() == 204
+    expect trip.arrive("last").status() == 204 and trip.drop(1, "cable", "cable").status() == 204
+    expect trip.guide().int_at("questions.size") > 0 and trip.guide().int_at("separations.size") > 0
+
+    var lamp = samples.lamp()
+    lamp.parts[1].questions[0].choices[1].contaminants = ["asbestos"]
+    expect manager.put("/catalog/lamp", json.encode(lamp)).status() == 204
+    guide = trip.guide()
+    expect guide.int_at("questions.size") == 0 and guide.int_at("separations.size") == 0
+    expect guide.json_at("take_home.0.piece.parts") == `["base","shade","battery"]`
+  })
+}
+
 test "a toy that keeps its parts for her battery is still judged by the latest description"
     with scenarios {
   with_server(() => {

@@ -22,12 +22,13 @@ pub data Plan { items: List<ItemPlan>, route: Route }
 
 data Draft { number: Int, item: read Item, solution: Solution }
 
-// A piece is only sent to an open container that accepts all of it.
+// A piece is only sent to an open container that accepts all of it, and all that it might hold.
 spec fn is_safe(item: Item, placed: [Piece], yard: Yard) -> Bool {
   every piece in placed {
     if piece.fate is :bound_for(container) {
       yard.layout.containers.has(container)
         and not yard.closed.has(container.id)
+        and container.accepts(item.suspected)
         and every at in piece.parts { at < item.parts.size and item.parts[at].fits(container) }
     }
   }
@@ -40,7 +41,7 @@ spec fn is_helpful(each: ItemPlan, visit: Visit, yard: Yard) -> Bool {
     pieces.is_whole(each.item, each.separations, piece)
       and pieces.has_true_drop(each.item, piece)
       and if visit.stage is :unloading {
-        pieces.has_best_fate(each.item, piece, yard.open_containers())
+        pieces.has_best_fate(each.item, piece, each.item.candidates(yard.open_containers()))
       } else {
         piece.fate is not :bound_for(_)
       }
@@ -89,8 +90,9 @@ pub fn Plan.new(visit: Visit, yard: Yard) -> Plan {
     }
 
     item = visit.items.get(number) else panic("it's one of the keys")
-    solution = separations.solve(item, visit.tools, open, separations.known_fits(item, open))
-    for options in pieces.options(item, solution.separations, open) {
+    usable = item.candidates(open)
+    solution = separations.solve(item, visit.tools, usable, separations.known_fits(item, usable))
+    for options in pieces.options(item, solution.separations, usable) {
       needs.push(options.map(container => layout.place_of(container)))
     }
 
@@ -109,12 +111,13 @@ pub fn Plan.new(visit: Visit, yard: Yard) -> Plan {
     invariant every each in items { is_safe(each.item, each.pieces, yard) }
     invariant every each in items { is_helpful(each, visit, yard) }
 
-    placed = pieces.place(item, solution.separations, open, stops)
+    usable = item.candidates(open)
+    placed = pieces.place(item, solution.separations, usable, stops)
     prove is_safe(item, placed, yard)
     items.push(ItemPlan {
       number,
       item,
-      questions: questions.worth_asking(item, visit.tools, open, solution),
+      questions: questions.worth_asking(item, visit.tools, usable, solution),
       separations: solution.separations,
       pieces: placed,
     })

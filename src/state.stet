@@ -42,8 +42,21 @@ pub fn State.revision(self) -> Int {
   @catalog_revision + (@yards.read(the_yard, yard => yard.revision) else -1)
 }
 
+// The tables that a visit follows. Code that's given only these can't depend on another visit.
+pub data Knowledge {
+  catalog: read store.Table<Text, Description>,
+  withdrawn: read store.Table<Text, Description>,
+  battery_alerts: read store.Table<Text, Int>,
+}
+
+pub fn State.knowledge(self) -> Knowledge {
+  Knowledge { catalog: @catalog, withdrawn: @withdrawn, battery_alerts: @battery_alerts }
+}
+
+pub fn State.findings(self, kind: Str) -> Findings? { @knowledge().findings(kind) }
+
 // What staff know of a kind of item, even if they have since withdrawn it.
-pub fn State.findings(self, kind: Str) -> Findings? {
+pub fn Knowledge.findings(self, kind: Str) -> Findings? {
   Findings {
     description: try (@catalog.get(kind) else @withdrawn.get(kind)),
     battery_alerts: @battery_alerts.get(kind) else 0,

@@ -2,12 +2,12 @@
 // worked out afresh at each request, so it's never out of date.
 import error
 import server/store
-import ./catalog { Findings }
 import ./drop_rules
 import ./item { Item }
 import ./loaded_part { Joint }
 import ./names { Label, Labels }
 import ./roads { Roads }
+import ./state { Knowledge }
 import ./yard { Layout, Yard }
 
 pub const max_items = 50
@@ -57,10 +57,10 @@ pub fn Visit.position(self, layout: Layout) -> Size? {
 }
 
 // Follows the corrections that staff have made to the catalog since she listed her load.
-pub fn Visit.revise(edit self, look_up: fn(Str) -> Findings?) {
+pub fn Visit.revise(edit self, known: Knowledge) {
   claim if @stage is :unloading {
     every _, item in @items {
-      if look_up(item.kind) is some(found) { drop_rules.is_up_to_date(item, found) }
+      if known.findings(item.kind) is some(found) { drop_rules.is_up_to_date(item, found) }
     }
   }
 
@@ -70,7 +70,7 @@ pub fn Visit.revise(edit self, look_up: fn(Str) -> Findings?) {
 
   if @stage is not :unloading { return }
   for _, edit item in @items {
-    if look_up(item.kind) is some(found) { item = item.revised(found) }
+    if known.findings(item.kind) is some(found) { item = item.revised(found) }
   }
 }
 
