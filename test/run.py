@@ -1,48 +1,15 @@
 #!/usr/bin/env python3
 # Runs the largest yard and load that the limits allow through the built server, and checks that a
-# drop outlasts a kill. The program's path is in PROGRAM, and a free port is in PORT.
-import http.client
-import json
-import os
+# drop outlasts a kill.
 import random
-import socket
-import subprocess
 import time
 
-PORT = int(os.environ["PORT"])
-MANAGER = {"name": "max", "password": "a long password"}
+from service import MANAGER, call, start
+
 PLACES, LANES, CONTAINERS, ITEMS, PARTS, QUESTIONS, LABELS = 60, 200, 100, 50, 24, 6, 32
 MATERIALS = [f"m{number}" for number in range(250)]
 CONTAMINANTS = [f"d{number}" for number in range(LABELS + 1)]
 rng = random.Random(1)
-
-
-def start():
-    """Starts the server, and waits until it's listening."""
-    settings = {"MANAGER_NAME": MANAGER["name"], "MANAGER_PASSWORD": MANAGER["password"]}
-    server = subprocess.Popen([os.environ["PROGRAM"]], env={**os.environ, **settings})
-    while server.poll() is None:
-        try:
-            socket.create_connection(("127.0.0.1", PORT)).close()
-            return server
-        except ConnectionRefusedError:
-            time.sleep(0.05)
-    raise AssertionError("the server didn't start")
-
-
-def call(token, method, path, body=None):
-    """Returns the reply's JSON body, and fails unless the request succeeds."""
-    headers = {"Content-Type": "application/json"}
-    if token:
-        headers["Authorization"] = f"Bearer {token}"
-    connection = http.client.HTTPConnection("127.0.0.1", PORT, timeout=30)
-    sent = None if body is None else json.dumps(body, separators=(",", ":"))
-    connection.request(method, path, sent, headers)
-    response = connection.getresponse()
-    text = response.read()
-    connection.close()
-    assert response.status < 300, (method, path, response.status, text)
-    return json.loads(text) if text else None
 
 
 def largest_yard():
