@@ -20,6 +20,8 @@
 7. Dismissals never leave the yard without a manager.
 8. Nothing goes into a container that doesn't accept what the catalog says it might hold, even if
    I'd begun to unload it.
+9. When room runs short, new accounts, visits and items are refused first. Listed loads can still
+   be answered for, taken apart, dropped and finished.
 
 ## Other rules
 - The battery rule is for each piece that she holds. A piece is battery-free only once she has

@@ -4,6 +4,7 @@
 import cores
 import settings
 import system
+import server/account
 import server/auth
 import server/config
 import server/http
@@ -49,6 +50,7 @@ fn main() {
 
   // Check the settings first, since opening the data may upgrade it, and that can't be undone.
   http_config.validate(host)
+  account.reserve_hash_memory()  // so that people can log in however full the store is
   with saved_state.Store = database.open() {
     members.add_admin_from_env("MANAGER_NAME", "MANAGER_PASSWORD", database, access.manager_role)
 

@@ -1,5 +1,6 @@
 // These tests run the real server on a simulated network, disk and clock.
 import json
+import runtime
 import tasks
 import server/access_test { Customer }
 import server/request_search
@@ -785,6 +786,21 @@ test "whatever fails, an acknowledged drop is kept and a retry isn't charged twi
 
     expect tasks.map_index(2, at => drop_toy(trip, at + 1)).all(reply => reply.status() == 204)
     expect trip.guide().int_at("fees.dropped_cents") == 400
+  })
+}
+
+test "with no room, nothing new is let in, but a repeat still gets its reply" with scenarios {
+  with_server(() => {
+    _ = open_yard()
+    trip = start_trip(sign_up("ann"), [], [])
+    repeating = Trip { ..trip, resident: trip.resident.with_header("idempotency-key", "lamp") }
+    expect repeating.add("lamp").int_at("number") == 1
+
+    runtime.simulate_memory_shortage(true)
+    expect anonymous().post("/join", "name=bo&password=bo+password", :form).status() == 507
+    expect trip.resident.post("/visits", `{"tools":[]}`).status() == 507
+    expect trip.add("lamp").status() == 507 and repeating.add("lamp").int_at("number") == 1
+    expect trip.guide().int_at("items.size") == 1
   })
 }
 

@@ -7,6 +7,7 @@ import server/store
 import ./access
 import ./catalog { Description, Findings }
 import ./drop_rules
+import ./room
 import ./visit { Visit }
 import ./yard { Yard }
 
@@ -16,7 +17,10 @@ pub const the_yard = "yard"
 pub type State {
   pub yards: store.Table<Text, Yard> = store.Table(),
   pub catalog: store.Table<Text, Description> = store.Table(),
-  pub visits: store.Table<(Text, Text), Private<Visit>> = store.Table(),  // by resident and id
+
+  // by resident and id
+  pub visits: store.Table<(Text, Text), Private<Visit>, store.InMemory, VisitIndexes> =
+    store.Table(),
 
   // The last description of each kind that's no longer in the catalog, for the loads that have one.
   pub withdrawn: store.Table<Text, Description> = store.Table(),
@@ -25,6 +29,18 @@ pub type State {
 }
 
 pub State is store.Tables
+
+// Any code can read these, so they hold nothing of what's in a load.
+pub data VisitIndexes { room: store.Index<Text> }
+
+pub VisitIndexes is store.Indexes<(Text, Text), Private<Visit>> {
+  fn add_keys(edit self, _key: (Text, Text), stored: Private<Visit>) {
+    @room.add_amount(the_yard, room.needed_by(stored.read_for_index(@room)))
+  }
+}
+
+// The bytes that all of the visits may yet grow by.
+pub fn State.room_kept_back(self) -> Size { @visits.sum_by(it => it.room, the_yard) }
 
 pub const database = saved_state.Database<State>.new()
 

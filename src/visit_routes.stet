@@ -11,6 +11,7 @@ import ./item { Item, Quantity }
 import ./loaded_part { Joint }
 import ./names { Label, Labels }
 import ./plan { Plan }
+import ./room
 import ./state { database }
 import ./visit { Visit }
 
@@ -47,11 +48,13 @@ data Toolbox is Json { tools: Labels }
 data Started is Json { id: Text }
 
 fn start(resident: Resident, request: Request, toolbox: Toolbox) -> Response {
+  memory = room.memory()
   database.write(request, resident, (state, tx) => {
     _ = state.yard()
     id = tx.new_id()
     visit = Visit(tx.now, toolbox.tools)
     state.visits.insert(access.writer_for(tx).key(id), Private(tx.user_id, visit))
+    memory.check_room_for_new(state)
     Created(Started { id }).respond()
   })
 }
@@ -63,7 +66,7 @@ fn show(resident: Resident, request: Request, id: Str) -> Guide {
 }
 
 fn delete(resident: Resident, request: Request, id: Str) -> Response {
-  database.write(request, resident, (state, tx) => {
+  database.write(request, room.author(resident), (state, tx) => {
     viewer = access.writer_for(tx)
     _ = access.visit(state, viewer, id)
     state.visits.remove(viewer.key(id))
@@ -72,7 +75,7 @@ fn delete(resident: Resident, request: Request, id: Str) -> Response {
 }
 
 fn set_tools(resident: Resident, request: Request, id: Str, toolbox: Toolbox) -> Response {
-  database.write(request, resident, (state, tx) => {
+  database.write(request, room.author(resident), (state, tx) => {
     access.edit_visit(edit state, tx, id, (visit, _) => visit.set_tools(toolbox.tools))
     http.empty(204)
   })
@@ -82,18 +85,20 @@ data NewItem is Json { kind: Label, quantity: Quantity = 1 }
 data AddedItem is Json { number: Int }
 
 fn add_item(resident: Resident, request: Request, id: Str, new: NewItem) -> Response {
+  memory = room.memory()
   database.write(request, resident, (state, tx) => {
     description = state.catalog.get(new.kind) else fail error.not_found("no such kind of item")
     number = access.edit_visit(edit state, tx, id, (visit, _) => {
       visit.add_item(Item(new.kind, description, new.quantity))
     })
 
+    memory.check_room_for_new(state)
     Created(AddedItem { number }).respond()
   })
 }
 
 fn remove_item(resident: Resident, request: Request, id: Str, number: Int) -> Response {
-  database.write(request, resident, (state, tx) => {
+  database.write(request, room.author(resident), (state, tx) => {
     access.edit_visit(edit state, tx, id, (visit, _) => visit.remove_item(number))
     http.empty(204)
   })
@@ -102,7 +107,7 @@ fn remove_item(resident: Resident, request: Request, id: Str, number: Int) -> Re
 data Answer is Json { item: Int, part: Label, question: Label, answer: Label }
 
 fn answer(resident: Resident, request: Request, id: Str, given: Answer) -> Response {
-  database.write(request, resident, (state, tx) => {
+  database.write(request, room.author(resident), (state, tx) => {
     access.edit_visit(edit state, tx, id, (visit, _) => {
       visit.answer(given.item, given.part, given.question, given.answer)
     })
@@ -114,7 +119,7 @@ fn answer(resident: Resident, request: Request, id: Str, given: Answer) -> Respo
 data JointReport is Json { item: Int, part: Label, joint: Joint }
 
 fn report_joint(resident: Resident, request: Request, id: Str, report: JointReport) -> Response {
-  database.write(request, resident, (state, tx) => {
+  database.write(request, room.author(resident), (state, tx) => {
     access.edit_visit(edit state, tx, id, (visit, _) => {
       visit.report_joint(report.item, report.part, report.joint)
     })
@@ -126,7 +131,7 @@ fn report_joint(resident: Resident, request: Request, id: Str, report: JointRepo
 data Arrival is Json { place: Label }
 
 fn arrive(resident: Resident, request: Request, id: Str, arrival: Arrival) -> Response {
-  database.write(request, resident, (state, tx) => {
+  database.write(request, room.author(resident), (state, tx) => {
     access.edit_visit(edit state, tx, id, (visit, yard) => visit.arrive(arrival.place, yard.layout))
     http.empty(204)
   })
@@ -143,7 +148,7 @@ fn confirm_laps(resident: Resident, request: Request, id: Str, confirmed: Laps) 
     Plan(visit, yard).laps(visit, yard.layout)
   })
 
-  database.write(request, resident, (state, tx) => {
+  database.write(request, room.author(resident), (state, tx) => {
     access.edit_visit(edit state, tx, id, (visit, _) => {
       visit.confirm_laps(confirmed.laps, planned_laps)
     })
@@ -155,7 +160,7 @@ fn confirm_laps(resident: Resident, request: Request, id: Str, confirmed: Laps) 
 data NewDrop is Json { item: Int, part: Label, container: Label }
 
 fn drop(resident: Resident, request: Request, id: Str, new: NewDrop) -> Response {
-  database.write(request, resident, (state, tx) => {
+  database.write(request, room.author(resident), (state, tx) => {
     access.edit_visit(edit state, tx, id, (visit, yard) => {
       visit.drop(new.item, new.part, new.container, yard)
     })
@@ -165,7 +170,7 @@ fn drop(resident: Resident, request: Request, id: Str, new: NewDrop) -> Response
 }
 
 fn finish(resident: Resident, request: Request, id: Str) -> Response {
-  database.write(request, resident, (state, tx) => {
+  database.write(request, room.author(resident), (state, tx) => {
     access.edit_visit(edit state, tx, id, (visit, yard) => visit.finish(yard.layout))
     http.empty(204)
   })

@@ -9,6 +9,7 @@ try:
     trips = [(resident, list_lamps(resident, 10)) for resident in residents]
 
     strangers = fill_with_strangers()
+    assert send(None, "POST", "/join", {"name": "late", "password": "a long password"})[0] == 507
     for guide in together(lambda trip: follow_guide(*trip), trips):
         assert len(guide["dropped"]) == 40
 finally:
