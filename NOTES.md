@@ -1,10 +1,7 @@
 # Notes
 
 ## Open questions about the spec
-- **Who may sign up, and how long are visits kept?** We let anyone join, and keep a visit until she
-  deletes it. So a stranger can fill the store, and staff can't remove what he has saved. Residents
-  then get 507, even for a drop, until the memory limit is raised. The alternatives are accounts
-  that staff approve, or visits that expire. A tighter quota wouldn't do, while accounts are free.
+None.
 
 ## Rules that must always hold
 1. Every part of my load ends up in exactly one place: a container that accepts it, or my take-home
@@ -22,6 +19,7 @@
    I'd begun to unload it.
 9. When room runs short, new accounts, visits and items are refused first. Listed loads can still
    be answered for, taken apart, dropped and finished.
+10. My visit only disappears when it expires, I delete it, or my account is removed.
 
 ## Other rules
 - The battery rule is for each piece that she holds. A piece is battery-free only once she has
@@ -66,8 +64,10 @@
   description. Describing that id again counts as a correction.
 - Where `next.text` names an item, its quantity comes first if that's over 1, and its number after
   if another item in the load has the same name, even one that's been dropped.
+- A write that changes nothing still keeps a visit from expiring, but a repeat of an
+  `Idempotency-Key` doesn't. A visit from before visits expired counts from when it was started.
 - A manager can change anyone's role but their own, from that person's next request.
 - Limits: a yard has 60 places, 200 lanes and 100 containers. A description has 24 parts, 6
   questions for each part, 10 choices for each question and 500 materials and contaminants in all. A
-  list of labels has 32. A load has 50 items, each up to 1,000 times. A resident keeps 100 visits,
-  until she deletes them. A request's body has 64 KiB.
+  list of labels has 32. A load has 50 items, each up to 1,000 times. A resident keeps 100 visits
+  at a time. A request's body has 64 KiB.

@@ -5,6 +5,7 @@ import server/private_rows { Private, Reader }
 import server/saved_state { Tx }
 import server/verbs
 import ./drop_rules
+import ./expiry
 import ./state { State }
 import ./visit { Visit }
 import ./yard { Yard }
@@ -52,32 +53,55 @@ pub fn Viewer.key(self, id: Str) -> (Text, Text) { (@reader.owner, id) }
 // The visit exactly as it's stored, or none if it's someone else's.
 pub fn Viewer.stored_visit(self, stored: Private<Visit>) -> read Visit? { stored.read(@reader) }
 
-// Someone else's visit gets 404, as if it didn't exist.
-fn saved_visit(state: State, viewer: Viewer, id: Str) -> Visit {
+// Someone else's visit gets 404, as if it didn't exist. So does one that has expired, even if it
+// hasn't been removed yet.
+fn saved_visit(state: State, viewer: Viewer, id: Str, cutoff: Moment) -> Visit {
   stored = error.found(state.visits.get(viewer.key(id)))
-  error.found(stored.read(viewer.reader))
+  found = error.found(stored.read(viewer.reader))
+  error.found(if found.has_expired(cutoff) { none } else { found })
 }
 
 // Both the guide and the check of a drop get their visit here, so both see the catalog's latest
 // corrections.
-pub fn visit(state: State, viewer: Viewer, id: Str) -> Visit {
+pub fn visit(state: State, viewer: Viewer, id: Str, cutoff: Moment) -> Visit {
   claim if succeeds { drop_rules.follows_catalog(state, result) }
+  claim if succeeds { result.last_write() > cutoff }
 
-  var found = saved_visit(state, viewer, id)
+  var found = saved_visit(state, viewer, id, cutoff)
   found.revise(state.knowledge())
   found
 }
 
-// Describes each of the viewer's visits, oldest first.
-pub fn visits<T: Owned>(state: State, viewer: Viewer, describe: fn(Str, Visit) -> T) -> List<T> {
+// Describes each of the viewer's visits that hasn't expired, oldest first.
+pub fn visits<T: Owned>(
+  state: State,
+  viewer: Viewer,
+  cutoff: Moment,
+  describe: fn(Str, Visit) -> T,
+) -> List<T> {
   var described = List<T>()
   for row in state.visits.all().under(viewer.reader.owner) {
     stored = row.value()
     visit = stored.read(viewer.reader) else panic("a visit is stored under its owner")
-    described.push(describe(row.key().1, visit))
+    if not visit.has_expired(cutoff) { described.push(describe(row.key().1, visit)) }
   }
 
   described
+}
+
+// Removes the expired visits of whoever the change is for.
+pub fn remove_expired_visits(edit state: State, tx: Tx) {
+  claim every key: (Text, Text) {
+    identical(state.visits.row(key), (old state).visits.row(key))
+      or (state.visits.row(key) is none and key.0 == tx.user_id)
+  }
+
+  (viewer, cutoff) = (writer_for(tx), expiry.cutoff(tx.now))
+  for key in state.visits.keys_in(:under(tx.user_id)) {
+    has_expired =
+      state.visits.read(key, row => viewer.stored_visit(row)?.has_expired(cutoff) == true)
+    if has_expired == true { state.visits.remove(key) }
+  }
 }
 
 // `change` gets the yard as it is in this change, so a container can't close between the check of a
@@ -96,12 +120,19 @@ pub fn edit_visit<T: Owned>(
       and drop_rules.row_has_allowed_drops(old state, writer_for(tx), was, now)
   }
 
-  viewer = writer_for(tx)
-  var edited = visit(state, viewer, id)
+  (viewer, cutoff) = (writer_for(tx), expiry.cutoff(tx.now))
+  var edited = visit(state, viewer, id, cutoff)
   spec revised = edited
   yard = state.yard()
   outcome = change(edit edited, yard)
-  proof drop_rules.write_keeps_rules(state, yard, saved_visit(state, viewer, id), revised, edited)
+  edited.mark_written(tx.now)
+  proof drop_rules.write_keeps_rules(
+    state,
+    yard,
+    saved_visit(state, viewer, id, cutoff),
+    revised,
+    edited,
+  )
   state.visits.put(viewer.key(id), Private(tx.user_id, edited))
   outcome
 }

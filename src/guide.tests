@@ -3,13 +3,17 @@
 // asking the code what fits where.
 import error
 import random { Rng }
+import settings
 import server/private_rows { Private }
 import server/saved_state
 import ./access
 import ./catalog { Choice, Description, Part }
 import ./containers { Container }
+import ./expiry
 import ./random_samples { one_of }
 import ./state { State, the_yard }
+
+with settings.Given = settings.give(expiry.usual_retention)
 
 // A part as it really is. `truth` has the right choice for each of its questions.
 data RealPart {
@@ -84,7 +88,7 @@ fn World.yard(self) -> Yard { @state.yards.get(the_yard) else panic("it's descri
 
 fn World.guide(self) -> Guide {
   viewer = access.writer_for(saved_state.fake_tx("ann", Moment.epoch()))
-  Guide(access.visit(@state, viewer, "trip"), @yard())
+  Guide(access.visit(@state, viewer, "trip", expiry.cutoff(Moment.epoch())), @yard())
 }
 
 fn World.write(edit self, change: fn(edit Visit, Yard) fails error.Error) {

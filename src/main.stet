@@ -14,6 +14,7 @@ import server/saved_state
 import ./access
 import ./accounts
 import ./catalog_routes
+import ./expiry
 import ./privacy
 import ./state { database }
 import ./visit_routes
@@ -28,6 +29,7 @@ fn add_routes(edit router: http.Router<Text>) {
   catalog_routes.add_routes(edit router)
   visit_routes.add_routes(edit router)
   yard_routes.add_routes(edit router)
+  expiry.add_sweeper(edit router)
   router.health("/healthz", () => true)
 }
 
@@ -36,11 +38,13 @@ fn sign_in(request: http.SignInRequest) -> auth.SignIn<Text> {
 }
 
 // HOSTS lists the names that the server answers to, and DATA is the folder for its data.
-// MANAGER_NAME and MANAGER_PASSWORD give the first manager an account.
+// MANAGER_NAME and MANAGER_PASSWORD give the first manager an account. KEEP_VISITS_SECONDS is how
+// long a visit is kept after its last write.
 fn main() {
   system.private_file_modes()  // so that this machine's other users can't read what it saves
   host = settings.host("HOST") else "127.0.0.1"
   port = settings.port("PORT") else 8080
+  retention = expiry.retention_from_env()
 
   http_config = http.Config {
     max_body: 65_536,
@@ -51,7 +55,7 @@ fn main() {
   // Check the settings first, since opening the data may upgrade it, and that can't be undone.
   http_config.validate(host)
   account.reserve_hash_memory()  // so that people can log in however full the store is
-  with saved_state.Store = database.open() {
+  with saved_state.Store = database.open(), settings.Given = settings.give(retention) {
     members.add_admin_from_env("MANAGER_NAME", "MANAGER_PASSWORD", database, access.manager_role)
 
     // Up to four cores serve requests. They share what's provided above, and each has its own

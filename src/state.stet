@@ -7,6 +7,7 @@ import server/store
 import ./access
 import ./catalog { Description, Findings }
 import ./drop_rules
+import ./expiry
 import ./room
 import ./visit { Visit }
 import ./yard { Yard }
@@ -31,11 +32,12 @@ pub type State {
 pub State is store.Tables
 
 // Any code can read these, so they hold nothing of what's in a load.
-pub data VisitIndexes { room: store.Index<Text> }
+pub data VisitIndexes { room: store.Index<Text>, last_write: store.Index<Moment> }
 
 pub VisitIndexes is store.Indexes<(Text, Text), Private<Visit>> {
   fn add_keys(edit self, _key: (Text, Text), stored: Private<Visit>) {
     @room.add_amount(the_yard, room.needed_by(stored.read_for_index(@room)))
+    @last_write.add(stored.read_for_index(@last_write).last_write())
   }
 }
 
@@ -174,6 +176,25 @@ pub State is saved_state.Stored {
 
     kept_safe_drops = tx.keeps_rule("a part is only dropped where it may go", allows_drops)
     proved require kept_safe_drops
+
+    is_renewed = visits.all_changes(before.visits, (_, was, now) => {
+      was == now
+        or now is none
+        or (now is some(row) and viewer.stored_visit(row)?.last_write() == tx.now)
+    })
+
+    kept_renewals = tx.keeps_rule("a visit's time starts again with each write", is_renewed)
+    proved require kept_renewals
+
+    // Work in the background is done for her, but isn't asked for by her.
+    may_delete = tx.caller_id == tx.user_id or tx.members.get(tx.user_id) is none
+    cutoff = expiry.cutoff(tx.now)
+    tx.guard_rule(
+      "a visit only disappears when it expires, she deletes it, or her account is removed",
+      may_delete or visits.all_old_rows(before.visits, row => {
+        viewer.stored_visit(row)?.has_expired(cutoff) == true
+      }),
+    )
 
     // A request may break this rule. It has a message, so that gets 409 and not 500.
     tx.guard_rule(

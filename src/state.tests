@@ -1,7 +1,11 @@
 // These tests break each rule in `State.rules` on purpose. The routes never do, so nothing else
 // would notice if a rule were weakened or removed.
+import settings
+import server/members
 import ./item { Item }
 import ./samples
+
+with settings.Given = settings.give(expiry.usual_retention)
 
 // The sample yard, a teddy, a withdrawn toy and a visit of Ann's.
 fn sample_state() -> State {
@@ -110,6 +114,25 @@ test "a removed member's visits are deleted, and nobody else's are" {
   for owner in ["ann", "bo"] { add_visit(edit state, owner, 0) }
   state.remove_member(edit tx, "ann")
   expect state.visits.size() == 1 and state.visits.has(("bo", "0"))
+}
+
+test "work in the background removes a visit only once it has expired" {
+  age = each(30 * 24h - 1ms, 30 * 24h)
+  var tx = saved_state.fake_tx("", Moment.epoch() + age), before = State {}
+  ann = members.add_account(edit tx, "ann", members.no_password(), database).id
+  saved_state.act_as(edit tx, ann)
+  add_visit(edit before, ann, 0)
+
+  var after = copy before
+  after.visits.remove((ann, "0"))
+  saved_state.run_rules(before, after, edit tx)
+  expect (tx.broken_rule is none) == (age == 30 * 24h)
+}
+
+test "a visit can't be saved without starting its time again" {
+  var later = teddy_visit()
+  later.mark_written(Moment.epoch() + each(-1ms, 1ms))
+  expect broken_by_saving(sample_state(), teddy_visit(), later).contains("starts again")
 }
 
 // Ann has taken the bell off her teddies, and stands at the first bay.

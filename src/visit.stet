@@ -24,6 +24,7 @@ pub type Visit {
   pub readonly place: Label? = none,  // Where she last arrived or dropped, or none at the entrance.
   pub readonly lap: Int = 1,
   pub readonly confirmed_laps: Int = 1,  // The most laps that she has confirmed being told of.
+  written_at: Moment? = none,            // It's none until the first write after the start.
 }
   // Numbers aren't reused, so a new item can't replace another, and a late request can't hit one.
   claim every number, _ in @items { number <= @last_number }
@@ -41,6 +42,12 @@ pub Visit is store.Row
 pub Visit is Equal
 
 pub fn Visit.new(started_at: Moment, tools: Labels) -> Visit { Visit { started_at, tools } }
+
+pub fn Visit.last_write(self) -> Moment { @written_at else @started_at }
+
+pub fn Visit.has_expired(self, cutoff: Moment) -> Bool { @last_write() <= cutoff }
+
+pub fn Visit.mark_written(edit self, now: Moment) { @written_at = now }
 
 // Her position in the layout, or none if a manager has since removed that place.
 pub fn Visit.position(self, layout: Layout) -> Size? {

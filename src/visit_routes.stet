@@ -6,6 +6,7 @@ import server/http { Created, Reply, Request, Response }
 import server/private_rows { Private }
 import server/verbs { Verbs }
 import ./access { Resident }
+import ./expiry
 import ./guide { Guide }
 import ./item { Item, Quantity }
 import ./loaded_part { Joint }
@@ -35,8 +36,9 @@ data Summary { id: Text, started_at: Moment }
 data Summaries is Json { visits: List<Summary> }
 
 fn list(resident: Resident, request: Request) -> Summaries {
+  cutoff = expiry.cutoff(Clock.now())
   database.read(request, state => {
-    visits = access.visits(state, access.viewer_for(resident), (id, visit) => {
+    visits = access.visits(state, access.viewer_for(resident), cutoff, (id, visit) => {
       Summary { id, started_at: visit.started_at }
     })
 
@@ -54,21 +56,23 @@ fn start(resident: Resident, request: Request, toolbox: Toolbox) -> Response {
     id = tx.new_id()
     visit = Visit(tx.now, toolbox.tools)
     state.visits.insert(access.writer_for(tx).key(id), Private(tx.user_id, visit))
+    access.remove_expired_visits(edit state, tx)  // They don't count towards her limit.
     memory.check_room_for_new(state)
     Created(Started { id }).respond()
   })
 }
 
 fn show(resident: Resident, request: Request, id: Str) -> Guide {
+  cutoff = expiry.cutoff(Clock.now())
   database.read(request, state => {
-    Guide(access.visit(state, access.viewer_for(resident), id), state.yard())
+    Guide(access.visit(state, access.viewer_for(resident), id, cutoff), state.yard())
   })
 }
 
 fn delete(resident: Resident, request: Request, id: Str) -> Response {
   database.write(request, room.author(resident), (state, tx) => {
     viewer = access.writer_for(tx)
-    _ = access.visit(state, viewer, id)
+    _ = access.visit(state, viewer, id, expiry.cutoff(tx.now))
     state.visits.remove(viewer.key(id))
     http.empty(204)
   })
@@ -143,8 +147,9 @@ data Laps is Json { laps: LapCount }
 // Planning is too slow to do while other writers wait, and needn't be: she has seen a plan with
 // this many laps, whatever it becomes before the write.
 fn confirm_laps(resident: Resident, request: Request, id: Str, confirmed: Laps) -> Response {
+  cutoff = expiry.cutoff(Clock.now())
   planned_laps = database.read(request, state => {
-    (visit, yard) = (access.visit(state, access.viewer_for(resident), id), state.yard())
+    (visit, yard) = (access.visit(state, access.viewer_for(resident), id, cutoff), state.yard())
     Plan(visit, yard).laps(visit, yard.layout)
   })
 
