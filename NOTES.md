@@ -13,7 +13,8 @@ None.
    once, at the fee that applied then.
 5. I'm asked only what can change how my load is disposed of, and told to take apart only what my
    tools allow.
-6. Only I can see or change my visit, and only staff can change the yard and its catalog.
+6. Only I can see or change my visit, and only staff can change the yard and its catalog. A manager
+   sees how many visits and items I have, and nothing else of them.
 7. Dismissals never leave the yard without a manager.
 8. Nothing goes into a container that doesn't accept what the catalog says it might hold, even if
    I'd begun to unload it.
@@ -66,6 +67,8 @@ None.
   if another item in the load has the same name, even one that's been dropped.
 - A write that changes nothing still keeps a visit from expiring, but a repeat of an
   `Idempotency-Key` doesn't. A visit from before visits expired counts from when it was started.
+- `GET /accounts` counts finished visits and dropped items too, but nothing that has expired. It
+  leaves out accounts with no visit. Ties go by the name's bytes, so capitals come first.
 - A manager can change anyone's role but their own, from that person's next request.
 - Limits: a yard has 60 places, 200 lanes and 100 containers. A description has 24 parts, 6
   questions for each part, 10 choices for each question and 500 materials and contaminants in all. A

@@ -20,6 +20,10 @@ pub table Role | rank: Int {
   manager      | manager_role
 }
 
+pub fn Role.of_rank(rank: Int) -> Role {
+  Role.all.first_where(role => role.rank == rank) else panic("a member has one of the roles")
+}
+
 // Anyone who has an account.
 pub type Resident = http.SignedIn<Text>
 

@@ -1,4 +1,4 @@
-// Signing up, logging in and leaving, and appointing staff.
+// Signing up, logging in and leaving, and what a manager does with accounts.
 import error
 import json { Json }
 import server/account
@@ -6,12 +6,14 @@ import server/http { Anyone, NoLimit, Request, Response, SignedIn }
 import server/members
 import server/verbs { Verbs }
 import ./access { Manager, Role }
+import ./expiry
 import ./room
 import ./state { database, State }
 
 pub fn add_routes(edit router: http.Router<Text>) {
   router.write("POST /logout", log_out)
   router.write("PUT /roles", appoint)
+  router.read("GET /accounts", list_largest)
 
   // These hash a password, so they get a longer time limit.
   router.with(members.slow, group => {
@@ -50,5 +52,26 @@ fn appoint(manager: Manager, request: Request, appointment: Appointment) -> Resp
     member = error.found(tx.members.by_name(appointment.name))
     members.set_role(edit tx, member.id, appointment.role.rank, members.as_staff(manager), database)
     http.empty(204)
+  })
+}
+
+data Account { name: Text, role: Role, visits: Int, items: Int }
+data Accounts is Json { accounts: List<Account> }
+
+const max_listed = 100
+
+fn list_largest(_: Manager, request: Request) -> Accounts {
+  (everyone, cutoff) = (database.members(), expiry.cutoff(Clock.now()))
+  database.read(request, state => {
+    var accounts = state.usage(cutoff).filter_map((id, usage) => {
+      // A removed member's visits outlast her for a moment.
+      member = try everyone.get(id)
+      role = Role.of_rank(member.role)
+      Account { name: member.name, role, visits: usage.visits, items: usage.items }
+    })
+
+    accounts.sort_by(each => (-each.items, each.name[..]))
+    accounts.truncate(max_listed)
+    Accounts { accounts }
   })
 }

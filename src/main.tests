@@ -897,6 +897,41 @@ test "a bad KEEP_VISITS_SECONDS stops the start" with scenarios {
   })
 }
 
+test "a manager sees who has listed the most items, whatever their quantities" with scenarios {
+  with_server(() => {
+    start(["KEEP_VISITS_SECONDS=3600"])
+    (otto, manager) = (open_yard(), log_in("max"))
+    expect manager.get("/accounts").body == `{"accounts":[]}`
+    (cy, bo, ann) = (sign_up("cy"), sign_up("bo"), sign_up("ann"))
+    for resident in [cy, sign_up("di")] { _ = start_trip(resident, [], ["toy", "toy", "toy"]) }
+    move_clock(30m)
+    for kinds in [["toy"], ["lamp"]] { _ = start_trip(cy, [], kinds) }
+    expect start_trip(bo, [], []).add("toy", 1_000).status() == 201
+    expect start_trip(ann, [], ["toy"]).finish().status() == 204
+    _ = start_trip(otto, [], [])
+
+    // The first two visits expire.
+    move_clock(31m)
+    expect manager.get("/accounts").json_at("accounts")
+      == `[{"name":"cy","role":"resident","visits":2,"items":2},`
+        + `{"name":"ann","role":"resident","visits":1,"items":1},`
+        + `{"name":"bo","role":"resident","visits":1,"items":1},`
+        + `{"name":"otto","role":"attendant","visits":1,"items":0}]`
+    expect otto.get("/accounts").status() == 403 and ann.get("/accounts").status() == 403
+    expect anonymous().get("/accounts").status() == 401
+  })
+}
+
+test "only the 100 largest accounts are listed" with scenarios {
+  with_server(() => {
+    _ = open_yard()
+    for number in 100..200 { _ = start_trip(sign_up("r{number}"), [], []) }
+    _ = start_trip(sign_up("zoe"), [], ["toy"])
+    names = column(log_in("max").get("/accounts"), "accounts", "name")
+    expect names.size == 100 and names[0] == "zoe" and names[99] == "r198"
+  })
+}
+
 // Creates one resident. The next two tests find each route by themselves, and copy the requests
 // that are sent here.
 fn set_up_customer(name: Str) -> Customer {
@@ -917,7 +952,7 @@ fn set_up_customer(name: Str) -> Customer {
     people: [resident],
     leavers: [(spare, spare.new_request("POST", "/logout", ""))],
     staff: [manager],
-    staff_only: ["PUT /yard/*", "PUT DELETE /catalog/*", "PUT /roles"],
+    staff_only: ["PUT /yard/*", "PUT DELETE /catalog/*", "PUT /roles", "GET /accounts"],
   }
 }
 
@@ -942,22 +977,35 @@ test "an old session needs the password to delete the account" with scenarios {
   })
 }
 
+// Starts a visit with one item, and returns the reply that has its id.
+fn start_secret_visit(resident: TestClient, tool: Text, kind: Str, quantity: Int) -> Reply {
+  reply = resident.post("/visits", json.object().put("tools", [tool]).finish())
+  expect Trip { resident, path: "/visits/{reply.text_at("id")}" }.add(kind, quantity).status()
+    == 201
+  reply
+}
+
 // The outsider calls every route with each id and word of the scene, so the scene is kept small.
-test "nobody else, even a manager, can tell that Ann has made a visit" with scenarios {
+test "no resident can tell that Ann has made a visit, and no manager what's in it" with scenarios {
   set_time_limit(5m)
   is_manager = each(false, true)
   two_worlds.run(with_server, worlds => {
     (manager, ann, bo) = (log_in("max"), sign_up("ann"), sign_up("bo"))
     expect manager.put("/yard", samples.layout_json).status() == 204
     describe_teddy(manager, has_battery: false)
+    if is_manager { describe_toy(manager, [samples.toy().parts[0]]) }
     outsider = if is_manager { manager } else { bo }
     expect start_trip(outsider, [], ["teddy"]).drop(1, "body", "press").status() == 409
-    started = worlds.secretly(owner: ann, outsiders: [outsider], () => {
-      reply = ann.post("/visits", `{"tools":["crowbar"]}`)
-      expect Trip { resident: ann, path: "/visits/{reply.text_at("id")}" }.add("teddy").status()
-        == 201
-      reply
-    })
+    started = if is_manager {
+      worlds.secretly_either(
+        ann,
+        [manager],
+        () => start_secret_visit(ann, "crowbar", "teddy", 1),
+        () => start_secret_visit(ann, "saw", "toy", 7),
+      )
+    } else {
+      worlds.secretly(ann, [bo], () => start_secret_visit(ann, "crowbar", "teddy", 1))
+    }
 
     stolen = Trip { resident: outsider, path: "/visits/{started.text_at("id")}" }
     expect stolen.drop(1, "body", "press").status() == 404

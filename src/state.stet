@@ -31,18 +31,36 @@ pub type State {
 
 pub State is store.Tables
 
-// Any code can read these, so they hold nothing of what's in a load.
-pub data VisitIndexes { room: store.Index<Text>, last_write: store.Index<Moment> }
+// Any code can read these, so they only say how large a load is, and not what's in it.
+pub data VisitIndexes {
+  room: store.Index<Text>,
+  last_write: store.Index<(Moment, Int)>,  // with the number of items
+}
 
 pub VisitIndexes is store.Indexes<(Text, Text), Private<Visit>> {
   fn add_keys(edit self, _key: (Text, Text), stored: Private<Visit>) {
     @room.add_amount(the_yard, room.needed_by(stored.read_for_index(@room)))
-    @last_write.add(stored.read_for_index(@last_write).last_write())
+    visit = stored.read_for_index(@last_write)
+    @last_write.add((visit.last_write(), visit.items.size))
   }
 }
 
 // The bytes that all of the visits may yet grow by.
 pub fn State.room_kept_back(self) -> Size { @visits.sum_by(it => it.room, the_yard) }
+
+pub data Usage { visits: Int = 0, items: Int = 0 }
+
+// By the id of each member who has a visit that hasn't expired.
+pub fn State.usage(self, cutoff: Moment) -> Map<Text, Usage> {
+  var by_owner = Map<Text, Usage>()
+  for row in @visits.all_by(it => it.last_write).after(cutoff) {
+    edit usage = by_owner.get_or_insert(row.key().0, Usage {})
+    usage.visits += 1
+    usage.items += row.walk_key().1
+  }
+
+  by_owner
+}
 
 pub const database = saved_state.Database<State>.new()
 
