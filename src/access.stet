@@ -1,6 +1,7 @@
 // Who may do what. Handlers don't test the caller themselves.
 import error
 import server/http
+import server/members { Member, Permission }
 import server/private_rows { Private, Reader }
 import server/saved_state { Tx }
 import server/verbs
@@ -32,6 +33,14 @@ pub type Attendant = verbs.HasRole<Text, attendant_role>
 
 // Describes the yard and the catalog, and appoints staff.
 pub type Manager = http.Staff<Text>
+
+pub fn permission_to_remove(manager: Manager, member: Member) -> Permission {
+  if member.role != Role.resident.rank {
+    fail error.conflict("only a resident's account can be removed", code: "is_staff")
+  }
+
+  members.as_staff(manager)
+}
 
 // Who is asking. The field is private, so that handlers can't read a row themselves.
 pub check Viewer { reader: Reader }

@@ -14,6 +14,7 @@ pub fn add_routes(edit router: http.Router<Text>) {
   router.write("POST /logout", log_out)
   router.write("PUT /roles", appoint)
   router.read("GET /accounts", list_largest)
+  router.write("DELETE /accounts/:name", remove)
 
   // These hash a password, so they get a longer time limit.
   router.with(members.slow, group => {
@@ -73,5 +74,20 @@ fn list_largest(_: Manager, request: Request) -> Accounts {
     accounts.sort_by(each => (-each.items, each.name[..]))
     accounts.truncate(max_listed)
     Accounts { accounts }
+  })
+}
+
+// Her sessions end in this change, and `State.remove_member` then deletes her visits.
+fn remove(manager: Manager, request: Request, name: Str) -> Response {
+  database.write(request, manager, (_, tx) => {
+    tx.allow_when_full()
+    member = error.found(tx.members.by_name(name))
+    members.remove_account(
+      edit tx,
+      member.id,
+      access.permission_to_remove(manager, member),
+      database,
+    )
+    http.empty(204)
   })
 }

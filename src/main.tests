@@ -5,8 +5,8 @@ import tasks
 import server/access_test { Customer }
 import server/request_search
 import server/scenarios {
-  Reply, TestClient, anonymous, as_user, day, move_clock, power_loss, start, start_command,
-  stored_rows, wait,
+  Reply, TestClient, anonymous, as_user, becomes_true, day, move_clock, power_loss, start,
+  start_command, stored_rows, wait,
 }
 import server/two_worlds
 import ./catalog { Description, Part }
@@ -932,6 +932,45 @@ test "only the 100 largest accounts are listed" with scenarios {
   })
 }
 
+test "a manager removes a resident with her visits and sessions, even with no room left"
+    with scenarios {
+  is_full = each(false, true)
+  with_server(() => {
+    (otto, manager) = (open_yard(), log_in("max"))
+    (hers, his) = (start_trip(sign_up("ann"), [], ["toy"]), start_trip(sign_up("bo"), [], ["toy"]))
+    other_session = log_in("ann")
+    expect otto.delete("/accounts/ann").status() == 403
+    expect his.resident.delete("/accounts/ann").status() == 403
+    expect manager.delete("/accounts/nobody").status() == 404
+    for name in ["otto", "max"] {
+      refused = manager.delete("/accounts/{name}")
+      expect refused.status() == 409 and refused.text_at("error") == "is_staff"
+    }
+
+    runtime.simulate_memory_shortage(is_full)
+    expect manager.delete("/accounts/ann").status() == 204
+    expect hers.guide().status() == 401 and other_session.get("/visits").status() == 401
+    expect column(manager.get("/accounts"), "accounts", "name") == ["bo"]
+    expect becomes_true(10s, () => stored_rows("visits").size == 1) and his.guide().status() == 200
+  })
+}
+
+test "a resident who writes while she's being removed leaves no visit behind" with scenarios {
+  with_server(() => {
+    (_, manager) = (open_yard(), log_in("max"))
+    trip = start_trip(sign_up("ann"), [], [])
+    replies = simulate(only: [], () => tasks.map_index(3, caller => match caller {
+      0 => manager.delete("/accounts/ann")
+      1 => trip.add("toy")
+      else => trip.resident.post("/visits", `{"tools":[]}`)
+    }))
+
+    expect replies[0].status() == 204 and replies[1..].all(reply => reply.status() is 201 | 401)
+    expect sign_up("ann").get("/visits").int_at("visits.size") == 0
+    expect becomes_true(10s, () => stored_rows("visits").is_empty())
+  })
+}
+
 // Creates one resident. The next two tests find each route by themselves, and copy the requests
 // that are sent here.
 fn set_up_customer(name: Str) -> Customer {
@@ -941,6 +980,8 @@ fn set_up_customer(name: Str) -> Customer {
   expect manager.put("/catalog/painted-toy", soiled).status() == 204
   expect close(manager, "cable").status() == 204
   expect appoint(name, "resident").status() == 204
+  _ = sign_up("{name}-twin")
+  expect manager.delete("/accounts/{name}-twin").status() == 204
 
   trip = start_trip(resident, [name], ["lamp", "toy"])
   expect trip.answer(1, "base", "oil", "no").status() == 204
@@ -952,7 +993,7 @@ fn set_up_customer(name: Str) -> Customer {
     people: [resident],
     leavers: [(spare, spare.new_request("POST", "/logout", ""))],
     staff: [manager],
-    staff_only: ["PUT /yard/*", "PUT DELETE /catalog/*", "PUT /roles", "GET /accounts"],
+    staff_only: ["PUT /yard/*", "PUT DELETE /catalog/*", "PUT /roles", "GET DELETE /accounts/*"],
   }
 }
 

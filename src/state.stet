@@ -120,6 +120,7 @@ pub fn State.remove_member(edit self, edit tx: Tx, _member_id: Str) {
   // A new table won't compile until it's here.
   State { yards: _, catalog: _, visits: _, withdrawn: _, battery_alerts: _, catalog_revision: _ } =
     self
+  tx.allow_when_full()
   _ = @visits.remove_range(:under(tx.user_id))
 }
 

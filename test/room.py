@@ -1,16 +1,37 @@
 #!/usr/bin/env python3
 # Strangers list lamps until there's no room, and the residents who came before can still finish.
+# The manager then removes the strangers, which makes room again.
 from service import *
 
 server = start(STET_MEMORY="256M")
 try:
-    manager = open_yard(example("yard.json"))
+    open_yard(example("yard.json"))
     residents = [join(f"resident-{number}") for number in range(20)]
+    attendant = join("otto")
+    manager = call(None, "POST", "/login", MANAGER)["token"]
+    call(manager, "PUT", "/roles", {"name": "otto", "role": "attendant"})
     trips = [(resident, list_lamps(resident, 10)) for resident in residents]
 
     strangers = fill_with_strangers()
     assert send(None, "POST", "/join", {"name": "late", "password": "a long password"})[0] == 507
     for guide in together(lambda trip: follow_guide(*trip), trips):
         assert len(guide["dropped"]) == 40
+
+    manager = call(None, "POST", "/login", MANAGER)["token"]
+    largest = call(manager, "GET", "/accounts")["accounts"][0]
+    assert largest == {"name": "stranger-0", "role": "resident", "visits": 100, "items": 5000}
+    assert send(attendant, "GET", "/accounts")[0] == 403
+    for name, stranger in strangers.items():
+        call(manager, "DELETE", f"/accounts/{name}")
+        assert send(stranger, "GET", "/visits")[0] == 401
+
+    deadline = time.monotonic() + 60
+    while True:
+        try:
+            list_lamps(residents[0], 1)
+            break
+        except NoRoom:
+            assert time.monotonic() < deadline
+            time.sleep(0.5)
 finally:
     server.kill()
