@@ -63,8 +63,7 @@ None.
   would have taken the piece, for as long as a changed part lists a battery.
 - An item that's withdrawn from the catalog stays in the loads that have it, which follow its last
   description. Describing that id again counts as a correction.
-- Where `next.text` names an item, its quantity comes first if that's over 1, and its number after
-  if another item in the load has the same name, even one that's been dropped.
+- `next.text` gives an item's number even if the other item of that name has been dropped.
 - A write that changes nothing still keeps a visit from expiring, but a repeat of an
   `Idempotency-Key` doesn't. A visit from before visits expired counts from when it was started.
 - `GET /accounts` counts finished visits and dropped items too, but nothing that has expired. It

@@ -192,14 +192,30 @@ fn Lists.add(edit self, each: ItemPlan, piece: Piece, visit: Visit, yard: Yard) 
 fn Guide.instruction(self, layout: Layout, leg: Leg) -> Text {
   match @next.step {
     :report_place => "The yard has been rearranged. Tell us where you are."
-    :answer => @questions[0].text
-    :take_apart => "Take this off. {@separations[0].name}. {@separations[0].how}"
+    :answer => @spelled_out(@questions[0].item, @questions[0].text)
+    :take_apart => {
+      separation = @separations[0]
+      "Take this off. {@spelled_out(separation.item, separation.name)}. {separation.how}"
+    }
     :confirm_laps => "Your route now takes {@laps} laps of the yard, and you're on lap {@lap}."
     :drive => driving_instruction(layout, leg, @lap)
-    :drop => "Put this in {@stops[0].drops[0].container.name}. {@stops[0].drops[0].piece.name}."
+    :drop => {
+      DropView { piece, container, .. } = @stops[0].drops[0]
+      "Put this in {container.name}. {@spelled_out(piece.item, piece.name)}."
+    }
     :finish => "There's nothing more to drop."
     :done => "Your visit is over."
   }
+}
+
+// Says how many of the item there are, and which it is, in a text that begins with its name.
+fn Guide.spelled_out(self, number: Int, text: Str) -> Text {
+  item = @items.first_where(each => each.number == number) else panic("it's in the load")
+  rest = text.strip_prefix(item.name) else panic("it begins with the item's name")
+  has_namesake = @items.any(other => other.number != number and other.name == item.name)
+  how_many = if item.quantity > 1 { "{item.quantity} x " } else { "" }
+  which = if has_namesake { " (item {number})" } else { "" }
+  "{how_many}{item.name}{which}{rest}"
 }
 
 fn driving_instruction(layout: Layout, leg: Leg, lap: Int) -> Text {

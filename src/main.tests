@@ -365,6 +365,42 @@ test "she's led from bay to bay, and told of a second lap before a closure sends
   })
 }
 
+test "the next step says how many of an item there are, and which it is" with scenarios {
+  with_server(() => {
+    expect close(open_yard(), "electricals").status() == 204
+    trip = start_trip(sign_up("ann"), [], [])
+    expect trip.add("toy", 3).status() == 201
+    expect trip.next() == "answer: 3 x Plastic toy: Is there a battery in it?"
+    expect trip.add("toy").status() == 201
+    expect trip.next() == "answer: 3 x Plastic toy (item 1): Is there a battery in it?"
+    expect trip.guide().text_at("questions.0.text") == "Plastic toy: Is there a battery in it?"
+    expect trip.answer(1, "battery", "present", "no").status() == 204
+    expect trip.next() == "answer: Plastic toy (item 2): Is there a battery in it?"
+    expect trip.answer(2, "battery", "present", "yes").status() == 204
+    expect trip.arrive("last").status() == 204
+    expect trip.next() == "drop: Put this in Bulky waste press. 3 x Plastic toy (item 1): Body."
+    expect trip.guide().text_at("stops.0.drops.0.piece.name") == "Plastic toy: Body"
+
+    // The first toys still count once they've been dropped.
+    expect trip.drop(1, "body", "press").status() == 204
+    expect trip.resident.put("{trip.path}/tools", `{"tools":["screwdriver"]}`).status() == 204
+    expect trip.next()
+      == "take_apart: Take this off. Plastic toy (item 2): Battery. Unscrew the flap."
+    expect trip.guide().text_at("separations.0.name") == "Plastic toy: Battery"
+  })
+}
+
+test "an item is numbered if another has its name, whatever their kinds" with scenarios {
+  with_server(() => {
+    expect close(open_yard(), "electricals").status() == 204
+    expect log_in("max").put("/catalog/robot", samples.toy_json).status() == 204
+    trip = start_trip(sign_up("ann"), [], ["toy", "lamp"])
+    expect trip.next() == "answer: Plastic toy: Is there a battery in it?"
+    expect trip.add("robot").status() == 201
+    expect trip.next() == "answer: Plastic toy (item 1): Is there a battery in it?"
+  })
+}
+
 test "if her place is taken out of the layout, she's asked where she is" with scenarios {
   with_server(() => {
     _ = open_yard()
