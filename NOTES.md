@@ -69,7 +69,8 @@ None.
 - `GET /accounts` counts finished visits and dropped items too, but nothing that has expired. It
   leaves out accounts with no visit. Ties go by the name's bytes, so capitals come first.
 - A removed resident may join again under the same name, as a new account.
-- A manager can change anyone's role but their own, from that person's next request.
+- A new role applies from that person's next request. The last manager can't be dismissed, but may
+  still leave.
 - Limits: a yard has 60 places, 200 lanes and 100 containers. A description has 24 parts, 6
   questions for each part, 10 choices for each question and 500 materials and contaminants in all. A
   list of labels has 32. A load has 50 items, each up to 1,000 times. A resident keeps 100 visits

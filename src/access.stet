@@ -34,6 +34,16 @@ pub type Attendant = verbs.HasRole<Text, attendant_role>
 // Describes the yard and the catalog, and appoints staff.
 pub type Manager = http.Staff<Text>
 
+// The store checks in the same change that the caller is still a manager. So whoever is dismissed,
+// the caller is left, even if two managers dismiss each other at once.
+pub fn permission_to_appoint(manager: Manager, member: Member) -> Permission {
+  if member.id == manager.id {
+    fail error.forbidden("you can't change your own role", code: "outranked")
+  }
+
+  members.allowed_by_app()
+}
+
 pub fn permission_to_remove(manager: Manager, member: Member) -> Permission {
   if member.role != Role.resident.rank {
     fail error.conflict("only a resident's account can be removed", code: "is_staff")

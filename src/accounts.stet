@@ -51,7 +51,8 @@ data Appointment is Json { name: Text, role: Role }
 fn appoint(manager: Manager, request: Request, appointment: Appointment) -> Response {
   database.write(request, manager, (_, tx) => {
     member = error.found(tx.members.by_name(appointment.name))
-    members.set_role(edit tx, member.id, appointment.role.rank, members.as_staff(manager), database)
+    permission = access.permission_to_appoint(manager, member)
+    members.set_role(edit tx, member.id, appointment.role.rank, permission, database)
     http.empty(204)
   })
 }

@@ -101,12 +101,31 @@ test "an attendant only closes containers, and only until they're dismissed" wit
   })
 }
 
-test "a manager can appoint another" with scenarios {
+test "a manager can appoint and dismiss another, but can't change his own role" with scenarios {
   with_server(() => {
-    mia = sign_up("mia")
-    expect appoint("mia", "manager").status() == 204
-    describe_samples(mia)
-    expect appoint("mia", "resident").status() == 403
+    mo = sign_up("mo")
+    expect appoint("mo", "manager").status() == 204
+    describe_samples(mo)
+    expect log_in("max").delete("/accounts/mo").text_at("error") == "is_staff"
+    expect appoint("mo", "resident").status() == 204
+    expect mo.put("/yard", samples.layout_json).status() == 403
+
+    refused = appoint(each("max", "MAX"), each("resident", "attendant", "manager"))
+    expect refused.status() == 403 and refused.text_at("error") == "outranked"
+  })
+}
+
+test "of two managers who dismiss each other at once, exactly one succeeds" with scenarios {
+  with_server(() => {
+    managers = [log_in("max"), sign_up("mo")]
+    expect appoint("mo", "manager").status() == 204
+    statuses = simulate(only: [], () => tasks.map_index(2, at => {
+      body = json.object().put("name", ["mo", "max"][at]).put("role", "resident").finish()
+      managers[at].put("/roles", body).status()
+    }))
+
+    expect statuses.sorted() == [204, 403]
+    expect managers.map(manager => manager.put("/yard", samples.layout_json).status()) == statuses
   })
 }
 

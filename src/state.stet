@@ -149,6 +149,12 @@ pub State is saved_state.Stored {
       is_manager or yards.all_changes(before.yards, (_, was, now) => was?.layout == now?.layout),
     )
 
+    tx.guard_rule(
+      "whoever dismisses someone is still a manager afterward",
+      tx.members.new_roles().all(given => given.role == access.manager_role)
+        or tx.members.get(tx.user_id)?.role == access.manager_role,
+    )
+
     is_same_catalog = catalog.all_changes(before.catalog, (_, was, now) => was == now)
       and withdrawn.all_changes(before.withdrawn, (_, was, now) => was == now)
       and battery_alerts.all_changes(before.battery_alerts, (_, was, now) => was == now)

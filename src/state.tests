@@ -129,6 +129,22 @@ test "work in the background removes a visit only once it has expired" {
   expect (tx.broken_rule is none) == (age == 30 * 24h)
 }
 
+test "whoever dismisses someone is still a manager afterward" {
+  var tx = saved_state.fake_tx("", Moment.epoch())
+  ids = ["max", "mo"].map(
+    name => members.add_account(edit tx, name, members.no_password(), database).id
+  )
+  saved_state.act_as(edit tx, ids[0])
+  for id in ids {
+    members.set_role(edit tx, id, 2, members.allowed_by_app(), database)
+  }
+
+  dismissed = each(0, 1)
+  members.set_role(edit tx, ids[dismissed], each(0, 1), members.allowed_by_app(), database)
+  saved_state.run_rules(State {}, State {}, edit tx)
+  expect (tx.broken_rule is none) == (dismissed == 1)
+}
+
 test "a visit can't be saved without starting its time again" {
   var later = teddy_visit()
   later.mark_written(Moment.epoch() + each(-1ms, 1ms))
