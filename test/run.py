@@ -117,6 +117,12 @@ try:
     drop = {"item": piece["item"], "part": piece["part"], "container": container}
     timed("drop", lambda: call(ann, "POST", f"{visit}/drops", drop))
 
+    # Every part of the half-unloaded item changes, to list as many labels as it can.
+    kind = guide["items"][piece["item"] - 1]["kind"]
+    call(manager, "PUT", f"/catalog/{kind}", description(QUESTIONS))
+    guide = timed("the most changes", lambda: call(ann, "GET", visit))
+    assert "description_changed" in [each["reason"] for each in guide["take_home"]]
+
     server.kill()
     server.wait()
     server = timed("restart", start)
