@@ -1,7 +1,12 @@
 # Notes
 
 ## Open questions about the spec
-None.
+- **May a write ignore its `Idempotency-Key` when room is nearly gone?** We say yes, for writes that
+  add no visit or item, since a stranger could otherwise use up the margin with keys. Nothing is
+  dropped or charged twice, but a late repeat of an answer or an arrival counts as a new one. The
+  alternative is 507 for everyone whose app sends keys.
+- **Should room be kept for people who haven't listed a load yet?** We keep none. So strangers can't
+  stop a listed load, but can keep new visits out until a manager removes them or their visits expire.
 
 ## Rules that must always hold
 1. Every part of my load ends up in exactly one place: a container that accepts it, or my take-home
