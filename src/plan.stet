@@ -106,6 +106,8 @@ pub fn Plan.new(visit: Visit, yard: Yard) -> Plan {
   var items = List<ItemPlan>()
   for done, Draft { number, item, solution } in drafts {
     invariant items.map(each => each.number) == numbers[..done]
+
+    // The prover can find these by itself. They show what each item's plan has to keep true.
     invariant every each in items { is_in_load(visit, each.number, each.item) }
     invariant every each in items { can_make(each.item, each.separations, visit.tools) }
     invariant every each in items { is_safe(each.item, each.pieces, yard) }
