@@ -1,12 +1,9 @@
 # Notes
 
 ## Open questions about the spec
-- **May a write ignore its `Idempotency-Key` when room is nearly gone?** We say yes, for writes that
-  add no visit or item, since a stranger could otherwise use up the margin with keys. Nothing is
-  dropped or charged twice, but a late repeat of an answer or an arrival counts as a new one. The
-  alternative is 507 for everyone whose app sends keys.
-- **Should room be kept for people who haven't listed a load yet?** We keep none. So strangers can't
-  stop a listed load, but can keep new visits out until a manager removes them or their visits expire.
+- **May a receipt's number tell a resident how many payments others have made?** Receipts are
+  numbered across the yard without gaps, yet other residents are to learn nothing of my visits. We
+  number them as asked. She learns that count, but not who paid, how much or for what.
 
 ## Rules that must always hold
 1. Every part of my load ends up in exactly one place: a container that accepts it, or my take-home
@@ -18,21 +15,37 @@
    once, at the fee that applied then.
 5. I'm asked only what can change how my load is disposed of, and told to take apart only what my
    tools allow.
-6. Only I can see or change my visit, and only staff can change the yard and its catalog. A manager
-   sees how many visits and items I have, and nothing else of them.
+6. Only I can see or change my visit, and only staff can change the yard and its catalog. Of my
+   visits, staff learn only my bill, and a manager how many visits and items I have. Other residents
+   learn nothing.
 7. Dismissals never leave the yard without a manager.
 8. Nothing goes into a container that doesn't accept what the catalog says it might hold, even if
    I'd begun to unload it.
 9. When room runs short, new accounts, visits and items are refused first. Listed loads can still
-   be answered for, taken apart, dropped and finished.
+   be answered for, taken apart, dropped, charged, finished and paid for. A payment never ignores
+   its `Idempotency-Key`.
 10. My visit only disappears when it expires, I delete it, or my account is removed.
+11. What I owe is exactly all my charges less my receipts that aren't void, and is never below zero,
+    whatever becomes of my visits. Each drop that has a fee is charged at once, for its quantity.
+12. A receipt is never lost or changed, except that a manager may void it once. Receipts are
+    numbered from 1, without gaps.
+13. Only staff record a payment, only a manager waives one, and nobody does either on their own bill.
+14. I can't leave while I owe. My bill only disappears with my account.
 
 ## Other rules
 - The battery rule is for each piece that she holds. A piece is battery-free only once she has
   reported the battery removed, or answered that there is none. "Not sure" counts as a battery.
 - If staff strike a battery from a description, the item may be compacted, unless she has said that
   hers has one, or it was added while the item was half unloaded.
-- Fees are only shown. The service takes no payment, and a visit's fees go when it does.
+- A drop from before there were bills is never charged, though it counts in `dropped_cents`.
+- The step is `pay` in each visit that she has left, even if the debt is from another.
+- `DELETE /me` asks an old session for the password before it says `unpaid`.
+- Bills and takings go by the name's bytes, so capitals come first. Two people who took payments
+  under the same name have a row each, the one who took the day's earlier receipt first.
+- A void changes the takings of the day that the receipt was taken, and not of the day of the void.
+- A manager may void any receipt, even one that he took or that's on his own bill.
+- No room is kept for people who haven't listed a load yet. So strangers can keep new visits out,
+  until a manager removes them or their visits expire.
 - A service has one yard. She can always go round again, and a layout in which she can't is refused.
   A yard with no return lane describes the public road as a lane from its exit to its entrance.
 - A plan recycles as well as it can (sorted, then mixed, then waste, then home), then costs her
