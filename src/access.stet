@@ -1,7 +1,7 @@
 // Who may do what. Handlers don't test the caller themselves.
 import error
 import server/http
-import server/members { Member, Permission }
+import server/members { Member, Members, Permission }
 import server/private_rows { Private, Reader }
 import server/saved_state { Tx }
 import server/verbs
@@ -28,7 +28,7 @@ pub fn Role.of_rank(rank: Int) -> Role {
 // Anyone who has an account.
 pub type Resident = http.SignedIn<Text>
 
-// Closes and reopens containers.
+// Closes and reopens containers, and collects the fees.
 pub type Attendant = verbs.HasRole<Text, attendant_role>
 
 // Describes the yard and the catalog, and appoints staff.
@@ -52,6 +52,12 @@ pub fn permission_to_remove(manager: Manager, member: Member) -> Permission {
   members.as_staff(manager)
 }
 
+// Anyone may join under a name with an @, which `by_name` takes for an unconfirmed address and
+// doesn't find. That matters when giving someone a role, but she has to be able to pay.
+pub fn member_named(everyone: Members, name: Str) -> Member {
+  error.found(everyone.any_by_name(name))
+}
+
 // Who is asking. The field is private, so that handlers can't read a row themselves.
 pub check Viewer { reader: Reader }
 
@@ -69,6 +75,13 @@ pub fn writer_for(tx: Tx) -> Viewer {
 }
 
 pub fn Viewer.owner(self) -> Str { @reader.owner }
+
+// A member whose bill the caller may see. Unlike a Viewer, it doesn't open her visits.
+pub check Payer { pub readonly id: Text }
+
+pub fn Viewer.as_payer(self) -> Payer { Payer { id: @reader.owner } }
+
+pub fn payer_for_staff(_: Attendant, member: Member) -> Payer { Payer { id: member.id } }
 
 // The key of one of the viewer's visits.
 pub fn Viewer.key(self, id: Str) -> (Text, Text) { (@reader.owner, id) }

@@ -342,7 +342,7 @@ fn PieceView.new(each: ItemPlan, piece: Piece) -> PieceView {
   PieceView {
     item: each.number,
     part: parts[piece.main].described.id,
-    name: "{each.item.name}: {present.map(at => parts[at].described.name).join(" + ")}",
+    name: each.item.piece_name(piece.parts),
     quantity: each.item.quantity,
     parts: present.map(at => parts[at].described.id),
   }

@@ -5,8 +5,10 @@ import server/store
 import ./catalog { Description, Findings, Part }
 import ./containers { Container, Makeup }
 import ./drop_rules
+import ./ledger { Charge }
 import ./loaded_part { Drop, Joint, LoadedPart }
 import ./names { Label, Wording }
+import ./pieces
 
 // Identical items share their answers, and are taken apart and dropped together.
 pub type Quantity = Int where 1 <= it <= 1_000
@@ -320,3 +322,22 @@ pub fn Item.drop(edit self, main_part_id: Str, container: Container) {
 }
 
 pub fn Item.has_drops(self) -> Bool { @parts.any(part => part.drop is not none) }
+
+// What the piece with the parts at these positions is called. It leaves out any that are missing.
+pub fn Item.piece_name(self, positions: [Size]) -> Text {
+  present = positions.filter(at => not @parts[at].is_missing())
+  "{@name}: {present.map(at => @parts[at].described.name).join(" + ")}"
+}
+
+// The charge for a piece that has been dropped.
+pub fn Item.charge_for(self, main_part_id: Str, now: Moment) -> Charge {
+  main = @position_of(main_part_id) else panic("it's one of the parts")
+  drop = @parts[main].drop else panic("it has been dropped")
+  Charge {
+    at: now,
+    piece: @piece_name(pieces.members(@main_parts(), main)),
+    quantity: @quantity,
+    container: drop.container_name,
+    cents: drop.fee_cents * @quantity,
+  }
+}

@@ -13,6 +13,7 @@ import server/private_rows
 import server/saved_state
 import ./access
 import ./accounts
+import ./bill_routes
 import ./catalog_routes
 import ./expiry
 import ./privacy
@@ -26,6 +27,7 @@ claim never uses private_rows.read_as except [access.viewer_for, access.writer_f
 
 fn add_routes(edit router: http.Router<Text>) {
   accounts.add_routes(edit router)
+  bill_routes.add_routes(edit router)
   catalog_routes.add_routes(edit router)
   visit_routes.add_routes(edit router)
   yard_routes.add_routes(edit router)

@@ -1026,6 +1026,107 @@ test "a resident who writes while she's being removed leaves no visit behind" wi
   })
 }
 
+// Describes the sample yard and items, and returns the manager Max, and the attendants Al and Bea.
+fn open_till() -> (TestClient, TestClient, TestClient) {
+  (manager, al, bea) = (log_in("max"), sign_up("al"), sign_up("bea"))
+  describe_samples(manager)
+  for name in ["al", "bea"] { expect appoint(name, "attendant").status() == 204 }
+  (manager, al, bea)
+}
+
+// She stands at the south bay with this many toys, which are listed as one item.
+fn bring_toys(resident: TestClient, quantity: Int) -> Trip {
+  trip = start_trip(resident, [], [])
+  expect trip.add("toy", quantity).status() == 201 and trip.arrive("south").status() == 204
+  trip
+}
+
+// Each costs 200.
+fn drop_toys(resident: TestClient, quantity: Int) -> Trip {
+  trip = bring_toys(resident, quantity)
+  expect trip.drop(1, "body", "electricals").status() == 204
+  trip
+}
+
+fn owed(resident: TestClient) -> Int { resident.get("/bill").int_at("owed_cents") }
+
+// Each entry of a list in the reply, as the JSON of these fields with spaces between them.
+fn rows(reply: Reply, list: Str, fields: [Str]) -> List<Text> {
+  List.filled_by(reply.int_at("{list}.size"), at => {
+    fields.map(field => reply.json_at("{list}.{at}.{field}")).join(" ")
+  })
+}
+
+fn charges(bill: Reply) -> List<Text> {
+  rows(bill, "charges", ["piece", "quantity", "container", "cents"])
+}
+
+test "a drop is charged at once, with the names and the fee that applied then" with scenarios {
+  with_server(() => {
+    ((manager, al, _), ann) = (open_till(), sign_up("ann"))
+    trip = bring_toys(ann, 3)
+    expect owed(ann) == 0 and charges(ann.get("/bill")).is_empty()
+    move_clock(1h)
+    for status in [204, 409] {
+      expect trip.drop(1, "body", "electricals").status() == status
+    }
+
+    bill = ann.get("/bill")
+    expect bill.text_at("name") == "ann" and bill.int_at("owed_cents") == 600
+    expect charges(bill) == [`"Plastic toy: Body + Battery" 3 "Small electricals" 600`]
+    expect bill.text_at("charges.0.at").starts_with("2027-03-01T10:0")
+
+    dearer = samples.layout_json.replace(`"fee_cents": 200`, `"fee_cents": 350`)
+    expect manager.put("/yard", dearer.replace("Small electricals", "Gadgets")).status() == 204
+    describe_toy(manager, [samples.toy().parts[0]])
+    for shown in [ann.get("/bill"), al.get("/bills/ANN"), manager.get("/bills/ann")] {
+      expect shown.body == bill.body
+    }
+  })
+}
+
+test "each piece is charged by itself, without what's missing, unless it's free" with scenarios {
+  with_server(() => {
+    (_, ann) = (open_till(), sign_up("ann"))
+    trip = start_trip(ann, [], ["lamp"])
+    expect trip.answer(1, "base", "oil", "no").status() == 204
+    expect trip.answer(1, "battery", "present", "no").status() == 204
+    for part in ["shade", "cable"] { expect trip.report(1, part, "removed").status() == 204 }
+    expect trip.arrive("south").status() == 204
+    expect trip.drop(1, "base", "electricals").status() == 204
+    expect trip.arrive("last").status() == 204 and trip.drop(1, "shade", "press").status() == 204
+    expect trip.drop(1, "cable", "cable").status() == 204
+    expect owed(ann) == 700
+    expect charges(ann.get("/bill")) == [
+      `"Old lamp: Shade" 1 "Bulky waste press" 500`,
+      `"Old lamp: Base" 1 "Small electricals" 200`,
+    ]
+  })
+}
+
+test "only staff see another's bill, or learn whether a name exists" with scenarios {
+  with_server(() => {
+    ((_, al, _), cy) = (open_till(), sign_up("cy"))
+    for name in ["al", "cy", "nobody"] { expect cy.get("/bills/{name}").status() == 403 }
+    expect al.get("/bills/nobody").status() == 404 and anonymous().get("/bill").status() == 401
+    expect al.get(drop_toys(cy, 1).path).status() == 404
+  })
+}
+
+test "a bill lists the latest 100 charges, and the older ones are still owed" with scenarios {
+  with_server(() => {
+    (_, ann) = (open_till(), sign_up("ann"))
+    for quantity in 1..=102 {
+      expect ann.delete(drop_toys(ann, quantity).path).status() == 204
+    }
+
+    expect owed(ann) == 200 * 102 * 103 / 2
+    expect rows(ann.get("/bill"), "charges", ["quantity"])
+      == List.filled_by(100, at => "{102 - at}")
+    expect stored_rows("ledger.charges").size == 100
+  })
+}
+
 // Creates one resident. The next two tests find each route by themselves, and copy the requests
 // that are sent here.
 fn set_up_customer(name: Str) -> Customer {
@@ -1048,7 +1149,13 @@ fn set_up_customer(name: Str) -> Customer {
     people: [resident],
     leavers: [(spare, spare.new_request("POST", "/logout", ""))],
     staff: [manager],
-    staff_only: ["PUT /yard/*", "PUT DELETE /catalog/*", "PUT /roles", "GET DELETE /accounts/*"],
+    staff_only: [
+      "PUT /yard/*",
+      "PUT DELETE /catalog/*",
+      "PUT /roles",
+      "GET DELETE /accounts/*",
+      "/bills/*",
+    ],
   }
 }
 

@@ -158,7 +158,8 @@ pub fn place(
   pieces
 }
 
-fn members(mains: [Size], main: Size) -> List<Size> {
+// The positions of the parts in the piece whose main part is `main`.
+pub fn members(mains: [Size], main: Size) -> List<Size> {
   claim every at in result { at < mains.size and mains[at] == main }
   claim every at in 0..mains.size {
     if mains[at] == main { result.has(at) }

@@ -8,6 +8,8 @@ import ./access
 import ./catalog { Description, Findings }
 import ./drop_rules
 import ./expiry
+import ./ledger { Ledger }
+import ./names { Label }
 import ./room
 import ./visit { Visit }
 import ./yard { Yard }
@@ -27,6 +29,7 @@ pub type State {
   pub withdrawn: store.Table<Text, Description> = store.Table(),
   pub battery_alerts: store.Table<Text, Int> = store.Table(),  // by kind
   pub catalog_revision: Int = 0,
+  pub ledger: Ledger = Ledger(),
 }
 
 pub State is store.Tables
@@ -115,13 +118,32 @@ pub fn State.withdraw(edit self, kind: Str) {
   @catalog_revision += 1
 }
 
-// Deletes a removed member's visits. The library calls it as that member.
+// Drops a piece for whoever the change is for, and charges her its fee.
+pub fn State.drop(edit self, tx: Tx, visit_id: Str, item: Int, part: Str, container: Label) {
+  charge = access.edit_visit(edit self, tx, visit_id, (visit, yard) => {
+    visit.drop(item, part, container, yard)
+    visit.charge_for(item, part, tx.now)
+  })
+
+  @ledger.charge(tx, charge)
+}
+
+// Deletes a removed member's visits and bill. The library calls it as that member.
 pub fn State.remove_member(edit self, edit tx: Tx, _member_id: Str) {
   // A new table won't compile until it's here.
-  State { yards: _, catalog: _, visits: _, withdrawn: _, battery_alerts: _, catalog_revision: _ } =
-    self
+  State {
+    yards: _,
+    catalog: _,
+    visits: _,
+    withdrawn: _,
+    battery_alerts: _,
+    catalog_revision: _,
+    ledger: _,
+  } = self
+
   tx.allow_when_full()
   _ = @visits.remove_range(:under(tx.user_id))
+  @ledger.remove_bill(tx)
 }
 
 // Whether a kind's description has either been kept, or replaced by one that's in the catalog, and
@@ -141,7 +163,8 @@ pub State is saved_state.Stored {
   // This runs after every change, whichever route made it. If a rule is broken, nothing is saved.
   fn rules(before: State, after: State, edit tx: Tx) {
     // A new table won't compile until it's listed here.
-    State { yards, catalog, visits, withdrawn, battery_alerts, catalog_revision: _ } = after
+    State { yards, catalog, visits, withdrawn, battery_alerts, catalog_revision: _, ledger: _ } =
+      after
 
     is_manager = tx.role >= access.manager_role
     tx.guard_rule(

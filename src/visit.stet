@@ -4,6 +4,7 @@ import error
 import server/store
 import ./drop_rules
 import ./item { Item }
+import ./ledger { Charge }
 import ./loaded_part { Joint }
 import ./names { Label, Labels }
 import ./roads { Roads }
@@ -190,6 +191,11 @@ pub fn Visit.drop(edit self, number: Int, main_part: Str, container_id: Label, y
 
   // At the entrance she needn't have reported a place, and a new layout may have another entrance.
   @place = container.place
+}
+
+// The charge for a piece that she has just dropped.
+pub fn Visit.charge_for(self, number: Int, main_part: Str, now: Moment) -> Charge {
+  (@items.get(number) else panic("it's in the load")).charge_for(main_part, now)
 }
 
 // She may stop at any time, as when she doesn't want another lap or a fee.

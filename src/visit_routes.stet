@@ -166,10 +166,7 @@ data NewDrop is Json { item: Int, part: Label, container: Label }
 
 fn drop(resident: Resident, request: Request, id: Str, new: NewDrop) -> Response {
   database.write(request, room.author(resident), (state, tx) => {
-    access.edit_visit(edit state, tx, id, (visit, yard) => {
-      visit.drop(new.item, new.part, new.container, yard)
-    })
-
+    state.drop(tx, id, new.item, new.part, new.container)
     http.empty(204)
   })
 }
