@@ -4,6 +4,7 @@ import error
 import runtime
 import server/rules
 import ./access { Resident }
+import ./ledger
 import ./state { database, State }
 import ./visit { Visit }
 
@@ -16,20 +17,27 @@ const percent_for_keys = 70
 const tools_bytes = 2_500
 const answer_bytes = 300
 const drop_bytes = 700
+const balance_bytes = 200
+const charge_bytes = 700  // apart from the name of its piece
 
-// How much the visit may yet grow, as she answers for its load, takes it apart and drops it.
+// How much the visit and her bill may yet grow, as she answers for its load, takes it apart and
+// drops it. Each part may be dropped by itself, and staff may give any container a fee.
 pub fn needed_by(visit: Visit) -> Size {
   if visit.stage is not :unloading { return 0 }
-  var bytes = tools_bytes
+  var bytes = tools_bytes + balance_bytes, charges = 0
   for _, item in visit.items {
     for part in item.parts {
       if part.drop is none {
         bytes += drop_bytes + answer_bytes * part.described.questions.size
+
+        // A long row may take twice its size.
+        bytes += 2 * (item.name.size + part.described.name.size)
+        charges += 1
       }
     }
   }
 
-  bytes
+  bytes + charge_bytes * min(charges, ledger.max_listed)
 }
 
 // A change can't ask the runtime, so this is read just before it.
