@@ -7,6 +7,7 @@ import server/saved_state { Tx }
 import server/verbs
 import ./drop_rules
 import ./expiry
+import ./ledger { Method }
 import ./state { State }
 import ./visit { Visit }
 import ./yard { Yard }
@@ -82,6 +83,20 @@ pub check Payer { pub readonly id: Text }
 pub fn Viewer.as_payer(self) -> Payer { Payer { id: @reader.owner } }
 
 pub fn payer_for_staff(_: Attendant, member: Member) -> Payer { Payer { id: member.id } }
+
+// The member whose payment the caller may take. A caller who may not learns nothing of the name.
+pub fn payer_to_collect_from(attendant: Attendant, tx: Tx, name: Str, method: Method) -> Payer {
+  if method is :waived and tx.role < manager_role {
+    fail error.forbidden("only a manager can waive a fee")
+  }
+
+  payer = payer_for_staff(attendant, member_named(tx.members, name))
+  if payer.id == tx.user_id {
+    fail error.forbidden("you can't record a payment on your own bill")
+  }
+
+  payer
+}
 
 // The key of one of the viewer's visits.
 pub fn Viewer.key(self, id: Str) -> (Text, Text) { (@reader.owner, id) }

@@ -1,24 +1,46 @@
 // The routes for bills. Money changes hands outside the service.
 import error
 import json { Json }
-import server/http { Request }
+import server/http { Created, Reply, Request, Response }
 import server/verbs { Verbs }
 import ./access { Attendant, Payer, Resident }
-import ./ledger { Charge }
+import ./ledger { Charge, Method, Payment, Receipt }
 import ./state { database }
 
 pub fn add_routes(edit router: http.Router<Text>) {
   router.read("GET /bill", show_own)
   router.read("GET /bills/:name", show)
+  router.write("POST /bills/:name/payments", take_payment)
 }
 
-data Bill is Json { name: Text, owed_cents: Int, charges: List<Charge> }
+data ReceiptView is Json {
+  number: Int,
+  at: Moment,
+  cents: Int,
+  method: Method,
+  taken_by: Text,
+  is_void: Bool,
+}
+
+fn ReceiptView.new(number: Int, receipt: Receipt) -> ReceiptView {
+  Receipt { at, cents, method, taken_by, is_void, .. } = receipt
+  ReceiptView { number, at, cents, method, taken_by, is_void }
+}
+
+data Bill is Json {
+  name: Text,
+  owed_cents: Int,
+  charges: List<Charge>,
+  receipts: List<ReceiptView>,
+}
 
 fn read_bill(request: Request, name: Str, payer: Payer) -> Bill {
   database.read(request, state => Bill {
     name,
     owed_cents: state.ledger.owed_cents(payer),
     charges: state.ledger.latest_charges(payer),
+    receipts: state.ledger.latest_receipts(payer)
+      .map(((number, receipt)) => ReceiptView(number, receipt)),
   })
 }
 
@@ -30,4 +52,14 @@ fn show_own(resident: Resident, request: Request) -> Bill {
 fn show(attendant: Attendant, request: Request, name: Str) -> Bill {
   member = access.member_named(database.members(), name)
   read_bill(request, member.name, access.payer_for_staff(attendant, member))
+}
+
+// This doesn't use `room.author`, since a repeat that ignored its key would be paid twice.
+fn take_payment(attendant: Attendant, request: Request, name: Str, payment: Payment) -> Response {
+  database.write(request, attendant.caller, (state, tx) => {
+    tx.allow_when_full()
+    payer = access.payer_to_collect_from(attendant, tx, name, payment.method)
+    (number, receipt) = state.ledger.take_payment(tx, payer, payment)
+    Created(ReceiptView(number, receipt)).respond()
+  })
 }

@@ -1,36 +1,71 @@
-// What each member has been charged, and what she owes. Members go by their ids, which are never
-// reused, so nobody inherits a bill with a name.
+// What each member has been charged, and what she has paid. Members go by their ids, which are
+// never reused, so nobody inherits a bill with a name.
+import error
 import json { Json }
 import server/saved_state { Tx }
 import server/store
 import ./access { Payer }
 
-// A bill lists this many of its latest charges.
+// A bill lists this many of its latest charges, and as many receipts.
 pub const max_listed = 100
 
 // The names are as they were at the drop, and `cents` is for the whole quantity.
 pub data Charge is Json { at: Moment, piece: Text, quantity: Int, container: Text, cents: Int }
 
+pub type Method = cash | card | waived
+pub type Amount = Int where it >= 1
+pub data Payment is Json { cents: Amount, method: Method }
+
+// It has the taker's name as well as his id, since it outlasts his account.
+pub data Receipt {
+  at: Moment,
+  cents: Amount,
+  method: Method,
+  payer_id: Text,
+  taker_id: Text,
+  taken_by: Text,
+  is_void: Bool = false,
+}
+
 // It counts all of her charges, including those that are no longer kept.
-data Balance { charge_count: Int = 0, charged_cents: Int = 0 }
+data Balance { charge_count: Int = 0, charged_cents: Int = 0, paid_cents: Int = 0 }
+  where paid_cents <= charged_cents
+
+fn Balance.owed_cents(self) -> Int { @charged_cents - @paid_cents }
 
 // The tables are private, so that a bill can only be read with a Payer.
 pub type Ledger {
-  balances: store.Table<Text, Balance> = store.Table(),       // by payer
+  balances: store.Table<Text, Balance> = store.Table(),  // by payer
   charges: store.Table<(Text, Int), Charge> = store.Table(),  // by payer, and her count of them
+  receipts: store.Table<Int, Receipt, store.InMemory, ReceiptIndexes> = store.Table(),  // by number
 }
 
 pub Ledger is store.Tables
+
+pub data ReceiptIndexes { payer: store.Index<Text> }
+
+pub ReceiptIndexes is store.Indexes<Int, Receipt> {
+  fn add_keys(edit self, _number: Int, receipt: Receipt) { @payer.add(receipt.payer_id) }
+}
 
 pub fn Ledger.new() -> Ledger { Ledger {} }
 
 fn Ledger.balance(self, payer_id: Str) -> Balance { @balances.get(payer_id) else Balance {} }
 
-pub fn Ledger.owed_cents(self, payer: Payer) -> Int { @balance(payer.id).charged_cents }
+pub fn Ledger.owed_cents(self, payer: Payer) -> Int {
+  claim result >= 0
+
+  @balance(payer.id).owed_cents()
+}
 
 // Newest first.
 pub fn Ledger.latest_charges(self, payer: Payer) -> List<Charge> {
   @charges.all().under(payer.id).reversed().values()
+}
+
+// With their numbers, newest first.
+pub fn Ledger.latest_receipts(self, payer: Payer) -> List<(Int, Receipt)> {
+  @receipts.all_with_key(it => it.payer, payer.id).reversed().limit(max_listed).to_list()
 }
 
 // Charges whoever the change is for, unless the drop was free.
@@ -42,6 +77,35 @@ pub fn Ledger.charge(edit self, tx: Tx, charge: Charge) {
   @balances.put(tx.user_id, balance)
   @charges.insert((tx.user_id, balance.charge_count), charge)
   @charges.remove((tx.user_id, balance.charge_count - max_listed))
+}
+
+// Records a payment that's taken by whoever the change is for. Returns its receipt, and the number.
+pub fn Ledger.take_payment(edit self, tx: Tx, payer: Payer, payment: Payment) -> (Int, Receipt) {
+  claim succeeds == (payment.cents <= (old self).owed_cents(payer))
+  claim if succeeds {
+    @owed_cents(payer) == (old self).owed_cents(payer) - payment.cents
+  }
+
+  var balance = @balance(payer.id)
+  if payment.cents > balance.owed_cents() {
+    fail error.conflict("that's more than is owed", code: "more_than_owed")
+  }
+
+  taker = tx.members.get(tx.user_id) else panic("the caller is a member")
+  receipt = Receipt {
+    at: tx.now,
+    cents: payment.cents,
+    method: payment.method,
+    payer_id: payer.id,
+    taker_id: tx.user_id,
+    taken_by: taker.name,
+  }
+
+  number = @receipts.size() + 1
+  @receipts.insert(number, receipt)
+  balance.paid_cents += payment.cents
+  @balances.put(payer.id, balance)
+  (number, receipt)
 }
 
 // Deletes the bill of whoever the change is for.

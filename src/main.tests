@@ -805,6 +805,7 @@ test "of drops that race with each other and with a closure, at most one is char
       and statuses.count(status => status == 409) == 2 - drops
     expect guide.int_at("dropped.size") == drops and guide.int_at("take_home.size") == 1 - drops
     expect guide.int_at("fees.total_cents") == 200 * drops
+    expect owed(trip.resident) == 200 * drops
   })
 }
 
@@ -844,6 +845,7 @@ test "whatever fails, an acknowledged drop is kept and a retry isn't charged twi
 
     expect tasks.map_index(2, at => drop_toy(trip, at + 1)).all(reply => reply.status() == 204)
     expect trip.guide().int_at("fees.dropped_cents") == 400
+    expect owed(trip.resident) == 400
   })
 }
 
@@ -1127,6 +1129,126 @@ test "a bill lists the latest 100 charges, and the older ones are still owed" wi
   })
 }
 
+fn pay(staff: TestClient, name: Str, cents: Int, method: Str) -> Reply {
+  staff.post(
+    "/bills/{name}/payments",
+    json.object().put("cents", cents).put("method", method).finish(),
+  )
+}
+
+fn receipts(bill: Reply) -> List<Text> {
+  rows(bill, "receipts", ["number", "cents", "method", "taken_by", "is_void"])
+}
+
+test "staff take payments up to what she owes, and number the receipts" with scenarios {
+  with_server(() => {
+    ((_, al, bea), ann) = (open_till(), sign_up("ann"))
+    expect pay(al, "ann", 1, "cash").text_at("error") == "more_than_owed"
+    _ = drop_toys(ann, 3)
+    first = pay(al, "ann", 250, "cash")
+    expect first.status() == 201 and first.body == ann.get("/bill").json_at("receipts.0")
+    expect first.text_at("at").starts_with("2027-03-01T09:0") and owed(ann) == 350
+    for cents in [351, Int.max_value()] {
+      refused = pay(al, "ann", cents, "cash")
+      expect refused.status() == 409 and refused.text_at("error") == "more_than_owed"
+    }
+
+    power_loss()
+    start([])
+    expect pay(bea, "ann", 350, "card").int_at("number") == 2 and owed(ann) == 0
+    expect receipts(ann.get("/bill")) == [`2 350 "card" "bea" false`, `1 250 "cash" "al" false`]
+    expect receipts(al.get("/bill")).is_empty()
+  })
+}
+
+test "a payment needs the right caller, a known name and good values" with scenarios {
+  with_server(() => {
+    ((manager, al, _), ann) = (open_till(), sign_up("ann"))
+    for resident in [ann, manager] { _ = drop_toys(resident, 1) }
+    for name in ["ann", "max", "nobody"] {
+      expect pay(ann, name, 1, "cash").status() == 403
+        and pay(al, name, 1, "waived").status() == 403
+    }
+
+    for method in ["cash", "waived"] { expect pay(manager, "MAX", 1, method).status() == 403 }
+    expect pay(al, "nobody", 1, "cash").status() == 404
+    for cents in ["0", "-1", "1.5", `"1"`, "null", "99999999999999999999"] {
+      refused = al.post("/bills/ann/payments", `{"method":"cash","cents":` + cents + "}")
+      expect refused.status() == 400 and refused.text_at("field") == "cents"
+    }
+
+    expect pay(al, "ann", 1, "cheque").text_at("field") == "method"
+    expect pay(manager, "ann", 200, "waived").int_at("number") == 1 and owed(ann) == 0
+  })
+}
+
+test "a resident whose name is an address can pay" with scenarios {
+  with_server(() => {
+    (_, al, _) = open_till()
+    _ = drop_toys(sign_up("ann@example.com"), 1)
+    expect pay(al, "ann@example.com", 50, "cash").status() == 201
+    expect al.get("/bills/ann@example.com").int_at("owed_cents") == 150
+  })
+}
+
+test "a bill lists the latest 100 receipts" with scenarios {
+  with_server(() => {
+    ((_, al, _), ann) = (open_till(), sign_up("ann"))
+    _ = drop_toys(ann, 1)
+    for number in 1..=102 { expect pay(al, "ann", 1, "cash").int_at("number") == number }
+    expect rows(ann.get("/bill"), "receipts", ["number"]) == List.filled_by(100, at => "{102 - at}")
+    expect owed(ann) == 98
+  })
+}
+
+test "of two payments at once of all that she owes, exactly one is taken" with scenarios {
+  with_server(() => {
+    ((_, al, bea), ann) = (open_till(), sign_up("ann"))
+    _ = drop_toys(ann, 3)
+    replies =
+      simulate(only: [], () => tasks.map([al, bea], staff => pay(staff, "ann", 600, "cash")))
+    expect replies.map(reply => reply.status()).sorted() == [201, 409]
+    expect rows(ann.get("/bill"), "receipts", ["number"]) == ["1"] and owed(ann) == 0
+
+    _ = drop_toys(al, 1)
+    expect pay(al, "al", 200, "cash").status() == 403
+    expect pay(bea, "al", 200, "cash").int_at("number") == 2
+  })
+}
+
+fn pay_under_key(staff: TestClient, cents: Int) -> Reply {
+  pay(staff.with_header("idempotency-key", "pay-{cents}"), "ann", cents, "cash")
+}
+
+// The simulated shortage is 79%, where the store only takes a manager's additions. The scripts have
+// attendants take payments when room is merely short.
+test "with no room left, a manager still takes a payment, and no key is ignored" with scenarios {
+  with_server(() => {
+    ((manager, al, _), ann) = (open_till(), sign_up("ann"))
+    _ = drop_toys(ann, 3)
+    expect pay_under_key(al, 100).int_at("number") == 1
+    runtime.simulate_memory_shortage(true)
+    expect pay_under_key(al, 100).int_at("number") == 1 and pay_under_key(al, 1).status() == 507
+    for _ in 0..2 { expect pay_under_key(manager, 150).int_at("number") == 2 }
+    expect owed(ann) == 350
+  })
+}
+
+test "whatever fails, an acknowledged receipt is kept and a retry isn't paid twice" with scenarios {
+  with_server(() => {
+    ((_, al, _), ann) = (open_till(), sign_up("ann"))
+    _ = drop_toys(ann, 3)
+    replies = simulate(() => tasks.map_index(2, at => pay_under_key(al, 100 + at)))
+    for at, reply in replies {
+      retried = pay_under_key(al, 100 + at)
+      expect retried.status() == 201
+      if reply.end is :status(201) { expect retried.body == reply.body }
+    }
+
+    expect rows(ann.get("/bill"), "receipts", ["number"]) == ["2", "1"] and owed(ann) == 399
+  })
+}
+
 // Creates one resident. The next two tests find each route by themselves, and copy the requests
 // that are sent here.
 fn set_up_customer(name: Str) -> Customer {
@@ -1145,6 +1267,7 @@ fn set_up_customer(name: Str) -> Customer {
   expect trip.arrive("south").status() == 204
   expect trip.drop(2, "body", "electricals").status() == 204
   expect trip.confirm(1).status() == 204
+  expect pay(manager, name, 50, "cash").status() == 201
   Customer {
     people: [resident],
     leavers: [(spare, spare.new_request("POST", "/logout", ""))],
