@@ -3,7 +3,7 @@ import error
 import json { Json }
 import server/http { Created, Reply, Request, Response }
 import server/verbs { Verbs }
-import ./access { Attendant, Payer, Resident }
+import ./access { Attendant, Manager, Payer, Resident }
 import ./ledger { Charge, Method, Payment, Receipt }
 import ./state { database }
 
@@ -11,6 +11,7 @@ pub fn add_routes(edit router: http.Router<Text>) {
   router.read("GET /bill", show_own)
   router.read("GET /bills/:name", show)
   router.write("POST /bills/:name/payments", take_payment)
+  router.write("POST /receipts/:number/void", void)
 }
 
 data ReceiptView is Json {
@@ -61,5 +62,12 @@ fn take_payment(attendant: Attendant, request: Request, name: Str, payment: Paym
     payer = access.payer_to_collect_from(attendant, tx, name, payment.method)
     (number, receipt) = state.ledger.take_payment(tx, payer, payment)
     Created(ReceiptView(number, receipt)).respond()
+  })
+}
+
+fn void(manager: Manager, request: Request, number: Int) -> Response {
+  database.write(request, manager, (state, _) => {
+    state.ledger.void(number)
+    http.empty(204)
   })
 }

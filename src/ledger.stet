@@ -108,6 +108,17 @@ pub fn Ledger.take_payment(edit self, tx: Tx, payer: Payer, payment: Payment) ->
   (number, receipt)
 }
 
+// The amount is owed again, unless the payer's bill has gone with her.
+pub fn Ledger.void(edit self, number: Int) {
+  receipt = error.found(@receipts.get(number))
+  if receipt.is_void {
+    fail error.conflict("that receipt is already void", code: "already_void")
+  }
+
+  @receipts.put(number, Receipt { ..receipt, is_void: true })
+  _ = @balances.update(receipt.payer_id, balance => balance.paid_cents -= receipt.cents)
+}
+
 // Deletes the bill of whoever the change is for.
 pub fn Ledger.remove_bill(edit self, tx: Tx) {
   @balances.remove(tx.user_id)

@@ -1249,6 +1249,50 @@ test "whatever fails, an acknowledged receipt is kept and a retry isn't paid twi
   })
 }
 
+fn void(staff: TestClient, number: Int) -> Reply { staff.post("/receipts/{number}/void", "") }
+
+// Ann drops three toys, and pays Al 250 in cash and Bea 350 by card.
+fn pay_in_two_parts(ann: TestClient, al: TestClient, bea: TestClient) {
+  _ = drop_toys(ann, 3)
+  expect pay(al, "ann", 250, "cash").status() == 201
+    and pay(bea, "ann", 350, "card").status() == 201
+}
+
+test "a manager voids a receipt once, and that amount is owed again" with scenarios {
+  with_server(() => {
+    ((manager, al, bea), ann) = (open_till(), sign_up("ann"))
+    pay_in_two_parts(ann, al, bea)
+    for number in [1, 99] {
+      expect void(al, number).status() == 403 and void(ann, number).status() == 403
+    }
+
+    for number in [-1, 0, 3] { expect void(manager, number).status() == 404 }
+    expect void(manager, 1).status() == 204
+    again = void(manager, 1)
+    expect again.status() == 409 and again.text_at("error") == "already_void" and owed(ann) == 250
+
+    expect pay(manager, "ann", 250, "waived").status() == 201 and owed(ann) == 0
+    expect receipts(ann.get("/bill"))
+      == [`3 250 "waived" "max" false`, `2 350 "card" "bea" false`, `1 250 "cash" "al" true`]
+  })
+}
+
+test "voids that race with each other, a payment and a drop leave her bill exact" with scenarios {
+  with_server(() => {
+    ((manager, al, bea), ann) = (open_till(), sign_up("ann"))
+    pay_in_two_parts(ann, al, bea)
+    trip = bring_toys(ann, 1)
+    statuses = simulate(only: [], () => tasks.map_index(4, caller => match caller {
+      0 => trip.drop(1, "body", "electricals").status()
+      1 => pay(al, "ann", 450, "cash").status()
+      else => void(manager, 1).status()
+    }))
+
+    expect statuses[0] == 204 and statuses[2..].sorted() == [204, 409]
+    expect (statuses[1], owed(ann)) is (201, 0) | (409, 450)
+  })
+}
+
 // Creates one resident. The next two tests find each route by themselves, and copy the requests
 // that are sent here.
 fn set_up_customer(name: Str) -> Customer {
@@ -1268,6 +1312,7 @@ fn set_up_customer(name: Str) -> Customer {
   expect trip.drop(2, "body", "electricals").status() == 204
   expect trip.confirm(1).status() == 204
   expect pay(manager, name, 50, "cash").status() == 201
+  expect void(manager, pay(manager, name, 150, "waived").int_at("number")).status() == 204
   Customer {
     people: [resident],
     leavers: [(spare, spare.new_request("POST", "/logout", ""))],
@@ -1278,6 +1323,7 @@ fn set_up_customer(name: Str) -> Customer {
       "PUT /roles",
       "GET DELETE /accounts/*",
       "/bills/*",
+      "/receipts/*",
     ],
   }
 }
