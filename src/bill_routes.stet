@@ -1,10 +1,11 @@
-// The routes for bills. Money changes hands outside the service.
+// The routes for bills, receipts and the till. Money changes hands outside the service.
 import error
 import json { Json }
+import time
 import server/http { Created, Reply, Request, Response }
 import server/verbs { Verbs }
 import ./access { Attendant, Manager, Payer, Resident }
-import ./ledger { Charge, Method, Payment, Receipt }
+import ./ledger { Charge, Method, Payment, Receipt, Takings }
 import ./state { database }
 
 pub fn add_routes(edit router: http.Router<Text>) {
@@ -12,6 +13,7 @@ pub fn add_routes(edit router: http.Router<Text>) {
   router.read("GET /bills/:name", show)
   router.write("POST /bills/:name/payments", take_payment)
   router.write("POST /receipts/:number/void", void)
+  router.read("GET /takings/:date", count_till)
 }
 
 data ReceiptView is Json {
@@ -70,4 +72,10 @@ fn void(manager: Manager, request: Request, number: Int) -> Response {
     state.ledger.void(number)
     http.empty(204)
   })
+}
+
+data Till is Json { takings: List<Takings> }
+
+fn count_till(attendant: Attendant, request: Request, date: time.Date) -> Till {
+  database.read(request, state => Till { takings: state.ledger.takings(attendant, date) })
 }

@@ -2,9 +2,10 @@
 // never reused, so nobody inherits a bill with a name.
 import error
 import json { Json }
+import time
 import server/saved_state { Tx }
 import server/store
-import ./access { Payer }
+import ./access { Attendant, Payer }
 
 // A bill lists this many of its latest charges, and as many receipts.
 pub const max_listed = 100
@@ -33,7 +34,7 @@ data Balance { charge_count: Int = 0, charged_cents: Int = 0, paid_cents: Int = 
 
 fn Balance.owed_cents(self) -> Int { @charged_cents - @paid_cents }
 
-// The tables are private, so that a bill can only be read with a Payer.
+// The tables are private, so that a bill can only be read with a Payer, or by staff.
 pub type Ledger {
   balances: store.Table<Text, Balance> = store.Table(),  // by payer
   charges: store.Table<(Text, Int), Charge> = store.Table(),  // by payer, and her count of them
@@ -42,10 +43,13 @@ pub type Ledger {
 
 pub Ledger is store.Tables
 
-pub data ReceiptIndexes { payer: store.Index<Text> }
+pub data ReceiptIndexes { payer: store.Index<Text>, day: store.Index<time.Date> }
 
 pub ReceiptIndexes is store.Indexes<Int, Receipt> {
-  fn add_keys(edit self, _number: Int, receipt: Receipt) { @payer.add(receipt.payer_id) }
+  fn add_keys(edit self, _number: Int, receipt: Receipt) {
+    @payer.add(receipt.payer_id)
+    @day.add(time.date(receipt.at))
+  }
 }
 
 pub fn Ledger.new() -> Ledger { Ledger {} }
@@ -66,6 +70,25 @@ pub fn Ledger.latest_charges(self, payer: Payer) -> List<Charge> {
 // With their numbers, newest first.
 pub fn Ledger.latest_receipts(self, payer: Payer) -> List<(Int, Receipt)> {
   @receipts.all_with_key(it => it.payer, payer.id).reversed().limit(max_listed).to_list()
+}
+
+pub data Takings { taken_by: Text, cash_cents: Int = 0, card_cents: Int = 0, waived_cents: Int = 0 }
+
+// For each person who took a receipt that day that isn't void, in order of name.
+pub fn Ledger.takings(self, _: Attendant, day: time.Date) -> List<Takings> {
+  var by_taker = Map<Text, Takings>()
+  for row in @receipts.all_with_key(it => it.day, day) {
+    receipt = row.value()
+    if receipt.is_void { continue }
+    edit taken = by_taker.get_or_insert(receipt.taker_id, Takings { taken_by: receipt.taken_by })
+    match receipt.method {
+      :cash => taken.cash_cents += receipt.cents
+      :card => taken.card_cents += receipt.cents
+      :waived => taken.waived_cents += receipt.cents
+    }
+  }
+
+  by_taker.values().sorted_by(each => each.taken_by[..])
 }
 
 // Charges whoever the change is for, unless the drop was free.

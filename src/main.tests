@@ -1293,6 +1293,62 @@ test "voids that race with each other, a payment and a drop leave her bill exact
   })
 }
 
+// A scene starts on this date.
+const today = "2027-03-01"
+
+fn takings(staff: TestClient, date: Str) -> List<Text> {
+  rows(staff.get("/takings/{date}"), "takings", [
+    "taken_by", "cash_cents", "card_cents", "waived_cents",
+  ])
+}
+
+test "the takings add up each person's receipts that aren't void" with scenarios {
+  with_server(() => {
+    ((manager, al, bea), ann) = (open_till(), sign_up("ann"))
+    pay_in_two_parts(ann, al, bea)
+    power_loss()
+    start([])
+    expect takings(al, today) == [`"al" 250 0 0`, `"bea" 0 350 0`]
+    expect al.get("/takings/2027-02-28").body == `{"takings":[]}`
+    expect void(manager, 1).status() == 204 and takings(al, today) == [`"bea" 0 350 0`]
+    expect pay(manager, "ann", 250, "waived").status() == 201
+    expect takings(manager, today) == [`"bea" 0 350 0`, `"max" 0 0 250`]
+
+    for date in [today, "soon"] { expect ann.get("/takings/{date}").status() == 403 }
+    for date in ["2027-02-29", "soon"] { expect al.get("/takings/{date}").status() == 404 }
+    for date in ["0001-01-01", "9999-12-31"] { expect takings(al, date).is_empty() }
+  })
+}
+
+test "a receipt counts on the day it was taken, in UTC, and so does its void" with scenarios {
+  with_server(() => {
+    (manager, al, bea) = open_till()
+    _ = drop_toys(sign_up("ann"), 3)
+    move_clock(14h + 58m)
+    for staff in [bea, al, al] { expect pay(staff, "ann", 10, "cash").status() == 201 }
+    expect pay(al, "ann", 5, "card").status() == 201
+    move_clock(2m)
+    expect pay(al, "ann", 100, "cash").status() == 201
+    expect takings(al, today) == [`"al" 20 5 0`, `"bea" 10 0 0`]
+    expect void(manager, 1).status() == 204 and takings(al, today) == [`"al" 20 5 0`]
+    expect takings(al, "2027-03-02") == [`"al" 100 0 0`]
+  })
+}
+
+test "receipts outlast their taker, and a successor of the same name has his own row"
+    with scenarios {
+  with_server(() => {
+    ((_, al, bea), ann) = (open_till(), sign_up("ann"))
+    _ = drop_toys(ann, 3)
+    expect pay(al, "ann", 250, "cash").status() == 201 and al.delete("/me").status() == 204
+    successor = sign_up("al")
+    expect appoint("al", "attendant").status() == 204
+    expect pay(successor, "ann", 100, "cash").status() == 201
+    wait(10s)
+    expect takings(bea, today) == [`"al" 250 0 0`, `"al" 100 0 0`] and owed(ann) == 250
+  })
+}
+
 // Creates one resident. The next two tests find each route by themselves, and copy the requests
 // that are sent here.
 fn set_up_customer(name: Str) -> Customer {
@@ -1324,6 +1380,7 @@ fn set_up_customer(name: Str) -> Customer {
       "GET DELETE /accounts/*",
       "/bills/*",
       "/receipts/*",
+      "/takings/*",
     ],
   }
 }
