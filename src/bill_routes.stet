@@ -5,11 +5,12 @@ import time
 import server/http { Created, Reply, Request, Response }
 import server/verbs { Verbs }
 import ./access { Attendant, Manager, Payer, Resident }
-import ./ledger { Charge, Method, Payment, Receipt, Takings }
+import ./ledger { Charge, Debt, Method, Payment, Receipt, Takings }
 import ./state { database }
 
 pub fn add_routes(edit router: http.Router<Text>) {
   router.read("GET /bill", show_own)
+  router.read("GET /bills", list_largest)
   router.read("GET /bills/:name", show)
   router.write("POST /bills/:name/payments", take_payment)
   router.write("POST /receipts/:number/void", void)
@@ -55,6 +56,13 @@ fn show_own(resident: Resident, request: Request) -> Bill {
 fn show(attendant: Attendant, request: Request, name: Str) -> Bill {
   member = access.member_named(database.members(), name)
   read_bill(request, member.name, access.payer_for_staff(attendant, member))
+}
+
+data Bills is Json { bills: List<Debt> }
+
+fn list_largest(attendant: Attendant, request: Request) -> Bills {
+  everyone = database.members()
+  database.read(request, state => Bills { bills: state.ledger.largest_debts(attendant, everyone) })
 }
 
 // This doesn't use `room.author`, since a repeat that ignored its key would be paid twice.

@@ -3,11 +3,12 @@
 import error
 import json { Json }
 import time
+import server/members { Members }
 import server/saved_state { Tx }
 import server/store
 import ./access { Attendant, Payer }
 
-// A bill lists this many of its latest charges, and as many receipts.
+// The most charges, receipts or bills in a list.
 pub const max_listed = 100
 
 // The names are as they were at the drop, and `cents` is for the whole quantity.
@@ -36,16 +37,22 @@ fn Balance.owed_cents(self) -> Int { @charged_cents - @paid_cents }
 
 // The tables are private, so that a bill can only be read with a Payer, or by staff.
 pub type Ledger {
-  balances: store.Table<Text, Balance> = store.Table(),  // by payer
+  balances: store.Table<Text, Balance, store.InMemory, BalanceIndexes> = store.Table(),  // by payer
   charges: store.Table<(Text, Int), Charge> = store.Table(),  // by payer, and her count of them
   receipts: store.Table<Int, Receipt, store.InMemory, ReceiptIndexes> = store.Table(),  // by number
 }
 
 pub Ledger is store.Tables
 
-pub data ReceiptIndexes { payer: store.Index<Text>, day: store.Index<time.Date> }
+data BalanceIndexes { owed: store.Index<Int> }
 
-pub ReceiptIndexes is store.Indexes<Int, Receipt> {
+BalanceIndexes is store.Indexes<Text, Balance> {
+  fn add_keys(edit self, _payer_id: Text, balance: Balance) { @owed.add(balance.owed_cents()) }
+}
+
+data ReceiptIndexes { payer: store.Index<Text>, day: store.Index<time.Date> }
+
+ReceiptIndexes is store.Indexes<Int, Receipt> {
   fn add_keys(edit self, _number: Int, receipt: Receipt) {
     @payer.add(receipt.payer_id)
     @day.add(time.date(receipt.at))
@@ -70,6 +77,27 @@ pub fn Ledger.latest_charges(self, payer: Payer) -> List<Charge> {
 // With their numbers, newest first.
 pub fn Ledger.latest_receipts(self, payer: Payer) -> List<(Int, Receipt)> {
   @receipts.all_with_key(it => it.payer, payer.id).reversed().limit(max_listed).to_list()
+}
+
+pub data Debt { name: Text, owed_cents: Int }
+
+// The largest come first, and ties go by name.
+pub fn Ledger.largest_debts(self, _: Attendant, everyone: Members) -> List<Debt> {
+  var debts = List<Debt>()
+  for row in @balances.all_by(it => it.owed).after(0).reversed() {
+    owed_cents = row.walk_key()
+
+    // The index doesn't know their names, so take all who tie for the last place.
+    if debts.size >= max_listed and owed_cents < debts[max_listed - 1].owed_cents { break }
+
+    // A removed member's bill outlasts her for a moment.
+    member = everyone.get(row.key()) else continue
+    debts.push(Debt { name: member.name, owed_cents })
+  }
+
+  debts.sort_by(each => (-each.owed_cents, each.name[..]))
+  debts.truncate(max_listed)
+  debts
 }
 
 pub data Takings { taken_by: Text, cash_cents: Int = 0, card_cents: Int = 0, waived_cents: Int = 0 }

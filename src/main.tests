@@ -1349,6 +1349,30 @@ test "receipts outlast their taker, and a successor of the same name has his own
   })
 }
 
+test "staff see who owes most, and nobody who owes nothing" with scenarios {
+  with_server(() => {
+    ((manager, al, bea), ann) = (open_till(), sign_up("ann"))
+    pay_in_two_parts(ann, al, bea)
+    _ = bring_toys(sign_up("cy"), 1)
+    expect al.get("/bills").body == `{"bills":[]}` and ann.get("/bills").status() == 403
+    for resident in [bea, al] { _ = drop_toys(resident, 1) }
+    expect void(manager, 1).status() == 204
+    expect rows(al.get("/bills"), "bills", ["name", "owed_cents"])
+      == [`"ann" 250`, `"al" 200`, `"bea" 200`]
+  })
+}
+
+test "only the 100 largest bills are listed, and a tie for the last place goes by name"
+    with scenarios {
+  with_server(() => {
+    (_, al, _) = open_till()
+    for number in 0..102 { _ = drop_toys(sign_up("r{100 + (number + 50) % 102}"), 1) }
+    _ = drop_toys(sign_up("zoe"), 2)
+    names = column(al.get("/bills"), "bills", "name")
+    expect names[0] == "zoe" and names[1..] == List.filled_by(99, at => "r{100 + at}")
+  })
+}
+
 // Creates one resident. The next two tests find each route by themselves, and copy the requests
 // that are sent here.
 fn set_up_customer(name: Str) -> Customer {
