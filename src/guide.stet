@@ -51,7 +51,8 @@ data Stop { place: Named, lap: Int, directions: List<Direction>, drops: List<Dro
 type HomeReason = description_changed | container_closed | no_open_container | finished
 data TakeHome { piece: PieceView, reason: HomeReason }
 
-data Fees { dropped_cents: Int, planned_cents: Int, total_cents: Int }
+// `owed_cents` is from her bill, which covers all of her visits.
+data Fees { dropped_cents: Int, planned_cents: Int, total_cents: Int, owed_cents: Int }
 
 data ItemView {
   number: Int,
@@ -64,7 +65,7 @@ data ItemView {
 
 data PartView { id: Text, name: Text, joint: Joint?, answers: Map<Text, Label> }
 
-pub fn Guide.new(visit: Visit, yard: Yard) -> Guide {
+pub fn Guide.new(visit: Visit, yard: Yard, owed_cents: Int) -> Guide {
   spec plan = Plan(visit, yard)
 
   // Each part is shown just where the plan has it, and just as often.
@@ -81,6 +82,7 @@ pub fn Guide.new(visit: Visit, yard: Yard) -> Guide {
   claim result.fees.dropped_cents == total(result.dropped)
     and result.fees.planned_cents == result.stops.sum(stop => total(stop.drops))
     and result.fees.total_cents == result.fees.dropped_cents + result.fees.planned_cents
+  claim result.fees.owed_cents == owed_cents
 
   // She's told to take off just the parts that the plan does.
   claim every item: Int, part: Text {
@@ -93,13 +95,13 @@ pub fn Guide.new(visit: Visit, yard: Yard) -> Guide {
   claim describes(yard.layout, result.way_out, plan.route.way_out.lanes)
   claim every stop in result.stops { has_its_containers(stop, yard) }
   claim result.lap == visit.lap and result.laps == plan.laps(visit, yard.layout)
-  claim result.next.step == next_step.choose(visit, plan, yard.layout)
+  claim result.next.step == next_step.choose(visit, plan, yard.layout, owed_cents)
 
   layout = yard.layout
   planned = Plan(visit, yard)
   Lists { stops, dropped, take_home } = take Lists(planned, visit, yard)
   var guide = Guide {
-    next: Next { step: next_step.choose(visit, planned, layout) },
+    next: Next { step: next_step.choose(visit, planned, layout, owed_cents) },
     stage: visit.stage,
     place: visit.position(layout).map(at => named_place(layout, at)),
     lap: visit.lap,
@@ -107,7 +109,7 @@ pub fn Guide.new(visit: Visit, yard: Yard) -> Guide {
     questions: planned.items.flat_map(question_views),
     separations: planned.items.flat_map(separation_views),
     way_out: directions(layout, planned.route.way_out.lanes),
-    fees: Fees(dropped, stops),
+    fees: Fees(dropped, stops, owed_cents),
     stops,
     dropped,
     take_home,
@@ -200,13 +202,22 @@ fn Guide.instruction(self, layout: Layout, leg: Leg) -> Text {
     :confirm_laps => "Your route now takes {@laps} laps of the yard, and you're on lap {@lap}."
     :drive => driving_instruction(layout, leg, @lap)
     :drop => {
-      DropView { piece, container, .. } = @stops[0].drops[0]
-      "Put this in {container.name}. {@spelled_out(piece.item, piece.name)}."
+      DropView { piece, container, fee_cents } = @stops[0].drops[0]
+      fee = if fee_cents > 0 { " The fee is {amount(fee_cents)}." } else { "" }
+      "Put this in {container.name}. {@spelled_out(piece.item, piece.name)}.{fee}"
     }
     :finish => "There's nothing more to drop."
+    :pay => "Pay an attendant {amount(@fees.owed_cents)}."
     :done => "Your visit is over."
   }
 }
+
+type Money = Decimal(2)
+
+fn amount(cents: Int) -> Text { "{Money.units(cents)}" }
+
+expect amount(5) == "0.05" and amount(100_000_000_000) == "1000000000.00"
+expect amount(Int.max_value()) == "92233720368547758.07"
 
 // Says how many of the item there are, and which it is, in a text that begins with its name.
 fn Guide.spelled_out(self, number: Int, text: Str) -> Text {
@@ -230,10 +241,10 @@ fn driving_instruction(layout: Layout, leg: Leg, lap: Int) -> Text {
   "Drive to {names.join(", then ")}.{warning}"
 }
 
-fn Fees.new(dropped: [DropView], stops: [Stop]) -> Fees {
+fn Fees.new(dropped: [DropView], stops: [Stop], owed_cents: Int) -> Fees {
   dropped_cents = dropped.sum(drop => drop.fee_cents)
   planned_cents = stops.sum(stop => stop.drops.sum(drop => drop.fee_cents))
-  Fees { dropped_cents, planned_cents, total_cents: dropped_cents + planned_cents }
+  Fees { dropped_cents, planned_cents, total_cents: dropped_cents + planned_cents, owed_cents }
 }
 
 fn named_place(layout: Layout, at: Size) -> Named {

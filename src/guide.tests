@@ -38,7 +38,7 @@ data World {
   passed: Set<Label>,  // on this lap
   lap: Int = 1,
   laps_told_of: Int = 1,
-  paid_cents: Int = 0,
+  charged_cents: Int = 0,
   closed: Set<Label> = Set(),
   has_finished: Bool = false,
 }
@@ -88,13 +88,18 @@ fn World.yard(self) -> Yard { @state.yards.get(the_yard) else panic("it's descri
 
 fn World.guide(self) -> Guide {
   viewer = access.writer_for(saved_state.fake_tx("ann", Moment.epoch()))
-  Guide(access.visit(@state, viewer, "trip", expiry.cutoff(Moment.epoch())), @yard())
+  owed_cents = @state.ledger.owed_cents(viewer.as_payer())
+  Guide(access.visit(@state, viewer, "trip", expiry.cutoff(Moment.epoch())), @yard(), owed_cents)
 }
 
 fn World.write(edit self, change: fn(edit Visit, Yard) fails error.Error) {
+  @save((state, tx) => access.edit_visit(edit state, tx, "trip", change))
+}
+
+fn World.save(edit self, change: fn(edit State, saved_state.Tx) fails error.Error) {
   before = copy @state
   var tx = saved_state.fake_tx("ann", Moment.epoch())
-  access.edit_visit(edit @state, tx, "trip", change)
+  change(edit @state, tx)
   saved_state.run_rules(before, @state, edit tx)
   expect tx.broken_rule is none
 }
@@ -303,8 +308,8 @@ fn World.drop(edit self, drop: DropView) {
     }
   }
 
-  @paid_cents += container.fee_cents * drop.piece.quantity
-  @write((visit, yard) => visit.drop(drop.piece.item, drop.piece.part, container.id, yard))
+  @charged_cents += container.fee_cents * drop.piece.quantity
+  @save((state, tx) => state.drop(tx, "trip", drop.piece.item, drop.piece.part, container.id))
 }
 
 fn expect_no_harm(real: RealPart, container: Container) {
@@ -338,7 +343,8 @@ fn World.expect_each_part_listed_once(self, guide: Guide) {
 fn World.take_step(edit self, edit rng: Rng) -> Bool {
   guide = @guide()
   @expect_each_part_listed_once(guide)
-  expect guide.fees.dropped_cents == @paid_cents and guide.lap == @lap
+  expect guide.fees.dropped_cents == @charged_cents and guide.lap == @lap
+  expect guide.fees.owed_cents == @charged_cents
   expect guide.stops.all(stop => not stop.drops.is_empty())
   expect (guide.next.step is :report_place) == @is_lost()
   for shown in guide.items {
@@ -365,10 +371,13 @@ fn World.take_step(edit self, edit rng: Rng) -> Bool {
       @passed = Set.of([@place])
       @report_place()
     }
-    :done => expect @has_finished and @place == @yard().layout.places.last()?.id
+    :pay | :done => {
+      expect @has_finished and @place == @yard().layout.places.last()?.id
+      expect (guide.next.step is :pay) == (@charged_cents > 0)
+    }
   }
 
-  guide.next.step is :done
+  guide.next.step is :pay | :done
 }
 
 fn run_visit(edit rng: Rng) {

@@ -302,7 +302,7 @@ test "a drop needs an open container where she is, and its fee is then fixed" wi
     dearer = samples.layout_json.replace(`"fee_cents": 200`, `"fee_cents": 350`)
     expect log_in("max").put("/yard", dearer).status() == 204
     expect trip.guide().json_at("fees")
-      == `{"dropped_cents":200,"planned_cents":350,"total_cents":550}`
+      == `{"dropped_cents":200,"planned_cents":350,"total_cents":550,"owed_cents":200}`
 
     expect close(otto, "electricals").status() == 204
     expect trip.drop(2, "body", "electricals").text_at("error") == "container_closed"
@@ -380,6 +380,8 @@ test "she's led from bay to bay, and told of a second lap before a closure sends
     expect trip.arrive("out").status() == 204
     expect trip.next() == "finish: There's nothing more to drop."
     expect trip.finish().status() == 204
+    expect trip.next() == "pay: Pay an attendant 2.00."
+    expect pay(otto, "ann", 200, "cash").status() == 201
     expect trip.next() == "done: Your visit is over."
   })
 }
@@ -397,7 +399,8 @@ test "the next step says how many of an item there are, and which it is" with sc
     expect trip.next() == "answer: Plastic toy (item 2): Is there a battery in it?"
     expect trip.answer(2, "battery", "present", "yes").status() == 204
     expect trip.arrive("last").status() == 204
-    expect trip.next() == "drop: Put this in Bulky waste press. 3 x Plastic toy (item 1): Body."
+    expect trip.next()
+      == "drop: Put this in Bulky waste press. 3 x Plastic toy (item 1): Body. The fee is 15.00."
     expect trip.guide().text_at("stops.0.drops.0.piece.name") == "Plastic toy: Body"
 
     // The first toys still count once they've been dropped.
@@ -1370,6 +1373,71 @@ test "only the 100 largest bills are listed, and a tie for the last place goes b
     _ = drop_toys(sign_up("zoe"), 2)
     names = column(al.get("/bills"), "bills", "name")
     expect names[0] == "zoe" and names[1..] == List.filled_by(99, at => "r{100 + at}")
+  })
+}
+
+fn Trip.leave(self) {
+  expect @arrive("out").status() == 204 and @finish().status() == 204
+}
+
+test "her guide gives a drop's fee, and at the exit says to pay for as long as she owes"
+    with scenarios {
+  with_server(() => {
+    (manager, al, bea) = open_till()
+    trip = bring_toys(sign_up("ann"), 3)
+    expect trip.guide().json_at("fees")
+      == `{"dropped_cents":0,"planned_cents":600,"total_cents":600,"owed_cents":0}`
+    expect trip.next()
+      == "drop: Put this in Small electricals. 3 x Plastic toy: Body + Battery. The fee is 6.00."
+    expect trip.drop(1, "body", "electricals").status() == 204
+    expect trip.guide().int_at("fees.owed_cents") == 600
+    trip.leave()
+    expect trip.next() == "pay: Pay an attendant 6.00."
+    expect pay(al, "ann", 250, "cash").status() == 201
+    expect trip.next() == "pay: Pay an attendant 3.50."
+    expect pay(bea, "ann", 350, "card").status() == 201
+    expect trip.next() == "done: Your visit is over."
+    expect void(manager, 1).status() == 204 and trip.next() == "pay: Pay an attendant 2.50."
+
+    // One bill covers all of her visits.
+    _ = drop_toys(trip.resident, 1)
+    expect trip.next() == "pay: Pay an attendant 4.50."
+  })
+}
+
+test "a load that's all free gives no fee, no charge and no step to pay" with scenarios {
+  with_server(() => {
+    ((_, al, _), cy) = (open_till(), sign_up("cy"))
+    trip = start_trip(cy, ["cutters"], ["lamp"])
+    trip.answer_for_lamp(1)
+    expect trip.answer(1, "battery", "present", "no").status() == 204
+    for part in ["shade", "cable"] { expect trip.report(1, part, "removed").status() == 204 }
+    for (place, part, container) in [
+      ("first", "base", "metal"),
+      ("north", "shade", "glass"),
+      ("last", "cable", "cable"),
+    ] {
+      expect trip.arrive(place).status() == 204
+      expect trip.next().starts_with("drop: ") and not trip.next().contains("fee")
+      expect trip.drop(1, part, container).status() == 204
+    }
+
+    trip.leave()
+    expect trip.next() == "done: Your visit is over."
+    expect cy.get("/bill").body == `{"name":"cy","owed_cents":0,"charges":[],"receipts":[]}`
+    expect al.get("/bills").body == `{"bills":[]}`
+  })
+}
+
+test "a payment doesn't keep a visit from expiring" with scenarios {
+  with_server(() => {
+    start(["KEEP_VISITS_SECONDS=4"])
+    (_, al, _) = open_till()
+    trip = drop_toys(sign_up("ann"), 1)
+    wait(3s)
+    expect pay(al, "ann", 100, "cash").status() == 201 and trip.guide().status() == 200
+    wait(2s)
+    expect trip.guide().status() == 404
   })
 }
 

@@ -4,12 +4,21 @@ import ./route { Leg }
 import ./visit { Visit }
 import ./yard { Layout }
 
-pub type Step = report_place | answer | take_apart | confirm_laps | drive | drop | finish | done
+pub type Step =
+  | report_place
+  | answer
+  | take_apart
+  | confirm_laps
+  | drive
+  | drop
+  | finish
+  | pay
+  | done
 
 // The drive to her next stop, or to the exit if there's none.
 pub fn next_leg(planned: Plan) -> Leg { planned.route.stops.first() else planned.route.way_out }
 
-pub fn choose(visit: Visit, planned: Plan, layout: Layout) -> Step {
+pub fn choose(visit: Visit, planned: Plan, layout: Layout, owed_cents: Int) -> Step {
   spec laps_ahead = planned.route.all_lanes().count(lane => layout.goes_back(lane))
 
   // She isn't sent on at all while the rest of her route has a lap that she hasn't confirmed.
@@ -34,7 +43,9 @@ pub fn choose(visit: Visit, planned: Plan, layout: Layout) -> Step {
     planned.route.stops.is_empty() and planned.route.way_out.lanes.is_empty()
   }
 
-  claim (result is :done) == (visit.stage is :left)
+  // She's only done once she has paid, and owing makes no difference until she has left.
+  claim (result is :done) == (visit.stage is :left and owed_cents <= 0)
+  claim (result is :pay) == (visit.stage is :left and owed_cents > 0)
   claim (result is :report_place) == (visit.position(layout) is none)
 
   // She's only told to drop a piece once it has really come apart as the plan supposes.
@@ -42,7 +53,10 @@ pub fn choose(visit: Visit, planned: Plan, layout: Layout) -> Step {
     every each in planned.items { each.separations.is_empty() }
   }
 
-  if visit.stage is :left { return :done }
+  if visit.stage is :left {
+    return if owed_cents > 0 { :pay } else { :done }
+  }
+
   if visit.position(layout) is none { return :report_place }
   if planned.items.any(each => not each.questions.is_empty()) { return :answer }
   if planned.items.any(each => not each.separations.is_empty()) { return :take_apart }

@@ -65,7 +65,9 @@ fn start(resident: Resident, request: Request, toolbox: Toolbox) -> Response {
 fn show(resident: Resident, request: Request, id: Str) -> Guide {
   cutoff = expiry.cutoff(Clock.now())
   database.read(request, state => {
-    Guide(access.visit(state, access.viewer_for(resident), id, cutoff), state.yard())
+    viewer = access.viewer_for(resident)
+    owed_cents = state.ledger.owed_cents(viewer.as_payer())
+    Guide(access.visit(state, viewer, id, cutoff), state.yard(), owed_cents)
   })
 }
 
