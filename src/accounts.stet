@@ -40,10 +40,21 @@ fn log_out(caller: SignedIn<Text>, request: Request) -> Response {
   members.log_out(request, caller, database)
 }
 
-// Ten minutes after logging in, a member has to send their password to do this.
+// Ten minutes after logging in, a member has to send their password to do this. Her bill is checked
+// in the change that removes her, so that a drop or a void can't come between the two.
 fn leave(caller: SignedIn<Text>, request: Request) -> Response {
   password = account.password_if_sent(request)
-  members.delete_account(request, caller, password, database, password_grace: 600s)
+  members.confirm_caller(request, caller, password, database, grace: 600s)
+  database.change(caller, (state, tx) => {
+    tx.allow_when_full()
+    if state.ledger.owed_cents(access.writer_for(tx).as_payer()) > 0 {
+      fail error.conflict("pay your bill before you leave", code: "unpaid")
+    }
+
+    members.remove_account(edit tx, tx.user_id, members.as_self(), database)
+  })
+
+  http.empty(204)
 }
 
 data Appointment is Json { name: Text, role: Role }
@@ -78,11 +89,11 @@ fn list_largest(_: Manager, request: Request) -> Accounts {
   })
 }
 
-// Her sessions end in this change, and `State.remove_member` then deletes her visits.
+// Her sessions end in this change, and `State.remove_member` then deletes her visits and bill.
 fn remove(manager: Manager, request: Request, name: Str) -> Response {
   database.write(request, manager, (_, tx) => {
     tx.allow_when_full()
-    member = error.found(tx.members.by_name(name))
+    member = access.member_named(tx.members, name)
     members.remove_account(
       edit tx,
       member.id,

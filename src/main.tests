@@ -1185,12 +1185,13 @@ test "a payment needs the right caller, a known name and good values" with scena
   })
 }
 
-test "a resident whose name is an address can pay" with scenarios {
+test "a resident whose name is an address can pay, and be removed" with scenarios {
   with_server(() => {
-    (_, al, _) = open_till()
+    (manager, al, _) = open_till()
     _ = drop_toys(sign_up("ann@example.com"), 1)
     expect pay(al, "ann@example.com", 50, "cash").status() == 201
     expect al.get("/bills/ann@example.com").int_at("owed_cents") == 150
+    expect manager.delete("/accounts/ann@example.com").status() == 204
   })
 }
 
@@ -1438,6 +1439,82 @@ test "a payment doesn't keep a visit from expiring" with scenarios {
     expect pay(al, "ann", 100, "cash").status() == 201 and trip.guide().status() == 200
     wait(2s)
     expect trip.guide().status() == 404
+  })
+}
+
+test "a bill outlasts her visits but not her account, and receipts outlast both" with scenarios {
+  is_full = each(false, true)
+  with_server(() => {
+    start(["KEEP_VISITS_SECONDS=4"])
+    ((manager, al, _), ann) = (open_till(), sign_up("ann"))
+    trips = [drop_toys(ann, 1), drop_toys(ann, 1)]
+    expect ann.delete(trips[0].path).status() == 204
+    expect becomes_true(10s, () => stored_rows("visits").is_empty())
+    power_loss()
+    start([])
+    expect owed(ann) == 400 and charges(ann.get("/bill")).size == 2
+    refused = ann.delete("/me")
+    expect refused.status() == 409 and refused.text_at("error") == "unpaid"
+    expect pay(al, "ann", 100, "cash").status() == 201
+
+    runtime.simulate_memory_shortage(is_full)
+    expect manager.delete("/accounts/ann").status() == 204
+    expect al.get("/bills").body == `{"bills":[]}` and al.get("/bills/ann").status() == 404
+    expect becomes_true(10s, () => stored_rows("ledger.balances").is_empty())
+    expect stored_rows("ledger.charges").is_empty()
+    runtime.simulate_memory_shortage(false)
+
+    (successor, empty) =
+      (sign_up("ann"), `{"name":"ann","owed_cents":0,"charges":[],"receipts":[]}`)
+    expect successor.get("/bill").body == empty and takings(al, today) == [`"al" 100 0 0`]
+    expect void(manager, 1).status() == 204 and takings(al, today).is_empty()
+    expect successor.get("/bill").body == empty and stored_rows("ledger.balances").is_empty()
+  })
+}
+
+test "once she has paid she may leave, even with no room left" with scenarios {
+  is_full = each(false, true)
+  with_server(() => {
+    ((_, al, bea), ann) = (open_till(), sign_up("ann"))
+    pay_in_two_parts(ann, al, bea)
+    runtime.simulate_memory_shortage(is_full)
+    expect ann.with_header("idempotency-key", "bye").delete("/me").status() == 204
+    expect ann.get("/bill").status() == 401
+    expect becomes_true(10s, () => stored_rows("ledger.charges").is_empty())
+    expect takings(al, today).size == 2
+  })
+}
+
+test "she can't leave a debt behind by racing with a drop" with scenarios {
+  with_server(() => {
+    _ = open_till()
+    trip = bring_toys(sign_up("ann"), 1)
+    statuses = simulate(only: [], () => tasks.map_index(2, caller => {
+      if caller == 0 {
+        trip.resident.delete("/me").status()
+      } else {
+        trip.drop(1, "body", "electricals").status()
+      }
+    }))
+
+    expect statuses == [204, 401] or statuses == [409, 204]
+  })
+}
+
+test "a payment and a void that race with her removal leave nobody owing" with scenarios {
+  with_server(() => {
+    (manager, al, _) = open_till()
+    _ = drop_toys(sign_up("ann"), 1)
+    expect pay(al, "ann", 100, "cash").status() == 201
+    statuses = simulate(only: [], () => tasks.map_index(3, caller => match caller {
+      0 => manager.delete("/accounts/ann").status()
+      1 => void(manager, 1).status()
+      else => pay(al, "ann", 50, "card").status()
+    }))
+
+    expect statuses[..2] == [204, 204] and al.get("/bills").body == `{"bills":[]}`
+    expect (statuses[2], takings(al, today).size) is (201, 1) | (404, 0)
+    expect becomes_true(10s, () => stored_rows("ledger.balances").is_empty())
   })
 }
 
