@@ -1538,6 +1538,7 @@ fn set_up_customer(name: Str) -> Customer {
   expect trip.confirm(1).status() == 204
   expect pay(manager, name, 50, "cash").status() == 201
   expect void(manager, pay(manager, name, 150, "waived").int_at("number")).status() == 204
+  expect pay(manager, name, 150, "card").status() == 201  // so that she may leave
   Customer {
     people: [resident],
     leavers: [(spare, spare.new_request("POST", "/logout", ""))],
@@ -1607,5 +1608,23 @@ test "no resident can tell that Ann has made a visit, and no manager what's in i
 
     stolen = Trip { resident: outsider, path: "/visits/{started.text_at("id")}" }
     expect stolen.drop(1, "body", "press").status() == 404
+    expect pay(outsider, "ann", 1, "cash").status() == if is_manager { 409 } else { 403 }
+  })
+}
+
+test "no resident can tell that Ann has been charged or has paid" with scenarios {
+  set_time_limit(5m)
+  two_worlds.run(with_server, worlds => {
+    (manager, ann, bo) = (log_in("max"), sign_up("ann"), sign_up("bo"))
+    expect manager.put("/yard", samples.layout_json).status() == 204
+    describe_toy(manager, [samples.toy().parts[0]])
+    _ = drop_toys(bo, 1)
+    _ = worlds.secretly(ann, [bo], () => {
+      _ = drop_toys(ann, 3)
+      pay(manager, "ann", 250, "cash")
+    })
+
+    expect pay(bo, "ann", 1, "cash").status() == 403 and void(bo, 1).status() == 403
+    worlds.also_get(["/bills/ann", "/takings/{today}"])
   })
 }
