@@ -28,6 +28,11 @@ pub fn row_has_allowed_drops(
   allows_new_drops(state, viewer.stored_visit(old_row) else return false, later)
 }
 
+pub fn row_cents(viewer: Viewer, row: Private<Visit>) -> Int {
+  // Another rule refuses a change to someone else's visit.
+  (viewer.stored_visit(row) else return 0).dropped_cents()
+}
+
 // Whether all that she had dropped is still in the same container, at the same fee.
 pub fn keeps_drops(was: Visit, now: Visit) -> Bool {
   every number, item in was.items {

@@ -323,6 +323,9 @@ pub fn Item.drop(edit self, main_part_id: Str, container: Container) {
 
 pub fn Item.has_drops(self) -> Bool { @parts.any(part => part.drop is not none) }
 
+// The fees of the pieces that have been dropped, for the whole quantity.
+pub fn Item.dropped_cents(self) -> Int { @quantity * @parts.sum(part => part.fee_cents()) }
+
 // What the piece with the parts at these positions is called. It leaves out any that are missing.
 pub fn Item.piece_name(self, positions: [Size]) -> Text {
   present = positions.filter(at => not @parts[at].is_missing())

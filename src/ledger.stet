@@ -1,5 +1,7 @@
 // What each member has been charged, and what she has paid. Members go by their ids, which are
 // never reused, so nobody inherits a bill with a name.
+part ledger_rules
+
 import error
 import json { Json }
 import time

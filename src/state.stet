@@ -4,7 +4,7 @@ import error
 import server/private_rows { Private }
 import server/saved_state { Tx }
 import server/store
-import ./access
+import ./access { Viewer }
 import ./catalog { Description, Findings }
 import ./drop_rules
 import ./expiry
@@ -157,14 +157,31 @@ fn State.remembers(self, before: State, kind: Str) -> Bool {
     and (now.battery_alerts > was.battery_alerts or not has_new_battery)
 }
 
+// Whether the viewer has been charged just the fees of what she has dropped since `before`.
+// Deleting a visit lowers the total of its table, so a change that does that mustn't drop anything.
+inline fn State.charges_new_drops(self, before: State, viewer: Viewer) -> Bool {
+  deletes_none = @visits.all_changes(before.visits, (_, _, now) => now is not none)
+  if deletes_none {
+    cents = @visits.total_change(before.visits, row => drop_rules.row_cents(viewer, row))
+    return @ledger.has_charged(before.ledger, viewer.owner(), cents)
+  }
+
+  @ledger.has_charged(before.ledger, viewer.owner(), 0)
+    and @visits.all_changes(before.visits, (_, was, now) => match (was, now) {
+      (some(earlier), some(later)) =>
+        drop_rules.row_cents(viewer, later) == drop_rules.row_cents(viewer, earlier)
+      (none, some(added)) => drop_rules.row_cents(viewer, added) == 0
+      (_, none) => true
+    })
+}
+
 pub State is saved_state.Stored {
   keeps_members = true
 
   // This runs after every change, whichever route made it. If a rule is broken, nothing is saved.
   fn rules(before: State, after: State, edit tx: Tx) {
     // A new table won't compile until it's listed here.
-    State { yards, catalog, visits, withdrawn, battery_alerts, catalog_revision: _, ledger: _ } =
-      after
+    State { yards, catalog, visits, withdrawn, battery_alerts, catalog_revision: _, ledger } = after
 
     is_manager = tx.role >= access.manager_role
     tx.guard_rule(
@@ -242,6 +259,40 @@ pub State is saved_state.Stored {
       may_delete or visits.all_old_rows(before.visits, row => {
         viewer.stored_visit(row)?.has_expired(cutoff) == true
       }),
+    )
+
+    kept_charges = tx.keeps_rule(
+      "each drop is charged, and nothing else is",
+      after.charges_new_drops(before, viewer),
+    )
+    proved require kept_charges
+
+    kept_receipts = tx.keeps_rule(
+      "a receipt is never lost or changed, except to void it",
+      ledger.keeps_receipts(before.ledger),
+    )
+    proved require kept_receipts
+
+    kept_new_receipts = tx.keeps_rule(
+      "a new receipt has the next number, the time, and a taker who isn't the payer",
+      ledger.has_true_receipts(before.ledger, tx),
+    )
+    proved require kept_new_receipts
+
+    kept_paid = tx.keeps_rule(
+      "she has paid the total of her receipts that aren't void",
+      ledger.follows_receipts(before.ledger),
+    )
+    proved require kept_paid
+
+    tx.guard_rule(
+      "only staff take a payment, and only a manager waives or voids one",
+      ledger.receipts_suit_role(before.ledger, tx.role),
+    )
+
+    tx.guard_rule(
+      "a bill only disappears with its account",
+      ledger.keeps_bills_of(before.ledger, tx.members),
     )
 
     // A request may break this rule. It has a message, so that gets 409 and not 500.

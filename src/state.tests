@@ -3,6 +3,7 @@
 import settings
 import server/members
 import ./item { Item }
+import ./ledger { Charge }
 import ./samples
 
 with settings.Given = settings.give(expiry.usual_retention)
@@ -168,10 +169,15 @@ fn bell_dropped(take visit: Visit, make_edit: fn(edit Yard)) -> Visit {
   visit
 }
 
-// The rule that's broken by saving `now` over `was`.
+// The rule that's broken by saving `now` over `was`, and charging her the difference in fees.
 fn broken_by_saving(take state: State, was: Visit, now: Visit) -> Text {
   state.visits.put(("ann", "0"), Private("ann", was))
-  broken_rule(state, "ann", 0, after => after.visits.put(("ann", "0"), Private("ann", now)))
+  cents = now.dropped_cents() - was.dropped_cents()
+  charge = Charge { at: Moment.epoch(), piece: "Teddy", quantity: 1, container: "Bin", cents }
+  broken_rule(state, "ann", 0, after => {
+    after.visits.put(("ann", "0"), Private("ann", now))
+    after.ledger.charge(saved_state.fake_tx("ann", Moment.epoch()), charge)
+  })
 }
 
 test "a saved drop can't be undone, moved, repriced or made for another quantity" {

@@ -193,6 +193,13 @@ pub fn Visit.drop(edit self, number: Int, main_part: Str, container_id: Label, y
   @place = container.place
 }
 
+// The fees of all that she has dropped.
+pub fn Visit.dropped_cents(self) -> Int {
+  var cents = 0
+  for _, item in @items { cents += item.dropped_cents() }
+  cents
+}
+
 // The charge for a piece that she has just dropped.
 pub fn Visit.charge_for(self, number: Int, main_part: Str, now: Moment) -> Charge {
   (@items.get(number) else panic("it's in the load")).charge_for(main_part, now)
