@@ -7,7 +7,8 @@ import server/saved_state { Tx }
 import server/verbs
 import ./drop_rules
 import ./expiry
-import ./ledger { Method }
+import ./ledger { Charge, Method }
+import ./names { Label }
 import ./state { State }
 import ./visit { Visit }
 import ./yard { Yard }
@@ -155,8 +156,18 @@ pub fn remove_expired_visits(edit state: State, tx: Tx) {
   }
 }
 
-// `change` gets the yard as it is in this change, so a container can't close between the check of a
-// drop and its saving.
+// What State.rules needs of a write to her visit, for which she's to be charged `cents`.
+spec fn is_good_write(before: State, after: State, tx: Tx, id: Str, cents: Int) -> Bool {
+  was = before.visits.row((tx.user_id, id))
+  now = after.visits.row((tx.user_id, id))
+  drop_rules.row_keeps_drops(writer_for(tx), was, now)
+    and drop_rules.row_has_allowed_drops(before, writer_for(tx), was, now)
+    and drop_rules.row_costs(writer_for(tx), was, now, cents)
+    and now is some(row)
+    and writer_for(tx).stored_visit(row)?.last_write() == tx.now
+}
+
+// For any change but a drop, which has to be charged.
 pub fn edit_visit<T: Owned>(
   edit state: State,
   tx: Tx,
@@ -164,26 +175,46 @@ pub fn edit_visit<T: Owned>(
   change: fn(edit Visit, Yard) -> T fails error.Error,
 ) -> T {
   claim state.visits.differs_only_at((old state).visits, (tx.user_id, id))
-  claim if succeeds {
-    was = (old state).visits.row((tx.user_id, id))
-    now = state.visits.row((tx.user_id, id))
-    drop_rules.row_keeps_drops(writer_for(tx), was, now)
-      and drop_rules.row_has_allowed_drops(old state, writer_for(tx), was, now)
-  }
+  claim if succeeds { is_good_write(old state, state, tx, id, 0) }
 
+  write_visit(edit state, tx, id, change)
+}
+
+// Returns what she's to be charged.
+pub fn drop_piece(
+  edit state: State,
+  tx: Tx,
+  id: Str,
+  item: Int,
+  part: Str,
+  container: Label,
+) -> Charge {
+  claim state.visits.differs_only_at((old state).visits, (tx.user_id, id))
+  claim if succeeds { is_good_write(old state, state, tx, id, result.cents) }
+
+  write_visit(edit state, tx, id, (edited, yard) => {
+    edited.drop(item, part, container, yard)
+    edited.charge_for(item, part, tx.now)
+  })
+}
+
+// `change` gets the yard as it is in this change, so a container can't close between the check of a
+// drop and its saving.
+inline fn write_visit<T: Owned>(
+  edit state: State,
+  tx: Tx,
+  id: Str,
+  change: fn(edit Visit, Yard) -> T fails error.Error,
+) -> T {
   (viewer, cutoff) = (writer_for(tx), expiry.cutoff(tx.now))
   var edited = visit(state, viewer, id, cutoff)
   spec revised = edited
   yard = state.yard()
   outcome = change(edit edited, yard)
+  spec saved = saved_visit(state, viewer, id, cutoff)
+  proof drop_rules.revision_is_free(saved, revised, edited)
   edited.mark_written(tx.now)
-  proof drop_rules.write_keeps_rules(
-    state,
-    yard,
-    saved_visit(state, viewer, id, cutoff),
-    revised,
-    edited,
-  )
+  proof drop_rules.write_keeps_rules(state, yard, saved, revised, edited)
   state.visits.put(viewer.key(id), Private(tx.user_id, edited))
   outcome
 }

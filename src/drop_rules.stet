@@ -28,9 +28,13 @@ pub fn row_has_allowed_drops(
   allows_new_drops(state, viewer.stored_visit(old_row) else return false, later)
 }
 
-pub fn row_cents(viewer: Viewer, row: Private<Visit>) -> Int {
-  // Another rule refuses a change to someone else's visit.
-  (viewer.stored_visit(row) else return 0).dropped_cents()
+pub fn row_costs(viewer: Viewer, was: Private<Visit>?, now: Private<Visit>?, cents: Int) -> Bool {
+  // Nothing is charged for a visit that hasn't changed.
+  claim if result and was == now { cents == 0 }
+
+  later = viewer.stored_visit(now else return cents == 0) else return false
+  old_row = was else return cents == 0 and not later.items.any((_, item) => item.has_drops())
+  costs(viewer.stored_visit(old_row) else return false, later.items, cents)
 }
 
 // Whether all that she had dropped is still in the same container, at the same fee.
@@ -98,6 +102,32 @@ fn was_dropped(was: Visit?, number: Int, at: Size) -> Bool {
   at < item.parts.size and item.parts[at].drop is not none
 }
 
+// Whether she has dropped just one piece since `was`, whose fee for its whole quantity is `cents`,
+// or else none, and `cents` is 0.
+fn costs(was: Visit, now: Map<Int, Item>, cents: Int) -> Bool {
+  (cents == 0 or has_new_piece(was, now, besides: none)) and every number, item in now {
+    every at, part in item.parts {
+      not is_new_piece(was, number, at, part)
+        or (part.drop is some(drop)
+          and drop.fee_cents * item.quantity == cents
+          and not has_new_piece(was, now, besides: (number, at)))
+    }
+  }
+}
+
+fn has_new_piece(was: Visit, now: Map<Int, Item>, besides: (Int, Size)?) -> Bool {
+  any number, item in now {
+    any at, part in item.parts {
+      is_new_piece(was, number, at, part) and besides != (number, at)
+    }
+  }
+}
+
+// Whether this is the main part of a piece that has been dropped since `was`.
+fn is_new_piece(was: Visit, number: Int, at: Size, part: LoadedPart) -> Bool {
+  part.drop is not none and part.is_loose() and not was_dropped(was, number, at)
+}
+
 // Whether the drop describes an open container that accepts the part, at the place that her visit
 // has recorded.
 fn is_accepted(yard: Yard, place: Label?, part: LoadedPart, drop: Drop) -> Bool {
@@ -155,6 +185,22 @@ pub spec fn only_drops(was: Visit, now: Visit, yard: Yard) -> Bool {
   }
 }
 
+// The piece with this main part has been dropped since `earlier`, and no other has.
+pub spec fn adds_piece(earlier: Item, later: Item, main_part: Str) -> Bool {
+  opaque
+  later.parts.size == earlier.parts.size
+    and later.position_of(main_part) is some(main)
+    and every at, part in later.parts {
+      (part.is_loose() and part.drop is not none and earlier.parts[at].drop is none) == (at == main)
+    }
+}
+
+// `costs`, for the proofs that only pass it on.
+pub spec fn load_costs(was: Visit, now: Map<Int, Item>, cents: Int) -> Bool {
+  opaque
+  costs(was, now, cents)
+}
+
 // Until she finishes, each item is up to date with what staff know of its kind.
 pub spec fn follows_catalog(state: State, visit: Visit) -> Bool {
   opaque
@@ -186,6 +232,41 @@ pub proof fn write_keeps_rules(
         if state.findings(item.kind) is some(found) { stays_up_to_date(earlier, item, found) }
       }
     }
+  }
+}
+
+pub proof fn one_piece_costs(was: Visit, now: Map<Int, Item>, number: Int, main_part: Str) {
+  require now.has(number) and every each, item in now {
+    was.items.get(each) is some(earlier)
+      and if each == number {
+        adds_piece(earlier, item, main_part)
+      } else {
+        identical(earlier, item)
+      }
+  }
+
+  claim now.get(number) is some(item) and load_costs(was, now, item.cost_of(main_part))
+
+  if now.get(number) is some(dropped) and dropped.position_of(main_part) is some(main) {
+    prove is_new_piece(was, number, main, dropped.parts[main])
+    prove every each, item in now {
+      every at, part in item.parts {
+        is_new_piece(was, each, at, part) == (each == number and at == main)
+      }
+    }
+  }
+}
+
+// Following the catalog drops nothing, so a write costs just what her own part of it does.
+pub proof fn revision_is_free(saved: Visit, revised: Visit, edited: Visit) {
+  require keeps_drops(saved, revised) and adds_no_drops(saved, revised)
+  claim if adds_no_drops(revised, edited) { costs(saved, edited.items, 0) }
+  claim every cents: Int {
+    if load_costs(revised, edited.items, cents) { costs(saved, edited.items, cents) }
+  }
+
+  prove every number: Int, at: Size {
+    was_dropped(saved, number, at) == was_dropped(revised, number, at)
   }
 }
 

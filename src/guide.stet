@@ -52,7 +52,7 @@ type HomeReason = description_changed | container_closed | no_open_container | f
 data TakeHome { piece: PieceView, reason: HomeReason }
 
 // `owed_cents` is from her bill, which covers all of her visits.
-data Fees { dropped_cents: Int, planned_cents: Int, total_cents: Int, owed_cents: Int }
+pub data Fees { dropped_cents: Int, planned_cents: Int, total_cents: Int, owed_cents: Int }
 
 data ItemView {
   number: Int,

@@ -160,7 +160,9 @@ pub spec fn Item.has_batteries_reported_in(self, earlier: Item) -> Bool {
 
 pub fn Item.described_parts(self) -> List<Part> { @parts.map(part => part.described) }
 
-fn Item.position_of(self, id: Str) -> Size? { @parts.find_where(part => part.described.id == id) }
+pub fn Item.position_of(self, id: Str) -> Size? {
+  @parts.find_where(part => part.described.id == id)
+}
 
 fn Item.find_part(self, id: Str) -> Size {
   @position_of(id) else fail error.not_found("no such part")
@@ -289,6 +291,8 @@ pub fn Item.drop(edit self, main_part_id: Str, container: Container) {
     }
   }
 
+  claim if succeeds { drop_rules.adds_piece(old self, self, main_part_id) }
+
   main = @find_part(main_part_id)
   if @parts[main].drop is not none { fail already_dropped() }
   if not @parts[main].is_loose() {
@@ -323,17 +327,23 @@ pub fn Item.drop(edit self, main_part_id: Str, container: Container) {
 
 pub fn Item.has_drops(self) -> Bool { @parts.any(part => part.drop is not none) }
 
-// The fees of the pieces that have been dropped, for the whole quantity.
-pub fn Item.dropped_cents(self) -> Int { @quantity * @parts.sum(part => part.fee_cents()) }
-
 // What the piece with the parts at these positions is called. It leaves out any that are missing.
 pub fn Item.piece_name(self, positions: [Size]) -> Text {
   present = positions.filter(at => not @parts[at].is_missing())
   "{@name}: {present.map(at => @parts[at].described.name).join(" + ")}"
 }
 
+// What a piece that has been dropped costs, for the whole quantity.
+pub spec fn Item.cost_of(self, main_part_id: Str) -> Int {
+  main = @position_of(main_part_id) else return 0
+  drop = @parts[main].drop else return 0
+  drop.fee_cents * @quantity
+}
+
 // The charge for a piece that has been dropped.
 pub fn Item.charge_for(self, main_part_id: Str, now: Moment) -> Charge {
+  claim result.cents == @cost_of(main_part_id)
+
   main = @position_of(main_part_id) else panic("it's one of the parts")
   drop = @parts[main].drop else panic("it has been dropped")
   Charge {

@@ -33,7 +33,7 @@ pub data Receipt {
 
 // It counts all of her charges, including those that are no longer kept.
 data Balance { charge_count: Int = 0, charged_cents: Int = 0, paid_cents: Int = 0 }
-  where paid_cents <= charged_cents
+  where 0 <= paid_cents <= charged_cents
 
 fn Balance.owed_cents(self) -> Int { @charged_cents - @paid_cents }
 

@@ -3,6 +3,7 @@ import settings
 import server/members
 import server/private_rows { Private }
 import ./expiry
+import ./guide { Guide }
 import ./item { Item }
 import ./samples
 import ./state { database, State, the_yard }
@@ -65,9 +66,7 @@ fn broken_rule(user_id: Str, role: Int, make_edit: fn(edit State, Tx)) -> Text {
 
 // This is what a drop did before there were bills.
 fn drop_uncharged(edit state: State, tx: Tx, item: Int) {
-  access.edit_visit(edit state, tx, "trip", (visit, yard) => {
-    visit.drop(item, "body", "electricals", yard)
-  })
+  _ = access.drop_piece(edit state, tx, "trip", item, "body", "electricals")
 }
 
 fn charge_of(cents: Int) -> Charge {
@@ -83,6 +82,19 @@ test "she's charged for each new drop, and for nothing else" {
 
   is_right = cents == if drops { 200 } else { 0 }
   expect if is_right { broken == "" } else { broken.contains("is charged") }
+}
+
+test "one charge can't stand for two drops" {
+  var before = unbilled_state(), tx = saved_state.fake_tx("ann", Moment.epoch())
+  for id in ["trip", "other"] {
+    before.visits.put(("ann", id), Private("ann", visit_with_toys([1, 1])))
+  }
+
+  var after = copy before
+  drop_uncharged(edit after, tx, 1)
+  after.drop(tx, each("trip", "other"), 2, "body", "electricals")
+  saved_state.run_rules(before, after, edit tx)
+  expect tx.broken_rule is some(rule) and "{rule}".contains("is charged")
 }
 
 test "deleting a visit refunds nothing, and nobody is charged for another" {
@@ -163,7 +175,8 @@ test "drops from before there were bills aren't charged, even when their visit g
   var before = unbilled_state(), checked = saved_state.fake_tx("ann", Moment.epoch())
   drop_uncharged(edit before, tx, 1)
   expect before.ledger.owed_cents(viewer.as_payer()) == 0
-  expect access.visit(before, viewer, "trip", expiry.cutoff(tx.now)).dropped_cents() == 600
+  visit = access.visit(before, viewer, "trip", expiry.cutoff(tx.now))
+  expect Guide(visit, before.yard(), owed_cents: 0).fees.dropped_cents == 600
 
   var state = copy before
   state.drop(tx, "trip", 2, "body", "electricals")

@@ -1,16 +1,16 @@
 // The rules that every change to the ledger has to keep. State.rules applies them.
 part of ledger
 
-// Whether this member has been charged exactly this much since `before`, and nobody else anything.
-pub inline fn Ledger.has_charged(self, before: Ledger, payer_id: Str, cents: i128) -> Bool {
-  (cents == 0 or @charged_since(before, payer_id) == cents)
-    and @balances.all_changes(before.balances, (id, _, now) => {
-      now is none or @charged_since(before, id) == if id == payer_id { cents } else { 0 }
-    })
+// It's 0 if her bill has gone.
+pub fn Ledger.charged_since(self, before: Ledger, payer_id: Str) -> Int {
+  (@balances.get(payer_id) else return 0).charged_cents - before.balance(payer_id).charged_cents
 }
 
-fn Ledger.charged_since(self, before: Ledger, payer_id: Str) -> i128 {
-  i128(@balance(payer_id).charged_cents) - i128(before.balance(payer_id).charged_cents)
+pub inline fn Ledger.charges_only(self, before: Ledger, payer_id: Str) -> Bool {
+  @balances.all_changes(
+    before.balances,
+    (id, _, _) => id == payer_id or @charged_since(before, id) == 0,
+  )
 }
 
 // Whether what each member has paid has moved with her receipts, unless her bill has gone.
@@ -28,7 +28,7 @@ inline fn Ledger.follows_receipts_of(self, before: Ledger, payer_id: Str) -> Boo
     if receipt.payer_id == payer_id and not receipt.is_void { receipt.cents } else { 0 }
   })
 
-  paid = i128(@balance(payer_id).paid_cents) - i128(before.balance(payer_id).paid_cents)
+  paid = @balance(payer_id).paid_cents - before.balance(payer_id).paid_cents
   not @balances.has(payer_id) or paid == received
 }
 

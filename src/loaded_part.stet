@@ -22,11 +22,6 @@ pub data LoadedPart {
 // Whether it's the main part of a piece, and isn't held by another part.
 pub fn LoadedPart.is_loose(self) -> Bool { @holder is none or @joint is :removed }
 
-// Each part of a dropped piece records its fee, which only counts for the main one.
-pub fn LoadedPart.fee_cents(self) -> Fee {
-  if @is_loose() and @drop is some(drop) { drop.fee_cents } else { 0 }
-}
-
 // Returns none if she hasn't answered, or isn't sure.
 pub fn LoadedPart.chosen(self, question: Question) -> read Choice? {
   answer = try @answers.get(question.id)

@@ -120,11 +120,7 @@ pub fn State.withdraw(edit self, kind: Str) {
 
 // Drops a piece for whoever the change is for, and charges her its fee.
 pub fn State.drop(edit self, tx: Tx, visit_id: Str, item: Int, part: Str, container: Label) {
-  charge = access.edit_visit(edit self, tx, visit_id, (visit, yard) => {
-    visit.drop(item, part, container, yard)
-    visit.charge_for(item, part, tx.now)
-  })
-
+  charge = access.drop_piece(edit self, tx, visit_id, item, part, container)
   @ledger.charge(tx, charge)
 }
 
@@ -157,21 +153,10 @@ fn State.remembers(self, before: State, kind: Str) -> Bool {
     and (now.battery_alerts > was.battery_alerts or not has_new_battery)
 }
 
-// Whether the viewer has been charged just the fees of what she has dropped since `before`.
-// Deleting a visit lowers the total of its table, so a change that does that mustn't drop anything.
-inline fn State.charges_new_drops(self, before: State, viewer: Viewer) -> Bool {
-  deletes_none = @visits.all_changes(before.visits, (_, _, now) => now is not none)
-  if deletes_none {
-    cents = @visits.total_change(before.visits, row => drop_rules.row_cents(viewer, row))
-    return @ledger.has_charged(before.ledger, viewer.owner(), cents)
-  }
-
-  @ledger.has_charged(before.ledger, viewer.owner(), 0)
-    and @visits.all_changes(before.visits, (_, was, now) => match (was, now) {
-      (some(earlier), some(later)) =>
-        drop_rules.row_cents(viewer, later) == drop_rules.row_cents(viewer, earlier)
-      (none, some(added)) => drop_rules.row_cents(viewer, added) == 0
-      (_, none) => true
+inline fn State.changes_one_visit(self, before: State) -> Bool {
+  not @visits.all_changes(before.visits, (_, _, _) => false)
+    and @visits.all_changes(before.visits, (key, _, _) => {
+      @visits.all_changes(before.visits, (other, _, _) => other == key)
     })
 }
 
@@ -261,10 +246,15 @@ pub State is saved_state.Stored {
       }),
     )
 
-    kept_charges = tx.keeps_rule(
-      "each drop is charged, and nothing else is",
-      after.charges_new_drops(before, viewer),
-    )
+    // A change that charges her is about one visit, so that one charge can't stand for two drops.
+    cents = ledger.charged_since(before.ledger, tx.user_id)
+    is_charged = ledger.charges_only(before.ledger, tx.user_id)
+      and visits.all_changes(
+        before.visits,
+        (_, was, now) => drop_rules.row_costs(viewer, was, now, cents),
+      )
+      and (cents == 0 or after.changes_one_visit(before))
+    kept_charges = tx.keeps_rule("each drop is charged, and nothing else is", is_charged)
     proved require kept_charges
 
     kept_receipts = tx.keeps_rule(

@@ -2,6 +2,7 @@
 // would notice if a rule were weakened or removed.
 import settings
 import server/members
+import ./guide { Guide }
 import ./item { Item }
 import ./ledger { Charge }
 import ./samples
@@ -169,10 +170,14 @@ fn bell_dropped(take visit: Visit, make_edit: fn(edit Yard)) -> Visit {
   visit
 }
 
+fn dropped_cents(visit: Visit) -> Int {
+  Guide(visit, Yard { layout: samples.layout() }, owed_cents: 0).fees.dropped_cents
+}
+
 // The rule that's broken by saving `now` over `was`, and charging her the difference in fees.
 fn broken_by_saving(take state: State, was: Visit, now: Visit) -> Text {
   state.visits.put(("ann", "0"), Private("ann", was))
-  cents = now.dropped_cents() - was.dropped_cents()
+  cents = dropped_cents(now) - dropped_cents(was)
   charge = Charge { at: Moment.epoch(), piece: "Teddy", quantity: 1, container: "Bin", cents }
   broken_rule(state, "ann", 0, after => {
     after.visits.put(("ann", "0"), Private("ann", now))

@@ -42,13 +42,21 @@ pub type Visit {
 pub Visit is store.Row
 pub Visit is Equal
 
-pub fn Visit.new(started_at: Moment, tools: Labels) -> Visit { Visit { started_at, tools } }
+pub fn Visit.new(started_at: Moment, tools: Labels) -> Visit {
+  claim result.items.is_empty()
+
+  Visit { started_at, tools }
+}
 
 pub fn Visit.last_write(self) -> Moment { @written_at else @started_at }
 
 pub fn Visit.has_expired(self, cutoff: Moment) -> Bool { @last_write() <= cutoff }
 
-pub fn Visit.mark_written(edit self, now: Moment) { @written_at = now }
+pub fn Visit.mark_written(edit self, now: Moment) {
+  claim @last_write() == now and identical(@items, old @items)
+
+  @written_at = now
+}
 
 // Her position in the layout, or none if a manager has since removed that place.
 pub fn Visit.position(self, layout: Layout) -> Size? {
@@ -163,6 +171,11 @@ pub fn Visit.drop(edit self, number: Int, main_part: Str, container_id: Label, y
   claim if succeeds { drop_rules.only_drops(old self, self, yard) }
   claim @position(yard.layout) == (old self).position(yard.layout)
 
+  claim if succeeds {
+    @items.get(number) is some(dropped)
+      and drop_rules.load_costs(old self, @items, dropped.cost_of(main_part))
+  }
+
   // At an open container, she's only refused a piece that it doesn't take.
   claim if old @stage is :unloading
       and yard.layout.container(container_id) is some(chosen)
@@ -188,20 +201,16 @@ pub fn Visit.drop(edit self, number: Int, main_part: Str, container_id: Label, y
 
   edit item = @items.get(number) else fail no_such_item()
   item.drop(main_part, container)
+  proof drop_rules.one_piece_costs(old self, @items, number, main_part)
 
   // At the entrance she needn't have reported a place, and a new layout may have another entrance.
   @place = container.place
 }
 
-// The fees of all that she has dropped.
-pub fn Visit.dropped_cents(self) -> Int {
-  var cents = 0
-  for _, item in @items { cents += item.dropped_cents() }
-  cents
-}
-
 // The charge for a piece that she has just dropped.
 pub fn Visit.charge_for(self, number: Int, main_part: Str, now: Moment) -> Charge {
+  claim @items.get(number) is some(item) and result.cents == item.cost_of(main_part)
+
   (@items.get(number) else panic("it's in the load")).charge_for(main_part, now)
 }
 
