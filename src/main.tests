@@ -10,6 +10,7 @@ import server/scenarios {
 }
 import server/two_worlds
 import ./catalog { Description, Part }
+import ./ledger { Method }
 import ./samples
 
 fn with_server(scene: fn()) {
@@ -1518,6 +1519,117 @@ test "a payment and a void that race with her removal leave nobody owing" with s
   })
 }
 
+type Person = max | al | ann
+type Hundreds = Int where 1 <= it <= 4
+type ReceiptNumber = Int where 1 <= it <= 4
+
+type TillAction =
+  | drop(Person)
+  | collect(Person, Person, Hundreds, Method)  // The first takes it from the second.
+  | void(ReceiptNumber)
+  | replace_ann
+  | crash
+
+type TillActions = List<TillAction> where it.size <= 24
+
+// Its payer is none once she has gone.
+data PlainReceipt {
+  payer: Person?,
+  taker: Person,
+  cents: Int,
+  method: Method,
+  is_void: Bool = false,
+}
+
+// Every charge and receipt, from which each total is worked out afresh. A charge is always 200.
+data PlainLedger { charges: List<Person> = [], receipts: List<PlainReceipt> = [] }
+
+fn PlainLedger.total(self, counts: fn(PlainReceipt) -> Bool) -> Int {
+  @receipts.filter(each => not each.is_void and counts(each)).sum(each => each.cents)
+}
+
+fn PlainLedger.owed(self, person: Person) -> Int {
+  200 * @charges.count(payer => payer == person) - @total(each => each.payer == person)
+}
+
+fn PlainLedger.takings(self) -> List<Text> {
+  [Person.al, :max].filter(taker => @total(each => each.taker == taker) > 0).map(taker => {
+    totals = Method.all.map(method => @total(each => each.taker == taker and each.method == method))
+    "{json.quote(taker.name)} {totals[0]} {totals[1]} {totals[2]}"
+  })
+}
+
+// Takes the action on the server too, and compares the replies.
+fn PlainLedger.act(edit self, edit clients: List<TestClient>, action: TillAction) {
+  match action {
+    :drop(person) => {
+      _ = drop_toys(clients[Int(person)], 1)
+      @charges.push(person)
+    }
+    :collect(taker, payer, hundreds, method) => {
+      cents = 100 * hundreds
+      is_allowed = taker != payer and (taker is :max or (taker is :al and method is not :waived))
+      status = if not is_allowed { 403 } else if cents > @owed(payer) { 409 } else { 201 }
+      expect pay(clients[Int(taker)], payer.name, cents, method.name).status() == status
+      if status == 201 { @receipts.push(PlainReceipt { payer, taker, cents, method }) }
+    }
+    :void(number) => {
+      status = if number > @receipts.size {
+        404
+      } else if @receipts[number - 1].is_void {
+        409
+      } else {
+        204
+      }
+
+      expect void(clients[Int(Person.max)], number).status() == status
+      if status == 204 { @receipts[number - 1].is_void = true }
+    }
+    :replace_ann => {
+      owes = @owed(:ann) > 0
+      expect clients[Int(Person.ann)].delete("/me").status() == if owes { 409 } else { 204 }
+      if owes {
+        expect clients[Int(Person.max)].delete("/accounts/ann").status() == 204
+      }
+
+      clients[Int(Person.ann)] = sign_up("ann")
+      @charges.retain(payer => payer is not :ann)
+      for edit receipt in @receipts {
+        if receipt.payer == Person.ann { receipt.payer = none }
+      }
+    }
+    :crash => {
+      power_loss()
+      start([])
+    }
+  }
+}
+
+test "bills and takings agree with a plain list of charges and receipts" (actions: TillActions)
+    with scenarios {
+  set_time_limit(5m)
+  with_server(() => {
+    (manager, al, _) = open_till()
+    var clients: List<TestClient> = [manager, al, sign_up("ann")], model = PlainLedger {}
+    opening: List<TillAction> = [
+      :drop(:max),
+      :drop(:al),
+      :drop(:ann),
+      :collect(:al, :ann, 1, :cash),
+    ]
+    for action in opening + actions {
+      model.act(edit clients, action)
+      expect takings(al, today) == model.takings()
+      for person in Person.all {
+        bill = clients[Int(person)].get("/bill")
+        expect bill.int_at("owed_cents") == model.owed(person)
+        expect bill.int_at("charges.size") == model.charges.count(payer => payer == person)
+        expect bill.int_at("receipts.size") == model.receipts.count(each => each.payer == person)
+      }
+    }
+  })
+}
+
 // Creates one resident. The next two tests find each route by themselves, and copy the requests
 // that are sent here.
 fn set_up_customer(name: Str) -> Customer {
@@ -1526,7 +1638,7 @@ fn set_up_customer(name: Str) -> Customer {
   soiled = samples.toy_json.replace(`"name": "Body",`, `"name": "Body", "contaminants": ["paint"],`)
   expect manager.put("/catalog/painted-toy", soiled).status() == 204
   expect close(manager, "cable").status() == 204
-  expect appoint(name, "resident").status() == 204
+  for role in ["attendant", "resident"] { expect appoint(name, role).status() == 204 }
   _ = sign_up("{name}-twin")
   expect manager.delete("/accounts/{name}-twin").status() == 204
 
@@ -1618,13 +1730,14 @@ test "no resident can tell that Ann has been charged or has paid" with scenarios
     (manager, ann, bo) = (log_in("max"), sign_up("ann"), sign_up("bo"))
     expect manager.put("/yard", samples.layout_json).status() == 204
     describe_toy(manager, [samples.toy().parts[0]])
-    _ = drop_toys(bo, 1)
+    his = drop_toys(bo, 1)
     _ = worlds.secretly(ann, [bo], () => {
       _ = drop_toys(ann, 3)
       pay(manager, "ann", 250, "cash")
     })
 
     expect pay(bo, "ann", 1, "cash").status() == 403 and void(bo, 1).status() == 403
+    expect his.report(1, "body", "stuck").status() == 409 and bo.delete("/me").status() == 409
     worlds.also_get(["/bills/ann", "/takings/{today}"])
   })
 }
