@@ -1,6 +1,6 @@
 #!/usr/bin/env python3
 # Once nothing new is let in, strangers store all they can by every other request. Listed loads can
-# still be finished, theirs too. Run it in an empty folder, with PROGRAM and PORT set.
+# still be finished and paid for, theirs too. Run it in an empty folder, with PROGRAM and PORT set.
 import sys
 from pathlib import Path
 
@@ -36,7 +36,7 @@ def flood(lamps_per_visit):
     layout = example("yard.json")
     for container in layout["containers"]:
         container["name"] = "n" * 500
-    open_yard(layout)
+    attendant = hire(open_yard(layout), "al")
     residents = [join(f"resident-{number}") for number in range(45)]
     trips = [(resident, list_lamps(resident, 10)) for resident in residents[:5]]
     accomplices = [(resident, list_lamps(resident, 0)) for resident in residents[5:]]
@@ -49,6 +49,11 @@ def flood(lamps_per_visit):
 
     for guide in together(lambda trip: follow_guide(*trip), trips):
         assert len(guide["dropped"]) == 40
+
+    bills = call(attendant, "GET", "/bills")["bills"]
+    assert bool(bills) == (lamps_per_visit > 0)
+    for bill in bills:
+        pay_twice(attendant, bill["name"], bill["owed_cents"] // 2)
 
 
 for lamps_per_visit in [50, 1, 0]:

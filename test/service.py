@@ -61,15 +61,23 @@ def example(name):
 
 
 def open_yard(layout):
-    """Describes the yard and the lamp, and returns the manager's token."""
+    """Describes the yard, the lamp and the toy, and returns the manager's token."""
     manager = call(None, "POST", "/login", MANAGER)["token"]
     call(manager, "PUT", "/yard", layout)
     call(manager, "PUT", "/catalog/lamp", example("lamp.json"))
+    call(manager, "PUT", "/catalog/toy", example("toy.json"))
     return manager
 
 
 def join(name):
     return call(None, "POST", "/join", {"name": name, "password": "another long password"})["token"]
+
+
+def hire(manager, name):
+    """Returns a new attendant's token."""
+    token = join(name)
+    call(manager, "PUT", "/roles", {"name": name, "role": "attendant"})
+    return token
 
 
 def list_lamps(resident, count):
@@ -100,15 +108,23 @@ def fill_with_strangers(lamps_per_visit=50):
 
 
 def follow_guide(resident, visit):
-    """Does what the guide says until the visit is over, and returns the last guide."""
+    """Does what the guide says until she has left, and returns the last guide."""
     for _ in range(1000):
         guide = call(resident, "GET", visit)
         step = guide["next"]["step"]
-        if step == "done":
+        if step in ["pay", "done"]:
             return guide
         route, body = request_for(step, guide)
         call(resident, "POST", f"{visit}/{route}", body, key=str(uuid.uuid4()))
     raise AssertionError("the visit never ends")
+
+
+def pay_twice(attendant, name, cents):
+    """Sends a payment twice with one key, and returns the receipt, which has to be the same."""
+    payment, key = {"cents": cents, "method": "cash"}, str(uuid.uuid4())
+    first, second = [call(attendant, "POST", f"/bills/{name}/payments", payment, key) for _ in range(2)]
+    assert first == second
+    return first
 
 
 def request_for(step, guide):
