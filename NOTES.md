@@ -1,9 +1,14 @@
 # Notes
 
 ## Open questions about the spec
-- **May a receipt's number tell a resident how many payments others have made?** Receipts are
-  numbered across the yard without gaps, yet other residents are to learn nothing of my visits. We
-  number them as asked. She learns that count, but not who paid, how much or for what.
+- **May she split an item once some of it is dropped?** The ticket doesn't say. We let her, as when
+  the shades are gone and one base turns out to be oily. What's dropped stays dropped in both items,
+  and isn't charged again. So the new item does keep her answers about those pieces, since they're
+  why the container could take them (rules 1, 2 and 4). If all of it is dropped, there's nothing to
+  ask afresh, and she gets 409 `already_dropped`.
+- **Does a split take back a battery that she has reported?** The new item has no answers, but rule 2
+  says that her report counts until she takes it back. So it counts in both, even if staff then
+  strike the battery out. In the new item, "not sure" doesn't take it back.
 
 ## Rules that must always hold
 1. Every part of my load ends up in exactly one place: a container that accepts it, or my take-home
@@ -17,7 +22,7 @@
    tools allow.
 6. Only I can see or change my visit, and only staff can change the yard and its catalog. Of my
    visits, staff learn only my bill, and a manager how many visits and items I have. Other residents
-   learn nothing.
+   learn nothing, except that their receipts' numbers tell how many payments were made in between.
 7. Dismissals never leave the yard without a manager.
 8. Nothing goes into a container that doesn't accept what the catalog says it might hold, even if
    I'd begun to unload it.
@@ -31,6 +36,8 @@
     numbered from 1, without gaps.
 13. Only staff record a payment, only a manager waives one, and nobody does either on their own bill.
 14. I can't leave while I owe. My bill only disappears with my account.
+15. A split never changes how many of each kind are in my load.
+16. A split that's refused changes nothing.
 
 ## Other rules
 - The battery rule is for each piece that she holds. A piece is battery-free only once she has
@@ -59,7 +66,12 @@
   An item can't be taken out of the load once some of it is dropped.
 - If she says that a part is missing, and then describes it or says that it's stuck, we forget that
   it was missing. To report it removed, she first has to correct her answer.
-- Items with a quantity are identical, and are answered for and dropped together.
+- Items with a quantity are identical, and are answered for and dropped together, until she splits
+  them.
+- An item that's split off has the old one's copy of the description, and its battery warning.
+- A split leaves her earlier charges as they were, each with the quantity that she dropped then.
+- If a split could be refused for several reasons, the order is `finished`, an unknown item,
+  `too_few`, `already_dropped`, `load_full`, and then a lack of room.
 - Directions start where she last arrived or dropped something, and until then at the entrance. She
   may report any place, and one that's behind her counts as another lap.
 - She confirms a number of laps once. She's asked again only if the route comes to take more.
