@@ -223,6 +223,17 @@ pub fn Item.report_joint(edit self, part_id: Str, joint: Joint) {
   @parts[at].joint = joint
 }
 
+// Returns those that stay, and then the `quantity` that turn out to differ from them.
+pub fn Item.split(self, quantity: Quantity) -> (Item, Item) {
+  if quantity >= @quantity {
+    fail error.conflict("at least one has to stay in the item", code: "too_few")
+  }
+
+  if @has_drops() { fail already_dropped() }
+  rest = Item { ..self, quantity: @quantity - quantity }
+  (rest, Item { ..self, quantity, parts: @parts.map(part => part.split_off()) })
+}
+
 // For each part, the main part of the piece that it's in once the `separations` are made too.
 pub fn Item.main_parts(self, separations: [Size] = []) -> List<Size> {
   claim result.size == @parts.size

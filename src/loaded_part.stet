@@ -47,6 +47,12 @@ pub fn LoadedPart.mark_found(edit self) {
   @answers.retain((id, _) => not missing.any(question => question.id == id))
 }
 
+// The same part of an item that's split off, which she's asked about afresh. That doesn't take back
+// a battery that she has reported.
+pub fn LoadedPart.split_off(self) -> LoadedPart {
+  LoadedPart { ..self, answers: Map(), had_reported_battery: @has_reported_battery() }
+}
+
 // Whether the question could still be put to her.
 pub fn LoadedPart.is_open(self, question: Question) -> Bool {
   @drop is none and not @answers.has(question.id) and not @is_missing()

@@ -1630,6 +1630,198 @@ test "bills and takings agree with a plain list of charges and receipts" (action
   })
 }
 
+fn Trip.split(self, item: Int, quantity: Int) -> Reply {
+  @resident.post("{@path}/items/{item}/split", json.object().put("quantity", quantity).finish())
+}
+
+// Starts a visit whose only item is this many of one kind.
+fn bring(resident: TestClient, tools: List<Text>, kind: Str, quantity: Int) -> Trip {
+  trip = start_trip(resident, tools, [])
+  expect trip.add(kind, quantity).status() == 201
+  trip
+}
+
+// Each item's number and quantity.
+fn Trip.quantities(self) -> List<Text> { rows(@guide(), "items", ["number", "quantity"]) }
+
+fn Trip.planned_cents(self) -> Int { @guide().int_at("fees.planned_cents") }
+
+fn is_conflict(reply: Reply, code: Str) -> Bool {
+  reply.status() == 409 and reply.text_at("error") == code
+}
+
+test "she splits her toys, and answers for each lot" with scenarios {
+  with_server(() => {
+    _ = open_yard()
+    trip = bring(sign_up("ann"), ["screwdriver"], "toy", 5)
+    expect trip.planned_cents() == 1_000
+    split = trip.split(1, 2)
+    expect split.status() == 201 and split.body == `{"number":2}`
+    expect trip.quantities() == ["1 3", "2 2"]
+    expect trip.next() == "answer: 3 x Plastic toy (item 1): Is there a battery in it?"
+    expect trip.answer(1, "battery", "present", "no").status() == 204
+    expect trip.answer(2, "battery", "present", "yes").status() == 204
+    expect trip.next()
+      == "take_apart: Take this off. 2 x Plastic toy (item 2): Battery. Unscrew the flap."
+    expect trip.planned_cents() == 1_000
+  })
+}
+
+test "the toys that she splits off lose her answer, and only the rest are charged" with scenarios {
+  with_server(() => {
+    expect close(open_yard(), "electricals").status() == 204
+    trip = bring(sign_up("ann"), [], "toy", 5)
+    expect trip.answer(1, "battery", "present", "no").status() == 204
+    expect trip.planned_cents() == 2_500
+    trip.expect_bound_for("press")
+
+    expect trip.split(1, 2).status() == 201 and trip.planned_cents() == 1_500
+    expect trip.guide().json_at("items.0.parts.1.answers") == `{"present":"no"}`
+    expect trip.next() == "answer: 2 x Plastic toy (item 2): Is there a battery in it?"
+    expect trip.answer(2, "battery", "present", "unsure").status() == 204
+    expect column(trip.guide(), "take_home", "piece.item") == ["2"]
+
+    expect trip.arrive("last").status() == 204 and trip.drop(1, "body", "press").status() == 204
+    expect is_conflict(trip.drop(2, "body", "press"), "not_accepted")
+    expect owed(trip.resident) == 1_500
+    expect charges(trip.resident.get("/bill")) == [`"Plastic toy: Body" 3 "Bulky waste press" 1500`]
+  })
+}
+
+// Each drop in the list, as its item, quantity, main part and container.
+fn drop_rows(guide: Reply, list: Str) -> List<Text> {
+  rows(guide, list, ["piece.item", "piece.quantity", "piece.part", "container.id"])
+}
+
+// The drops at all of her stops.
+fn Trip.planned(self) -> List<Text> {
+  guide = @guide()
+  List
+    .filled_by(guide.int_at("stops.size"), at => at)
+    .flat_map(at => drop_rows(guide, "stops.{at}.drops"))
+}
+
+test "what she has taken off is off in both items, even after a restart" with scenarios {
+  with_server(() => {
+    _ = open_yard()
+    trip = bring(sign_up("ann"), ["cutters"], "lamp", 3)
+    trip.answer_for_lamp(1)
+    expect trip.answer(1, "battery", "present", "no").status() == 204
+    for part in ["shade", "cable"] { expect trip.report(1, part, "removed").status() == 204 }
+    expect trip.split(1, 1).status() == 201
+
+    power_loss()
+    start([])
+    guide = trip.guide()
+    expect trip.quantities() == ["1 2", "2 1"]
+    expect rows(guide, "items.0.parts", ["answers"])
+      == [`{"oil":"no"}`, `{"material":"glass"}`, `{}`, `{"present":"no"}`]
+    expect rows(guide, "items.1.parts", ["answers"]) == [`{}`, `{}`, `{}`, `{}`]
+    for item in 0..2 {
+      joints = [1, 2, 3].map(part => guide.text_at("items.{item}.parts.{part}.joint"))
+      expect joints == ["removed", "removed", "attached"]
+    }
+
+    expect trip.next() == "answer: Old lamp (item 2): Is the base oily?"
+    expect trip.answer(2, "base", "oil", "yes").status() == 204
+    expect trip.answer(2, "shade", "material", "glass").status() == 204
+    expect trip.answer(2, "battery", "present", "no").status() == 204
+    expect trip.planned().filter(piece => piece.contains("base"))
+      == [`1 2 "base" "metal"`, `2 1 "base" "hazardous"`]
+    expect trip.planned_cents() == 800
+  })
+}
+
+test "a withdrawn kind can be split, and split again, and a repeat splits nothing" with scenarios {
+  with_server(() => {
+    _ = open_yard()
+    trip = bring(sign_up("ann"), [], "toy", 5)
+    expect trip.add("lamp").int_at("number") == 2
+    expect trip.resident.delete("{trip.path}/items/2").status() == 204
+    expect log_in("max").delete("/catalog/toy").status() == 204
+    for _ in 0..2 {
+      expect trip.under_key("three").split(1, 3).int_at("number") == 3
+    }
+
+    expect trip.split(3, 1).int_at("number") == 4
+    expect trip.quantities() == ["1 2", "3 2", "4 1"]
+  })
+}
+
+fn Trip.under_key(self, key: Str) -> Trip {
+  Trip { ..self, resident: @resident.with_header("idempotency-key", key) }
+}
+
+test "a split needs a good quantity, and an item in an open visit of her own" with scenarios {
+  with_server(() => {
+    _ = open_yard()
+    trip = bring(sign_up("ann"), [], "toy", 5)
+    before = trip.guide().body
+    for quantity in [5, 6, 1_000] { expect is_conflict(trip.split(1, quantity), "too_few") }
+    for body in [`{"quantity":0}`, `{"quantity":1.5}`, `{"quantity":1001}`, `{}`] {
+      refused = trip.resident.post("{trip.path}/items/1/split", body)
+      expect refused.status() == 400 and refused.text_at("field") == "quantity"
+    }
+
+    expect trip.split(9, 1).status() == 404
+    expect Trip { ..trip, resident: log_in("max") }.split(1, 1).status() == 404
+    expect trip.guide().body == before
+    expect trip.finish().status() == 204 and is_conflict(trip.split(1, 2), "finished")
+    expect trip.quantities() == ["1 5"]
+  })
+}
+
+test "a split counts towards her 50 items" with scenarios {
+  with_server(() => {
+    _ = open_yard()
+    trip = start_trip(sign_up("ann"), [], [])
+    for _ in 0..49 { expect trip.add("toy", 3).status() == 201 }
+    expect trip.split(1, 1).int_at("number") == 50
+    expect is_conflict(trip.split(2, 1), "load_full")
+    expect trip.quantities() == ["1 2"] + List.filled_by(48, at => "{at + 2} 3") + ["50 1"]
+  })
+}
+
+test "with no room, a split is refused and changes nothing, but a repeat gets its reply"
+    with scenarios {
+  with_server(() => {
+    _ = open_yard()
+    trip = bring(sign_up("ann"), [], "toy", 5)
+    expect trip.under_key("two").split(1, 2).int_at("number") == 2
+    before = trip.guide().body
+
+    runtime.simulate_memory_shortage(true)
+    expect trip.split(1, 1).status() == 507 and trip.under_key("one").split(1, 1).status() == 507
+    expect trip.under_key("two").split(1, 2).int_at("number") == 2 and trip.guide().body == before
+
+    runtime.simulate_memory_shortage(false)
+    expect trip.split(1, 1).int_at("number") == 3
+  })
+}
+
+test "a battery that she has reported still counts in the toys that she splits off" with scenarios {
+  is_struck_first = each(false, true)
+  with_server(() => {
+    manager = log_in("max")
+    describe_samples(manager)
+    trip = bring(sign_up("ann"), [], "toy", 5)
+    expect trip.answer(1, "battery", "present", "yes").status() == 204
+    if is_struck_first { describe_toy(manager, [samples.toy().parts[0]]) }
+    expect trip.split(1, 3).status() == 201 and trip.split(2, 1).status() == 201
+    describe_toy(manager, [samples.toy().parts[0]])
+    expect trip.arrive("last").status() == 204
+    for item in 1..=3 {
+      expect is_conflict(trip.drop(item, "body", "press"), "not_accepted")
+    }
+
+    expect trip.answer(2, "battery", "present", "no").status() == 204
+    expect trip.drop(2, "body", "press").status() == 204
+    for item in [1, 3] {
+      expect is_conflict(trip.drop(item, "body", "press"), "not_accepted")
+    }
+  })
+}
+
 // Creates one resident. The next two tests find each route by themselves, and copy the requests
 // that are sent here.
 fn set_up_customer(name: Str) -> Customer {
@@ -1648,6 +1840,7 @@ fn set_up_customer(name: Str) -> Customer {
   expect trip.arrive("south").status() == 204
   expect trip.drop(2, "body", "electricals").status() == 204
   expect trip.confirm(1).status() == 204
+  expect trip.add("lamp", 3).status() == 201 and trip.split(3, 1).status() == 201
   expect pay(manager, name, 50, "cash").status() == 201
   expect void(manager, pay(manager, name, 150, "waived").int_at("number")).status() == 204
   expect pay(manager, name, 150, "card").status() == 201  // so that she may leave
@@ -1719,7 +1912,7 @@ test "no resident can tell that Ann has made a visit, and no manager what's in i
     }
 
     stolen = Trip { resident: outsider, path: "/visits/{started.text_at("id")}" }
-    expect stolen.drop(1, "body", "press").status() == 404
+    expect stolen.drop(1, "body", "press").status() == 404 and stolen.split(1, 1).status() == 404
     expect pay(outsider, "ann", 1, "cash").status() == if is_manager { 409 } else { 403 }
   })
 }
@@ -1738,6 +1931,7 @@ test "no resident can tell that Ann has been charged or has paid" with scenarios
 
     expect pay(bo, "ann", 1, "cash").status() == 403 and void(bo, 1).status() == 403
     expect his.report(1, "body", "stuck").status() == 409 and bo.delete("/me").status() == 409
+    expect his.split(1, 1).status() == 409
     worlds.also_get(["/bills/ann", "/takings/{today}"])
   })
 }

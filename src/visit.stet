@@ -3,7 +3,7 @@
 import error
 import server/store
 import ./drop_rules
-import ./item { Item }
+import ./item { Item, Quantity }
 import ./ledger { Charge }
 import ./loaded_part { Joint }
 import ./names { Label, Labels }
@@ -107,6 +107,15 @@ pub fn Visit.add_item(edit self, take item: Item) -> Int {
   @last_number += 1
   @items[@last_number] = item
   @last_number
+}
+
+// Makes a new item of some of an old one, and returns its number.
+pub fn Visit.split_item(edit self, number: Int, quantity: Quantity) -> Int {
+  @check_unloading()
+  (rest, split_off) = (@items.get(number) else fail no_such_item()).split(quantity)
+  new_number = @add_item(split_off)
+  @items[number] = rest
+  new_number
 }
 
 pub fn Visit.remove_item(edit self, number: Int) {

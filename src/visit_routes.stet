@@ -23,6 +23,7 @@ pub fn add_routes(edit router: http.Router<Text>) {
   router.write("DELETE /visits/:id", delete)
   router.write("PUT /visits/:id/tools", set_tools)
   router.write("POST /visits/:id/items", add_item)
+  router.write("POST /visits/:id/items/:number/split", split_item)
   router.write("DELETE /visits/:id/items/:number", remove_item)
   router.write("POST /visits/:id/answers", answer)
   router.write("POST /visits/:id/separations", report_joint)
@@ -100,6 +101,26 @@ fn add_item(resident: Resident, request: Request, id: Str, new: NewItem) -> Resp
 
     memory.check_room_for_new(state)
     Created(AddedItem { number }).respond()
+  })
+}
+
+data Split is Json { quantity: Quantity }
+
+fn split_item(
+  resident: Resident,
+  request: Request,
+  id: Str,
+  number: Int,
+  split: Split,
+) -> Response {
+  memory = room.memory()
+  database.write(request, resident, (state, tx) => {
+    new_number = access.edit_visit(edit state, tx, id, (visit, _) => {
+      visit.split_item(number, split.quantity)
+    })
+
+    memory.check_room_for_new(state)
+    Created(AddedItem { number: new_number }).respond()
   })
 }
 
