@@ -14,7 +14,7 @@ import ./yard { Yard }
 pub fn row_keeps_drops(viewer: Viewer, was: Private<Visit>?, now: Private<Visit>?) -> Bool {
   later = viewer.stored_visit(now else return true) else return false
   earlier = viewer.stored_visit(was else return true) else return false
-  keeps_drops(earlier, later)
+  keeps_drops(earlier, later) or splits_an_item(earlier, later)
 }
 
 pub fn row_has_allowed_drops(
@@ -25,7 +25,8 @@ pub fn row_has_allowed_drops(
 ) -> Bool {
   later = viewer.stored_visit(now else return true) else return false
   old_row = was else return allows_new_drops(state, none, later)
-  allows_new_drops(state, viewer.stored_visit(old_row) else return false, later)
+  earlier = viewer.stored_visit(old_row) else return false
+  allows_new_drops(state, earlier, later) or splits_an_item(earlier, later)
 }
 
 pub fn row_costs(viewer: Viewer, was: Private<Visit>?, now: Private<Visit>?, cents: Int) -> Bool {
@@ -34,7 +35,8 @@ pub fn row_costs(viewer: Viewer, was: Private<Visit>?, now: Private<Visit>?, cen
 
   later = viewer.stored_visit(now else return cents == 0) else return false
   old_row = was else return cents == 0 and not later.items.any((_, item) => item.has_drops())
-  costs(viewer.stored_visit(old_row) else return false, later.items, cents)
+  earlier = viewer.stored_visit(old_row) else return false
+  costs(earlier, later.items, cents) or (cents == 0 and splits_an_item(earlier, later))
 }
 
 // Whether all that she had dropped is still in the same container, at the same fee.
@@ -46,8 +48,12 @@ pub fn keeps_drops(was: Visit, now: Visit) -> Bool {
 
 // Whether it's the same item, with the same parts, and has lost none of its drops or warnings.
 pub fn has_drops_of(later: Item, earlier: Item) -> Bool {
+  later.quantity == earlier.quantity and has_parts_of(later, earlier)
+}
+
+// The same, whatever their quantities.
+fn has_parts_of(later: Item, earlier: Item) -> Bool {
   later.kind == earlier.kind
-    and later.quantity == earlier.quantity
     and later.battery_alerts == earlier.battery_alerts
     and later.parts.size == earlier.parts.size
     and every at, part in earlier.parts {
@@ -56,6 +62,41 @@ pub fn has_drops_of(later: Item, earlier: Item) -> Bool {
         and (later.parts[at].has_battery_warning or not part.has_battery_warning)
         and (part.drop is none
           or (later.parts[at].drop == part.drop and later.parts[at].joint == part.joint))
+    }
+}
+
+// Whether one item's drops are now shared with a new item, and nothing else has become of any drop.
+fn splits_an_item(was: Visit, now: Visit) -> Bool {
+  any to, _ in now.items {
+    not was.items.has(to) and any from, _ in was.items { is_split(was, now, from, to) }
+  }
+}
+
+pub fn is_split(was: Visit, now: Visit, from: Int, to: Int) -> Bool {
+  whole = was.items.get(from) else return false
+  rest = now.items.get(from) else return false
+  split_off = now.items.get(to) else return false
+  not was.items.has(to)
+    and share_drops(whole, rest, split_off)
+    and every number, item in was.items {
+      number == from
+        or not item.has_drops()
+        or (now.items.get(number) is some(later) and has_drops_of(later, item))
+    }
+    and every number, item in now.items {
+      number == to
+        or every at, part in item.parts { part.drop is none or was_dropped(was, number, at) }
+    }
+}
+
+// Whether the two add up to the whole, and have its drops, with the same answers behind them.
+pub fn share_drops(whole: Item, rest: Item, split_off: Item) -> Bool {
+  rest.quantity + split_off.quantity == whole.quantity
+    and has_parts_of(rest, whole)
+    and has_parts_of(split_off, whole)
+    and every at, part in split_off.parts {
+      part.drop is none
+        or (whole.parts[at].drop is not none and part.answers == rest.parts[at].answers)
     }
 }
 

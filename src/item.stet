@@ -229,7 +229,10 @@ pub fn Item.split(self, quantity: Quantity) -> (Item, Item) {
     fail error.conflict("at least one has to stay in the item", code: "too_few")
   }
 
-  if @has_drops() { fail already_dropped() }
+  if @parts.all(part => part.drop is not none) {
+    fail error.conflict("all of that item has been dropped", code: "already_dropped")
+  }
+
   rest = Item { ..self, quantity: @quantity - quantity }
   (rest, Item { ..self, quantity, parts: @parts.map(part => part.split_off()) })
 }

@@ -1822,6 +1822,86 @@ test "a battery that she has reported still counts in the toys that she splits o
   })
 }
 
+// She has put the shades of three lamps in the press, and has dropped nothing else.
+fn drop_shades(resident: TestClient) -> Trip {
+  trip = bring(resident, [], "lamp", 3)
+  trip.answer_for_lamp(1)
+  expect trip.report(1, "shade", "removed").status() == 204
+  expect trip.arrive("last").status() == 204 and trip.drop(1, "shade", "press").status() == 204
+  trip
+}
+
+test "what she dropped before a split stays dropped in both items, and is paid for once"
+    with scenarios {
+  with_server(() => {
+    (_, ann) = (open_yard(), sign_up("ann"))
+    trip = drop_shades(ann)
+    bill = ann.get("/bill").body
+    dearer = samples.layout_json.replace(`"fee_cents": 500`, `"fee_cents": 900`)
+    expect log_in("max").put("/yard", dearer).status() == 204
+    expect close(log_in("max"), "press").status() == 204
+    expect trip.arrive("south").status() == 204 and trip.split(1, 1).status() == 201
+
+    power_loss()
+    start([])
+    guide = trip.guide()
+    expect drop_rows(guide, "dropped") == [`1 2 "shade" "press"`, `2 1 "shade" "press"`]
+    expect guide.int_at("fees.dropped_cents") == 1_500 and ann.get("/bill").body == bill
+    expect rows(guide, "items.1.parts", ["answers"]) == [`{}`, `{"material":"glass"}`, `{}`, `{}`]
+    expect trip.next() == "answer: Old lamp (item 2): Is the base oily?"
+    for item in [1, 2] {
+      expect is_conflict(trip.drop(item, "shade", "electricals"), "already_dropped")
+      expect is_conflict(ann.delete("{trip.path}/items/{item}"), "already_dropped")
+    }
+
+    expect trip.drop(1, "base", "electricals").status() == 204 and owed(ann) == 1_900
+    expect is_conflict(trip.split(1, 1), "already_dropped") and trip.quantities() == ["1 2", "2 1"]
+  })
+}
+
+test "a split puts no battery in the press, where she has said that there was none" with scenarios {
+  with_server(() => {
+    (manager, toy) = (log_in("max"), samples.toy().parts)
+    describe_samples(manager)
+    describe_toy(manager, toy + [samples.teddy(has_battery: false).parts[1]])
+    trip = bring(sign_up("ann"), [], "toy", 5)
+    expect trip.answer(1, "battery", "present", "no").status() == 204
+    expect trip.report(1, "bell", "removed").status() == 204
+    expect trip.arrive("last").status() == 204 and trip.drop(1, "body", "press").status() == 204
+
+    expect trip.split(1, 2).status() == 201
+    expect rows(trip.guide(), "dropped", ["piece.parts"]) == [`["body"]`, `["body"]`]
+    expect is_conflict(trip.answer(2, "battery", "present", "yes"), "already_dropped")
+  })
+}
+
+test "a split doesn't shake off what staff found once she had begun to unload" with scenarios {
+  (is_split_first, is_battery) = (each(false, true), each(false, true))
+  with_server(() => {
+    manager = log_in("max")
+    describe_samples(manager)
+    correct_teddy(manager, _ => {})
+    trip = bring(sign_up("ann"), [], "teddy", 3)
+    expect trip.report(1, "badge", "removed").status() == 204
+    expect trip.arrive("first").status() == 204 and trip.drop(1, "badge", "metal").status() == 204
+
+    if is_split_first { expect trip.split(1, 1).status() == 201 }
+    if is_battery {
+      correct_teddy(manager, teddy => teddy.parts = teddy.parts + [cell])
+      correct_teddy(manager, _ => {})
+    } else {
+      correct_teddy(manager, teddy => teddy.parts[0].contaminants = ["asbestos"])
+    }
+
+    if not is_split_first { expect trip.split(1, 1).status() == 201 }
+    expect trip.arrive("last").status() == 204
+    expect column(trip.guide(), "take_home", "piece.item") == ["1", "2"]
+    for item in [1, 2] {
+      expect is_conflict(trip.drop(item, "body", "press"), "not_accepted")
+    }
+  })
+}
+
 // Creates one resident. The next two tests find each route by themselves, and copy the requests
 // that are sent here.
 fn set_up_customer(name: Str) -> Customer {

@@ -202,6 +202,55 @@ test "a saved drop can't be undone, moved, repriced or made for another quantity
   expect broken_by_saving(sample_state(), dropped, rewritten).contains("stays dropped")
 }
 
+// The visit with more teddies, whose bells are in the first container of a yard that's been edited.
+fn with_dropped_bells(take visit: Visit, quantity: Int, make_edit: fn(edit Yard)) -> Visit {
+  item = bell_dropped(teddy_visit(quantity), make_edit).items.get(1) else panic("it's listed")
+  _ = visit.add_item(item)
+  visit
+}
+
+test "a split only shares out the drops that there were" {
+  whole = bell_dropped(teddy_visit(quantity: 3), _ => {})
+  rest = bell_dropped(teddy_visit(quantity: 2), _ => {})
+  expect broken_by_saving(sample_state(), whole, with_dropped_bells(rest, 1, _ => {})) == ""
+
+  var undropped = copy rest
+  _ = undropped.add_item(Item("teddy", samples.teddy(has_battery: false), 1))
+  var with_new_drop = with_dropped_bells(rest, 1, _ => {})
+  with_new_drop.arrive("last", samples.layout())
+  with_new_drop.drop(each(1, 2), "body", "press", Yard { layout: samples.layout() })
+  for forged in [
+    undropped,
+    with_new_drop,
+    with_dropped_bells(rest, 2, _ => {}),
+    with_dropped_bells(rest, 1, yard => yard.layout.containers[0].id = "other"),
+    with_dropped_bells(rest, 1, yard => yard.layout.containers[0].fee_cents = 1),
+    with_dropped_bells(with_dropped_bells(rest, 1, _ => {}), 1, _ => {}),
+  ] {
+    expect broken_by_saving(sample_state(), whole, forged).contains("stays dropped")
+  }
+}
+
+test "a split can't be charged, or lose another item's drops" {
+  whole = with_dropped_bells(bell_dropped(teddy_visit(quantity: 3), _ => {}), 5, _ => {})
+  var split = copy whole, state = sample_state()
+  _ = split.split_item(1, 1)
+  expect broken_by_saving(sample_state(), whole, split) == ""
+
+  var with_less = with_dropped_bells(bell_dropped(teddy_visit(quantity: 3), _ => {}), 4, _ => {})
+  _ = with_less.split_item(1, 1)
+  expect broken_by_saving(sample_state(), whole, with_less).contains("stays dropped")
+
+  state.visits.put(("ann", "0"), Private("ann", whole))
+  charge = Charge { at: Moment.epoch(), piece: "Teddy", quantity: 1, container: "Bin", cents: 1 }
+  broken = broken_rule(state, "ann", 0, after => {
+    after.visits.put(("ann", "0"), Private("ann", split))
+    after.ledger.charge(saved_state.fake_tx("ann", Moment.epoch()), charge)
+  })
+
+  expect broken.contains("nothing else is")
+}
+
 test "a new drop has to be in an open container that takes it, where she is, at today's fee" {
   (was, dropped) = (teddy_visit(), bell_dropped(teddy_visit(), _ => {}))
   expect broken_by_saving(sample_state(), was, dropped) == ""

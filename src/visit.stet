@@ -31,8 +31,10 @@ pub type Visit {
   claim every number, _ in @items { number <= @last_number }
   claim every method { @last_number >= old @last_number }
 
-  claim every method { drop_rules.keeps_drops(old self, self) }
-  claim every method except [add_item, drop] { drop_rules.adds_no_drops(old self, self) }
+  claim every method except [split_item] { drop_rules.keeps_drops(old self, self) }
+  claim every method except [add_item, split_item, drop] {
+    drop_rules.adds_no_drops(old self, self)
+  }
 
   // Only driving starts a lap, and only she can confirm one.
   claim every method except [arrive] { @lap == old @lap }
@@ -111,6 +113,8 @@ pub fn Visit.add_item(edit self, take item: Item) -> Int {
 
 // Makes a new item of some of an old one, and returns its number.
 pub fn Visit.split_item(edit self, number: Int, quantity: Quantity) -> Int {
+  claim if succeeds { drop_rules.is_split(old self, self, number, result) }
+
   @check_unloading()
   (rest, split_off) = (@items.get(number) else fail no_such_item()).split(quantity)
   new_number = @add_item(split_off)
