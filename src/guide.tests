@@ -28,11 +28,15 @@ data RealPart {
 
 fn RealPart.exists(self) -> Bool { not @truth.any(choice => choice.is_missing) }
 
+// An item as it really is. `kind` is a position in World.kinds.
+data RealItem { kind: Size, quantity: Int }
+
 // The state is read and saved as the routes do it, so a look at the guide saves nothing.
 data World {
   state: State,
   tools: Labels,
-  kinds: List<Description>,  // What staff last wrote for each item, whose number is 1 more.
+  kinds: List<Description>,    // What staff last wrote for each.
+  items: List<RealItem> = [],  // An item's number is 1 more than its position.
   car: List<RealPart>,
   place: Label,
   passed: Set<Label>,  // on this lap
@@ -50,7 +54,7 @@ fn random_layout(edit rng: Rng) -> Layout {
   layout
 }
 
-fn kind_of(item: Int) -> Label { "kind-{item}" }
+fn kind_id(kind: Size) -> Label { "kind-{kind}" }
 
 // Each item has this battery, which staff may or may not have found.
 const hidden_cell = Part {
@@ -68,10 +72,11 @@ fn World.new(edit rng: Rng) -> World {
   world.state.yards.put(the_yard, Yard { layout })
   world.state.visits.put(("ann", "trip"), Private("ann", Visit(Moment.epoch(), tools)))
   for item in 1..=rng.below(5) {
-    description = random_samples.description(edit rng)
+    (kind, description) = (world.kinds.size, random_samples.description(edit rng))
     world.kinds.push(description)
-    world.state.describe(kind_of(item), description)
-    loaded = Item(kind_of(item), description, 1 + rng.below(3))
+    world.state.describe(kind_id(kind), description)
+    loaded = Item(kind_id(kind), description, 1 + rng.below(5))
+    world.items.push(RealItem { kind, quantity: loaded.quantity })
     world.write((visit, _) => expect visit.add_item(loaded) == item)
     for part in description.parts {
       truth = part.questions.map(question => one_of(edit rng, question.choices))
@@ -196,6 +201,41 @@ fn World.correct_answer(edit self, edit rng: Rng) {
   @car[at].truth[number] = choice
 }
 
+// An item that's half unloaded is rare, and the hardest to follow.
+fn World.choose_item(self, edit rng: Rng) -> Int {
+  begun = @car.first_where(real => not real.is_dropped and @is_half_unloaded(real.item))
+  begun?.item else (1 + rng.below(@items.size))
+}
+
+// Some of an item turn out to differ from the rest, in any part that's still in the car.
+fn World.split(edit self, edit rng: Rng) {
+  if @items.is_empty() { return }
+  (item, quantity) = (@choose_item(edit rng), 1 + rng.below(2))
+  parts = @car.filter(real => real.item == item)
+  is_refused =
+    @has_finished or quantity >= @items[item - 1].quantity or parts.all(real => real.is_dropped)
+  number = @items.size + 1
+  @write((visit, _) => _ = visit.split_item(item, quantity)) catch e {
+    expect is_refused and e.status == 409
+    return
+  }
+
+  expect not is_refused
+  @items[item - 1].quantity -= quantity
+  @items.push(RealItem { kind: @items[item - 1].kind, quantity })
+  for real in parts {
+    truth = if real.is_dropped {
+      real.truth
+    } else {
+      real.part.questions.map(question => {
+        one_of(edit rng, question.choices.filter(choice => not (real.is_off and choice.is_missing)))
+      })
+    }
+
+    @car.push(RealPart { ..real, item: number, truth })
+  }
+}
+
 fn World.close_or_reopen(edit self, edit rng: Rng) {
   if @yard().layout.containers.is_empty() { return }
   (id, is_open) = (one_of(edit rng, @yard().layout.containers).id, rng.below(4) == 0)
@@ -222,8 +262,12 @@ fn World.warn_of_battery(edit self, item: Int) {
   }
 }
 
-fn World.find_or_strike_cell(edit self, item: Int) {
-  edit described = @kinds[item - 1]
+fn World.items_of(self, kind: Size) -> List<Int> {
+  List.filled_by(@items.size, at => at + 1).filter(item => @items[item - 1].kind == kind)
+}
+
+fn World.find_or_strike_cell(edit self, kind: Size) {
+  edit described = @kinds[kind]
   is_found = not described.parts.has(hidden_cell)
   described.parts = if is_found {
     described.parts + [hidden_cell]
@@ -232,58 +276,60 @@ fn World.find_or_strike_cell(edit self, item: Int) {
   }
 
   if @has_finished { return }
-  if not @is_half_unloaded(item) {
-    @car[@find(item, hidden_cell.id)].is_known = is_found
-  } else if is_found {
-    @warn_of_battery(item)
+  for item in @items_of(kind) {
+    if not @is_half_unloaded(item) {
+      @car[@find(item, hidden_cell.id)].is_known = is_found
+    } else if is_found {
+      @warn_of_battery(item)
+    }
   }
 }
 
 // Staff reword a part, and may find oil on it. The guide forgets that the part is off, so she puts
 // it back on.
-fn World.correct_part(edit self, item: Int, at: Size, finds_oil: Bool) {
-  part = @kinds[item - 1].parts[at]
+fn World.correct_part(edit self, kind: Size, at: Size, finds_oil: Bool) {
+  part = @kinds[kind].parts[at]
   if part == hidden_cell { return }
-  @kinds[item - 1].parts[at].name = "{part.name}!"
-  if finds_oil { @kinds[item - 1].parts[at].contaminants = ["oil"] }
+  @kinds[kind].parts[at].name = "{part.name}!"
+  if finds_oil { @kinds[kind].parts[at].contaminants = ["oil"] }
   if @has_finished { return }
   materials = part.materials
     + part.questions.flat_map(asked => asked.choices.flat_map(choice => choice.materials))
-  if not @is_half_unloaded(item) {
-    edit real = @car[@find(item, part.id)]
-    real.is_off = false
-    real.part = @kinds[item - 1].parts[at]
-  } else if materials.has("battery") {
-    @warn_of_battery(item)
+  for item in @items_of(kind) {
+    if not @is_half_unloaded(item) {
+      edit real = @car[@find(item, part.id)]
+      real.is_off = false
+      real.part = @kinds[kind].parts[at]
+    } else if materials.has("battery") {
+      @warn_of_battery(item)
+    }
   }
 }
 
 // Staff make a few changes to one kind, with no write of hers between them.
 fn World.edit_catalog(edit self, edit rng: Rng) {
-  if @kinds.is_empty() { return }
-
-  // An item that's half unloaded is rare, and the hardest to follow.
-  begun = @car.first_where(real => not real.is_dropped and @is_half_unloaded(real.item))
-  item = begun?.item else (1 + rng.below(@kinds.size))
+  if @items.is_empty() { return }
+  kind = @items[@choose_item(edit rng) - 1].kind
   for _ in 0..=rng.below(3) {
     match rng.below(4) {
-      0 => @correct_part(item, rng.below(@kinds[item - 1].parts.size), rng.below(2) == 0)
-      1 | 2 => @find_or_strike_cell(item)
+      0 => @correct_part(kind, rng.below(@kinds[kind].parts.size), rng.below(2) == 0)
+      1 | 2 => @find_or_strike_cell(kind)
       else => {}
     }
 
-    @state.describe(kind_of(item), @kinds[item - 1])
-    if rng.below(3) == 0 { @state.withdraw(kind_of(item)) }
+    @state.describe(kind_id(kind), @kinds[kind])
+    if rng.below(3) == 0 { @state.withdraw(kind_id(kind)) }
   }
 }
 
 fn World.surprise(edit self, edit rng: Rng) {
-  match rng.below(16) {
+  match rng.below(20) {
     0 => @finish()
     1 | 2 => @rearrange(edit rng)
     3 | 4 => @miss_bay(edit rng)
     5..=7 => @correct_answer(edit rng)
     8..=11 => @edit_catalog(edit rng)
+    12..=15 => @split(edit rng)
     else => @close_or_reopen(edit rng)
   }
 }
@@ -300,7 +346,8 @@ fn World.drop(edit self, drop: DropView) {
   }
 
   // What staff found too late for her guide to list it might be in any piece.
-  for part in @kinds[drop.piece.item - 1].parts {
+  RealItem { kind, quantity } = @items[drop.piece.item - 1]
+  for part in @kinds[kind].parts {
     real = @car[@find(drop.piece.item, part.id)]
     if not real.is_known or real.part.contaminants != part.contaminants {
       every_choice = part.questions.flat_map(asked => asked.choices)
@@ -308,7 +355,7 @@ fn World.drop(edit self, drop: DropView) {
     }
   }
 
-  @charged_cents += container.fee_cents * drop.piece.quantity
+  @charged_cents += container.fee_cents * quantity
   @save((state, tx) => state.drop(tx, "trip", drop.piece.item, drop.piece.part, container.id))
 }
 
@@ -345,6 +392,8 @@ fn World.take_step(edit self, edit rng: Rng) -> Bool {
   @expect_each_part_listed_once(guide)
   expect guide.fees.dropped_cents == @charged_cents and guide.lap == @lap
   expect guide.fees.owed_cents == @charged_cents
+  expect guide.items.map(shown => (shown.kind, shown.quantity))
+    == @items.map(real => ("{kind_id(real.kind)}", real.quantity))
   expect guide.stops.all(stop => not stop.drops.is_empty())
   expect (guide.next.step is :report_place) == @is_lost()
   for shown in guide.items {
@@ -381,7 +430,7 @@ fn World.take_step(edit self, edit rng: Rng) -> Bool {
 }
 
 fn run_visit(edit rng: Rng) {
-  var world = World(edit rng), surprises = rng.below(16)
+  var world = World(edit rng), surprises = rng.below(20)
   for _ in 0..500 {
     // Several may come between two looks at the guide.
     while surprises > 0 and world.guide().stage is not :left and rng.below(3) == 0 {
@@ -393,8 +442,9 @@ fn run_visit(edit rng: Rng) {
     if world.take_step(edit rng) { return }
 
     // The surprises above are often over before she has dropped anything.
-    if world.car.count(real => real.is_dropped) > drops and rng.below(2) == 0 {
-      world.surprise(edit rng)
+    if world.car.count(real => real.is_dropped) > drops {
+      if rng.below(2) == 0 { world.split(edit rng) }
+      if rng.below(2) == 0 { world.surprise(edit rng) }
     }
   }
 

@@ -1902,6 +1902,39 @@ test "a split doesn't shake off what staff found once she had begun to unload" w
   })
 }
 
+test "splits that race with each other and with a drop lose no lamp, and charge each once"
+    with scenarios {
+  with_server(() => {
+    (_, ann) = (open_yard(), sign_up("ann"))
+    trip = bring(ann, [], "lamp", 3)
+    expect trip.answer(1, "shade", "material", "glass").status() == 204
+    expect trip.report(1, "shade", "removed").status() == 204
+      and trip.arrive("last").status() == 204
+    statuses = simulate(only: [], () => tasks.map_index(3, caller => {
+      if caller == 0 { trip.drop(1, "shade", "press").status() } else { trip.split(1, 2).status() }
+    }))
+
+    expect statuses[0] == 204 and statuses[1..].sorted() == [201, 409]
+    expect trip.quantities() == ["1 1", "2 2"]
+    is_dropped_first = trip.guide().int_at("dropped.size") == 2
+    expect trip.drop(2, "shade", "press").status() == if is_dropped_first { 409 } else { 204 }
+    expect owed(ann) == 1_500 and trip.guide().int_at("fees.dropped_cents") == 1_500
+  })
+}
+
+test "whatever fails, an acknowledged split is kept and a retry doesn't split twice"
+    with scenarios {
+  with_server(() => {
+    _ = open_yard()
+    trip = bring(sign_up("ann"), [], "toy", 5)
+    reply = simulate(() => trip.under_key("two").split(1, 2))
+    quantities = trip.quantities()
+    expect quantities == ["1 3", "2 2"] or (quantities == ["1 5"] and reply.end is not :status(201))
+    expect trip.under_key("two").split(1, 2).int_at("number") == 2
+    expect trip.quantities() == ["1 3", "2 2"]
+  })
+}
+
 // Creates one resident. The next two tests find each route by themselves, and copy the requests
 // that are sent here.
 fn set_up_customer(name: Str) -> Customer {
