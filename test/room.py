@@ -11,9 +11,16 @@ try:
     manager = call(None, "POST", "/login", MANAGER)["token"]
     call(manager, "PUT", "/roles", {"name": "otto", "role": "attendant"})
     trips = [(resident, list_lamps(resident, 10)) for resident in residents]
+    splitter = join("splitter")
+    toys = list_lamps(splitter, 0)
+    call(splitter, "POST", f"{toys}/items", {"kind": "toy", "quantity": 1000})
 
     strangers = fill_with_strangers()
     assert send(None, "POST", "/join", {"name": "late", "password": "a long password"})[0] == 507
+    statuses = [send(splitter, "POST", f"{toys}/items/1/split", {"quantity": 1})[0] for _ in range(49)]
+    items = call(splitter, "GET", toys)["items"]
+    assert set(statuses) <= {201, 507} and 507 in statuses and len(items) == 1 + statuses.count(201)
+    assert sum(item["quantity"] for item in items) == 1000
     for guide in together(lambda trip: follow_guide(*trip), trips):
         assert len(guide["dropped"]) == 40
 
