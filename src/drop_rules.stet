@@ -14,7 +14,7 @@ import ./yard { Yard }
 pub fn row_keeps_drops(viewer: Viewer, was: Private<Visit>?, now: Private<Visit>?) -> Bool {
   later = viewer.stored_visit(now else return true) else return false
   earlier = viewer.stored_visit(was else return true) else return false
-  keeps_drops(earlier, later) or splits_an_item(earlier, later)
+  keeps_drops(earlier, later) or splits_an_item(earlier, later.items)
 }
 
 pub fn row_has_allowed_drops(
@@ -26,7 +26,7 @@ pub fn row_has_allowed_drops(
   later = viewer.stored_visit(now else return true) else return false
   old_row = was else return allows_new_drops(state, none, later)
   earlier = viewer.stored_visit(old_row) else return false
-  allows_new_drops(state, earlier, later) or splits_an_item(earlier, later)
+  allows_new_drops(state, earlier, later) or splits_an_item(earlier, later.items)
 }
 
 pub fn row_costs(viewer: Viewer, was: Private<Visit>?, now: Private<Visit>?, cents: Int) -> Bool {
@@ -36,7 +36,7 @@ pub fn row_costs(viewer: Viewer, was: Private<Visit>?, now: Private<Visit>?, cen
   later = viewer.stored_visit(now else return cents == 0) else return false
   old_row = was else return cents == 0 and not later.items.any((_, item) => item.has_drops())
   earlier = viewer.stored_visit(old_row) else return false
-  costs(earlier, later.items, cents) or (cents == 0 and splits_an_item(earlier, later))
+  costs(earlier, later.items, cents) or (cents == 0 and splits_an_item(earlier, later.items))
 }
 
 // Whether all that she had dropped is still in the same container, at the same fee.
@@ -66,24 +66,24 @@ fn has_parts_of(later: Item, earlier: Item) -> Bool {
 }
 
 // Whether one item's drops are now shared with a new item, and nothing else has become of any drop.
-fn splits_an_item(was: Visit, now: Visit) -> Bool {
-  any to, _ in now.items {
+fn splits_an_item(was: Visit, now: Map<Int, Item>) -> Bool {
+  any to, _ in now {
     not was.items.has(to) and any from, _ in was.items { is_split(was, now, from, to) }
   }
 }
 
-pub fn is_split(was: Visit, now: Visit, from: Int, to: Int) -> Bool {
+pub fn is_split(was: Visit, now: Map<Int, Item>, from: Int, to: Int) -> Bool {
   whole = was.items.get(from) else return false
-  rest = now.items.get(from) else return false
-  split_off = now.items.get(to) else return false
+  rest = now.get(from) else return false
+  split_off = now.get(to) else return false
   not was.items.has(to)
     and share_drops(whole, rest, split_off)
     and every number, item in was.items {
       number == from
         or not item.has_drops()
-        or (now.items.get(number) is some(later) and has_drops_of(later, item))
+        or (now.get(number) is some(later) and has_drops_of(later, item))
     }
-    and every number, item in now.items {
+    and every number, item in now {
       number == to
         or every at, part in item.parts { part.drop is none or was_dropped(was, number, at) }
     }
@@ -242,6 +242,16 @@ pub spec fn load_costs(was: Visit, now: Map<Int, Item>, cents: Int) -> Bool {
   costs(was, now, cents)
 }
 
+// `splits_an_item`, for the proofs that only pass it on.
+pub spec fn only_splits(was: Visit, now: Map<Int, Item>) -> Bool {
+  opaque
+  splits_an_item(was, now)
+}
+
+spec fn keeps_items(was: Visit, now: Visit) -> Bool {
+  every number, _ in was.items { now.items.has(number) }
+}
+
 // Until she finishes, each item is up to date with what staff know of its kind.
 pub spec fn follows_catalog(state: State, visit: Visit) -> Bool {
   opaque
@@ -260,17 +270,40 @@ pub proof fn write_keeps_rules(
 ) {
   require state.yards.get(the_yard) is some(stored) and identical(stored, yard)
   require keeps_drops(saved, revised) and adds_no_drops(saved, revised)
-  require follows_catalog(state, revised) and keeps_drops(revised, edited)
-  require adds_no_drops(revised, edited) or only_drops(revised, edited, yard)
-  claim keeps_drops(saved, edited)
-  claim allows_new_drops(state, saved, edited)
+  require follows_catalog(state, revised) and keeps_items(saved, revised)
+  require only_splits(revised, edited.items)
+    or (keeps_drops(revised, edited)
+      and (adds_no_drops(revised, edited) or only_drops(revised, edited, yard)))
+  claim splits_an_item(saved, edited.items)
+    or (keeps_drops(saved, edited) and allows_new_drops(state, saved, edited))
 
-  if only_drops(revised, edited, yard) {
+  if only_splits(revised, edited.items) { split_keeps_rules(saved, revised, edited) }
+  if keeps_drops(revised, edited) and only_drops(revised, edited, yard) {
     prove every number, item in edited.items {
       every at, part in item.parts { is_allowed(state, saved, edited, number, item, at) }
     } by {
       if revised.items.get(number) is some(earlier) {
         if state.findings(item.kind) is some(found) { stays_up_to_date(earlier, item, found) }
+      }
+    }
+  }
+}
+
+// Following the catalog may change an item's parts, but not once it has drops to share.
+proof fn split_keeps_rules(saved: Visit, revised: Visit, edited: Visit) {
+  require keeps_drops(saved, revised) and adds_no_drops(saved, revised)
+  require keeps_items(saved, revised) and only_splits(revised, edited.items)
+  claim splits_an_item(saved, edited.items)
+    or (keeps_drops(revised, edited) and adds_no_drops(revised, edited))
+
+  prove every from, whole in revised.items {
+    every to, _ in edited.items {
+      if is_split(revised, edited.items, from, to) {
+        if whole.has_drops() {
+          is_split(saved, edited.items, from, to)
+        } else {
+          keeps_drops(revised, edited) and adds_no_drops(revised, edited)
+        }
       }
     }
   }
@@ -301,11 +334,17 @@ pub proof fn one_piece_costs(was: Visit, now: Map<Int, Item>, number: Int, main_
 // Following the catalog drops nothing, so a write costs just what her own part of it does.
 pub proof fn revision_is_free(saved: Visit, revised: Visit, edited: Visit) {
   require keeps_drops(saved, revised) and adds_no_drops(saved, revised)
+  require keeps_items(saved, revised)
   claim if adds_no_drops(revised, edited) { costs(saved, edited.items, 0) }
+  claim if only_splits(revised, edited.items) {
+    splits_an_item(saved, edited.items) or costs(saved, edited.items, 0)
+  }
+
   claim every cents: Int {
     if load_costs(revised, edited.items, cents) { costs(saved, edited.items, cents) }
   }
 
+  if only_splits(revised, edited.items) { split_keeps_rules(saved, revised, edited) }
   prove every number: Int, at: Size {
     was_dropped(saved, number, at) == was_dropped(revised, number, at)
   }

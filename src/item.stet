@@ -225,6 +225,26 @@ pub fn Item.report_joint(edit self, part_id: Str, joint: Joint) {
 
 // Returns those that stay, and then the `quantity` that turn out to differ from them.
 pub fn Item.split(self, quantity: Quantity) -> (Item, Item) {
+  claim succeeds == (quantity < @quantity and any part in @parts { part.drop is none })
+
+  // Those that stay only lose some of their number.
+  claim if succeeds { identical(Item { ..result.0, quantity: @quantity }, self) }
+  claim if succeeds {
+    result.1.quantity == quantity and drop_rules.share_drops(self, result.0, result.1)
+  }
+
+  // The others have come apart in the same way, and have no answers for what's still in the car.
+  claim if succeeds {
+    every at, part in result.1.parts {
+      part.joint == @parts[at].joint and (part.drop is not none or part.answers.is_empty())
+    }
+  }
+
+  // Neither what she has said of a battery nor what staff have found is lost.
+  claim if succeeds {
+    result.1.has_batteries_reported_in(self) and result.1.suspected == @suspected
+  }
+
   if quantity >= @quantity {
     fail error.conflict("at least one has to stay in the item", code: "too_few")
   }

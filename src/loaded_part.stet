@@ -50,6 +50,13 @@ pub fn LoadedPart.mark_found(edit self) {
 // The same part of an item that's split off, which she's asked about afresh. That doesn't take back
 // a battery that she has reported, or the answers on which a part was dropped.
 pub fn LoadedPart.split_off(self) -> LoadedPart {
+  // Forgetting her answers never lets it go anywhere new, or hides a battery.
+  claim every container: Container {
+    if result.fits(container) { @fits(container) }
+  }
+
+  claim if @has_reported_battery() { result.has_reported_battery() }
+
   if @drop is not none { return self }
   LoadedPart { ..self, answers: Map(), had_reported_battery: @has_reported_battery() }
 }

@@ -113,13 +113,38 @@ pub fn Visit.add_item(edit self, take item: Item) -> Int {
 
 // Makes a new item of some of an old one, and returns its number.
 pub fn Visit.split_item(edit self, number: Int, quantity: Quantity) -> Int {
-  claim if succeeds { drop_rules.is_split(old self, self, number, result) }
+  claim every kind: Label { @count_of(kind) == (old self).count_of(kind) }
+  claim if fails { identical(self, old self) }
+  claim if succeeds { drop_rules.only_splits(old self, @items) }
+
+  claim succeeds
+    == (old @stage is :unloading
+      and (old @items).size < max_items
+      and (old @items).get(number) is some(whole)
+      and quantity < whole.quantity
+      and any part in whole.parts { part.drop is none })
+
+  // The two take the old number and the next one, and no other item changes.
+  claim if succeeds and (old @items).get(number) is some(whole) {
+    result == old @last_number + 1
+      and identical(@items.get(number), some(whole.split(quantity).0))
+      and identical(@items.get(result), some(whole.split(quantity).1))
+      and every other: Int {
+        other == number or other == result or identical(@items.get(other), (old @items).get(other))
+      }
+  }
 
   @check_unloading()
   (rest, split_off) = (@items.get(number) else fail no_such_item()).split(quantity)
   new_number = @add_item(split_off)
   @items[number] = rest
+  prove drop_rules.is_split(old self, @items, number, new_number)
   new_number
+}
+
+// How many of a kind are in the load.
+spec fn Visit.count_of(self, kind: Label) -> Int {
+  @items.values().sum(item => if item.kind == kind { item.quantity } else { 0 })
 }
 
 pub fn Visit.remove_item(edit self, number: Int) {
