@@ -6,8 +6,8 @@
   and isn't charged again. So the new item does keep her answers about those pieces, since they're
   why the container could take them (rules 1, 2 and 4). If all of it is dropped, there's nothing to
   ask afresh, and she gets 409 `already_dropped`.
-- **Does a split take back a battery that she has reported?** The new item has no answers, but rule 2
-  says that her report counts until she takes it back. So it counts in both, even if staff then
+- **Does a split take back a battery that she has reported?** The new item has no answers, but rule
+  2 says that her report counts until she takes it back. So it counts in both, even if staff then
   strike the battery out. In the new item, "not sure" doesn't take it back.
 
 ## Rules that must always hold
