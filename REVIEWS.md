@@ -83,3 +83,55 @@ program got each of them right. I confirmed the gaps in a scratch copy:
   doesn't count as reporting one.
 - The same holds if what she owes is more than her charges less her payments.
 - The same holds if a visit passes `stuck` on to its item as `removed`.
+
+## 2027-01-09, a second look at the same code (752ea7c)
+
+I looked where the review above didn't, and found one more small bug. It errs on the safe side. Each
+case uses examples/, and starts afresh.
+
+### The bug
+
+**Rewording a battery keeps a half-unloaded item out of the press for good.**
+- Input: Small electricals is closed. Ann has a screwdriver, lists a toy, answers `yes`, reports the
+  battery `removed`, and drops it in the Battery box. The body is bound for the press. Max then
+  changes only the battery's `removal.how`, to "Unscrew the flap underneath."
+- Right: the body stays bound for the press. README.md counts a part as changed only if it "differs
+  in more than wording and removal", and says that a battery warning is only given for a reason.
+  NOTES.md's line on a battery that "was added or changed" doesn't mention wording. If it's meant to
+  count there, both pages should say so.
+- Seen: `has_battery_warning` is true, the body goes home as `container_closed`, and dropping it in
+  the press gets 409 `not_accepted`. Putting the old words back doesn't help, and she can't delete the
+  item to list it again. A lamp with no battery, whose base is dropped, loses the press for its
+  plastic shade in the same way if Max rewords the battery's question. Rewording the shade does no harm.
+
+### For the owner to decide
+
+- **Strangers can shut the yard to new visits without the manager seeing who they are.** With 256 MB,
+  eight accounts each sent `PUT /visits/:id/tools` 99,600 times with fresh `Idempotency-Key`s, in 70
+  seconds in all, and then deleted their one visit each. New accounts, visits and items still got
+  507 three minutes later, and after a restart. NOTES.md says that this lasts until they're removed
+  or their visits expire. Removing them does free the room, but `GET /accounts` listed only Ann, and
+  neither `GET /bills` nor the log had their names.
+- **That flood can briefly use up the margin too.** In 8 of 15 runs with eight or more accounts, 4 to
+  29 writes to the strangers' own open visits got 507. None of Ann's answers or drops did.
+- **She's still told to take off a part that staff now say doesn't come off.** Ann has dropped a
+  lamp's shade, and Max strikes out the cable's `removal`, as he might if cutting it were unsafe. She
+  then lists cutters among her tools, and is told "Cut the cable where it leaves the base."
+- **Nobody can change a password.** There's no route for it, and after a restart with a new
+  MANAGER_PASSWORD only the old one works. README.md doesn't say what to do if a manager's leaks.
+
+### What I tried, and found sound
+
+All of this went through the built server.
+- Upgrades from the data of five earlier versions (d06dd45, 8f2ea9b, c5d3808, 4a3c049 and fabd5d1),
+  each with 75 visits at random stages. The plans were unchanged, keys still held, and every visit
+  could be ended, after a split where one was allowed. Only the new drops were charged.
+- 1,440 random yards with up to four forks and up to 24 materials, most of them with several
+  containers. The route always had the fewest laps that trying every way could find.
+- Restarts when full, a second server on the same data, data reached through a link, and a restart
+  after the first manager was dismissed or removed. An emptied or corrupted journal stops the start.
+  One that's cut short starts without its last receipts, and says in the log that it was torn.
+- 64 callers at once on loads of 50 very large items, with 256 MB. Some of them got 503, and an
+  attendant's closure and another resident's requests took at most 1.6 s.
+- The event stream through each kind of change, takings in a time zone with another date, misspelled
+  fields, sending back what `GET /yard` and `GET /catalog/:id` give, and odd text in an item's names.
