@@ -1935,6 +1935,60 @@ test "whatever fails, an acknowledged split is kept and a retry doesn't split tw
   })
 }
 
+// She stands at the press with five toys and no tools, and has given these answers on the battery.
+fn bring_five_toys(name: Str, answers: [Str]) -> Trip {
+  trip = bring(sign_up(name), [], "toy", 5)
+  for answer in answers {
+    expect trip.answer(1, "battery", "present", answer).status() == 204
+  }
+
+  expect trip.arrive("last").status() == 204
+  trip
+}
+
+fn strike_out_battery() { describe_toy(log_in("max"), [samples.toy().parts[0]]) }
+
+// Checks it before and after a restart.
+fn expect_lasting(checks: fn()) {
+  checks()
+  power_loss()
+  start([])
+  checks()
+}
+
+test "being unsure doesn't take back a battery that staff have struck out, but saying no does"
+    with scenarios {
+  with_server(() => {
+    expect close(open_yard(), "electricals").status() == 204
+    trip = bring_five_toys("ann", ["yes"])
+    strike_out_battery()
+    expect trip.answer(1, "battery", "present", "unsure").status() == 204
+    expect_lasting(() => {
+      expect rows(trip.guide(), "take_home", ["piece.quantity", "piece.part"]) == [`5 "body"`]
+      expect trip.planned_cents() == 0
+        and is_conflict(trip.drop(1, "body", "press"), "not_accepted")
+    })
+
+    expect trip.answer(1, "battery", "present", "no").status() == 204
+    expect trip.planned() == [`1 5 "body" "press"`] and trip.planned_cents() == 2_500
+  })
+}
+
+test "a battery that she became unsure of outlasts a correction and a split, if she had reported it"
+    with scenarios {
+  with_server(() => {
+    expect close(open_yard(), "electricals").status() == 204
+    (hers, his) = (bring_five_toys("ann", ["yes", "unsure"]), bring_five_toys("bo", ["unsure"]))
+    strike_out_battery()
+    expect hers.split(1, 2).status() == 201
+    for item in [1, 2] {
+      expect is_conflict(hers.drop(item, "body", "press"), "not_accepted")
+    }
+
+    expect his.planned() == [`1 5 "body" "press"`] and his.planned_cents() == 2_500
+  })
+}
+
 // Creates one resident. The next two tests find each route by themselves, and copy the requests
 // that are sent here.
 fn set_up_customer(name: Str) -> Customer {
