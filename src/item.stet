@@ -45,6 +45,9 @@ pub type Item {
   // What has been dropped stays where it is, at the same fee.
   claim every method { drop_rules.has_drops_of(self, old self) }
 
+  // Only her own word takes back a battery that she has reported.
+  claim every method except [answer, report_joint] { @has_batteries_reported_in(old self) }
+
 pub Item is store.Row
 pub Item is Equal
 
@@ -158,6 +161,14 @@ pub spec fn Item.has_batteries_reported_in(self, earlier: Item) -> Bool {
   }
 }
 
+spec fn Item.has_choice(self, id: Str) -> Bool {
+  any part in @parts {
+    any question in part.described.questions {
+      any choice in question.choices { choice.id == id }
+    }
+  }
+}
+
 pub fn Item.described_parts(self) -> List<Part> { @parts.map(part => part.described) }
 
 pub fn Item.position_of(self, id: Str) -> Size? {
@@ -187,6 +198,11 @@ pub fn Item.answer(edit self, part_id: Str, question_id: Str, answer: Label) {
         or any asked in @parts[answered].described.questions {
           asked.id == question_id and asked.asks_if_present()
         })
+  }
+
+  // Being unsure takes back no battery. `Description.validate` lets no choice have that id.
+  claim if answer == catalog.unsure and not (old self).has_choice(catalog.unsure) {
+    @has_batteries_reported_in(old self)
   }
 
   at = @find_part(part_id)

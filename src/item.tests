@@ -1,4 +1,4 @@
-import ./catalog { Part, Removal }
+import ./catalog { Choice, Part, Question, Removal }
 import ./samples { container }
 
 fn lamp() -> Item { Item("lamp", samples.lamp(), 1) }
@@ -184,6 +184,60 @@ test "no corrections get a battery that she has reported into the press" (
 
     expect stripped.drop("body", container("press")) fails e and e.client_code() == "not_accepted"
     expect item.position_of("battery") is not none
+  }
+}
+
+fn asks_of_battery(id: Label) -> Question {
+  yes = Choice { id: "yes", text: "Yes", materials: ["battery"] }
+  Question { id, text: "Is there one?", choices: [yes, Choice { id: "no", text: "No" }] }
+}
+
+fn toy_whose_body_asks(question_ids: [Label]) -> Description {
+  body = Part { ..samples.toy().parts[0], questions: question_ids.map(asks_of_battery) }
+  Description { name: "Toy", parts: [body] }
+}
+
+// Whether the press would take its body, if staff now struck out every battery.
+fn Item.is_crushed_once_struck(self) -> Bool {
+  var item = @revised(Findings { description: toy_whose_body_asks([]) })
+  item.drop("body", container("press")) catch _ { return false }
+  true
+}
+
+type Word = yes | no | unsure
+type ToyEvent = say(Word) | reword | strike_out | restore | follow_rest | follow_split_off
+type ToyEvents = List<ToyEvent> where it.size <= 24
+
+test "her last definite answer decides about a battery, whatever else comes between" (
+  events: ToyEvents,
+) {
+  (original, part_id) = each((samples.toy(), "battery"), (toy_whose_body_asks(["present"]), "body"))
+  var item = Item("toy", original, 1_000), description = copy original
+  var definite_words = List<Word>(), last_word: Word? = none
+  for event in events {
+    match event {
+      :say(word) => {
+        item.answer(part_id, "present", word.name) catch e {
+          expect e.status == 404 and definite_words.last() != Word.yes
+          continue
+        }
+
+        if word is not :unsure { definite_words.push(word) }
+        last_word = word
+      }
+      :reword => for edit part in description.parts { part.name = "{part.name}!" }
+      :strike_out => description = toy_whose_body_asks([])
+      :restore => description = original
+      :follow_rest => item = item.split(1).0
+      :follow_split_off => item = item.split(item.quantity - 1).1
+    }
+
+    item = item.revised(Findings { description })
+    if definite_words.last() == Word.yes {
+      expect not item.is_crushed_once_struck()
+    } else if last_word == Word.no or not definite_words.has(:yes) {
+      expect item.is_crushed_once_struck()
+    }
   }
 }
 
