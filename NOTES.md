@@ -1,14 +1,7 @@
 # Notes
 
 ## Open questions about the spec
-- **May she split an item once some of it is dropped?** The ticket doesn't say. We let her, as when
-  the shades are gone and one base turns out to be oily. What's dropped stays dropped in both items,
-  and isn't charged again. So the new item does keep her answers about those pieces, since they're
-  why the container could take them (rules 1, 2 and 4). If all of it is dropped, there's nothing to
-  ask afresh, and she gets 409 `already_dropped`.
-- **Does a split take back a battery that she has reported?** The new item has no answers, but rule
-  2 says that her report counts until she takes it back. So it counts in both, even if staff then
-  strike the battery out. In the new item, "not sure" doesn't take it back.
+None.
 
 ## Rules that must always hold
 1. Every part of my load ends up in exactly one place: a container that accepts it, or my take-home
