@@ -7,7 +7,8 @@ None.
 1. Every part of my load ends up in exactly one place: a container that accepts it, or my take-home
    list.
 2. Nothing that might contain a battery goes to a compactor, even if staff only find the battery
-   after I've listed my load. A battery that I've reported counts until I take that back.
+   after I've listed my load. A battery that I've reported counts until I take that back, however
+   unsure I later am.
 3. I'm never sent the wrong way down a lane, and I'm told of another lap before I'm sent on it.
 4. I'm never sent to a closed container. What I've already dropped stays dropped, and I pay for it
    once, at the fee that applied then.
@@ -75,6 +76,9 @@ None.
   changed, unless staff change them back before she next tells us anything.
 - She has reported a battery if she has tried to take it off, or given any answer about it other
   than that there's none or that she isn't sure. That's remembered when staff change the part.
+- She takes back an answer about a battery by a definite answer to the same question, or by saying
+  that the part is missing. If she had reported it before a correction or a split, "not sure" after
+  that makes it count again, for as long as the item has the part.
 - While she says that a part has a battery, the item doesn't follow a correction that strikes that
   battery out, gives the part another id or moves it. If the correction has a new battery, the item
   stays out of compactors too.

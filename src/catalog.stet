@@ -79,6 +79,12 @@ fn Question.is_like(self, other: Question) -> Bool {
   }
 }
 
+pub spec fn Part.has_choice(self, id: Str) -> Bool {
+  any question in @questions {
+    any choice in question.choices { choice.id == id }
+  }
+}
+
 // Whether it's a battery whatever the answers are, if it's there at all.
 pub fn Part.is_battery(self) -> Bool {
   @makeup().has_battery() or @questions.any(question => {

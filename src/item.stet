@@ -161,14 +161,6 @@ pub spec fn Item.has_batteries_reported_in(self, earlier: Item) -> Bool {
   }
 }
 
-spec fn Item.has_choice(self, id: Str) -> Bool {
-  any part in @parts {
-    any question in part.described.questions {
-      any choice in question.choices { choice.id == id }
-    }
-  }
-}
-
 pub fn Item.described_parts(self) -> List<Part> { @parts.map(part => part.described) }
 
 pub fn Item.position_of(self, id: Str) -> Size? {
@@ -201,7 +193,8 @@ pub fn Item.answer(edit self, part_id: Str, question_id: Str, answer: Label) {
   }
 
   // Being unsure takes back no battery. `Description.validate` lets no choice have that id.
-  claim if answer == catalog.unsure and not (old self).has_choice(catalog.unsure) {
+  claim if answer == catalog.unsure
+      and not @parts.any(part => part.described.has_choice(catalog.unsure)) {
     @has_batteries_reported_in(old self)
   }
 
@@ -214,8 +207,7 @@ pub fn Item.answer(edit self, part_id: Str, question_id: Str, answer: Label) {
   }
 
   if part.drop is not none { fail already_dropped() }
-  if answer != catalog.unsure { part.mark_found() }
-  part.answers[question_id] = answer
+  part.record(question.id, answer)
   if part.is_missing() and part.joint is :removed { fail removed_yet_missing() }
   @parts[at] = part
 }

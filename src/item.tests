@@ -123,7 +123,7 @@ test "a battery that she has seen isn't lost when staff strike it from the descr
 test "once she takes back her word of a battery, the item follows the catalog again" {
   var item = Item("lamp", samples.lamp(), 1)
   item.answer("battery", "present", "yes")
-  item.answer("battery", "present", each("no", "unsure"))
+  item.answer("battery", "present", "no")
   expect item.revised(Findings { description: batteryless_lamp() }).parts.size == 3
 }
 
@@ -202,6 +202,26 @@ fn Item.is_crushed_once_struck(self) -> Bool {
   var item = @revised(Findings { description: toy_whose_body_asks([]) })
   item.drop("body", container("press")) catch _ { return false }
   true
+}
+
+test "a battery that she's unsure of is taken back by the question that reported it, and no other" {
+  var item = Item("toy", toy_whose_body_asks(["front", "back"]), 1)
+  for answer in ["yes", "unsure", "unsure"] { item.answer("body", "front", answer) }
+  item.answer("body", "back", each("no", "unsure"))
+  expect not item.is_crushed_once_struck()
+  item.answer("body", "front", "no")
+  if each(true, false) { item.answer("body", "front", "unsure") }
+  expect item.is_crushed_once_struck()
+}
+
+test "undoing a separation takes back a battery that she's unsure of, unless she had said yes" {
+  var item = toy()
+  has_said_yes = each(true, false)
+  if has_said_yes { item.answer("battery", "present", "yes") }
+  item.report_joint("battery", each(:removed, :stuck))
+  item.answer("battery", "present", "unsure")
+  item.report_joint("battery", :attached)
+  expect item.is_crushed_once_struck() == not has_said_yes
 }
 
 type Word = yes | no | unsure

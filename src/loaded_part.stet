@@ -17,6 +17,7 @@ pub data LoadedPart {
   drop: Drop? = none,
   has_battery_warning: Bool = false,   // Staff have since found that the item may hold a battery.
   had_reported_battery: Bool = false,  // She told us of one before staff changed this part.
+  doubted: List<Label> = [],           // She told us of one by these questions, and is now unsure.
 }
 
 // Whether it's the main part of a piece, and isn't held by another part.
@@ -41,6 +42,24 @@ pub fn LoadedPart.is_missing(self) -> Bool {
   @described.questions.any(question => @chosen(question)?.is_missing == true)
 }
 
+// Replaces any earlier answer. If that told us of a battery, being unsure doesn't take it back.
+pub fn LoadedPart.record(edit self, question_id: Label, answer: Label) {
+  claim if answer == catalog.unsure and not @described.has_choice(catalog.unsure) {
+    if (old self).has_reported_battery() { @has_reported_battery() }
+  }
+
+  claim if answer != catalog.unsure and @is_missing() {
+    any asked in @described.questions { asked.id == question_id and asked.asks_if_present() }
+  }
+
+  is_doubted = answer == catalog.unsure
+    and @described.questions.any(asked => asked.id == question_id and @tells_of_battery(asked))
+  @doubted.retain(id => id != question_id)
+  if is_doubted { @doubted.push(question_id) }
+  if answer != catalog.unsure { @mark_found() }
+  @answers[question_id] = answer
+}
+
 // Forgets any answer that it's missing, since she has now found it.
 pub fn LoadedPart.mark_found(edit self) {
   missing = @described.questions.filter(question => @chosen(question)?.is_missing == true)
@@ -58,7 +77,7 @@ pub fn LoadedPart.split_off(self) -> LoadedPart {
   claim if @has_reported_battery() { result.has_reported_battery() }
 
   if @drop is not none { return self }
-  LoadedPart { ..self, answers: Map(), had_reported_battery: @has_reported_battery() }
+  LoadedPart { ..self, answers: Map(), doubted: [], had_reported_battery: @has_reported_battery() }
 }
 
 // Whether the question could still be put to her.
@@ -143,12 +162,17 @@ pub fn LoadedPart.has_reported_battery(self) -> Bool {
     @joint is :attached and every question in @described.questions { @chosen(question) is none }
   }
 
-  is_battery = @described.is_battery()
   not @is_missing()
-    and ((is_battery and (@joint is not :attached or @had_reported_battery))
-      or @described.questions.any(question => match @chosen(question) {
-        some(choice) => is_battery or choice.makeup().has_battery()
-        none =>
-          @had_reported_battery and question.choices.any(choice => choice.makeup().has_battery())
-      }))
+    and ((@described.is_battery() and (@joint is not :attached or @had_reported_battery))
+      or @described.questions.any(question => @tells_of_battery(question)))
+}
+
+// Whether her answer tells us of a battery. If there's no definite one, an earlier answer may have.
+fn LoadedPart.tells_of_battery(self, question: Question) -> Bool {
+  is_battery = @described.is_battery()
+  match @chosen(question) {
+    some(choice) => not choice.is_missing and (is_battery or choice.makeup().has_battery())
+    none => (@had_reported_battery or @doubted.has(question.id))
+      and (is_battery or question.choices.any(choice => choice.makeup().has_battery()))
+  }
 }
