@@ -9,7 +9,7 @@ import server/scenarios {
   start_command, stored_rows, wait,
 }
 import server/two_worlds
-import ./catalog { Description, Part }
+import ./catalog { Description, Part, Removal }
 import ./ledger { Method }
 import ./samples
 
@@ -1986,6 +1986,67 @@ test "a battery that she became unsure of outlasts a correction and a split, if 
     }
 
     expect his.planned() == [`1 5 "body" "press"`] and his.planned_cents() == 2_500
+  })
+}
+
+// Staff change how one part of a sample comes off, and nothing else.
+fn correct_removal(kind: Str, part_id: Str, removal: Removal?) {
+  var description = if kind == "lamp" { samples.lamp() } else { samples.toy() }
+  for edit part in description.parts {
+    if part.id == part_id { part.removal = removal }
+  }
+
+  expect log_in("max").put("/catalog/{kind}", json.encode(description)).status() == 204
+}
+
+test "a battery that she has taken out stays out when staff reword how it comes off"
+    with scenarios {
+  with_server(() => {
+    expect close(open_yard(), "electricals").status() == 204
+    trip = start_trip(sign_up("ann"), ["screwdriver"], ["toy"])
+    expect trip.answer(1, "battery", "present", "yes").status() == 204
+    expect trip.report(1, "battery", "removed").status() == 204
+    reworded = Removal { how: "Unscrew the flap underneath.", tools: ["screwdriver"] }
+    correct_removal("toy", "battery", reworded)
+    expect_lasting(() => {
+      guide = trip.guide()
+      expect guide.int_at("questions.size") == 0 and guide.int_at("separations.size") == 0
+      expect trip.planned() == [`1 1 "battery" "batteries"`, `1 1 "body" "press"`]
+      expect trip.planned_cents() == 500
+      expect is_conflict(trip.answer(1, "battery", "present", "no"), "contradiction")
+    })
+  })
+}
+
+// She has cutters, and has lifted the glass shade off a clean lamp that has no battery.
+fn bring_lamp_without_shade() -> Trip {
+  trip = start_trip(sign_up("ann"), ["cutters"], ["lamp"])
+  trip.answer_for_lamp(1)
+  expect trip.answer(1, "battery", "present", "no").status() == 204
+  expect trip.report(1, "shade", "removed").status() == 204
+  trip
+}
+
+fn Trip.expect_cable_stays_on_base(self) {
+  guide = @guide()
+  expect guide.int_at("separations.size") == 0 and @planned_cents() == 200
+  expect @planned().filter(piece => not piece.contains("shade")) == [`1 1 "base" "electricals"`]
+  expect guide.contains(`"parts":["base","cable"]`)
+}
+
+test "a cable that she has cut stays off when staff strike out its removal, until she undoes that"
+    with scenarios {
+  with_server(() => {
+    _ = open_yard()
+    trip = bring_lamp_without_shade()
+    expect trip.report(1, "cable", "removed").status() == 204
+    correct_removal("lamp", "cable", none)
+    expect trip.planned() == [`1 1 "base" "metal"`, `1 1 "shade" "glass"`, `1 1 "cable" "cable"`]
+    expect trip.planned_cents() == 0
+
+    expect trip.report(1, "cable", "attached").status() == 204
+    trip.expect_cable_stays_on_base()
+    expect is_conflict(trip.report(1, "cable", "removed"), "not_removable")
   })
 }
 
