@@ -63,6 +63,11 @@ fn Question.possible_makeup(self) -> Makeup {
   Makeup.union(@choices.map(choice => choice.makeup()))
 }
 
+// Whether the two have the same id, and are attached to the same part.
+pub fn Part.has_place_of(self, other: Part) -> Bool {
+  @id == other.id and @attached_to == other.attached_to
+}
+
 // Whether the two differ in nothing but their wording and their removal.
 pub fn Part.is_like(self, other: Part) -> Bool {
   @id == other.id

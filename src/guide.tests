@@ -285,8 +285,7 @@ fn World.find_or_strike_cell(edit self, kind: Size) {
   }
 }
 
-// Staff reword a part, and may find oil on it. The guide forgets that the part is off, so she puts
-// it back on.
+// Staff reword a part, and may find oil on it. If she has taken it off, it's still off.
 fn World.correct_part(edit self, kind: Size, at: Size, finds_oil: Bool) {
   part = @kinds[kind].parts[at]
   if part == hidden_cell { return }
@@ -297,9 +296,8 @@ fn World.correct_part(edit self, kind: Size, at: Size, finds_oil: Bool) {
     + part.questions.flat_map(asked => asked.choices.flat_map(choice => choice.materials))
   for item in @items_of(kind) {
     if not @is_half_unloaded(item) {
-      edit real = @car[@find(item, part.id)]
-      real.is_off = false
-      real.part = @kinds[kind].parts[at]
+      at_hand = @find(item, part.id)
+      @car[at_hand].part = @kinds[kind].parts[at]
     } else if materials.has("battery") {
       @warn_of_battery(item)
     }
@@ -397,6 +395,10 @@ fn World.take_step(edit self, edit rng: Rng) -> Bool {
   expect guide.stops.all(stop => not stop.drops.is_empty())
   expect (guide.next.step is :report_place) == @is_lost()
   for shown in guide.items {
+    for part in shown.parts {
+      expect (part.joint == Joint.removed) == @car[@find(shown.number, part.id)].is_off
+    }
+
     expect shown.has_battery_warning
       == @car.any(real => real.item == shown.number and real.is_known and real.is_warned_of)
   }

@@ -88,6 +88,9 @@ pub fn Item.revised(take self, found: Findings) -> Item {
   // Nor is one that she has told us of, whatever staff have made of it.
   claim result.has_batteries_reported_in(old self)
 
+  // What she has taken off stays off, for as long as it's described in the same place.
+  claim result.has_parts_removed_in(old self, found.description)
+
   // Until she starts to drop it, it has the catalog's parts, unless she has seen a battery.
   claim if not (old self).has_drops() {
     not result.has_drops()
@@ -161,6 +164,18 @@ pub spec fn Item.has_batteries_reported_in(self, earlier: Item) -> Bool {
   }
 }
 
+pub spec fn Item.has_parts_removed_in(self, earlier: Item, latest: Description) -> Bool {
+  every at, was in earlier.parts {
+    if was.joint is :removed
+        and earlier.position_of(was.described.id) == at
+        and latest.parts.any(described => described.has_place_of(was.described)) {
+      any part in @parts {
+        part.described.has_place_of(was.described) and part.joint is :removed
+      }
+    }
+  }
+}
+
 pub fn Item.described_parts(self) -> List<Part> { @parts.map(part => part.described) }
 
 pub fn Item.position_of(self, id: Str) -> Size? {
@@ -221,6 +236,11 @@ pub fn Item.report_joint(edit self, part_id: Str, joint: Joint) {
       and (joint is :attached or not @parts[tried].is_missing())
   }
 
+  // She can undo a separation until either piece is dropped, however it's described by then.
+  claim if joint is :attached and (old self).position_of(part_id) is some(undone) {
+    if (old self).is_at_hand(undone) and (old @parts)[undone].joint is :removed { succeeds }
+  }
+
   at = @find_part(part_id)
   part = @parts[at]
   (some(holder), some(_)) = (part.holder, part.described.removal)
@@ -229,6 +249,14 @@ pub fn Item.report_joint(edit self, part_id: Str, joint: Joint) {
   if part.is_missing() and joint is :removed { fail removed_yet_missing() }
   if joint is :stuck { @parts[at].mark_found() }
   @parts[at].joint = joint
+}
+
+// Whether the part has a holder, and both are still in the car.
+spec fn Item.is_at_hand(self, at: Size) -> Bool {
+  at < @parts.size
+    and @parts[at].drop is none
+    and @parts[at].holder is some(holder)
+    and @parts[holder].drop is none
 }
 
 // Returns those that stay, and then the `quantity` that turn out to differ from them.

@@ -86,6 +86,12 @@ pub fn Visit.revise(edit self, known: Knowledge) {
     @items.get(number) is some(item) and item.has_batteries_reported_in(was)
   }
 
+  claim every number, was in old @items {
+    if known.findings(was.kind) is some(found) {
+      @items.get(number) is some(item) and item.has_parts_removed_in(was, found.description)
+    }
+  }
+
   if @stage is not :unloading { return }
   for _, edit item in @items {
     if known.findings(item.kind) is some(found) { item = item.revised(found) }
