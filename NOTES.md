@@ -32,6 +32,8 @@ None.
 14. I can't leave while I owe. My bill only disappears with my account.
 15. A split never changes how many of each kind are in my load.
 16. A split that's refused changes nothing.
+17. A part that I've taken off stays taken off while it's described in the same place, unless I undo
+    that.
 
 ## Other rules
 - The battery rule is for each piece that she holds. A piece is battery-free only once she has
@@ -72,8 +74,11 @@ None.
 - A new layout leaves closed containers closed, but one that's taken out and later put back is open.
 - If a new layout removes her place, she's asked where she is. Until she says, her guide's route is
   from the entrance.
-- An open visit follows a corrected description, and forgets what she said of the parts that
-  changed, unless staff change them back before she next tells us anything.
+- What a correction makes us forget about a part isn't forgotten if staff change the part back
+  before she next tells us anything.
+- If a part that she has reported removed no longer has a removal, she may still repeat that, or
+  send `stuck` or `attached`. Once it's `attached`, any report gets 409 `not_removable`.
+- A part that she has taken off counts as a reported battery once staff describe it as one.
 - She has reported a battery if she has tried to take it off, or given any answer about it other
   than that there's none or that she isn't sure. That's remembered when staff change the part.
 - She takes back an answer about a battery by a definite answer to the same question, or by saying

@@ -103,10 +103,15 @@ pub fn Item.revised(take self, found: Findings) -> Item {
 
   claim if (old self).is_joined_as_described() { result.is_joined_as_described() }
 
-  // An answer or a separation is only carried over to a part with the very same description.
+  // What she has said is only carried over to a part with the very same description, except that
+  // one in the same place may stay removed.
   claim every part in result.parts {
     (part.answers.is_empty() and part.joint is :attached) or any was in old @parts {
-      was.described == part.described and was.answers == part.answers and was.joint == part.joint
+      was.joint == part.joint
+        and ((was.described == part.described and was.answers == part.answers)
+          or (part.described.has_place_of(was.described)
+            and part.joint is :removed
+            and part.answers.is_empty()))
     }
   }
 
@@ -135,7 +140,7 @@ pub fn Item.revised(take self, found: Findings) -> Item {
 }
 
 // What she has said still holds for the parts whose description is the same. Of the others, we only
-// remember that she has reported a battery.
+// remember that she has taken one off or reported a battery.
 fn Item.corrected(self, found: Findings) -> Item {
   fresh = Item(@kind, found.description, @quantity)
   parts = fresh.parts.map(part => {
@@ -143,7 +148,7 @@ fn Item.corrected(self, found: Findings) -> Item {
     if was.described == part.described {
       LoadedPart { ..was, holder: part.holder, drop: none, has_battery_warning: false }
     } else {
-      LoadedPart { ..part, had_reported_battery: was.has_reported_battery() }
+      part.in_place_of(was)
     }
   })
 
@@ -243,7 +248,7 @@ pub fn Item.report_joint(edit self, part_id: Str, joint: Joint) {
 
   at = @find_part(part_id)
   part = @parts[at]
-  (some(holder), some(_)) = (part.holder, part.described.removal)
+  (some(holder), true) = (part.holder, part.takes_joint_report())
     else fail error.conflict("that part doesn't come off", code: "not_removable")
   if part.drop is not none or @parts[holder].drop is not none { fail already_dropped() }
   if part.is_missing() and joint is :removed { fail removed_yet_missing() }

@@ -73,13 +73,32 @@ fn lamp_without_battery() -> Item { Item("lamp", batteryless_lamp(), 1) }
 test "a corrected description keeps what she said of the parts that didn't change" {
   var item = lamp_without_battery(), corrected = samples.lamp()
   item.answer("base", "oil", "no")
-  for part in ["shade", "cable"] { item.report_joint(part, :removed) }
+  item.report_joint("shade", :removed)
+  item.report_joint("cable", :stuck)
   corrected.parts[2].contaminants = ["oil"]
 
   revised = item.revised(Findings { description: corrected })
   expect revised.parts.map(part => part.described) == corrected.parts
   expect revised.parts.map(part => part.joint) == [:attached, :removed, :attached, :attached]
   expect revised.parts[0].answers.get("oil") == "no"
+}
+
+test "a corrected part stays off without its answers, unless it's moved or has another id" {
+  var item = lamp(), corrected = samples.lamp()
+  item.answer("shade", "material", "glass")
+  item.report_joint("shade", :removed)
+  shade = corrected.parts[1]
+  (part, joint) = each(
+    (Part { ..shade, contaminants: ["paint"] }, Joint.removed),
+    (Part { ..shade, removal: none }, Joint.removed),
+    (Part { ..shade, id: "globe" }, Joint.attached),
+    (Part { ..shade, attached_to: "cable" }, Joint.attached),
+  )
+
+  corrected.parts = [corrected.parts[0], corrected.parts[2], part]
+  revised = item.revised(Findings { description: corrected })
+  expect revised.parts.map(each => each.joint) == [:attached, :attached, joint]
+  expect revised.parts[2].answers.is_empty()
 }
 
 test "if a battery is found in something half unloaded, the rest stays out of the compactor" {
@@ -220,6 +239,17 @@ test "undoing a separation takes back a battery that she's unsure of, unless she
   if has_said_yes { item.answer("battery", "present", "yes") }
   item.report_joint("battery", each(:removed, :stuck))
   item.answer("battery", "present", "unsure")
+  item.report_joint("battery", :attached)
+  expect item.is_crushed_once_struck() == not has_said_yes
+}
+
+test "undoing the removal of a corrected battery takes it back, unless she had said yes" {
+  var item = toy(), corrected = samples.toy()
+  has_said_yes = each(true, false)
+  if has_said_yes { item.answer("battery", "present", "yes") }
+  item.report_joint("battery", :removed)
+  corrected.parts[1].removal = none
+  item = item.revised(Findings { description: corrected })
   item.report_joint("battery", :attached)
   expect item.is_crushed_once_struck() == not has_said_yes
 }

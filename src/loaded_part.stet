@@ -80,9 +80,26 @@ pub fn LoadedPart.split_off(self) -> LoadedPart {
   LoadedPart { ..self, answers: Map(), doubted: [], had_reported_battery: @has_reported_battery() }
 }
 
+// This newly described part, with all that outlasts the correction of what it `was`.
+pub fn LoadedPart.in_place_of(self, was: LoadedPart) -> LoadedPart {
+  if was.joint is not :removed or not @described.has_place_of(was.described) {
+    return LoadedPart { ..self, had_reported_battery: was.has_reported_battery() }
+  }
+
+  // A battery's joint still speaks for itself, so that undoing it takes back as much as before.
+  said = if @described.is_battery() { LoadedPart { ..was, joint: :attached } } else { was }
+  LoadedPart { ..self, joint: :removed, had_reported_battery: said.has_reported_battery() }
+}
+
 // Whether the question could still be put to her.
 pub fn LoadedPart.is_open(self, question: Question) -> Bool {
   @drop is none and not @answers.has(question.id) and not @is_missing()
+}
+
+// She can always correct a report that she has made, even if staff now say that it doesn't come
+// off.
+pub fn LoadedPart.takes_joint_report(self) -> Bool {
+  @described.removal is not none or @joint is not :attached
 }
 
 // Whether we may suggest that she takes it off.
