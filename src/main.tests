@@ -2050,6 +2050,46 @@ test "a cable that she has cut stays off when staff strike out its removal, unti
   })
 }
 
+test "a half-unloaded lamp's cable only comes off as staff now say" with scenarios {
+  with_server(() => {
+    _ = open_yard()
+    trip = bring_lamp_without_shade()
+    expect trip.arrive("north").status() == 204 and trip.drop(1, "shade", "glass").status() == 204
+    correct_removal("lamp", "cable", none)
+    trip.expect_cable_stays_on_base()
+    how: Text = "Wear gloves, and cut the cable."
+    correct_removal("lamp", "cable", Removal { how, tools: ["gloves", "cutters"] })
+    trip.expect_cable_stays_on_base()
+
+    expect trip.resident.put("{trip.path}/tools", `{"tools":["cutters","gloves"]}`).status() == 204
+    if each(false, true) { expect log_in("max").delete("/catalog/lamp").status() == 204 }
+    expect_lasting(() => {
+      expect trip.next() == "take_apart: Take this off. Old lamp: Cable. {how}"
+      expect trip.guide().json_at("separations.0.tools") == `["gloves","cutters"]`
+      expect trip.planned_cents() == 0
+    })
+  })
+}
+
+test "she can report a separation that her copy of a description has, or the latest one"
+    with scenarios {
+  (is_in_hers, joint) = (each(true, false), each("removed", "stuck"))
+  with_server(() => {
+    (_, removal) = (open_yard(), samples.lamp().parts[2].removal)
+    if not is_in_hers { correct_removal("lamp", "cable", none) }
+    trip = bring_lamp_without_shade()
+    expect trip.arrive("north").status() == 204 and trip.drop(1, "shade", "glass").status() == 204
+    correct_removal("lamp", "cable", if is_in_hers { none } else { removal })
+    expect trip.guide().int_at("separations.size") == if is_in_hers { 0 } else { 1 }
+    expect trip.report(1, "cable", joint).status() == 204
+
+    correct_removal("lamp", "cable", none)
+    expect trip.planned_cents() == if joint == "removed" { 0 } else { 200 }
+    expect trip.report(1, "cable", "attached").status() == 204
+    trip.expect_cable_stays_on_base()
+  })
+}
+
 // Creates one resident. The next two tests find each route by themselves, and copy the requests
 // that are sent here.
 fn set_up_customer(name: Str) -> Customer {
