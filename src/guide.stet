@@ -330,7 +330,7 @@ fn separation_views(each: ItemPlan) -> List<SeparationView> {
 
   each.separations.map(at => {
     part = each.item.parts[at].described
-    removal = part.removal else panic("only a removable part is taken off")
+    removal = each.item.parts[at].removal() else panic("only a removable part is taken off")
     SeparationView {
       item: each.number,
       part: part.id,

@@ -7,7 +7,7 @@ import settings
 import server/private_rows { Private }
 import server/saved_state
 import ./access
-import ./catalog { Choice, Description, Part }
+import ./catalog { Choice, Description, Part, Removal }
 import ./containers { Container }
 import ./expiry
 import ./random_samples { one_of }
@@ -128,9 +128,16 @@ fn World.answer(edit self, edit rng: Rng, asked: QuestionView) {
   @write((visit, _) => visit.answer(asked.item, asked.part, asked.question, answer))
 }
 
+// It's just what staff last wrote, and she has the tools for it.
+fn World.expect_safe(self, separation: SeparationView) {
+  latest = @kinds[@items[separation.item - 1].kind]
+  removal = latest.parts.first_where(part => part.id == separation.part)?.removal
+  expect removal == Removal { how: separation.how, tools: separation.tools }
+  expect separation.tools.all(tool => @tools.has(tool))
+}
+
 fn World.take_apart(edit self, edit rng: Rng, separation: SeparationView) {
   edit real = @car[@find(separation.item, separation.part)]
-  expect real.part.removal is some(removal) and removal.tools.all(tool => @tools.has(tool))
   real.is_off = real.exists() and rng.below(5) > 0
   joint: Joint = if real.is_off { :removed } else { :stuck }
   @write((visit, _) => visit.report_joint(separation.item, separation.part, joint))
@@ -285,12 +292,18 @@ fn World.find_or_strike_cell(edit self, kind: Size) {
   }
 }
 
-// Staff reword a part, and may find oil on it. If she has taken it off, it's still off.
-fn World.correct_part(edit self, kind: Size, at: Size, finds_oil: Bool) {
+// Staff reword a part, and may find oil on it or change how it comes off. If she has taken it off,
+// it's still off.
+fn World.correct_part(edit self, edit rng: Rng, kind: Size) {
+  at = rng.below(@kinds[kind].parts.size)
   part = @kinds[kind].parts[at]
   if part == hidden_cell { return }
   @kinds[kind].parts[at].name = "{part.name}!"
-  if finds_oil { @kinds[kind].parts[at].contaminants = ["oil"] }
+  if rng.below(2) == 0 { @kinds[kind].parts[at].contaminants = ["oil"] }
+  if at > 0 and rng.below(3) > 0 {
+    @kinds[kind].parts[at].removal = random_samples.removal(edit rng)
+  }
+
   if @has_finished { return }
   materials = part.materials
     + part.questions.flat_map(asked => asked.choices.flat_map(choice => choice.materials))
@@ -310,7 +323,7 @@ fn World.edit_catalog(edit self, edit rng: Rng) {
   kind = @items[@choose_item(edit rng) - 1].kind
   for _ in 0..=rng.below(3) {
     match rng.below(4) {
-      0 => @correct_part(kind, rng.below(@kinds[kind].parts.size), rng.below(2) == 0)
+      0 => @correct_part(edit rng, kind)
       1 | 2 => @find_or_strike_cell(kind)
       else => {}
     }
@@ -318,6 +331,17 @@ fn World.edit_catalog(edit self, edit rng: Rng) {
     @state.describe(kind_id(kind), @kinds[kind])
     if rng.below(3) == 0 { @state.withdraw(kind_id(kind)) }
   }
+}
+
+// With other tools there may be more to take off, just as staff are correcting it.
+fn World.borrow_tools(edit self, edit rng: Rng) {
+  if @has_finished or @items.is_empty() { return }
+  tools = random_samples.tools(edit rng)
+  @tools = tools
+  @write((visit, _) => visit.set_tools(tools))
+  kind = @items[@choose_item(edit rng) - 1].kind
+  @correct_part(edit rng, kind)
+  @state.describe(kind_id(kind), @kinds[kind])
 }
 
 fn World.surprise(edit self, edit rng: Rng) {
@@ -392,6 +416,7 @@ fn World.take_step(edit self, edit rng: Rng) -> Bool {
   expect guide.fees.owed_cents == @charged_cents
   expect guide.items.map(shown => (shown.kind, shown.quantity))
     == @items.map(real => ("{kind_id(real.kind)}", real.quantity))
+  for separation in guide.separations { @expect_safe(separation) }
   expect guide.stops.all(stop => not stop.drops.is_empty())
   expect (guide.next.step is :report_place) == @is_lost()
   for shown in guide.items {
@@ -447,6 +472,7 @@ fn run_visit(edit rng: Rng) {
     if world.car.count(real => real.is_dropped) > drops {
       if rng.below(2) == 0 { world.split(edit rng) }
       if rng.below(2) == 0 { world.surprise(edit rng) }
+      if rng.below(2) == 0 { world.borrow_tools(edit rng) }
     }
   }
 

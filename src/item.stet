@@ -91,6 +91,9 @@ pub fn Item.revised(take self, found: Findings) -> Item {
   // What she has taken off stays off, for as long as it's described in the same place.
   claim result.has_parts_removed_in(old self, found.description)
 
+  // It only comes apart as staff now say, even if it keeps its old parts.
+  claim result.has_removals_of(found.description)
+
   // Until she starts to drop it, it has the catalog's parts, unless she has seen a battery.
   claim if not (old self).has_drops() {
     not result.has_drops()
@@ -181,6 +184,19 @@ pub spec fn Item.has_parts_removed_in(self, earlier: Item, latest: Description) 
   }
 }
 
+// A part that's no longer described in its place comes off as her own copy says.
+pub spec fn Item.has_removals_of(self, latest: Description) -> Bool {
+  every part in @parts {
+    if latest.parts.any(described => described.has_place_of(part.described)) {
+      any described in latest.parts {
+        described.has_place_of(part.described) and part.removal() == described.removal
+      }
+    } else {
+      part.removal() == part.described.removal
+    }
+  }
+}
+
 pub fn Item.described_parts(self) -> List<Part> { @parts.map(part => part.described) }
 
 pub fn Item.position_of(self, id: Str) -> Size? {
@@ -244,6 +260,13 @@ pub fn Item.report_joint(edit self, part_id: Str, joint: Joint) {
   // She can undo a separation until either piece is dropped, however it's described by then.
   claim if joint is :attached and (old self).position_of(part_id) is some(undone) {
     if (old self).is_at_hand(undone) and (old @parts)[undone].joint is :removed { succeeds }
+  }
+
+  // She can report a separation that she may be told to make, or that her own copy describes.
+  claim if (old self).position_of(part_id) is some(made) and (old self).is_at_hand(made) {
+    succeeds
+      or (old @parts)[made].is_missing()
+      or ((old @parts)[made].removal() is none and (old @parts)[made].described.removal is none)
   }
 
   at = @find_part(part_id)

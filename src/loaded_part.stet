@@ -1,5 +1,5 @@
 // One part of an item in a resident's load, and what's known about it.
-import ./catalog { Choice, Part, Question }
+import ./catalog { Choice, Part, Question, Removal }
 import ./containers { Container, Fee }
 import ./names { Label, Wording }
 
@@ -102,13 +102,16 @@ pub fn LoadedPart.takes_joint_report(self) -> Bool {
   @described.removal is not none or @joint is not :attached
 }
 
+// How she's told to take it off.
+pub fn LoadedPart.removal(self) -> read Removal? { @described.removal }
+
 // Whether we may suggest that she takes it off.
 pub fn LoadedPart.can_remove(self, tools: [Label]) -> Bool {
   claim if result {
-    @described.removal is some(removal) and every tool in removal.tools { tools.has(tool) }
+    @removal() is some(removal) and every tool in removal.tools { tools.has(tool) }
   }
 
-  removal = @described.removal else return false
+  removal = @removal() else return false
   @joint is :attached and not @is_missing() and removal.tools.all(tool => tools.has(tool))
 }
 

@@ -54,22 +54,22 @@ fn question(edit rng: Rng, id: Label, may_be_missing: Bool) -> Question {
   Question { id, text: "Well?", choices }
 }
 
+pub fn removal(edit rng: Rng) -> Removal? {
+  if rng.below(4) == 0 { return none }
+  Removal { how: one_of(edit rng, ["Pull", "Twist"]), tools: some_of(edit rng, all_tools, 30) }
+}
+
 pub fn description(edit rng: Rng) -> Description {
   holders = List.filled_by(1 + rng.below(4), at => if at == 0 { none } else { some(rng.below(at)) })
   parts = List.filled_by(holders.size, at => {
     may_be_missing = at > 0 and not holders.has(some(at)) and rng.below(3) == 0
-    is_removable = at > 0 and rng.below(4) > 0
     Part {
       id: "part-{at}",
       name: "Part",
       materials: [one_of(edit rng, materials)],
       contaminants: some_of(edit rng, contaminants, 10),
       attached_to: holders[at].map(holder => "part-{holder}"),
-      removal: if is_removable {
-        Removal { how: "Pull", tools: some_of(edit rng, all_tools, 30) }
-      } else {
-        none
-      },
+      removal: if at > 0 { removal(edit rng) } else { none },
       questions: List.filled_by(one_of(edit rng, [0, 1, 1, 2]), number => {
         question(edit rng, "question-{number}", may_be_missing and number == 0)
       }),

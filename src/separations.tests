@@ -1,4 +1,5 @@
 import random
+import ./catalog { Description, Findings }
 import ./loaded_part { LoadedPart }
 import ./random_samples
 import ./samples
@@ -63,13 +64,21 @@ test "no other set of separations is better" (seed: u64) {
   var rng = random.new(seed)
   for _ in 0..20 {
     containers = random_samples.containers(edit rng)
-    (item, tools) = (random_samples.item(edit rng, containers), random_samples.tools(edit rng))
+    (listed, tools) = (random_samples.item(edit rng, containers), random_samples.tools(edit rng))
+
+    // Staff may since have changed how its parts come off.
+    var latest = Description { name: listed.name, parts: listed.described_parts() }
+    for edit part in latest.parts[1..] {
+      if rng.below(3) == 0 { part.removal = random_samples.removal(edit rng) }
+    }
+
+    item = listed.revised(Findings { description: latest })
     solution = solve(item, tools, containers, known_fits(item, containers))
     expect cost_of(item, containers, solution.separations) == solution.cost
 
     var subsets: List<List<Size>> = [[]]
     for at, part in item.parts {
-      needed = part.described.removal?.tools else continue
+      needed = latest.parts[at].removal?.tools else continue
       is_at_hand = part.joint is :attached and part.drop is none and not part.is_missing()
       if is_at_hand and needed.all(tool => tools.has(tool)) {
         subsets += subsets.map(subset => subset + [at])

@@ -82,6 +82,12 @@ pub fn Visit.revise(edit self, known: Knowledge) {
     }
   }
 
+  claim if @stage is :unloading {
+    every _, item in @items {
+      if known.findings(item.kind) is some(found) { item.has_removals_of(found.description) }
+    }
+  }
+
   claim every number, was in old @items {
     @items.get(number) is some(item) and item.has_batteries_reported_in(was)
   }
