@@ -34,6 +34,7 @@ None.
 16. A split that's refused changes nothing.
 17. A part that I've taken off stays taken off while it's described in the same place, unless I undo
     that.
+18. While a part is described in the same place, I'm only told to take it off as staff now say.
 
 ## Other rules
 - The battery rule is for each piece that she holds. A piece is battery-free only once she has
@@ -76,8 +77,12 @@ None.
   from the entrance.
 - What a correction makes us forget about a part isn't forgotten if staff change the part back
   before she next tells us anything.
-- If a part that she has reported removed no longer has a removal, she may still repeat that, or
-  send `stuck` or `attached`. Once it's `attached`, any report gets 409 `not_removable`.
+- If a part that she has reported `removed` or `stuck` no longer has a removal, in her copy or the
+  latest description, she may still send any joint for it. Once it's `attached`, any report gets
+  409 `not_removable`.
+- In an item that keeps its old parts, a part that's `stuck` stays so, even if staff give it another
+  removal. One that's struck out, moved or given another id goes back to her own copy's removal,
+  even if staff had corrected that in between.
 - A part that she has taken off counts as a reported battery once staff describe it as one.
 - She has reported a battery if she has tried to take it off, or given any answer about it other
   than that there's none or that she isn't sure. That's remembered when staff change the part.

@@ -128,8 +128,10 @@ pub fn Item.revised(take self, found: Findings) -> Item {
     @battery_alerts = found.battery_alerts
   }
 
-  // Its parts can't be changed, but the rest of it can be kept out of the wrong containers.
+  // Its parts can't be changed, but the rest of it can be kept out of the wrong containers, and
+  // taken apart as staff now say.
   @suspected = found.description.changes_since(@described_parts())
+  for edit part in @parts { part.follow_removal(found.description) }
 
   // Unlike that, a warning against compactors outlasts the correction.
   has_new_battery =
@@ -149,7 +151,13 @@ fn Item.corrected(self, found: Findings) -> Item {
   parts = fresh.parts.map(part => {
     was = @parts[@position_of(part.described.id) else return part]
     if was.described == part.described {
-      LoadedPart { ..was, holder: part.holder, drop: none, has_battery_warning: false }
+      LoadedPart {
+        ..was,
+        holder: part.holder,
+        drop: none,
+        has_battery_warning: false,
+        corrected_removal: none,
+      }
     } else {
       part.in_place_of(was)
     }

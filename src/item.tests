@@ -335,6 +335,26 @@ test "a part isn't changed by its wording or its removal" {
   expect suspected == Makeup {}
 }
 
+test "an item that keeps its parts follows the removal of each one that's still in its place" {
+  var item = lamp(), corrected = samples.lamp()
+  item.report_joint("battery", :removed)
+  if each(true, false) { item.drop("battery", container("batteries")) }
+  (base, shade, cable) = (corrected.parts[0], corrected.parts[1], corrected.parts[2])
+  unplugged = Part { ..cable, removal: Removal { how: "Unplug it." } }
+  corrected.parts = [base, shade, unplugged]
+  item = item.revised(Findings { description: corrected })
+  expect item.parts.size == 4 and item.parts[2].removal() == unplugged.removal
+
+  corrected.parts = match each(0..4) {
+    0 => [base, shade]
+    1 => [base, shade, Part { ..unplugged, id: "cord" }]
+    2 => [base, shade, Part { ..unplugged, attached_to: "shade" }]
+    else => samples.lamp().parts
+  }
+
+  expect item.revised(Findings { description: corrected }).parts[2].removal() == cable.removal
+}
+
 test "any other difference puts all that the part lists under suspicion" {
   suspected = suspected_after(part => match each(0..10) {
     0 => part.id = "cell"

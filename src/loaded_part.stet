@@ -1,5 +1,5 @@
 // One part of an item in a resident's load, and what's known about it.
-import ./catalog { Choice, Part, Question, Removal }
+import ./catalog { Choice, Description, Part, Question, Removal }
 import ./containers { Container, Fee }
 import ./names { Label, Wording }
 
@@ -18,6 +18,9 @@ pub data LoadedPart {
   has_battery_warning: Bool = false,   // Staff have since found that the item may hold a battery.
   had_reported_battery: Bool = false,  // She told us of one before staff changed this part.
   doubted: List<Label> = [],           // She told us of one by these questions, and is now unsure.
+
+  // It's none unless the latest description differs, and `some(none)` if that has no removal.
+  corrected_removal: Removal?? = none,
 }
 
 // Whether it's the main part of a piece, and isn't held by another part.
@@ -99,11 +102,19 @@ pub fn LoadedPart.is_open(self, question: Question) -> Bool {
 // She can always correct a report that she has made, even if staff now say that it doesn't come
 // off.
 pub fn LoadedPart.takes_joint_report(self) -> Bool {
-  @described.removal is not none or @joint is not :attached
+  @removal() is not none or @described.removal is not none or @joint is not :attached
 }
 
 // How she's told to take it off.
-pub fn LoadedPart.removal(self) -> read Removal? { @described.removal }
+pub fn LoadedPart.removal(self) -> read Removal? { @corrected_removal else @described.removal }
+
+// Takes up the removal in the latest description, for as long as that has the part in its place.
+pub fn LoadedPart.follow_removal(edit self, latest: Description) {
+  @corrected_removal = match latest.parts.first_where(part => part.has_place_of(@described)) {
+    some(part) if part.removal != @described.removal => some(part.removal)
+    else => none
+  }
+}
 
 // Whether we may suggest that she takes it off.
 pub fn LoadedPart.can_remove(self, tools: [Label]) -> Bool {
