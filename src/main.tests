@@ -2090,6 +2090,31 @@ test "she can report a separation that her copy of a description has, or the lat
   })
 }
 
+fn key_holders(manager: TestClient) -> List<Text> {
+  rows(manager.get("/accounts"), "key_holders", ["name", "keys"])
+}
+
+test "a manager sees who has stored keys, even once her visit has gone" with scenarios {
+  with_server(() => {
+    (otto, manager, ann) = (open_yard(), log_in("max"), sign_up("ann"))
+    trip = Trip { ..start_trip(ann.with_header("idempotency-key", "a"), [], []), resident: ann }
+    for _ in 0..2 { expect trip.under_key("b").set_tools().status() == 204 }
+    expect trip.under_key("c").add("piano").status() == 404
+    expect trip.under_key("d").resident.delete(trip.path).status() == 204
+    _ = start_trip(sign_up("bo"), [], [])
+    expect_lasting(() => {
+      reply = manager.get("/accounts")
+      expect reply.json_at("key_holders") == `[{"name":"ann","keys":3}]`
+      expect column(reply, "accounts", "name") == ["bo"]
+    })
+
+    expect otto.get("/accounts").status() == 403
+    expect manager.delete("/accounts/ann").status() == 204 and key_holders(manager).is_empty()
+    _ = sign_up("ann")
+    expect key_holders(manager).is_empty()
+  })
+}
+
 // Creates one resident. The next two tests find each route by themselves, and copy the requests
 // that are sent here.
 fn set_up_customer(name: Str) -> Customer {

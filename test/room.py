@@ -32,13 +32,6 @@ try:
         call(manager, "DELETE", f"/accounts/{name}")
         assert send(stranger, "GET", "/visits")[0] == 401
 
-    deadline = time.monotonic() + 60
-    while True:
-        try:
-            list_lamps(residents[0], 1)
-            break
-        except NoRoom:
-            assert time.monotonic() < deadline
-            time.sleep(0.5)
+    wait_for_room(residents[0])
 finally:
     server.kill()

@@ -107,6 +107,17 @@ def fill_with_strangers(lamps_per_visit=50):
     raise AssertionError("there's no end to the room")
 
 
+def wait_for_room(resident):
+    """Fails unless she can start a visit with a lamp within a minute."""
+    deadline = time.monotonic() + 60
+    while True:
+        try:
+            return list_lamps(resident, 1)
+        except NoRoom:
+            assert time.monotonic() < deadline
+            time.sleep(0.5)
+
+
 def follow_guide(resident, visit):
     """Does what the guide says until she has left, and returns the last guide."""
     for _ in range(1000):
