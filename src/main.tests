@@ -2115,6 +2115,95 @@ test "a manager sees who has stored keys, even once her visit has gone" with sce
   })
 }
 
+test "each write to a visit counts the key that it stores, and its repeat doesn't" with scenarios {
+  with_server(() => {
+    (_, manager, ann) = (open_yard(), log_in("max"), sign_up("ann"))
+    trip = start_trip(ann, [], [])
+    for step in 1..=12 {
+      keyed = trip.under_key("key-{step}")
+      for _ in 0..2 {
+        reply = match step {
+          1 => keyed.resident.post("/visits", `{"tools":[]}`)
+          2 => keyed.set_tools()
+          3 => keyed.add("toy", 3)
+          4 => keyed.split(1, 1)
+          5 => keyed.resident.delete("{trip.path}/items/2")
+          6 => keyed.answer(1, "battery", "present", "yes")
+          7 => keyed.report(1, "battery", "stuck")
+          8 => keyed.arrive("south")
+          9 => keyed.confirm(1)
+          10 => keyed.drop(1, "body", "electricals")
+          11 => keyed.finish()
+          else => keyed.resident.delete(trip.path)
+        }
+
+        expect reply.status() is 201 | 204 and key_holders(manager) == [`"ann"` + " {step}"]
+      }
+    }
+
+    expect stored_rows("kit_keys_used").size == 12
+    expect pay_under_key(manager, 1).status() == 201 and key_holders(manager) == [`"ann" 12`]
+  })
+}
+
+type KeyUse = fresh | repeated | refused | left_out | ignored
+type KeyAction = write(Bool, KeyUse) | pass_9_hours | replace_bo | crash  // True is for Bo.
+type KeyActions = List<KeyAction> where it.size <= 16
+
+// A resident, and the hour at which each of her counted keys was stored.
+data KeyHolder { name: Text, trip: Trip, hours: List<Int> = [] }
+
+fn KeyHolder.new(name: Str) -> KeyHolder {
+  KeyHolder { name, trip: start_trip(sign_up(name), [], []) }
+}
+
+fn KeyHolder.write(edit self, use: KeyUse, key: Str, hour: Int) {
+  keyed = @trip.under_key(key)
+  runtime.simulate_memory_shortage(use is :ignored)
+  match use {
+    :fresh | :ignored => expect keyed.confirm(1).status() == 204
+    :repeated => for _ in 0..2 { expect keyed.confirm(1).status() == 204 }
+    :refused => expect keyed.confirm(2).status() == 409
+    :left_out => expect @trip.confirm(1).status() == 204
+  }
+
+  runtime.simulate_memory_shortage(false)
+  if use is :fresh | :repeated { @hours.push(hour) }
+}
+
+test "the key holders agree with a plain list of the keys that were stored" (actions: KeyActions)
+    with scenarios {
+  set_time_limit(5m)
+  with_server(() => {
+    (_, manager) = (open_yard(), log_in("max"))
+    var holders: List<KeyHolder> = [KeyHolder("ann"), KeyHolder("bo")], hour = 0
+    for at, action in actions {
+      match action {
+        :write(is_bo, use) => holders[if is_bo { 1 } else { 0 }].write(use, "key-{at}", hour)
+        :pass_9_hours => {
+          move_clock(9h)
+          hour += 9
+        }
+        :replace_bo => {
+          expect manager.delete("/accounts/bo").status() == 204
+          holders[1] = KeyHolder("bo")
+        }
+        :crash => {
+          power_loss()
+          start([])
+        }
+      }
+
+      for edit holder in holders {
+        if holder.hours.all(stored => hour - stored >= 24) { holder.hours.clear() }
+      }
+
+      listed = holders.filter(each => not each.hours.is_empty()).sorted_by(each => -each.hours.size)
+      expect key_holders(manager) == listed.map(each => "{json.quote(each.name)} {each.hours.size}")
+    }
+  })
+}
+
 // Creates one resident. The next two tests find each route by themselves, and copy the requests
 // that are sent here.
 fn set_up_customer(name: Str) -> Customer {
