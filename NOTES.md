@@ -15,8 +15,9 @@ None.
 5. I'm asked only what can change how my load is disposed of, and told to take apart only what my
    tools allow.
 6. Only I can see or change my visit, and only staff can change the yard and its catalog. Of my
-   visits, staff learn only my bill, and a manager how many visits and items I have. Other residents
-   learn nothing, except that their receipts' numbers tell how many payments were made in between.
+   visits, staff learn only my bill, and a manager how many visits and items I have, and how many
+   keys my writes to them have stored. Other residents learn nothing, except that their receipts'
+   numbers tell how many payments were made in between.
 7. Dismissals never leave the yard without a manager.
 8. Nothing goes into a container that doesn't accept what the catalog says it might hold, even if
    I'd begun to unload it.
@@ -49,7 +50,7 @@ None.
 - A void changes the takings of the day that the receipt was taken, and not of the day of the void.
 - A manager may void any receipt, even one that he took or that's on his own bill.
 - No room is kept for people who haven't listed a load yet. So strangers can keep new visits out,
-  until a manager removes them or their visits expire.
+  until a manager removes them or their visits and keys expire.
 - A service has one yard. She can always go round again, and a layout in which she can't is refused.
   A yard with no return lane describes the public road as a lane from its exit to its entrance.
 - A plan recycles as well as it can (sorted, then mixed, then waste, then home), then costs her
@@ -105,6 +106,8 @@ None.
   `Idempotency-Key` doesn't. A visit from before visits expired counts from when it was started.
 - `GET /accounts` counts finished visits and dropped items too, but nothing that has expired. It
   leaves out accounts with no visit. Ties go by the name's bytes, so capitals come first.
+- A count in `key_holders` includes keys that have since expired, until its last one is a day old.
+  Her next key then starts it again from 1. Staff's own visits count, but a payment's key doesn't.
 - A removed resident may join again under the same name, as a new account.
 - A new role applies from that person's next request. The last manager can't be dismissed, but may
   still leave.

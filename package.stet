@@ -9,4 +9,4 @@ limits src/main.stet
   // No route may opt out of the proofs of State.rules.
   nobody may use saved_state.Tx.skip_proof
   // A write to a visit may not go round the count of its idempotency key.
-  only src/accounts, src/bill_routes, src/catalog_routes, src/yard_routes may use saved_state.Database.write
+  only src/accounts, src/bill_routes, src/catalog_routes, src/keys, src/yard_routes may use saved_state.Database.write

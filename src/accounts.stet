@@ -7,6 +7,7 @@ import server/members
 import server/verbs { Verbs }
 import ./access { Manager, Role }
 import ./expiry
+import ./keys { KeyHolder }
 import ./room
 import ./state { database, State }
 
@@ -69,12 +70,13 @@ fn appoint(manager: Manager, request: Request, appointment: Appointment) -> Resp
 }
 
 data Account { name: Text, role: Role, visits: Int, items: Int }
-data Accounts is Json { accounts: List<Account> }
+data Accounts is Json { accounts: List<Account>, key_holders: List<KeyHolder> }
 
 const max_listed = 100
 
-fn list_largest(_: Manager, request: Request) -> Accounts {
-  (everyone, cutoff) = (database.members(), expiry.cutoff(Clock.now()))
+fn list_largest(manager: Manager, request: Request) -> Accounts {
+  (everyone, now) = (database.members(), Clock.now())
+  cutoff = expiry.cutoff(now)
   database.read(request, state => {
     var accounts = state.usage(cutoff).filter_map((id, usage) => {
       // A removed member's visits outlast her for a moment.
@@ -85,7 +87,9 @@ fn list_largest(_: Manager, request: Request) -> Accounts {
 
     accounts.sort_by(each => (-each.items, each.name[..]))
     accounts.truncate(max_listed)
-    Accounts { accounts }
+    var key_holders = keys.holders(manager, state, everyone, now)
+    key_holders.truncate(max_listed)
+    Accounts { accounts, key_holders }
   })
 }
 

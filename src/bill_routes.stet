@@ -65,7 +65,7 @@ fn list_largest(attendant: Attendant, request: Request) -> Bills {
   database.read(request, state => Bills { bills: state.ledger.largest_debts(attendant, everyone) })
 }
 
-// This doesn't use `room.author`, since a repeat that ignored its key would be paid twice.
+// This doesn't use `keys.write`, since a repeat that ignored its key would be paid twice.
 fn take_payment(attendant: Attendant, request: Request, name: Str, payment: Payment) -> Response {
   database.write(request, attendant.caller, (state, tx) => {
     tx.allow_when_full()

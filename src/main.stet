@@ -16,6 +16,7 @@ import ./accounts
 import ./bill_routes
 import ./catalog_routes
 import ./expiry
+import ./keys
 import ./privacy
 import ./state { database }
 import ./visit_routes
@@ -32,6 +33,7 @@ fn add_routes(edit router: http.Router<Text>) {
   visit_routes.add_routes(edit router)
   yard_routes.add_routes(edit router)
   expiry.add_sweeper(edit router)
+  keys.add_sweeper(edit router)
   router.health("/healthz", () => true)
 }
 

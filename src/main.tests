@@ -962,7 +962,7 @@ test "a manager sees who has listed the most items, whatever their quantities" w
   with_server(() => {
     start(["KEEP_VISITS_SECONDS=3600"])
     (otto, manager) = (open_yard(), log_in("max"))
-    expect manager.get("/accounts").body == `{"accounts":[]}`
+    expect manager.get("/accounts").body == `{"accounts":[],"key_holders":[]}`
     (cy, bo, ann) = (sign_up("cy"), sign_up("bo"), sign_up("ann"))
     for resident in [cy, sign_up("di")] { _ = start_trip(resident, [], ["toy", "toy", "toy"]) }
     move_clock(30m)
@@ -2112,6 +2112,7 @@ test "a manager sees who has stored keys, even once her visit has gone" with sce
     expect manager.delete("/accounts/ann").status() == 204 and key_holders(manager).is_empty()
     _ = sign_up("ann")
     expect key_holders(manager).is_empty()
+    expect becomes_true(10s, () => stored_rows("key_counts").is_empty())
   })
 }
 
@@ -2143,6 +2144,54 @@ test "each write to a visit counts the key that it stores, and its repeat doesn'
 
     expect stored_rows("kit_keys_used").size == 12
     expect pay_under_key(manager, 1).status() == 201 and key_holders(manager) == [`"ann" 12`]
+  })
+}
+
+test "a count goes when its last key is a day old, and then starts again" with scenarios {
+  with_server(() => {
+    (_, manager) = (open_yard(), log_in("max"))
+    trip = start_trip(sign_up("ann"), [], [])
+    for key in ["a", "b"] {
+      expect trip.under_key(key).set_tools().status() == 204
+      move_clock(day - 1m)
+    }
+
+    expect trip.under_key("b").set_tools().status() == 204 and key_holders(manager) == [`"ann" 2`]
+
+    // Moving the clock leaves no time for the count to be removed.
+    if each(true, false) {
+      wait(2m)
+      expect stored_rows("key_counts").is_empty()
+    } else {
+      move_clock(1m)
+    }
+
+    expect key_holders(manager).is_empty()
+    expect trip.under_key("b").set_tools().status() == 204 and key_holders(manager) == [`"ann" 1`]
+  })
+}
+
+test "only the 100 with the most keys are listed, and ties go by name" with scenarios {
+  with_server(() => {
+    _ = open_yard()
+    for number in reverse 100..201 {
+      _ = start_trip(sign_up("r{number}").with_header("idempotency-key", "a"), [], [])
+    }
+
+    trip = start_trip(sign_up("zoe"), [], [])
+    for key in ["a", "b"] { expect trip.under_key(key).set_tools().status() == 204 }
+    names = column(log_in("max").get("/accounts"), "key_holders", "name")
+    expect names[0] == "zoe" and names[1..] == List.filled_by(99, at => "r{100 + at}")
+  })
+}
+
+test "whatever fails, keys that race and are retried are each counted once" with scenarios {
+  with_server(() => {
+    (_, manager) = (open_yard(), log_in("max"))
+    trip = start_trip(sign_up("ann"), [], [])
+    _ = simulate(() => tasks.map(["a", "a", "b"], key => trip.under_key(key).set_tools()))
+    for key in ["a", "b"] { expect trip.under_key(key).set_tools().status() == 204 }
+    expect key_holders(manager) == [`"ann" 2`]
   })
 }
 

@@ -2,8 +2,6 @@
 // data once 75% of the memory limit is in use, and that mustn't happen to someone in the yard.
 import error
 import runtime
-import server/rules
-import ./access { Resident }
 import ./ledger
 import ./state { database, State }
 import ./visit { Visit }
@@ -59,10 +57,5 @@ pub fn Memory.check_room_for_new(self, state: State) {
   }
 }
 
-// Who to make a change for, if it adds nothing new and so is never refused here. Anyone can store
-// idempotency keys without end, so those have to give way before the loads do.
-pub fn author(resident: Resident) -> rules.Actor<Text> {
-  caller = rules.caller(resident)
-  is_short = memory().is_past(percent_for_keys, database.state())
-  if is_short { caller.ignore_idempotency_key() } else { caller }
-}
+// Anyone can store idempotency keys without end, so those have to give way before the loads do.
+pub fn has_room_for_keys() -> Bool { not memory().is_past(percent_for_keys, database.state()) }

@@ -8,6 +8,7 @@ import ./access { Viewer }
 import ./catalog { Description, Findings }
 import ./drop_rules
 import ./expiry
+import ./keys { KeyCount, KeyCountIndexes }
 import ./ledger { Ledger }
 import ./names { Label }
 import ./room
@@ -30,6 +31,9 @@ pub type State {
   pub battery_alerts: store.Table<Text, Int> = store.Table(),  // by kind
   pub catalog_revision: Int = 0,
   pub ledger: Ledger = Ledger(),
+
+  // by member
+  pub key_counts: store.Table<Text, KeyCount, store.InMemory, KeyCountIndexes> = store.Table(),
 }
 
 pub State is store.Tables
@@ -124,7 +128,7 @@ pub fn State.drop(edit self, tx: Tx, visit_id: Str, item: Int, part: Str, contai
   @ledger.charge(tx, charge)
 }
 
-// Deletes a removed member's visits and bill. The library calls it as that member.
+// Deletes a removed member's visits, bill and count of keys. The library calls it as that member.
 pub fn State.remove_member(edit self, edit tx: Tx, _member_id: Str) {
   // A new table won't compile until it's here.
   State {
@@ -135,11 +139,13 @@ pub fn State.remove_member(edit self, edit tx: Tx, _member_id: Str) {
     battery_alerts: _,
     catalog_revision: _,
     ledger: _,
+    key_counts: _,
   } = self
 
   tx.allow_when_full()
   _ = @visits.remove_range(:under(tx.user_id))
   @ledger.remove_bill(tx)
+  @key_counts.remove(tx.user_id)
 }
 
 // Whether a kind's description has either been kept, or replaced by one that's in the catalog, and
@@ -166,7 +172,16 @@ pub State is saved_state.Stored {
   // This runs after every change, whichever route made it. If a rule is broken, nothing is saved.
   fn rules(before: State, after: State, edit tx: Tx) {
     // A new table won't compile until it's listed here.
-    State { yards, catalog, visits, withdrawn, battery_alerts, catalog_revision: _, ledger } = after
+    State {
+      yards,
+      catalog,
+      visits,
+      withdrawn,
+      battery_alerts,
+      catalog_revision: _,
+      ledger,
+      key_counts,
+    } = after
 
     is_manager = tx.role >= access.manager_role
     tx.guard_rule(
@@ -283,6 +298,13 @@ pub State is saved_state.Stored {
     tx.guard_rule(
       "a bill only disappears with its account",
       ledger.keeps_bills_of(before.ledger, tx.members),
+    )
+
+    tx.guard_rule(
+      "a count of keys only changes for its own member, until it expires",
+      key_counts.all_changes(before.key_counts, (member_id, was, now) => {
+        member_id == tx.user_id or (now is none and was?.has_expired(tx.now) == true)
+      }),
     )
 
     // A request may break this rule. It has a message, so that gets 409 and not 500.

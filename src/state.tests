@@ -4,6 +4,7 @@ import settings
 import server/members
 import ./guide { Guide }
 import ./item { Item }
+import ./keys { KeyCount }
 import ./ledger { Charge }
 import ./samples
 
@@ -109,6 +110,17 @@ test "a resident changes only her own visits" {
 test "a resident has at most 100 visits" {
   expect is_allowed("ann", 0, state => for i in 1..100 { add_visit(edit state, "ann", i) })
   expect not is_allowed("ann", 0, state => for i in 1..101 { add_visit(edit state, "ann", i) })
+}
+
+test "a count of keys only changes for its own member, until it expires" {
+  (age, user_id) = (each(24h - 1ms, 24h), each("ann", "bo", ""))
+  var state = State {}
+  state.key_counts.put("ann", KeyCount { keys: 5, last_stored_at: Moment.epoch() - age })
+  lowered = KeyCount { keys: 1, last_stored_at: Moment.epoch() }
+  expect (broken_rule(state, user_id, 0, after => after.key_counts.put("ann", lowered)) == "")
+    == (user_id == "ann")
+  expect (broken_rule(state, user_id, 0, after => after.key_counts.remove("ann")) == "")
+    == (user_id == "ann" or age == 24h)
 }
 
 test "a removed member's visits are deleted, and nobody else's are" {

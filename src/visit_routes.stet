@@ -9,6 +9,7 @@ import ./access { Resident }
 import ./expiry
 import ./guide { Guide }
 import ./item { Item, Quantity }
+import ./keys
 import ./loaded_part { Joint }
 import ./names { Label, Labels }
 import ./plan { Plan }
@@ -52,7 +53,7 @@ data Started is Json { id: Text }
 
 fn start(resident: Resident, request: Request, toolbox: Toolbox) -> Response {
   memory = room.memory()
-  database.write(request, resident, (state, tx) => {
+  keys.write_new(request, resident, (state, tx) => {
     _ = state.yard()
     id = tx.new_id()
     visit = Visit(tx.now, toolbox.tools)
@@ -73,7 +74,7 @@ fn show(resident: Resident, request: Request, id: Str) -> Guide {
 }
 
 fn delete(resident: Resident, request: Request, id: Str) -> Response {
-  database.write(request, room.author(resident), (state, tx) => {
+  keys.write(request, resident, (state, tx) => {
     viewer = access.writer_for(tx)
     _ = access.visit(state, viewer, id, expiry.cutoff(tx.now))
     state.visits.remove(viewer.key(id))
@@ -82,7 +83,7 @@ fn delete(resident: Resident, request: Request, id: Str) -> Response {
 }
 
 fn set_tools(resident: Resident, request: Request, id: Str, toolbox: Toolbox) -> Response {
-  database.write(request, room.author(resident), (state, tx) => {
+  keys.write(request, resident, (state, tx) => {
     access.edit_visit(edit state, tx, id, (visit, _) => visit.set_tools(toolbox.tools))
     http.empty(204)
   })
@@ -93,7 +94,7 @@ data AddedItem is Json { number: Int }
 
 fn add_item(resident: Resident, request: Request, id: Str, new: NewItem) -> Response {
   memory = room.memory()
-  database.write(request, resident, (state, tx) => {
+  keys.write_new(request, resident, (state, tx) => {
     description = state.catalog.get(new.kind) else fail error.not_found("no such kind of item")
     number = access.edit_visit(edit state, tx, id, (visit, _) => {
       visit.add_item(Item(new.kind, description, new.quantity))
@@ -114,7 +115,7 @@ fn split_item(
   split: Split,
 ) -> Response {
   memory = room.memory()
-  database.write(request, resident, (state, tx) => {
+  keys.write_new(request, resident, (state, tx) => {
     new_number = access.edit_visit(edit state, tx, id, (visit, _) => {
       visit.split_item(number, split.quantity)
     })
@@ -125,7 +126,7 @@ fn split_item(
 }
 
 fn remove_item(resident: Resident, request: Request, id: Str, number: Int) -> Response {
-  database.write(request, room.author(resident), (state, tx) => {
+  keys.write(request, resident, (state, tx) => {
     access.edit_visit(edit state, tx, id, (visit, _) => visit.remove_item(number))
     http.empty(204)
   })
@@ -134,7 +135,7 @@ fn remove_item(resident: Resident, request: Request, id: Str, number: Int) -> Re
 data Answer is Json { item: Int, part: Label, question: Label, answer: Label }
 
 fn answer(resident: Resident, request: Request, id: Str, given: Answer) -> Response {
-  database.write(request, room.author(resident), (state, tx) => {
+  keys.write(request, resident, (state, tx) => {
     access.edit_visit(edit state, tx, id, (visit, _) => {
       visit.answer(given.item, given.part, given.question, given.answer)
     })
@@ -146,7 +147,7 @@ fn answer(resident: Resident, request: Request, id: Str, given: Answer) -> Respo
 data JointReport is Json { item: Int, part: Label, joint: Joint }
 
 fn report_joint(resident: Resident, request: Request, id: Str, report: JointReport) -> Response {
-  database.write(request, room.author(resident), (state, tx) => {
+  keys.write(request, resident, (state, tx) => {
     access.edit_visit(edit state, tx, id, (visit, _) => {
       visit.report_joint(report.item, report.part, report.joint)
     })
@@ -158,7 +159,7 @@ fn report_joint(resident: Resident, request: Request, id: Str, report: JointRepo
 data Arrival is Json { place: Label }
 
 fn arrive(resident: Resident, request: Request, id: Str, arrival: Arrival) -> Response {
-  database.write(request, room.author(resident), (state, tx) => {
+  keys.write(request, resident, (state, tx) => {
     access.edit_visit(edit state, tx, id, (visit, yard) => visit.arrive(arrival.place, yard.layout))
     http.empty(204)
   })
@@ -176,7 +177,7 @@ fn confirm_laps(resident: Resident, request: Request, id: Str, confirmed: Laps) 
     Plan(visit, yard).laps(visit, yard.layout)
   })
 
-  database.write(request, room.author(resident), (state, tx) => {
+  keys.write(request, resident, (state, tx) => {
     access.edit_visit(edit state, tx, id, (visit, _) => {
       visit.confirm_laps(confirmed.laps, planned_laps)
     })
@@ -188,14 +189,14 @@ fn confirm_laps(resident: Resident, request: Request, id: Str, confirmed: Laps) 
 data NewDrop is Json { item: Int, part: Label, container: Label }
 
 fn drop(resident: Resident, request: Request, id: Str, new: NewDrop) -> Response {
-  database.write(request, room.author(resident), (state, tx) => {
+  keys.write(request, resident, (state, tx) => {
     state.drop(tx, id, new.item, new.part, new.container)
     http.empty(204)
   })
 }
 
 fn finish(resident: Resident, request: Request, id: Str) -> Response {
-  database.write(request, room.author(resident), (state, tx) => {
+  keys.write(request, resident, (state, tx) => {
     access.edit_visit(edit state, tx, id, (visit, yard) => visit.finish(yard.layout))
     http.empty(204)
   })
