@@ -102,6 +102,17 @@ test "an attendant only closes containers, and only until they're dismissed" wit
   })
 }
 
+test "someone who joined under an email address can be appointed and dismissed" with scenarios {
+  with_server(() => {
+    (_, tom) = (open_yard(), sign_up("tom@yard.org"))
+    expect appoint("tom@yard.org", "attendant").status() == 204
+    expect close(tom, "metal").status() == 204
+    expect appoint("tom@yard.org", "resident").status() == 204
+    expect reopen(tom, "metal").status() == 403
+    expect appoint("nobody@yard.org", "attendant").status() == 404
+  })
+}
+
 test "a manager can appoint and dismiss another, but can't change his own role" with scenarios {
   with_server(() => {
     mo = sign_up("mo")
