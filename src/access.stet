@@ -55,7 +55,7 @@ pub fn permission_to_remove(manager: Manager, member: Member) -> Permission {
 }
 
 // Anyone may join under a name with an @, which `by_name` takes for an unconfirmed address and
-// doesn't find. That matters when giving someone a role, but not to bill or remove her.
+// doesn't find. Here it's only a name, and it's for a manager to make sure whose it is.
 pub fn member_named(everyone: Members, name: Str) -> Member {
   error.found(everyone.any_by_name(name))
 }

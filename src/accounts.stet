@@ -62,7 +62,7 @@ data Appointment is Json { name: Text, role: Role }
 
 fn appoint(manager: Manager, request: Request, appointment: Appointment) -> Response {
   database.write(request, manager, (_, tx) => {
-    member = error.found(tx.members.by_name(appointment.name))
+    member = access.member_named(tx.members, appointment.name)
     permission = access.permission_to_appoint(manager, member)
     members.set_role(edit tx, member.id, appointment.role.rank, permission, database)
     http.empty(204)
