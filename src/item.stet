@@ -112,7 +112,7 @@ pub fn Item.revised(take self, found: Findings) -> Item {
     (part.answers.is_empty() and part.joint is :attached) or any was in old @parts {
       was.joint == part.joint
         and ((was.described == part.described and was.answers == part.answers)
-          or (part.described.has_place_of(was.described)
+          or (is_same_place(part.described, was.described)
             and part.joint is :removed
             and part.answers.is_empty()))
     }
@@ -180,13 +180,18 @@ pub spec fn Item.has_batteries_reported_in(self, earlier: Item) -> Bool {
   }
 }
 
+// The claims don't use `Part.has_place_of`, since they'd share a slip in it.
+spec fn is_same_place(one: Part, other: Part) -> Bool {
+  one.id == other.id and one.attached_to == other.attached_to
+}
+
 pub spec fn Item.has_parts_removed_in(self, earlier: Item, latest: Description) -> Bool {
   every at, was in earlier.parts {
     if was.joint is :removed
         and earlier.position_of(was.described.id) == at
-        and latest.parts.any(described => described.has_place_of(was.described)) {
+        and latest.parts.any(described => is_same_place(described, was.described)) {
       any part in @parts {
-        part.described.has_place_of(was.described) and part.joint is :removed
+        is_same_place(part.described, was.described) and part.joint is :removed
       }
     }
   }
@@ -195,9 +200,9 @@ pub spec fn Item.has_parts_removed_in(self, earlier: Item, latest: Description) 
 // A part that's no longer described in its place comes off as her own copy says.
 pub spec fn Item.has_removals_of(self, latest: Description) -> Bool {
   every part in @parts {
-    if latest.parts.any(described => described.has_place_of(part.described)) {
+    if latest.parts.any(described => is_same_place(described, part.described)) {
       any described in latest.parts {
-        described.has_place_of(part.described) and part.removal() == described.removal
+        is_same_place(described, part.described) and part.removal() == described.removal
       }
     } else {
       part.removal() == part.described.removal
