@@ -37,6 +37,15 @@ try:
     print(f"the last split: {time.monotonic() - began:.3f} s", flush=True)
     assert send(ann, "POST", f"{visit}/items/{ITEMS}/split", {"quantity": 1})[1]["error"] == "load_full"
 
+    # All of the items keep their old parts, and each part takes up a longer removal.
+    removal = {"how": "w" * 500, "tools": [f"{number:010}" for number in range(32)]}
+    for part in parts[1:]:
+        part |= {"name": "n", "removal": removal}
+    call(manager, "PUT", "/catalog/machine", {"name": "n" * 500, "parts": parts})
+    began = time.monotonic()
+    call(ann, "POST", f"{visit}/arrivals", {"place": "first"}, key="corrected")
+    print(f"a write after new removals: {time.monotonic() - began:.3f} s", flush=True)
+
     server.kill()
     server.wait()
     server = start()
