@@ -1,7 +1,10 @@
 # Notes
 
 ## Open questions about the spec
-None.
+- **Should correcting only how a battery comes off count as finding one?** Suggestions now follow a
+  corrected removal, so staff have reason to make such a correction. If the item is half unloaded,
+  it also keeps the rest out of compactors for good, as any edit of a battery's part does. No ticket
+  has asked to change that, and it errs on the safe side, so we've left it.
 
 ## Rules that must always hold
 1. Every part of my load ends up in exactly one place: a container that accepts it, or my take-home
@@ -94,7 +97,7 @@ None.
   battery out, gives the part another id or moves it. If the correction has a new battery, the item
   stays out of compactors too.
 - An item that's partly dropped keeps its old parts, but if a part that mentions a battery was added
-  or changed, the rest of it stays out of compactors, even if staff then undo that.
+  or edited in any way, the rest of it stays out of compactors, even if staff then undo that.
 - A part counts as changed even if staff only reorder its labels, questions or choices, and even if
   she has dropped it or said that it's missing.
 - `description_changed` comes before `container_closed`. It's also the reason when only a compactor
