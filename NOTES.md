@@ -22,7 +22,7 @@ There are no open questions about the spec.
    I'd begun to unload it.
 9. When room runs short, new accounts, visits and items are refused first. Listed loads can still
    be answered for, taken apart, dropped, charged, finished and paid for. A payment never ignores
-   its `Idempotency-Key`.
+   its `Idempotency-Key`. README.md's Known limits say when a full server falls short of this.
 10. My visit only disappears when it expires, I delete it, or my account is removed.
 11. What I owe is exactly all my charges less my receipts that aren't void, and is never below zero,
     whatever becomes of my visits. Each drop that has a fee is charged at once, for its quantity.
@@ -85,8 +85,7 @@ There are no open questions about the spec.
 - A plan recycles as well as it can (sorted, then mixed, then waste, then home), then costs her
   least, and then takes the fewest separations. So she may be sent to a container that has a fee,
   or round another lap, when a worse one is free or nearer. Among equally good containers, the route
-  takes the fewest laps and then the fewest meters. With more than 8 useful places it's a good
-  route, but may not be the best.
+  takes the fewest laps and then the fewest meters.
 - She may drop a piece in any open container at her place that accepts it, even off the plan.
 - Directions start where she last arrived or dropped something, and until then at the entrance. She
   may report any place, and one that's behind her counts as another lap. If a new layout removes her
@@ -114,12 +113,3 @@ There are no open questions about the spec.
   Her next key then starts it again from 1. Staff's own visits count, but a payment's key doesn't.
 - A removed resident may join again under the same name, as a new account.
 - A new role applies from that person's next request.
-
-### Limits
-- The last manager can't be dismissed, but may still leave.
-- No room is kept for people who haven't listed a load yet. So strangers can keep new visits out,
-  until a manager removes them or their visits and keys expire.
-- A yard has 60 places, 200 lanes and 100 containers. A description has 24 parts, 6 questions for
-  each part, 10 choices for each question and 500 materials and contaminants in all. A list of
-  labels has 32. A load has 50 items, each up to 1,000 times. A resident keeps 100 visits at a time.
-  A request's body has 64 KiB.
