@@ -2377,3 +2377,144 @@ test "no resident can tell that Ann has been charged or has paid" with scenarios
     worlds.also_get(["/bills/ann", "/takings/{today}"])
   })
 }
+
+test "once she's unsure again, a battery from before a split counts again" with scenarios {
+  with_server(() => {
+    expect close(open_yard(), "electricals").status() == 204
+    trip = bring_five_toys("ann", ["yes"])
+    expect trip.split(1, 2).status() == 201
+    expect trip.answer(2, "battery", "present", "no").status() == 204
+    expect trip.planned() == [`2 2 "body" "press"`] and trip.planned_cents() == 1_000
+
+    expect trip.answer(2, "battery", "present", "unsure").status() == 204
+    strike_out_battery()
+    expect_lasting(() => {
+      expect column(trip.guide(), "take_home", "piece.item") == ["1", "2"]
+      expect trip.planned_cents() == 0
+      for item in [1, 2] {
+        expect is_conflict(trip.drop(item, "body", "press"), "not_accepted")
+      }
+    })
+  })
+}
+
+test "an answer survives a correction that's undone before her next write, but not after"
+    with scenarios {
+  with_server(() => {
+    expect close(open_yard(), "electricals").status() == 204
+    (manager, trip) = (log_in("max"), start_trip(sign_up("ann"), [], ["toy"]))
+    expect trip.answer(1, "battery", "present", "no").status() == 204
+    reworded = samples.toy_json.replace(`"Battery"`, `"Cells"`)
+    expect manager.put("/catalog/toy", reworded).status() == 204
+    expect trip.guide().text_at("next.step") == "answer"
+    expect manager.put("/catalog/toy", samples.toy_json).status() == 204
+    expect trip.guide().int_at("questions.size") == 0 and trip.planned() == [`1 1 "body" "press"`]
+
+    expect manager.put("/catalog/toy", reworded).status() == 204
+    expect trip.arrive("first").status() == 204
+    expect manager.put("/catalog/toy", samples.toy_json).status() == 204
+    expect trip.next() == "answer: Plastic toy: Is there a battery in it?"
+  })
+}
+
+test "a half-unloaded lamp's cable stays stuck when staff give it another removal" with scenarios {
+  with_server(() => {
+    _ = open_yard()
+    trip = bring_lamp_without_shade()
+    expect trip.report(1, "cable", "stuck").status() == 204
+    expect trip.arrive("north").status() == 204 and trip.drop(1, "shade", "glass").status() == 204
+    correct_removal("lamp", "cable", Removal { how: "Unplug it." })
+    trip.expect_cable_stays_on_base()
+
+    expect trip.report(1, "cable", "attached").status() == 204
+    expect trip.next() == "take_apart: Take this off. Old lamp: Cable. Unplug it."
+    expect trip.planned_cents() == 0
+  })
+}
+
+test "a part that she has taken off is a reported battery once staff describe it as one"
+    with scenarios {
+  with_server(() => {
+    (_, manager) = (open_yard(), log_in("max"))
+    trip = bring_lamp_without_shade()
+    expect trip.report(1, "cable", "removed").status() == 204
+    var lamp = samples.lamp()
+    lamp.parts[2].materials = ["battery"]
+    expect manager.put("/catalog/lamp", json.encode(lamp)).status() == 204
+    expect trip.planned().has(`1 1 "cable" "batteries"`)
+
+    expect trip.arrive("first").status() == 204
+    lamp.parts = lamp.parts.filter(part => part.id != "cable")
+    expect manager.put("/catalog/lamp", json.encode(lamp)).status() == 204
+    expect column(trip.guide(), "items.0.parts", "id").has("cable")
+    expect trip.planned().has(`1 1 "cable" "batteries"`)
+  })
+}
+
+fn Trip.expect_warning_keeps_body_from_press(self) {
+  guide = @guide()
+  expect guide.json_at("items.0.has_battery_warning") == "true"
+  expect rows(guide, "take_home", ["piece.part", "reason"]) == [`"body" "container_closed"`]
+  expect is_conflict(@drop(1, "body", "press"), "not_accepted")
+}
+
+test "rewording a dropped battery's removal keeps the rest out of the press for good"
+    with scenarios {
+  with_server(() => {
+    expect close(open_yard(), "electricals").status() == 204
+    trip = start_trip(sign_up("ann"), ["screwdriver"], ["toy"])
+    expect trip.answer(1, "battery", "present", "yes").status() == 204
+    expect trip.report(1, "battery", "removed").status() == 204
+    expect trip.arrive("north").status() == 204
+    expect trip.drop(1, "battery", "batteries").status() == 204
+    expect trip.arrive("last").status() == 204 and trip.planned() == [`1 1 "body" "press"`]
+
+    reworded = Removal { how: "Unscrew the flap underneath.", tools: ["screwdriver"] }
+    for removal in [some(reworded), samples.toy().parts[1].removal] {
+      correct_removal("toy", "battery", removal)
+      trip.expect_warning_keeps_body_from_press()
+    }
+  })
+}
+
+test "a split that could be refused for several reasons gets the first of them" with scenarios {
+  with_server(() => {
+    _ = open_yard()
+    trip = start_trip(sign_up("ann"), [], [])
+    for _ in 0..50 { expect trip.add("toy", 2).status() == 201 }
+    expect trip.arrive("south").status() == 204
+    expect trip.drop(1, "body", "electricals").status() == 204
+    expect trip.split(51, 2).status() == 404
+    for item in [1, 2] { expect is_conflict(trip.split(item, 2), "too_few") }
+    expect is_conflict(trip.split(1, 1), "already_dropped")
+    expect is_conflict(trip.split(2, 1), "load_full")
+    expect trip.finish().status() == 204 and is_conflict(trip.split(51, 1), "finished")
+  })
+}
+
+test "a manager may void a receipt on his own bill" with scenarios {
+  with_server(() => {
+    (manager, al, _) = open_till()
+    _ = drop_toys(manager, 1)
+    expect pay(al, "max", 200, "cash").int_at("number") == 1 and owed(manager) == 0
+    expect void(manager, 1).status() == 204 and owed(manager) == 200
+  })
+}
+
+test "a write that changes nothing keeps a visit from expiring, but a repeat doesn't"
+    with scenarios {
+  with_server(() => {
+    start(["KEEP_VISITS_SECONDS=4"])
+    (_, ann) = (open_yard(), sign_up("ann"))
+    (first, second) = (start_trip(ann, [], []), start_trip(ann, [], []))
+    for (second_key, pause) in [("b", 3s), ("c", 2s)] {
+      for trip in [first.under_key("a"), second.under_key(second_key)] {
+        expect trip.resident.put("{trip.path}/tools", `{"tools":[]}`).status() == 204
+      }
+
+      wait(pause)
+    }
+
+    expect first.guide().status() == 404 and second.guide().status() == 200
+  })
+}
