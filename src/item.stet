@@ -159,7 +159,7 @@ fn Item.corrected(self, found: Findings) -> Item {
         corrected_removal: none,
       }
     } else {
-      part.in_place_of(was)
+      part.replacing(was)
     }
   })
 

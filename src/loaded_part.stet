@@ -1,4 +1,6 @@
 // One part of an item in a resident's load, and what's known about it.
+part reported_battery
+
 import ./catalog { Choice, Description, Part, Question, Removal }
 import ./containers { Container, Fee }
 import ./names { Label, Wording }
@@ -15,9 +17,11 @@ pub data LoadedPart {
   answers: Map<Text, Label> = Map(),  // A choice's id or "unsure", by the question's id.
   joint: Joint = :attached,
   drop: Drop? = none,
-  has_battery_warning: Bool = false,   // Staff have since found that the item may hold a battery.
-  had_reported_battery: Bool = false,  // She told us of one before staff changed this part.
-  doubted: List<Label> = [],           // She told us of one by these questions, and is now unsure.
+  has_battery_warning: Bool = false,  // Staff have since found that the item may hold a battery.
+
+  // What we remember of a battery that her answers no longer tell of. See reported_battery.stet.
+  had_reported_battery: Bool = false,  // She had reported one before a correction or a split.
+  doubted: List<Label> = [],           // She reported one by these questions, and is now unsure.
 
   // It's none unless the latest description differs, and `some(none)` if that has no removal.
   corrected_removal: Removal?? = none,
@@ -55,10 +59,7 @@ pub fn LoadedPart.record(edit self, question_id: Label, answer: Label) {
     any asked in @described.questions { asked.id == question_id and asked.asks_if_present() }
   }
 
-  is_doubted = answer == catalog.unsure
-    and @described.questions.any(asked => asked.id == question_id and @tells_of_battery(asked))
-  @doubted.retain(id => id != question_id)
-  if is_doubted { @doubted.push(question_id) }
+  @update_doubts(question_id, answer)
   if answer != catalog.unsure { @mark_found() }
   @answers[question_id] = answer
 }
@@ -79,19 +80,15 @@ pub fn LoadedPart.split_off(self) -> LoadedPart {
 
   claim if @has_reported_battery() { result.has_reported_battery() }
 
-  if @drop is not none { return self }
-  LoadedPart { ..self, answers: Map(), doubted: [], had_reported_battery: @has_reported_battery() }
+  if @drop is none { @without_answers() } else { self }
 }
 
 // This newly described part, with all that outlasts the correction of what it `was`.
-pub fn LoadedPart.in_place_of(self, was: LoadedPart) -> LoadedPart {
-  if was.joint is not :removed or not @described.has_place_of(was.described) {
-    return LoadedPart { ..self, had_reported_battery: was.has_reported_battery() }
-  }
-
-  // A battery's joint still speaks for itself, so that undoing it takes back as much as before.
-  said = if @described.is_battery() { LoadedPart { ..was, joint: :attached } } else { was }
-  LoadedPart { ..self, joint: :removed, had_reported_battery: said.has_reported_battery() }
+pub fn LoadedPart.replacing(self, was: LoadedPart) -> LoadedPart {
+  var part = copy self
+  if was.joint is :removed and @described.has_place_of(was.described) { part.joint = :removed }
+  part.inherit_battery_report(was)
+  part
 }
 
 // Whether the question could still be put to her.
@@ -181,29 +178,4 @@ pub fn LoadedPart.might_have_battery(self) -> Bool {
         some(choice) => choice.makeup().has_battery()
         none => question.choices.any(choice => choice.makeup().has_battery())
       }))
-}
-
-// Whether she has told us of a battery in this part, by an answer or by trying to take it off.
-pub fn LoadedPart.has_reported_battery(self) -> Bool {
-  // It's then kept from every compactor.
-  claim if result { @might_have_battery() }
-
-  // All that she says of a battery counts, unless it's that she isn't sure or that there's none.
-  claim if @described.is_battery() and not @is_missing() and not result {
-    @joint is :attached and every question in @described.questions { @chosen(question) is none }
-  }
-
-  not @is_missing()
-    and ((@described.is_battery() and (@joint is not :attached or @had_reported_battery))
-      or @described.questions.any(question => @tells_of_battery(question)))
-}
-
-// Whether her answer tells us of a battery. If there's no definite one, an earlier answer may have.
-fn LoadedPart.tells_of_battery(self, question: Question) -> Bool {
-  is_battery = @described.is_battery()
-  match @chosen(question) {
-    some(choice) => not choice.is_missing and (is_battery or choice.makeup().has_battery())
-    none => (@had_reported_battery or @doubted.has(question.id))
-      and (is_battery or question.choices.any(choice => choice.makeup().has_battery()))
-  }
 }
