@@ -63,15 +63,15 @@ fn Question.possible_makeup(self) -> Makeup {
   Makeup.union(@choices.map(choice => choice.makeup()))
 }
 
-// Whether the two have the same id, and are attached to the same part.
-pub fn Part.has_place_of(self, other: Part) -> Bool {
+// A part is the same one from one description to the next if it has the same id, and is attached
+// to the same part.
+pub fn Part.has_id_and_holder_of(self, other: Part) -> Bool {
   @id == other.id and @attached_to == other.attached_to
 }
 
 // Whether the two differ in nothing but their wording and their removal.
 pub fn Part.is_like(self, other: Part) -> Bool {
-  @id == other.id
-    and @attached_to == other.attached_to
+  @has_id_and_holder_of(other)
     and @materials == other.materials
     and @contaminants == other.contaminants
     and @questions.size == other.questions.size
@@ -127,9 +127,7 @@ pub fn Description.changes_since(self, earlier: [Part]) -> Makeup {
 
 // Whether it has a part that mentions a battery, with the `earlier` part's id and holder.
 pub fn Description.still_has_battery_in(self, earlier: Part) -> Bool {
-  @parts.any(part => {
-    part.id == earlier.id and part.attached_to == earlier.attached_to and part.mentions_battery()
-  })
+  @parts.any(part => part.has_id_and_holder_of(earlier) and part.mentions_battery())
 }
 
 // What staff know of a kind of item. `battery_alerts` counts the corrections that have had a new

@@ -30,7 +30,7 @@ pub type Item {
     if part.holder is some(holder) { holder < at }
   }
 
-  // Parts that are still joined are in the same place.
+  // Parts that are still joined are dropped together.
   claim every part in @parts {
     if part.holder is some(holder) and part.joint is not :removed {
       holder < @parts.size and part.drop == @parts[holder].drop
@@ -88,7 +88,7 @@ pub fn Item.revised(take self, found: Findings) -> Item {
   // Nor is one that she has told us of, whatever staff have made of it.
   claim result.has_batteries_reported_in(old self)
 
-  // What she has taken off stays off, for as long as it's described in the same place.
+  // What she has taken off stays off, for as long as it's described with its id and holder.
   claim result.has_parts_removed_in(old self, found.description)
 
   // It only comes apart as staff now say, even if it keeps its old parts.
@@ -107,12 +107,12 @@ pub fn Item.revised(take self, found: Findings) -> Item {
   claim if (old self).is_joined_as_described() { result.is_joined_as_described() }
 
   // What she has said is only carried over to a part with the very same description, except that
-  // one in the same place may stay removed.
+  // one with the same id and holder may stay removed.
   claim every part in result.parts {
     (part.answers.is_empty() and part.joint is :attached) or any was in old @parts {
       was.joint == part.joint
         and ((was.described == part.described and was.answers == part.answers)
-          or (is_same_place(part.described, was.described)
+          or (share_id_and_holder(part.described, was.described)
             and part.joint is :removed
             and part.answers.is_empty()))
     }
@@ -172,16 +172,14 @@ pub spec fn Item.has_batteries_reported_in(self, earlier: Item) -> Bool {
   every at, was in earlier.parts {
     if was.has_reported_battery() and earlier.position_of(was.described.id) == at {
       any part in @parts {
-        part.described.id == was.described.id
-          and part.described.attached_to == was.described.attached_to
-          and part.has_reported_battery()
+        share_id_and_holder(part.described, was.described) and part.has_reported_battery()
       }
     }
   }
 }
 
-// The claims don't use `Part.has_place_of`, since they'd share a slip in it.
-spec fn is_same_place(one: Part, other: Part) -> Bool {
+// The claims don't use `Part.has_id_and_holder_of`, since they'd share a slip in it.
+spec fn share_id_and_holder(one: Part, other: Part) -> Bool {
   one.id == other.id and one.attached_to == other.attached_to
 }
 
@@ -189,20 +187,20 @@ pub spec fn Item.has_parts_removed_in(self, earlier: Item, latest: Description) 
   every at, was in earlier.parts {
     if was.joint is :removed
         and earlier.position_of(was.described.id) == at
-        and latest.parts.any(described => is_same_place(described, was.described)) {
+        and latest.parts.any(described => share_id_and_holder(described, was.described)) {
       any part in @parts {
-        is_same_place(part.described, was.described) and part.joint is :removed
+        share_id_and_holder(part.described, was.described) and part.joint is :removed
       }
     }
   }
 }
 
-// A part that's no longer described in its place comes off as her own copy says.
+// A part that's no longer described with its id and holder comes off as her own copy says.
 pub spec fn Item.has_removals_of(self, latest: Description) -> Bool {
   every part in @parts {
-    if latest.parts.any(described => is_same_place(described, part.described)) {
+    if latest.parts.any(described => share_id_and_holder(described, part.described)) {
       any described in latest.parts {
-        is_same_place(described, part.described) and part.removal() == described.removal
+        share_id_and_holder(described, part.described) and part.removal() == described.removal
       }
     } else {
       part.removal() == part.described.removal

@@ -335,7 +335,7 @@ test "a part isn't changed by its wording or its removal" {
   expect suspected == Makeup {}
 }
 
-test "an item that keeps its parts follows the removal of each one that's still in its place" {
+test "an item that keeps its parts follows the removal of each one that keeps its id and holder" {
   var item = lamp(), corrected = samples.lamp()
   item.report_joint("battery", :removed)
   if each(true, false) { item.drop("battery", container("batteries")) }

@@ -86,7 +86,10 @@ pub fn LoadedPart.split_off(self) -> LoadedPart {
 // This newly described part, with all that outlasts the correction of what it `was`.
 pub fn LoadedPart.replacing(self, was: LoadedPart) -> LoadedPart {
   var part = copy self
-  if was.joint is :removed and @described.has_place_of(was.described) { part.joint = :removed }
+  if was.joint is :removed and @described.has_id_and_holder_of(was.described) {
+    part.joint = :removed
+  }
+
   part.inherit_battery_report(was)
   part
 }
@@ -105,9 +108,11 @@ pub fn LoadedPart.takes_joint_report(self) -> Bool {
 // How she's told to take it off.
 pub fn LoadedPart.removal(self) -> read Removal? { @corrected_removal else @described.removal }
 
-// Takes up the removal in the latest description, for as long as that has the part in its place.
+// Takes up the removal in the latest description, for as long as that still has this part.
 pub fn LoadedPart.follow_removal(edit self, latest: Description) {
-  @corrected_removal = match latest.parts.first_where(part => part.has_place_of(@described)) {
+  @corrected_removal = match latest.parts.first_where(
+    part => part.has_id_and_holder_of(@described)
+  ) {
     some(part) if part.removal != @described.removal => some(part.removal)
     else => none
   }
