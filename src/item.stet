@@ -1,5 +1,7 @@
 // An item in a resident's load: what she has said about it, what she has taken off it, and which
 // of its pieces she has dropped.
+part corrections
+
 import error
 import server/store
 import ./catalog { Description, Findings, Part }
@@ -73,137 +75,6 @@ spec fn Item.is_joined_as_described(self) -> Bool {
     match part.holder {
       some(holder) => part.described.attached_to == @parts[holder].described.id
       none => every earlier in 0..at { part.described.attached_to != @parts[earlier].described.id }
-    }
-  }
-}
-
-// The item as it should be treated now that staff have found this.
-pub fn Item.revised(take self, found: Findings) -> Item {
-  // What has been dropped stays where it is.
-  claim if (old self).has_drops() { drop_rules.has_drops_of(result, old self) }
-
-  // Nothing that staff have found is overlooked, and nothing else is suspected.
-  claim result.kind == old @kind and drop_rules.is_up_to_date(result, found)
-
-  // Nor is one that she has told us of, whatever staff have made of it.
-  claim result.has_batteries_reported_in(old self)
-
-  // What she has taken off stays off, for as long as it's described with its id and holder.
-  claim result.has_parts_removed_in(old self, found.description)
-
-  // It only comes apart as staff now say, even if it keeps its old parts.
-  claim result.has_removals_of(found.description)
-
-  // Until she starts to drop it, it has the catalog's parts, unless she has seen a battery.
-  claim if not (old self).has_drops() {
-    not result.has_drops()
-      and result.quantity == old @quantity
-      and result.battery_alerts == found.battery_alerts
-      and (result.parts.map(part => part.described) == found.description.parts
-        or (result.parts.map(part => part.described) == (old @parts).map(part => part.described)
-          and result.parts.any(part => part.has_reported_battery())))
-  }
-
-  claim if (old self).is_joined_as_described() { result.is_joined_as_described() }
-
-  // What she has said is only carried over to a part with the very same description, except that
-  // one with the same id and holder may stay removed.
-  claim every part in result.parts {
-    (part.answers.is_empty() and part.joint is :attached) or any was in old @parts {
-      was.joint == part.joint
-        and ((was.described == part.described and was.answers == part.answers)
-          or (share_id_and_holder(part.described, was.described)
-            and part.joint is :removed
-            and part.answers.is_empty()))
-    }
-  }
-
-  if not @has_drops() {
-    // She has this one in her hands, so staff can't talk her out of its battery.
-    has_her_batteries = @parts.all(was => {
-      not was.has_reported_battery() or found.description.still_has_battery_in(was.described)
-    })
-
-    if has_her_batteries { return @corrected(found) }
-    @battery_alerts = found.battery_alerts
-  }
-
-  // Its parts can't be changed, but the rest of it can be kept out of the wrong containers, and
-  // taken apart as staff now say.
-  @suspected = found.description.changes_since(@described_parts())
-  for edit part in @parts { part.follow_removal(found.description) }
-
-  // Unlike that, a warning against compactors outlasts the correction.
-  has_new_battery =
-    found.battery_alerts > @battery_alerts or found.description.has_new_battery(@described_parts())
-  if not has_new_battery { return self }
-  parts = @parts.map(part => {
-    if part.drop is none { LoadedPart { ..part, has_battery_warning: true } } else { part }
-  })
-
-  Item { ..self, parts }
-}
-
-// What she has said still holds for the parts whose description is the same. Of the others, we only
-// remember that she has taken one off or reported a battery.
-fn Item.corrected(self, found: Findings) -> Item {
-  fresh = Item(@kind, found.description, @quantity)
-  parts = fresh.parts.map(part => {
-    was = @parts[@position_of(part.described.id) else return part]
-    if was.described == part.described {
-      LoadedPart {
-        ..was,
-        holder: part.holder,
-        drop: none,
-        has_battery_warning: false,
-        corrected_removal: none,
-      }
-    } else {
-      part.replacing(was)
-    }
-  })
-
-  Item { ..fresh, parts, battery_alerts: found.battery_alerts }
-}
-
-// Each battery that she had reported still counts as reported, in the same part on the same holder.
-// A request reaches the part that `position_of` finds.
-pub spec fn Item.has_batteries_reported_in(self, earlier: Item) -> Bool {
-  every at, was in earlier.parts {
-    if was.has_reported_battery() and earlier.position_of(was.described.id) == at {
-      any part in @parts {
-        share_id_and_holder(part.described, was.described) and part.has_reported_battery()
-      }
-    }
-  }
-}
-
-// The claims don't use `Part.has_id_and_holder_of`, since they'd share a slip in it.
-spec fn share_id_and_holder(one: Part, other: Part) -> Bool {
-  one.id == other.id and one.attached_to == other.attached_to
-}
-
-pub spec fn Item.has_parts_removed_in(self, earlier: Item, latest: Description) -> Bool {
-  every at, was in earlier.parts {
-    if was.joint is :removed
-        and earlier.position_of(was.described.id) == at
-        and latest.parts.any(described => share_id_and_holder(described, was.described)) {
-      any part in @parts {
-        share_id_and_holder(part.described, was.described) and part.joint is :removed
-      }
-    }
-  }
-}
-
-// A part that's no longer described with its id and holder comes off as her own copy says.
-pub spec fn Item.has_removals_of(self, latest: Description) -> Bool {
-  every part in @parts {
-    if latest.parts.any(described => share_id_and_holder(described, part.described)) {
-      any described in latest.parts {
-        share_id_and_holder(described, part.described) and part.removal() == described.removal
-      }
-    } else {
-      part.removal() == part.described.removal
     }
   }
 }
