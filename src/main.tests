@@ -48,11 +48,17 @@ fn describe_samples(manager: TestClient) {
   expect manager.put("/catalog/toy", samples.toy_json).status() == 204
 }
 
-// Describes the sample yard and items, and returns an attendant.
+// Describes the sample yard and items, and returns the manager, Max.
 fn open_yard() -> TestClient {
-  describe_samples(log_in("max"))
-  attendant = sign_up("otto")
-  expect appoint("otto", "attendant").status() == 204
+  manager = log_in("max")
+  describe_samples(manager)
+  manager
+}
+
+// Returns a new attendant.
+fn hire(name: Str) -> TestClient {
+  attendant = sign_up(name)
+  expect appoint(name, "attendant").status() == 204
   attendant
 }
 
@@ -68,7 +74,7 @@ test "a container stays closed through a crash and a new layout, until it's reop
     with scenarios {
   with_server(() => {
     expect anonymous().get("/yard").status() == 404
-    otto = open_yard()
+    (_, otto) = (open_yard(), hire("otto"))
     for _ in 0..2 { expect close(otto, "metal").status() == 204 }
     expect close(otto, "moon").status() == 404
 
@@ -83,7 +89,7 @@ test "a container stays closed through a crash and a new layout, until it's reop
 
 test "a resident hears at once that a container has closed" with scenarios {
   with_server(() => {
-    otto = open_yard()
+    (_, otto) = (open_yard(), hire("otto"))
     events = sign_up("ann").stream("/yard/events")
     expect events.next(1s).contains("changed") and events.read_for(3s).is_empty()
     expect close(otto, "metal").status() == 204
@@ -93,7 +99,7 @@ test "a resident hears at once that a container has closed" with scenarios {
 
 test "an attendant only closes containers, and only until they're dismissed" with scenarios {
   with_server(() => {
-    otto = open_yard()
+    (_, otto) = (open_yard(), hire("otto"))
     expect otto.put("/yard", samples.layout_json).status() == 403
     expect otto.put("/roles", `{"name":"otto","role":"manager"}`).status() == 403
     expect appoint("nobody", "attendant").status() == 404
@@ -143,7 +149,7 @@ test "of two managers who dismiss each other at once, exactly one succeeds" with
 
 test "staff who act at the same time don't undo each other's work" with scenarios {
   with_server(() => {
-    (otto, manager) = (open_yard(), log_in("max"))
+    (manager, otto) = (open_yard(), hire("otto"))
     _ = simulate(
       only: [],
       () => tasks.all(
@@ -158,7 +164,7 @@ test "staff who act at the same time don't undo each other's work" with scenario
 
 test "anyone reads the catalog, and a manager edits it" with scenarios {
   with_server(() => {
-    (otto, manager) = (open_yard(), log_in("max"))
+    (manager, otto) = (open_yard(), hire("otto"))
     first_page = anonymous().get("/catalog?limit=1")
     expect first_page.json_at("kinds") == `[{"id":"lamp","name":"Old lamp"}]`
     expect anonymous().get("/catalog?from={first_page.text_at("next")}").text_at("kinds.0.id")
@@ -264,7 +270,7 @@ test "the guide asks, suggests separations and orders the stops" with scenarios 
 
 test "closing a container updates the stops, the fees and the take-home list" with scenarios {
   with_server(() => {
-    otto = open_yard()
+    (_, otto) = (open_yard(), hire("otto"))
     trip = start_trip(sign_up("ann"), [], [])
     expect trip.add("toy", 3).status() == 201
     expect column(trip.guide(), "stops", "place.id") == ["south"]
@@ -302,7 +308,7 @@ fn Trip.finish(self) -> Reply { @resident.post("{@path}/finish", "") }
 
 test "a drop needs an open container where she is, and its fee is then fixed" with scenarios {
   with_server(() => {
-    otto = open_yard()
+    (_, otto) = (open_yard(), hire("otto"))
     trip = start_trip(sign_up("ann"), [], ["toy", "toy"])
     expect trip.drop(1, "body", "electricals").text_at("error") == "wrong_place"
     expect trip.arrive("moon").status() == 404 and trip.arrive("south").status() == 204
@@ -353,7 +359,7 @@ fn Trip.next(self) -> Text {
 test "she's led from bay to bay, and told of a second lap before a closure sends her on it"
     with scenarios {
   with_server(() => {
-    otto = open_yard()
+    (_, otto) = (open_yard(), hire("otto"))
     trip = start_trip(sign_up("ann"), ["cutters", "screwdriver"], ["lamp"])
     expect trip.next() == "answer: Old lamp: Is the base oily?"
     trip.answer_for_lamp(1)
@@ -452,7 +458,7 @@ test "if her place is taken out of the layout, she's asked where she is" with sc
 test "after a drop at the entrance, her directions start there even if the entrance moves"
     with scenarios {
   with_server(() => {
-    (_, manager) = (open_yard(), log_in("max"))
+    manager = open_yard()
     var layout = samples.layout()
     for edit container in layout.containers { container.place = "gate" }
     expect manager.put("/yard", json.encode(layout)).status() == 204
@@ -470,7 +476,7 @@ test "after a drop at the entrance, her directions start there even if the entra
 test "a battery that staff add to a description keeps an open visit from the compactor"
     with scenarios {
   with_server(() => {
-    (_, manager) = (open_yard(), log_in("max"))
+    manager = open_yard()
     expect manager.put(
       "/catalog/duck",
       `{"name":"Duck","parts":[{"id":"body","name":"Body","materials":["plastic"]}]}`,
@@ -770,7 +776,7 @@ test "a piece's reason for going home is a correction only if it would otherwise
 
 test "she isn't asked about, or told to take apart, what a correction sends home" with scenarios {
   with_server(() => {
-    (_, manager) = (open_yard(), log_in("max"))
+    manager = open_yard()
     trip = start_trip(sign_up("ann"), ["cutters", "screwdriver"], ["lamp"])
     expect trip.report(1, "cable", "removed").status() == 204
     expect trip.arrive("last").status() == 204 and trip.drop(1, "cable", "cable").status() == 204
@@ -802,7 +808,7 @@ test "a toy that keeps its parts for her battery is still judged by the latest d
 test "of drops that race with each other and with a closure, at most one is charged"
     with scenarios {
   with_server(() => {
-    otto = open_yard()
+    (_, otto) = (open_yard(), hire("otto"))
     trip = start_trip(sign_up("ann"), [], ["toy"])
     expect trip.arrive("south").status() == 204
     statuses = simulate(only: [], () => tasks.map_index(3, caller => {
@@ -972,7 +978,7 @@ test "a bad KEEP_VISITS_SECONDS stops the start" with scenarios {
 test "a manager sees who has listed the most items, whatever their quantities" with scenarios {
   with_server(() => {
     start(["KEEP_VISITS_SECONDS=3600"])
-    (otto, manager) = (open_yard(), log_in("max"))
+    (manager, otto) = (open_yard(), hire("otto"))
     expect manager.get("/accounts").body == `{"accounts":[],"key_holders":[]}`
     (cy, bo, ann) = (sign_up("cy"), sign_up("bo"), sign_up("ann"))
     for resident in [cy, sign_up("di")] { _ = start_trip(resident, [], ["toy", "toy", "toy"]) }
@@ -1008,7 +1014,7 @@ test "a manager removes a resident with her visits and sessions, even with no ro
     with scenarios {
   is_full = each(false, true)
   with_server(() => {
-    (otto, manager) = (open_yard(), log_in("max"))
+    (manager, otto) = (open_yard(), hire("otto"))
     (hers, his) = (start_trip(sign_up("ann"), [], ["toy"]), start_trip(sign_up("bo"), [], ["toy"]))
     other_session = log_in("ann")
     expect otto.delete("/accounts/ann").status() == 403
@@ -1029,7 +1035,7 @@ test "a manager removes a resident with her visits and sessions, even with no ro
 
 test "a resident who writes while she's being removed leaves no visit behind" with scenarios {
   with_server(() => {
-    (_, manager) = (open_yard(), log_in("max"))
+    manager = open_yard()
     trip = start_trip(sign_up("ann"), [], [])
     replies = simulate(only: [], () => tasks.map_index(3, caller => match caller {
       0 => manager.delete("/accounts/ann")
@@ -1041,14 +1047,6 @@ test "a resident who writes while she's being removed leaves no visit behind" wi
     expect sign_up("ann").get("/visits").int_at("visits.size") == 0
     expect becomes_true(10s, () => stored_rows("visits").is_empty())
   })
-}
-
-// Describes the sample yard and items, and returns the manager Max, and the attendants Al and Bea.
-fn open_till() -> (TestClient, TestClient, TestClient) {
-  (manager, al, bea) = (log_in("max"), sign_up("al"), sign_up("bea"))
-  describe_samples(manager)
-  for name in ["al", "bea"] { expect appoint(name, "attendant").status() == 204 }
-  (manager, al, bea)
 }
 
 // She stands at the south bay with this many toys, which are listed as one item.
@@ -1080,7 +1078,7 @@ fn charges(bill: Reply) -> List<Text> {
 
 test "a drop is charged at once, with the names and the fee that applied then" with scenarios {
   with_server(() => {
-    ((manager, al, _), ann) = (open_till(), sign_up("ann"))
+    (manager, al, ann) = (open_yard(), hire("al"), sign_up("ann"))
     trip = bring_toys(ann, 3)
     expect owed(ann) == 0 and charges(ann.get("/bill")).is_empty()
     move_clock(1h)
@@ -1104,7 +1102,7 @@ test "a drop is charged at once, with the names and the fee that applied then" w
 
 test "each piece is charged by itself, without what's missing, unless it's free" with scenarios {
   with_server(() => {
-    (_, ann) = (open_till(), sign_up("ann"))
+    (_, ann) = (open_yard(), sign_up("ann"))
     trip = start_trip(ann, [], ["lamp"])
     expect trip.answer(1, "base", "oil", "no").status() == 204
     expect trip.answer(1, "battery", "present", "no").status() == 204
@@ -1123,7 +1121,7 @@ test "each piece is charged by itself, without what's missing, unless it's free"
 
 test "only staff see another's bill, or learn whether a name exists" with scenarios {
   with_server(() => {
-    ((_, al, _), cy) = (open_till(), sign_up("cy"))
+    (_, al, cy) = (open_yard(), hire("al"), sign_up("cy"))
     for name in ["al", "cy", "nobody"] { expect cy.get("/bills/{name}").status() == 403 }
     expect al.get("/bills/nobody").status() == 404 and anonymous().get("/bill").status() == 401
     expect al.get(drop_toys(cy, 1).path).status() == 404
@@ -1132,7 +1130,7 @@ test "only staff see another's bill, or learn whether a name exists" with scenar
 
 test "a bill lists the latest 100 charges, and the older ones are still owed" with scenarios {
   with_server(() => {
-    (_, ann) = (open_till(), sign_up("ann"))
+    (_, ann) = (open_yard(), sign_up("ann"))
     for quantity in 1..=102 {
       expect ann.delete(drop_toys(ann, quantity).path).status() == 204
     }
@@ -1157,7 +1155,7 @@ fn receipts(bill: Reply) -> List<Text> {
 
 test "staff take payments up to what she owes, and number the receipts" with scenarios {
   with_server(() => {
-    ((_, al, bea), ann) = (open_till(), sign_up("ann"))
+    (_, al, bea, ann) = (open_yard(), hire("al"), hire("bea"), sign_up("ann"))
     expect pay(al, "ann", 1, "cash").text_at("error") == "more_than_owed"
     _ = drop_toys(ann, 3)
     first = pay(al, "ann", 250, "cash")
@@ -1178,7 +1176,7 @@ test "staff take payments up to what she owes, and number the receipts" with sce
 
 test "a payment needs the right caller, a known name and good values" with scenarios {
   with_server(() => {
-    ((manager, al, _), ann) = (open_till(), sign_up("ann"))
+    (manager, al, ann) = (open_yard(), hire("al"), sign_up("ann"))
     for resident in [ann, manager] { _ = drop_toys(resident, 1) }
     for name in ["ann", "max", "nobody"] {
       expect pay(ann, name, 1, "cash").status() == 403
@@ -1199,7 +1197,7 @@ test "a payment needs the right caller, a known name and good values" with scena
 
 test "a resident whose name is an address can pay, and be removed" with scenarios {
   with_server(() => {
-    (manager, al, _) = open_till()
+    (manager, al) = (open_yard(), hire("al"))
     _ = drop_toys(sign_up("ann@example.com"), 1)
     expect pay(al, "ann@example.com", 50, "cash").status() == 201
     expect al.get("/bills/ann@example.com").int_at("owed_cents") == 150
@@ -1209,7 +1207,7 @@ test "a resident whose name is an address can pay, and be removed" with scenario
 
 test "a bill lists the latest 100 receipts" with scenarios {
   with_server(() => {
-    ((_, al, _), ann) = (open_till(), sign_up("ann"))
+    (_, al, ann) = (open_yard(), hire("al"), sign_up("ann"))
     _ = drop_toys(ann, 1)
     for number in 1..=102 { expect pay(al, "ann", 1, "cash").int_at("number") == number }
     expect rows(ann.get("/bill"), "receipts", ["number"]) == List.filled_by(100, at => "{102 - at}")
@@ -1219,7 +1217,7 @@ test "a bill lists the latest 100 receipts" with scenarios {
 
 test "of two payments at once of all that she owes, exactly one is taken" with scenarios {
   with_server(() => {
-    ((_, al, bea), ann) = (open_till(), sign_up("ann"))
+    (_, al, bea, ann) = (open_yard(), hire("al"), hire("bea"), sign_up("ann"))
     _ = drop_toys(ann, 3)
     replies =
       simulate(only: [], () => tasks.map([al, bea], staff => pay(staff, "ann", 600, "cash")))
@@ -1240,7 +1238,7 @@ fn pay_under_key(staff: TestClient, cents: Int) -> Reply {
 // attendants take payments when room is merely short.
 test "with no room left, a manager still takes a payment, and no key is ignored" with scenarios {
   with_server(() => {
-    ((manager, al, _), ann) = (open_till(), sign_up("ann"))
+    (manager, al, ann) = (open_yard(), hire("al"), sign_up("ann"))
     _ = drop_toys(ann, 3)
     expect pay_under_key(al, 100).int_at("number") == 1
     runtime.simulate_memory_shortage(true)
@@ -1252,7 +1250,7 @@ test "with no room left, a manager still takes a payment, and no key is ignored"
 
 test "whatever fails, an acknowledged receipt is kept and a retry isn't paid twice" with scenarios {
   with_server(() => {
-    ((_, al, _), ann) = (open_till(), sign_up("ann"))
+    (_, al, ann) = (open_yard(), hire("al"), sign_up("ann"))
     _ = drop_toys(ann, 3)
     replies = simulate(() => tasks.map_index(2, at => pay_under_key(al, 100 + at)))
     for at, reply in replies {
@@ -1276,7 +1274,7 @@ fn pay_in_two_parts(ann: TestClient, al: TestClient, bea: TestClient) {
 
 test "a manager voids a receipt once, and that amount is owed again" with scenarios {
   with_server(() => {
-    ((manager, al, bea), ann) = (open_till(), sign_up("ann"))
+    (manager, al, bea, ann) = (open_yard(), hire("al"), hire("bea"), sign_up("ann"))
     pay_in_two_parts(ann, al, bea)
     for number in [1, 99] {
       expect void(al, number).status() == 403 and void(ann, number).status() == 403
@@ -1295,7 +1293,7 @@ test "a manager voids a receipt once, and that amount is owed again" with scenar
 
 test "voids that race with each other, a payment and a drop leave her bill exact" with scenarios {
   with_server(() => {
-    ((manager, al, bea), ann) = (open_till(), sign_up("ann"))
+    (manager, al, bea, ann) = (open_yard(), hire("al"), hire("bea"), sign_up("ann"))
     pay_in_two_parts(ann, al, bea)
     trip = bring_toys(ann, 1)
     statuses = simulate(only: [], () => tasks.map_index(4, caller => match caller {
@@ -1320,7 +1318,7 @@ fn takings(staff: TestClient, date: Str) -> List<Text> {
 
 test "the takings add up each person's receipts that aren't void" with scenarios {
   with_server(() => {
-    ((manager, al, bea), ann) = (open_till(), sign_up("ann"))
+    (manager, al, bea, ann) = (open_yard(), hire("al"), hire("bea"), sign_up("ann"))
     pay_in_two_parts(ann, al, bea)
     power_loss()
     start([])
@@ -1338,7 +1336,7 @@ test "the takings add up each person's receipts that aren't void" with scenarios
 
 test "a receipt counts on the day it was taken, in UTC, and so does its void" with scenarios {
   with_server(() => {
-    (manager, al, bea) = open_till()
+    (manager, al, bea) = (open_yard(), hire("al"), hire("bea"))
     _ = drop_toys(sign_up("ann"), 3)
     move_clock(14h + 58m)
     for staff in [bea, al, al] { expect pay(staff, "ann", 10, "cash").status() == 201 }
@@ -1354,11 +1352,10 @@ test "a receipt counts on the day it was taken, in UTC, and so does its void" wi
 test "receipts outlast their taker, and a successor of the same name has his own row"
     with scenarios {
   with_server(() => {
-    ((_, al, bea), ann) = (open_till(), sign_up("ann"))
+    (_, al, bea, ann) = (open_yard(), hire("al"), hire("bea"), sign_up("ann"))
     _ = drop_toys(ann, 3)
     expect pay(al, "ann", 250, "cash").status() == 201 and al.delete("/me").status() == 204
-    successor = sign_up("al")
-    expect appoint("al", "attendant").status() == 204
+    successor = hire("al")
     expect pay(successor, "ann", 100, "cash").status() == 201
     wait(10s)
     expect takings(bea, today) == [`"al" 250 0 0`, `"al" 100 0 0`] and owed(ann) == 250
@@ -1367,7 +1364,7 @@ test "receipts outlast their taker, and a successor of the same name has his own
 
 test "staff see who owes most, and nobody who owes nothing" with scenarios {
   with_server(() => {
-    ((manager, al, bea), ann) = (open_till(), sign_up("ann"))
+    (manager, al, bea, ann) = (open_yard(), hire("al"), hire("bea"), sign_up("ann"))
     pay_in_two_parts(ann, al, bea)
     _ = bring_toys(sign_up("cy"), 1)
     expect al.get("/bills").body == `{"bills":[]}` and ann.get("/bills").status() == 403
@@ -1381,7 +1378,7 @@ test "staff see who owes most, and nobody who owes nothing" with scenarios {
 test "only the 100 largest bills are listed, and a tie for the last place goes by name"
     with scenarios {
   with_server(() => {
-    (_, al, _) = open_till()
+    (_, al) = (open_yard(), hire("al"))
     for number in 0..102 { _ = drop_toys(sign_up("r{100 + (number + 50) % 102}"), 1) }
     _ = drop_toys(sign_up("zoe"), 2)
     names = column(al.get("/bills"), "bills", "name")
@@ -1396,7 +1393,7 @@ fn Trip.leave(self) {
 test "her guide gives a drop's fee, and at the exit says to pay for as long as she owes"
     with scenarios {
   with_server(() => {
-    (manager, al, bea) = open_till()
+    (manager, al, bea) = (open_yard(), hire("al"), hire("bea"))
     trip = bring_toys(sign_up("ann"), 3)
     expect trip.guide().json_at("fees")
       == `{"dropped_cents":0,"planned_cents":600,"total_cents":600,"owed_cents":0}`
@@ -1420,7 +1417,7 @@ test "her guide gives a drop's fee, and at the exit says to pay for as long as s
 
 test "a load that's all free gives no fee, no charge and no step to pay" with scenarios {
   with_server(() => {
-    ((_, al, _), cy) = (open_till(), sign_up("cy"))
+    (_, al, cy) = (open_yard(), hire("al"), sign_up("cy"))
     trip = start_trip(cy, ["cutters"], ["lamp"])
     trip.answer_for_lamp(1)
     expect trip.answer(1, "battery", "present", "no").status() == 204
@@ -1445,7 +1442,7 @@ test "a load that's all free gives no fee, no charge and no step to pay" with sc
 test "a payment doesn't keep a visit from expiring" with scenarios {
   with_server(() => {
     start(["KEEP_VISITS_SECONDS=4"])
-    (_, al, _) = open_till()
+    (_, al) = (open_yard(), hire("al"))
     trip = drop_toys(sign_up("ann"), 1)
     wait(3s)
     expect pay(al, "ann", 100, "cash").status() == 201 and trip.guide().status() == 200
@@ -1458,7 +1455,7 @@ test "a bill outlasts her visits but not her account, and receipts outlast both"
   is_full = each(false, true)
   with_server(() => {
     start(["KEEP_VISITS_SECONDS=4"])
-    ((manager, al, _), ann) = (open_till(), sign_up("ann"))
+    (manager, al, ann) = (open_yard(), hire("al"), sign_up("ann"))
     trips = [drop_toys(ann, 1), drop_toys(ann, 1)]
     expect ann.delete(trips[0].path).status() == 204
     expect becomes_true(10s, () => stored_rows("visits").is_empty())
@@ -1487,7 +1484,7 @@ test "a bill outlasts her visits but not her account, and receipts outlast both"
 test "once she has paid she may leave, even with no room left" with scenarios {
   is_full = each(false, true)
   with_server(() => {
-    ((_, al, bea), ann) = (open_till(), sign_up("ann"))
+    (_, al, bea, ann) = (open_yard(), hire("al"), hire("bea"), sign_up("ann"))
     pay_in_two_parts(ann, al, bea)
     runtime.simulate_memory_shortage(is_full)
     expect ann.with_header("idempotency-key", "bye").delete("/me").status() == 204
@@ -1499,7 +1496,7 @@ test "once she has paid she may leave, even with no room left" with scenarios {
 
 test "she can't leave a debt behind by racing with a drop" with scenarios {
   with_server(() => {
-    _ = open_till()
+    _ = open_yard()
     trip = bring_toys(sign_up("ann"), 1)
     statuses = simulate(only: [], () => tasks.map_index(2, caller => {
       if caller == 0 {
@@ -1515,7 +1512,7 @@ test "she can't leave a debt behind by racing with a drop" with scenarios {
 
 test "a payment and a void that race with her removal leave nobody owing" with scenarios {
   with_server(() => {
-    (manager, al, _) = open_till()
+    (manager, al) = (open_yard(), hire("al"))
     _ = drop_toys(sign_up("ann"), 1)
     expect pay(al, "ann", 100, "cash").status() == 201
     statuses = simulate(only: [], () => tasks.map_index(3, caller => match caller {
@@ -1620,7 +1617,7 @@ test "bills and takings agree with a plain list of charges and receipts" (action
     with scenarios {
   set_time_limit(5m)
   with_server(() => {
-    (manager, al, _) = open_till()
+    (manager, al) = (open_yard(), hire("al"))
     var clients: List<TestClient> = [manager, al, sign_up("ann")], model = PlainLedger {}
     opening: List<TillAction> = [
       :drop(:max),
@@ -1813,8 +1810,7 @@ test "with no room, a split is refused and changes nothing, but a repeat gets it
 test "a battery that she has reported still counts in the toys that she splits off" with scenarios {
   is_struck_first = each(false, true)
   with_server(() => {
-    manager = log_in("max")
-    describe_samples(manager)
+    manager = open_yard()
     trip = bring(sign_up("ann"), [], "toy", 5)
     expect trip.answer(1, "battery", "present", "yes").status() == 204
     if is_struck_first { describe_toy(manager, [samples.toy().parts[0]]) }
@@ -1872,8 +1868,7 @@ test "what she dropped before a split stays dropped in both items, and is paid f
 
 test "a split puts no battery in the press, where she has said that there was none" with scenarios {
   with_server(() => {
-    (manager, toy) = (log_in("max"), samples.toy().parts)
-    describe_samples(manager)
+    (manager, toy) = (open_yard(), samples.toy().parts)
     describe_toy(manager, toy + [samples.teddy(has_battery: false).parts[1]])
     trip = bring(sign_up("ann"), [], "toy", 5)
     expect trip.answer(1, "battery", "present", "no").status() == 204
@@ -1889,8 +1884,7 @@ test "a split puts no battery in the press, where she has said that there was no
 test "a split doesn't shake off what staff found once she had begun to unload" with scenarios {
   (is_split_first, is_battery) = (each(false, true), each(false, true))
   with_server(() => {
-    manager = log_in("max")
-    describe_samples(manager)
+    manager = open_yard()
     correct_teddy(manager, _ => {})
     trip = bring(sign_up("ann"), [], "teddy", 3)
     expect trip.report(1, "badge", "removed").status() == 204
@@ -2107,7 +2101,7 @@ fn key_holders(manager: TestClient) -> List<Text> {
 
 test "a manager sees who has stored keys, even once her visit has gone" with scenarios {
   with_server(() => {
-    (otto, manager, ann) = (open_yard(), log_in("max"), sign_up("ann"))
+    (manager, otto, ann) = (open_yard(), hire("otto"), sign_up("ann"))
     trip = Trip { ..start_trip(ann.with_header("idempotency-key", "a"), [], []), resident: ann }
     for _ in 0..2 { expect trip.under_key("b").set_tools().status() == 204 }
     expect trip.under_key("c").add("piano").status() == 404
@@ -2129,7 +2123,7 @@ test "a manager sees who has stored keys, even once her visit has gone" with sce
 
 test "each write to a visit counts the key that it stores, and its repeat doesn't" with scenarios {
   with_server(() => {
-    (_, manager, ann) = (open_yard(), log_in("max"), sign_up("ann"))
+    (manager, ann) = (open_yard(), sign_up("ann"))
     trip = start_trip(ann, [], [])
     for step in 1..=12 {
       keyed = trip.under_key("key-{step}")
@@ -2160,7 +2154,7 @@ test "each write to a visit counts the key that it stores, and its repeat doesn'
 
 test "a count goes when its last key is a day old, and then starts again" with scenarios {
   with_server(() => {
-    (_, manager) = (open_yard(), log_in("max"))
+    manager = open_yard()
     trip = start_trip(sign_up("ann"), [], [])
     for key in ["a", "b"] {
       expect trip.under_key(key).set_tools().status() == 204
@@ -2198,7 +2192,7 @@ test "only the 100 with the most keys are listed, and ties go by name" with scen
 
 test "whatever fails, keys that race and are retried are each counted once" with scenarios {
   with_server(() => {
-    (_, manager) = (open_yard(), log_in("max"))
+    manager = open_yard()
     trip = start_trip(sign_up("ann"), [], [])
     _ = simulate(() => tasks.map(["a", "a", "b"], key => trip.under_key(key).set_tools()))
     for key in ["a", "b"] { expect trip.under_key(key).set_tools().status() == 204 }
@@ -2235,7 +2229,7 @@ test "the key holders agree with a plain list of the keys that were stored" (act
     with scenarios {
   set_time_limit(5m)
   with_server(() => {
-    (_, manager) = (open_yard(), log_in("max"))
+    manager = open_yard()
     var holders: List<KeyHolder> = [KeyHolder("ann"), KeyHolder("bo")], hour = 0
     for at, action in actions {
       match action {
@@ -2435,7 +2429,7 @@ test "a half-unloaded lamp's cable stays stuck when staff give it another remova
 test "a part that she has taken off is a reported battery once staff describe it as one"
     with scenarios {
   with_server(() => {
-    (_, manager) = (open_yard(), log_in("max"))
+    manager = open_yard()
     trip = bring_lamp_without_shade()
     expect trip.report(1, "cable", "removed").status() == 204
     var lamp = samples.lamp()
@@ -2494,7 +2488,7 @@ test "a split that could be refused for several reasons gets the first of them" 
 
 test "a manager may void a receipt on his own bill" with scenarios {
   with_server(() => {
-    (manager, al, _) = open_till()
+    (manager, al) = (open_yard(), hire("al"))
     _ = drop_toys(manager, 1)
     expect pay(al, "max", 200, "cash").int_at("number") == 1 and owed(manager) == 0
     expect void(manager, 1).status() == 204 and owed(manager) == 200
