@@ -11,6 +11,7 @@ import ./catalog { Choice, Description, Part, Removal }
 import ./containers { Container }
 import ./expiry
 import ./random_samples { one_of }
+import ./samples
 import ./state { State, the_yard }
 
 with settings.Given = settings.give(expiry.usual_retention)
@@ -57,13 +58,7 @@ fn random_layout(edit rng: Rng) -> Layout {
 fn kind_id(kind: Size) -> Label { "kind-{kind}" }
 
 // Each item has this battery, which staff may or may not have found.
-const hidden_cell = Part {
-  id: "cell",
-  name: "Cell",
-  materials: ["battery"],
-  attached_to: "part-0",
-  removal: none,
-}
+const hidden_cell = samples.cell(holder: "part-0")
 
 fn World.new(edit rng: Rng) -> World {
   (layout, tools) = (random_layout(edit rng), random_samples.tools(edit rng))

@@ -17,6 +17,16 @@ fn with_server(scene: fn()) {
   scenarios.run(main, settings: ["MANAGER_NAME=max", "MANAGER_PASSWORD=max password"], scene)
 }
 
+fn restart_after_power_loss() {
+  power_loss()
+  start([])
+}
+
+// The same client, whose writes all have this idempotency key.
+fn under_key(client: TestClient, key: Str) -> TestClient {
+  client.with_header("idempotency-key", key)
+}
+
 fn sign_up(name: Str) -> TestClient {
   as_user(name).with_login(anonymous().post("/join", "name={name}&password={name}+password", :form))
 }
@@ -78,8 +88,7 @@ test "a container stays closed through a crash and a new layout, until it's reop
     for _ in 0..2 { expect close(otto, "metal").status() == 204 }
     expect close(otto, "moon").status() == 404
 
-    power_loss()
-    start([])
+    restart_after_power_loss()
     expect log_in("max").put("/yard", samples.layout_json).status() == 204
     expect anonymous().get("/yard").json_at("closed") == `["metal"]`
     expect reopen(otto, "metal").status() == 204
@@ -124,7 +133,7 @@ test "a manager can appoint and dismiss another, but can't change his own role" 
     mo = sign_up("mo")
     expect appoint("mo", "manager").status() == 204
     describe_samples(mo)
-    expect log_in("max").delete("/accounts/mo").text_at("error") == "is_staff"
+    expect is_conflict(log_in("max").delete("/accounts/mo"), "is_staff")
     expect appoint("mo", "resident").status() == 204
     expect mo.put("/yard", samples.layout_json).status() == 403
 
@@ -191,6 +200,19 @@ fn start_trip(resident: TestClient, tools: List<Text>, kinds: [Str]) -> Trip {
   trip
 }
 
+// Starts a visit whose only item is this many of one kind.
+fn bring(resident: TestClient, kind: Str, quantity: Int = 1, tools: List<Text> = []) -> Trip {
+  trip = start_trip(resident, tools, [])
+  expect trip.add(kind, quantity).status() == 201
+  trip
+}
+
+// The same trip, once she has arrived there.
+fn Trip.at(self, place: Str) -> Trip {
+  expect @arrive(place).status() == 204
+  self
+}
+
 fn Trip.guide(self) -> Reply { @resident.get(@path) }
 
 fn Trip.add(self, kind: Str, quantity: Int = 1) -> Reply {
@@ -213,7 +235,7 @@ fn Trip.report(self, item: Int, part: Str, joint: Str) -> Reply {
 test "a resident lists her load, and says what she knows of it" with scenarios {
   with_server(() => {
     ann = sign_up("ann")
-    expect ann.post("/visits", `{"tools":[]}`).text_at("error") == "no_yard"
+    expect is_conflict(ann.post("/visits", `{"tools":[]}`), "no_yard")
     _ = open_yard()
     trip = start_trip(ann, [], ["toy", "lamp"])
     expect trip.add("piano").status() == 404 and trip.add("lamp", 0).status() == 400
@@ -224,8 +246,7 @@ test "a resident lists her load, and says what she knows of it" with scenarios {
     expect trip.report(2, "shade", "removed").status() == 204
     expect ann.put("{trip.path}/tools", `{"tools":["saw"]}`).status() == 204
 
-    power_loss()
-    start([])
+    restart_after_power_loss()
     guide = trip.guide()
     expect guide.json_at("tools") == `["saw"]` and guide.int_at("items.1.quantity") == 3
     expect guide.json_at("items.0.parts.0.answers") == `{"oil":"no"}`
@@ -271,8 +292,7 @@ test "the guide asks, suggests separations and orders the stops" with scenarios 
 test "closing a container updates the stops, the fees and the take-home list" with scenarios {
   with_server(() => {
     (_, otto) = (open_yard(), hire("otto"))
-    trip = start_trip(sign_up("ann"), [], [])
-    expect trip.add("toy", 3).status() == 201
+    trip = bring(sign_up("ann"), "toy", 3)
     expect column(trip.guide(), "stops", "place.id") == ["south"]
     expect trip.guide().int_at("fees.total_cents") == 600
 
@@ -310,12 +330,12 @@ test "a drop needs an open container where she is, and its fee is then fixed" wi
   with_server(() => {
     (_, otto) = (open_yard(), hire("otto"))
     trip = start_trip(sign_up("ann"), [], ["toy", "toy"])
-    expect trip.drop(1, "body", "electricals").text_at("error") == "wrong_place"
+    expect is_conflict(trip.drop(1, "body", "electricals"), "wrong_place")
     expect trip.arrive("moon").status() == 404 and trip.arrive("south").status() == 204
     expect trip.drop(1, "body", "moon").status() == 404
     expect trip.drop(1, "body", "electricals").status() == 204
-    expect trip.drop(1, "body", "electricals").text_at("error") == "already_dropped"
-    expect trip.resident.delete("{trip.path}/items/1").text_at("error") == "already_dropped"
+    expect is_conflict(trip.drop(1, "body", "electricals"), "already_dropped")
+    expect is_conflict(trip.resident.delete("{trip.path}/items/1"), "already_dropped")
 
     dearer = samples.layout_json.replace(`"fee_cents": 200`, `"fee_cents": 350`)
     expect log_in("max").put("/yard", dearer).status() == 204
@@ -323,7 +343,7 @@ test "a drop needs an open container where she is, and its fee is then fixed" wi
       == `{"dropped_cents":200,"planned_cents":350,"total_cents":550,"owed_cents":200}`
 
     expect close(otto, "electricals").status() == 204
-    expect trip.drop(2, "body", "electricals").text_at("error") == "container_closed"
+    expect is_conflict(trip.drop(2, "body", "electricals"), "container_closed")
     expect column(trip.guide(), "dropped", "container.id") == ["electricals"]
     expect trip.guide().int_at("fees.total_cents") == 200
   })
@@ -339,11 +359,11 @@ test "when she finishes early, the rest goes home and she's led to the exit" wit
     expect guide.text_at("stage") == "leaving" and guide.int_at("laps") == 1
     expect column(guide, "way_out", "to") == ["last", "out"]
     expect column(guide, "take_home", "reason") == ["finished"]
-    expect trip.add("lamp").text_at("error") == "finished"
-    expect trip.drop(1, "body", "batteries").text_at("error") == "finished"
+    expect is_conflict(trip.add("lamp"), "finished")
+    expect is_conflict(trip.drop(1, "body", "batteries"), "finished")
 
     expect trip.arrive("out").status() == 204 and trip.guide().text_at("stage") == "left"
-    expect trip.arrive("gate").text_at("error") == "finished"
+    expect is_conflict(trip.arrive("gate"), "finished")
   })
 }
 
@@ -369,7 +389,7 @@ test "she's led from bay to bay, and told of a second lap before a closure sends
     }
 
     expect trip.next() == "drive: Drive to First bay."
-    expect trip.confirm(2).text_at("error") == "not_announced"
+    expect is_conflict(trip.confirm(2), "not_announced")
     expect trip.arrive("first").status() == 204
     expect trip.next() == "drop: Put this in Scrap metal. Old lamp: Base."
     expect trip.drop(1, "base", "metal").status() == 204
@@ -407,8 +427,7 @@ test "she's led from bay to bay, and told of a second lap before a closure sends
 test "the next step says how many of an item there are, and which it is" with scenarios {
   with_server(() => {
     expect close(open_yard(), "electricals").status() == 204
-    trip = start_trip(sign_up("ann"), [], [])
-    expect trip.add("toy", 3).status() == 201
+    trip = bring(sign_up("ann"), "toy", 3)
     expect trip.next() == "answer: 3 x Plastic toy: Is there a battery in it?"
     expect trip.add("toy").status() == 201
     expect trip.next() == "answer: 3 x Plastic toy (item 1): Is there a battery in it?"
@@ -449,7 +468,7 @@ test "if her place is taken out of the layout, she's asked where she is" with sc
     expect log_in("max").put("/yard", samples.layout_json.replace(`"south"`, `"east"`)).status()
       == 204
     expect trip.guide().text_at("next.step") == "report_place"
-    expect trip.drop(1, "body", "electricals").text_at("error") == "wrong_place"
+    expect is_conflict(trip.drop(1, "body", "electricals"), "wrong_place")
     expect trip.arrive("east").status() == 204
     expect trip.guide().text_at("next.step") == "drop"
   })
@@ -485,19 +504,32 @@ test "a battery that staff add to a description keeps an open visit from the com
     expect trip.arrive("last").status() == 204
 
     expect manager.put("/catalog/duck", samples.toy_json).status() == 204
-    expect trip.drop(1, "body", "press").text_at("error") == "not_accepted"
+    expect is_conflict(trip.drop(1, "body", "press"), "not_accepted")
     expect trip.guide().json_at("stops.0.drops.0.piece.parts") == `["body","battery"]`
   })
 }
 
-fn describe_teddy(manager: TestClient, has_battery: Bool) {
-  expect manager.put("/catalog/teddy", json.encode(samples.teddy(has_battery))).status() == 204
+fn describe(manager: TestClient, kind: Str, description: Description) {
+  expect manager.put("/catalog/{kind}", json.encode(description)).status() == 204
+}
+
+// Describes a kind as its sample is, but for an edit of one part. That undoes any earlier edit.
+fn correct(manager: TestClient, kind: Str, part_id: Str, make_edit: fn(edit Part)) {
+  var description = match kind {
+    "lamp" => samples.lamp()
+    "toy" => samples.toy()
+    "teddy" => samples.teddy(has_battery: false)
+    else => panic("it's a sample")
+  }
+
+  edit part = description.parts.first_where(each => each.id == part_id) else panic("it's a part")
+  make_edit(edit part)
+  describe(manager, kind, description)
 }
 
 // She stands at the press with a teddy that it would take. Its bell is off, and may be dropped.
 fn bring_teddy(manager: TestClient, is_half_unloaded: Bool) -> Trip {
-  describe_samples(manager)
-  describe_teddy(manager, has_battery: false)
+  describe(manager, "teddy", samples.teddy(has_battery: false))
   trip = start_trip(sign_up("ann"), [], ["teddy"])
   expect trip.report(1, "bell", "removed").status() == 204
   if is_half_unloaded {
@@ -511,17 +543,17 @@ fn bring_teddy(manager: TestClient, is_half_unloaded: Bool) -> Trip {
 
 fn Trip.expect_teddy_goes_home(self) {
   expect column(@guide(), "take_home", "piece.part") == ["body"]
-  expect @drop(1, "body", "press").text_at("error") == "not_accepted"
+  expect is_conflict(@drop(1, "body", "press"), "not_accepted")
 }
 
 test "a resident who has been sent to the press hears at once that staff have found a battery"
     with scenarios {
   with_server(() => {
-    manager = log_in("max")
+    manager = open_yard()
     trip = bring_teddy(manager, is_half_unloaded: false)
     events = trip.resident.stream("/yard/events")
     expect events.next(1s).contains("changed") and events.read_for(3s).is_empty()
-    describe_teddy(manager, has_battery: true)
+    describe(manager, "teddy", samples.teddy(has_battery: true))
     expect events.next(1s).contains("changed")
     trip.expect_teddy_goes_home()
   })
@@ -530,14 +562,13 @@ test "a resident who has been sent to the press hears at once that staff have fo
 test "a battery that staff have found isn't forgotten when they withdraw the item" with scenarios {
   is_half_unloaded = each(false, true)
   with_server(() => {
-    manager = log_in("max")
+    manager = open_yard()
     trip = bring_teddy(manager, is_half_unloaded)
-    describe_teddy(manager, has_battery: true)
+    describe(manager, "teddy", samples.teddy(has_battery: true))
     trip.expect_teddy_goes_home()
 
     expect manager.delete("/catalog/teddy").status() == 204
-    power_loss()
-    start([])
+    restart_after_power_loss()
     trip.expect_teddy_goes_home()
     expect trip.add("teddy").status() == 404
   })
@@ -547,41 +578,33 @@ test "a half-unloaded item keeps its warning, even if the battery is then struck
     with scenarios {
   withdraws_first = each(false, true)
   with_server(() => {
-    manager = log_in("max")
+    manager = open_yard()
     trip = bring_teddy(manager, is_half_unloaded: true)
-    describe_teddy(manager, has_battery: true)
+    describe(manager, "teddy", samples.teddy(has_battery: true))
     if withdraws_first { expect manager.delete("/catalog/teddy").status() == 204 }
-    describe_teddy(manager, has_battery: false)
+    describe(manager, "teddy", samples.teddy(has_battery: false))
     trip.expect_teddy_goes_home()
   })
 }
 
 test "a battery that was struck out before she began to unload doesn't stop her" with scenarios {
   with_server(() => {
-    manager = log_in("max")
+    manager = open_yard()
     trip = bring_teddy(manager, is_half_unloaded: false)
-    for has_battery in [true, false] { describe_teddy(manager, has_battery) }
+    for has_battery in [true, false] { describe(manager, "teddy", samples.teddy(has_battery)) }
     expect trip.arrive("first").status() == 204 and trip.drop(1, "bell", "metal").status() == 204
 
     // Nor does saving the same description again.
-    describe_teddy(manager, has_battery: false)
+    describe(manager, "teddy", samples.teddy(has_battery: false))
     expect trip.arrive("last").status() == 204 and trip.drop(1, "body", "press").status() == 204
   })
 }
 
 fn describe_toy(manager: TestClient, parts: List<Part>) {
-  expect manager.put("/catalog/toy", json.encode(Description { name: "Toy", parts })).status()
-    == 204
+  describe(manager, "toy", Description { name: "Toy", parts })
 }
 
-// She stands at the press with a toy that has these parts.
-fn bring_toy(manager: TestClient, parts: List<Part>) -> Trip {
-  describe_samples(manager)
-  describe_toy(manager, parts)
-  trip = start_trip(sign_up("ann"), [], ["toy"])
-  expect trip.arrive("last").status() == 204
-  trip
-}
+fn strike_out_battery(manager: TestClient) { describe_toy(manager, [samples.toy().parts[0]]) }
 
 fn Trip.expect_toy_has_its_battery(self) {
   expect @drop(1, "body", "press").status() == 409
@@ -590,21 +613,23 @@ fn Trip.expect_toy_has_its_battery(self) {
 
 test "her word of a battery outlasts its being reworded and then struck out" with scenarios {
   with_server(() => {
-    (manager, body, battery) = (log_in("max"), samples.toy().parts[0], samples.toy().parts[1])
-    trip = bring_toy(manager, [body, battery])
+    (manager, body, battery) = (open_yard(), samples.toy().parts[0], samples.toy().parts[1])
+    describe_toy(manager, [body, battery])
+    trip = bring(sign_up("ann"), "toy").at("last")
     expect trip.answer(1, "battery", "present", "yes").status() == 204
     describe_toy(manager, [body, Part { ..battery, name: "Button cell" }])
     expect trip.arrive("last").status() == 204
-    describe_toy(manager, [body])
+    strike_out_battery(manager)
     trip.expect_toy_has_its_battery()
   })
 }
 
 test "her word of a battery outlasts a correction that only has another" with scenarios {
   with_server(() => {
-    (manager, body, battery) = (log_in("max"), samples.toy().parts[0], samples.toy().parts[1])
+    (manager, body, battery) = (open_yard(), samples.toy().parts[0], samples.toy().parts[1])
     spare = Part { ..battery, id: "spare" }
-    trip = bring_toy(manager, [body, battery, spare])
+    describe_toy(manager, [body, battery, spare])
+    trip = bring(sign_up("ann"), "toy").at("last")
     expect trip.answer(1, "battery", "present", "yes").status() == 204
     expect trip.answer(1, "spare", "present", "no").status() == 204
     describe_toy(manager, [body, spare])
@@ -614,10 +639,11 @@ test "her word of a battery outlasts a correction that only has another" with sc
 
 test "saying what state a battery is in is her word of it" with scenarios {
   with_server(() => {
-    (manager, body) = (log_in("max"), samples.toy().parts[0])
-    trip = bring_toy(manager, [body, samples.battery_that_may_leak()])
+    (manager, body) = (open_yard(), samples.toy().parts[0])
+    describe_toy(manager, [body, samples.battery_that_may_leak()])
+    trip = bring(sign_up("ann"), "toy").at("last")
     expect trip.answer(1, "battery", "leak", "yes").status() == 204
-    describe_toy(manager, [body])
+    strike_out_battery(manager)
     expect trip.drop(1, "body", "press").status() == 409
     expect trip.guide().json_at("take_home.0.piece.parts") == `["body","battery"]`
   })
@@ -625,10 +651,11 @@ test "saying what state a battery is in is her word of it" with scenarios {
 
 test "she can report a battery without knowing its type" with scenarios {
   with_server(() => {
-    (manager, body) = (log_in("max"), samples.toy().parts[0])
-    trip = bring_toy(manager, [body, samples.battery_of_either_type()])
+    (manager, body) = (open_yard(), samples.toy().parts[0])
+    describe_toy(manager, [body, samples.battery_of_either_type()])
+    trip = bring(sign_up("ann"), "toy").at("last")
     expect trip.answer(1, "battery", "present", "yes").status() == 204
-    describe_toy(manager, [body])
+    strike_out_battery(manager)
     expect trip.drop(1, "body", "press").status() == 409
     expect trip.guide().json_at("take_home.0.piece.parts") == `["body","battery"]`
   })
@@ -638,7 +665,8 @@ test "a battery that she finds after saying that there's none stays out of the p
     with scenarios {
   is_stuck = each(true, false)
   with_server(() => {
-    trip = bring_toy(log_in("max"), [samples.toy().parts[0], samples.battery_that_may_leak()])
+    describe_toy(open_yard(), [samples.toy().parts[0], samples.battery_that_may_leak()])
+    trip = bring(sign_up("ann"), "toy").at("last")
     expect trip.answer(1, "battery", "present", "no").status() == 204
     found = if is_stuck {
       trip.report(1, "battery", "stuck")
@@ -647,7 +675,7 @@ test "a battery that she finds after saying that there's none stays out of the p
     }
 
     expect found.status() == 204
-    expect trip.drop(1, "body", "press").text_at("error") == "not_accepted"
+    expect is_conflict(trip.drop(1, "body", "press"), "not_accepted")
 
     // If that was a slip, she says so again.
     expect trip.answer(1, "battery", "present", "no").status() == 204
@@ -662,19 +690,13 @@ fn describe_yard_with_textiles(manager: TestClient) {
   expect manager.put("/yard", json.encode(layout)).status() == 204
 }
 
-fn correct_teddy(manager: TestClient, correct: fn(edit Description)) {
-  var teddy = samples.teddy_with_badge()
-  correct(edit teddy)
-  expect manager.put("/catalog/teddy", json.encode(teddy)).status() == 204
-}
-
-// She has dropped her teddy's badge, and stands at the textiles with its body.
-fn drop_badge(manager: TestClient) -> Trip {
+// She has dropped her teddy's bell, and stands at the textiles with its body.
+fn drop_bell(manager: TestClient) -> Trip {
   describe_yard_with_textiles(manager)
-  correct_teddy(manager, _ => {})
+  describe(manager, "teddy", samples.teddy(has_battery: false))
   trip = start_trip(sign_up("ann"), [], ["teddy"])
-  expect trip.report(1, "badge", "removed").status() == 204
-  expect trip.arrive("first").status() == 204 and trip.drop(1, "badge", "metal").status() == 204
+  expect trip.report(1, "bell", "removed").status() == 204
+  expect trip.arrive("first").status() == 204 and trip.drop(1, "bell", "metal").status() == 204
   expect trip.arrive("last").status() == 204
   trip.expect_bound_for("textiles")
   trip
@@ -685,7 +707,7 @@ fn Trip.expect_bound_for(self, container: Text) {
 }
 
 fn Trip.expect_correction_keeps_body_from(self, container: Str) {
-  expect @drop(1, "body", container).text_at("error") == "not_accepted"
+  expect is_conflict(@drop(1, "body", container), "not_accepted")
   guide = @guide()
   expect column(guide, "take_home", "piece.part") == ["body"]
   expect guide.text_at("take_home.0.reason") == "description_changed"
@@ -695,19 +717,18 @@ fn Trip.expect_correction_keeps_body_from(self, container: Str) {
 test "a half-unloaded teddy with asbestos goes home, until staff undo that" with scenarios {
   with_server(() => {
     manager = log_in("max")
-    trip = drop_badge(manager)
-    correct_teddy(manager, teddy => teddy.parts[0].contaminants = ["asbestos"])
+    trip = drop_bell(manager)
+    correct(manager, "teddy", "body", body => body.contaminants = ["asbestos"])
     trip.expect_correction_keeps_body_from("textiles")
-    expect column(trip.guide(), "dropped", "piece.part") == ["badge"]
+    expect column(trip.guide(), "dropped", "piece.part") == ["bell"]
 
     expect manager.delete("/catalog/teddy").status() == 204
     trip.expect_correction_keeps_body_from("textiles")
     expect trip.arrive("last").status() == 204
-    power_loss()
-    start([])
+    restart_after_power_loss()
     trip.expect_correction_keeps_body_from("textiles")
 
-    correct_teddy(manager, _ => {})
+    describe(manager, "teddy", samples.teddy(has_battery: false))
     expect trip.drop(1, "body", "textiles").status() == 204
   })
 }
@@ -716,42 +737,29 @@ test "a correction moves a half-unloaded teddy to another container, unless it's
     with scenarios {
   with_server(() => {
     manager = log_in("max")
-    trip = drop_badge(manager)
-    correct_teddy(manager, teddy => teddy.parts[0].contaminants = ["paint"])
+    trip = drop_bell(manager)
+    correct(manager, "teddy", "body", body => body.contaminants = ["paint"])
     trip.expect_bound_for("press")
     expect trip.guide().int_at("fees.total_cents") == 500
 
-    correct_teddy(manager, teddy => teddy.parts[0].name = "Fur")
+    correct(manager, "teddy", "body", body => body.name = "Fur")
     trip.expect_bound_for("textiles")
-    correct_teddy(manager, teddy => teddy.parts[1] = Part {
-      ..teddy.parts[1],
-      name: "Pin",
-      removal: none,
-    })
-
+    correct(manager, "teddy", "bell", bell => bell = Part { ..bell, name: "Pin", removal: none })
     trip.expect_bound_for("textiles")
   })
-}
-
-const cell = Part {
-  id: "cell",
-  name: "Cell",
-  materials: ["battery"],
-  attached_to: "body",
-  removal: none,
 }
 
 test "a battery that's found and struck out again only leaves its warning against compactors"
     with scenarios {
   with_server(() => {
     manager = log_in("max")
-    trip = drop_badge(manager)
-    correct_teddy(manager, teddy => teddy.parts = teddy.parts + [cell])
+    trip = drop_bell(manager)
+    describe(manager, "teddy", samples.teddy(has_battery: true))
     for container in ["textiles", "press"] { trip.expect_correction_keeps_body_from(container) }
 
-    correct_teddy(manager, _ => {})
+    describe(manager, "teddy", samples.teddy(has_battery: false))
     trip.expect_bound_for("textiles")
-    expect trip.drop(1, "body", "press").text_at("error") == "not_accepted"
+    expect is_conflict(trip.drop(1, "body", "press"), "not_accepted")
   })
 }
 
@@ -759,8 +767,8 @@ test "a piece's reason for going home is a correction only if it would otherwise
     with scenarios {
   with_server(() => {
     manager = log_in("max")
-    trip = drop_badge(manager)
-    correct_teddy(manager, teddy => teddy.parts = teddy.parts + [cell])
+    trip = drop_bell(manager)
+    describe(manager, "teddy", samples.teddy(has_battery: true))
     expect close(manager, "textiles").status() == 204
     expect trip.guide().text_at("take_home.0.reason") == "description_changed"
 
@@ -768,7 +776,7 @@ test "a piece's reason for going home is a correction only if it would otherwise
     expect close(manager, "press").status() == 204
     expect trip.guide().text_at("take_home.0.reason") == "no_open_container"
 
-    correct_teddy(manager, _ => {})
+    describe(manager, "teddy", samples.teddy(has_battery: false))
     expect reopen(manager, "press").status() == 204
     expect trip.guide().text_at("take_home.0.reason") == "container_closed"
   })
@@ -782,9 +790,10 @@ test "she isn't asked about, or told to take apart, what a correction sends home
     expect trip.arrive("last").status() == 204 and trip.drop(1, "cable", "cable").status() == 204
     expect trip.guide().int_at("questions.size") > 0 and trip.guide().int_at("separations.size") > 0
 
-    var lamp = samples.lamp()
-    lamp.parts[1].questions[0].choices[1].contaminants = ["asbestos"]
-    expect manager.put("/catalog/lamp", json.encode(lamp)).status() == 204
+    correct(manager, "lamp", "shade", shade => {
+      shade.questions[0].choices[1].contaminants = ["asbestos"]
+    })
+
     guide = trip.guide()
     expect guide.int_at("questions.size") == 0 and guide.int_at("separations.size") == 0
     expect guide.json_at("take_home.0.piece.parts") == `["base","shade","battery"]`
@@ -794,8 +803,9 @@ test "she isn't asked about, or told to take apart, what a correction sends home
 test "a toy that keeps its parts for her battery is still judged by the latest description"
     with scenarios {
   with_server(() => {
-    manager = log_in("max")
-    trip = bring_toy(manager, samples.toy().parts)
+    manager = open_yard()
+    describe_toy(manager, samples.toy().parts)
+    trip = bring(sign_up("ann"), "toy").at("last")
     expect trip.answer(1, "battery", "present", "yes").status() == 204
     describe_toy(manager, [Part { ..samples.toy().parts[0], contaminants: ["oil"] }])
     expect trip.arrive("south").status() == 204
@@ -833,11 +843,11 @@ test "of drops that race with each other and with a closure, at most one is char
 test "writes that race with a battery's finding and withdrawal can't lose it" with scenarios {
   is_half_unloaded = each(false, true)
   with_server(() => {
-    manager = log_in("max")
+    manager = open_yard()
     trip = bring_teddy(manager, is_half_unloaded)
     statuses = simulate(only: [], () => tasks.map_index(3, caller => {
       if caller > 0 { return trip.arrive("last").status() }
-      describe_teddy(manager, has_battery: true)
+      describe(manager, "teddy", samples.teddy(has_battery: true))
       manager.delete("/catalog/teddy").status()
     }))
 
@@ -846,9 +856,8 @@ test "writes that race with a battery's finding and withdrawal can't lose it" wi
   })
 }
 
-fn drop_toy(trip: Trip, number: Int) -> Reply {
-  resident = trip.resident.with_header("idempotency-key", "toy-{number}")
-  Trip { ..trip, resident }.drop(number, "body", "electricals")
+fn Trip.drop_toy_under_key(self, number: Int) -> Reply {
+  @under_key("toy-{number}").drop(number, "body", "electricals")
 }
 
 // Each run has another fault: a crash, a power loss, a full disk or a failed sync.
@@ -857,14 +866,15 @@ test "whatever fails, an acknowledged drop is kept and a retry isn't charged twi
     _ = open_yard()
     trip = start_trip(sign_up("ann"), [], ["toy", "toy"])
     expect trip.arrive("south").status() == 204
-    replies = simulate(() => tasks.map_index(2, at => drop_toy(trip, at + 1)))
+    replies = simulate(() => tasks.map_index(2, at => trip.drop_toy_under_key(at + 1)))
 
     dropped = column(trip.guide(), "dropped", "piece.item")
     for at, reply in replies {
       if reply.end is :status(204) { expect dropped.has("{at + 1}") }
     }
 
-    expect tasks.map_index(2, at => drop_toy(trip, at + 1)).all(reply => reply.status() == 204)
+    retries = tasks.map_index(2, at => trip.drop_toy_under_key(at + 1))
+    expect retries.all(reply => reply.status() == 204)
     expect trip.guide().int_at("fees.dropped_cents") == 400
     expect owed(trip.resident) == 400
   })
@@ -874,7 +884,7 @@ test "with no room, nothing new is let in, but a repeat still gets its reply" wi
   with_server(() => {
     _ = open_yard()
     trip = start_trip(sign_up("ann"), [], [])
-    repeating = Trip { ..trip, resident: trip.resident.with_header("idempotency-key", "lamp") }
+    repeating = trip.under_key("lamp")
     expect repeating.add("lamp").int_at("number") == 1
 
     runtime.simulate_memory_shortage(true)
@@ -914,8 +924,7 @@ test "a visit is kept for 30 days, finished or not, and is then removed without 
     wait(10s)
     expect open.guide().status() == 200 and finished.guide().status() == 200
 
-    power_loss()
-    start([])
+    restart_after_power_loss()
     wait(1m)
     expect stored_rows("visits").is_empty()
     expect log_in("ann").get(open.path).status() == 404
@@ -1021,8 +1030,7 @@ test "a manager removes a resident with her visits and sessions, even with no ro
     expect his.resident.delete("/accounts/ann").status() == 403
     expect manager.delete("/accounts/nobody").status() == 404
     for name in ["otto", "max"] {
-      refused = manager.delete("/accounts/{name}")
-      expect refused.status() == 409 and refused.text_at("error") == "is_staff"
+      expect is_conflict(manager.delete("/accounts/{name}"), "is_staff")
     }
 
     runtime.simulate_memory_shortage(is_full)
@@ -1049,16 +1057,9 @@ test "a resident who writes while she's being removed leaves no visit behind" wi
   })
 }
 
-// She stands at the south bay with this many toys, which are listed as one item.
-fn bring_toys(resident: TestClient, quantity: Int) -> Trip {
-  trip = start_trip(resident, [], [])
-  expect trip.add("toy", quantity).status() == 201 and trip.arrive("south").status() == 204
-  trip
-}
-
-// Each costs 200.
+// She drops this many toys as one item, for 200 each.
 fn drop_toys(resident: TestClient, quantity: Int) -> Trip {
-  trip = bring_toys(resident, quantity)
+  trip = bring(resident, "toy", quantity).at("south")
   expect trip.drop(1, "body", "electricals").status() == 204
   trip
 }
@@ -1079,7 +1080,7 @@ fn charges(bill: Reply) -> List<Text> {
 test "a drop is charged at once, with the names and the fee that applied then" with scenarios {
   with_server(() => {
     (manager, al, ann) = (open_yard(), hire("al"), sign_up("ann"))
-    trip = bring_toys(ann, 3)
+    trip = bring(ann, "toy", 3).at("south")
     expect owed(ann) == 0 and charges(ann.get("/bill")).is_empty()
     move_clock(1h)
     for status in [204, 409] {
@@ -1093,7 +1094,7 @@ test "a drop is charged at once, with the names and the fee that applied then" w
 
     dearer = samples.layout_json.replace(`"fee_cents": 200`, `"fee_cents": 350`)
     expect manager.put("/yard", dearer.replace("Small electricals", "Gadgets")).status() == 204
-    describe_toy(manager, [samples.toy().parts[0]])
+    strike_out_battery(manager)
     for shown in [ann.get("/bill"), al.get("/bills/ANN"), manager.get("/bills/ann")] {
       expect shown.body == bill.body
     }
@@ -1156,18 +1157,16 @@ fn receipts(bill: Reply) -> List<Text> {
 test "staff take payments up to what she owes, and number the receipts" with scenarios {
   with_server(() => {
     (_, al, bea, ann) = (open_yard(), hire("al"), hire("bea"), sign_up("ann"))
-    expect pay(al, "ann", 1, "cash").text_at("error") == "more_than_owed"
+    expect is_conflict(pay(al, "ann", 1, "cash"), "more_than_owed")
     _ = drop_toys(ann, 3)
     first = pay(al, "ann", 250, "cash")
     expect first.status() == 201 and first.body == ann.get("/bill").json_at("receipts.0")
     expect first.text_at("at").starts_with("2027-03-01T09:0") and owed(ann) == 350
     for cents in [351, Int.max_value()] {
-      refused = pay(al, "ann", cents, "cash")
-      expect refused.status() == 409 and refused.text_at("error") == "more_than_owed"
+      expect is_conflict(pay(al, "ann", cents, "cash"), "more_than_owed")
     }
 
-    power_loss()
-    start([])
+    restart_after_power_loss()
     expect pay(bea, "ann", 350, "card").int_at("number") == 2 and owed(ann) == 0
     expect receipts(ann.get("/bill")) == [`2 350 "card" "bea" false`, `1 250 "cash" "al" false`]
     expect receipts(al.get("/bill")).is_empty()
@@ -1231,7 +1230,7 @@ test "of two payments at once of all that she owes, exactly one is taken" with s
 }
 
 fn pay_under_key(staff: TestClient, cents: Int) -> Reply {
-  pay(staff.with_header("idempotency-key", "pay-{cents}"), "ann", cents, "cash")
+  pay(under_key(staff, "pay-{cents}"), "ann", cents, "cash")
 }
 
 // The simulated shortage is 79%, where the store only takes a manager's additions. The scripts have
@@ -1282,8 +1281,7 @@ test "a manager voids a receipt once, and that amount is owed again" with scenar
 
     for number in [-1, 0, 3] { expect void(manager, number).status() == 404 }
     expect void(manager, 1).status() == 204
-    again = void(manager, 1)
-    expect again.status() == 409 and again.text_at("error") == "already_void" and owed(ann) == 250
+    expect is_conflict(void(manager, 1), "already_void") and owed(ann) == 250
 
     expect pay(manager, "ann", 250, "waived").status() == 201 and owed(ann) == 0
     expect receipts(ann.get("/bill"))
@@ -1295,7 +1293,7 @@ test "voids that race with each other, a payment and a drop leave her bill exact
   with_server(() => {
     (manager, al, bea, ann) = (open_yard(), hire("al"), hire("bea"), sign_up("ann"))
     pay_in_two_parts(ann, al, bea)
-    trip = bring_toys(ann, 1)
+    trip = bring(ann, "toy").at("south")
     statuses = simulate(only: [], () => tasks.map_index(4, caller => match caller {
       0 => trip.drop(1, "body", "electricals").status()
       1 => pay(al, "ann", 450, "cash").status()
@@ -1320,8 +1318,7 @@ test "the takings add up each person's receipts that aren't void" with scenarios
   with_server(() => {
     (manager, al, bea, ann) = (open_yard(), hire("al"), hire("bea"), sign_up("ann"))
     pay_in_two_parts(ann, al, bea)
-    power_loss()
-    start([])
+    restart_after_power_loss()
     expect takings(al, today) == [`"al" 250 0 0`, `"bea" 0 350 0`]
     expect al.get("/takings/2027-02-28").body == `{"takings":[]}`
     expect void(manager, 1).status() == 204 and takings(al, today) == [`"bea" 0 350 0`]
@@ -1366,7 +1363,7 @@ test "staff see who owes most, and nobody who owes nothing" with scenarios {
   with_server(() => {
     (manager, al, bea, ann) = (open_yard(), hire("al"), hire("bea"), sign_up("ann"))
     pay_in_two_parts(ann, al, bea)
-    _ = bring_toys(sign_up("cy"), 1)
+    _ = bring(sign_up("cy"), "toy").at("south")
     expect al.get("/bills").body == `{"bills":[]}` and ann.get("/bills").status() == 403
     for resident in [bea, al] { _ = drop_toys(resident, 1) }
     expect void(manager, 1).status() == 204
@@ -1394,7 +1391,7 @@ test "her guide gives a drop's fee, and at the exit says to pay for as long as s
     with scenarios {
   with_server(() => {
     (manager, al, bea) = (open_yard(), hire("al"), hire("bea"))
-    trip = bring_toys(sign_up("ann"), 3)
+    trip = bring(sign_up("ann"), "toy", 3).at("south")
     expect trip.guide().json_at("fees")
       == `{"dropped_cents":0,"planned_cents":600,"total_cents":600,"owed_cents":0}`
     expect trip.next()
@@ -1459,11 +1456,9 @@ test "a bill outlasts her visits but not her account, and receipts outlast both"
     trips = [drop_toys(ann, 1), drop_toys(ann, 1)]
     expect ann.delete(trips[0].path).status() == 204
     expect becomes_true(10s, () => stored_rows("visits").is_empty())
-    power_loss()
-    start([])
+    restart_after_power_loss()
     expect owed(ann) == 400 and charges(ann.get("/bill")).size == 2
-    refused = ann.delete("/me")
-    expect refused.status() == 409 and refused.text_at("error") == "unpaid"
+    expect is_conflict(ann.delete("/me"), "unpaid")
     expect pay(al, "ann", 100, "cash").status() == 201
 
     runtime.simulate_memory_shortage(is_full)
@@ -1487,7 +1482,7 @@ test "once she has paid she may leave, even with no room left" with scenarios {
     (_, al, bea, ann) = (open_yard(), hire("al"), hire("bea"), sign_up("ann"))
     pay_in_two_parts(ann, al, bea)
     runtime.simulate_memory_shortage(is_full)
-    expect ann.with_header("idempotency-key", "bye").delete("/me").status() == 204
+    expect under_key(ann, "bye").delete("/me").status() == 204
     expect ann.get("/bill").status() == 401
     expect becomes_true(10s, () => stored_rows("ledger.charges").is_empty())
     expect takings(al, today).size == 2
@@ -1497,7 +1492,7 @@ test "once she has paid she may leave, even with no room left" with scenarios {
 test "she can't leave a debt behind by racing with a drop" with scenarios {
   with_server(() => {
     _ = open_yard()
-    trip = bring_toys(sign_up("ann"), 1)
+    trip = bring(sign_up("ann"), "toy").at("south")
     statuses = simulate(only: [], () => tasks.map_index(2, caller => {
       if caller == 0 {
         trip.resident.delete("/me").status()
@@ -1606,10 +1601,7 @@ fn PlainLedger.act(edit self, edit clients: List<TestClient>, action: TillAction
         if receipt.payer == Person.ann { receipt.payer = none }
       }
     }
-    :crash => {
-      power_loss()
-      start([])
-    }
+    :crash => restart_after_power_loss()
   }
 }
 
@@ -1642,13 +1634,6 @@ fn Trip.split(self, item: Int, quantity: Int) -> Reply {
   @resident.post("{@path}/items/{item}/split", json.object().put("quantity", quantity).finish())
 }
 
-// Starts a visit whose only item is this many of one kind.
-fn bring(resident: TestClient, tools: List<Text>, kind: Str, quantity: Int) -> Trip {
-  trip = start_trip(resident, tools, [])
-  expect trip.add(kind, quantity).status() == 201
-  trip
-}
-
 // Each item's number and quantity.
 fn Trip.quantities(self) -> List<Text> { rows(@guide(), "items", ["number", "quantity"]) }
 
@@ -1661,7 +1646,7 @@ fn is_conflict(reply: Reply, code: Str) -> Bool {
 test "she splits her toys, and answers for each lot" with scenarios {
   with_server(() => {
     _ = open_yard()
-    trip = bring(sign_up("ann"), ["screwdriver"], "toy", 5)
+    trip = bring(sign_up("ann"), "toy", 5, tools: ["screwdriver"])
     expect trip.planned_cents() == 1_000
     split = trip.split(1, 2)
     expect split.status() == 201 and split.body == `{"number":2}`
@@ -1678,7 +1663,7 @@ test "she splits her toys, and answers for each lot" with scenarios {
 test "the toys that she splits off lose her answer, and only the rest are charged" with scenarios {
   with_server(() => {
     expect close(open_yard(), "electricals").status() == 204
-    trip = bring(sign_up("ann"), [], "toy", 5)
+    trip = bring(sign_up("ann"), "toy", 5)
     expect trip.answer(1, "battery", "present", "no").status() == 204
     expect trip.planned_cents() == 2_500
     trip.expect_bound_for("press")
@@ -1712,14 +1697,13 @@ fn Trip.planned(self) -> List<Text> {
 test "what she has taken off is off in both items, even after a restart" with scenarios {
   with_server(() => {
     _ = open_yard()
-    trip = bring(sign_up("ann"), ["cutters"], "lamp", 3)
+    trip = bring(sign_up("ann"), "lamp", 3, tools: ["cutters"])
     trip.answer_for_lamp(1)
     expect trip.answer(1, "battery", "present", "no").status() == 204
     for part in ["shade", "cable"] { expect trip.report(1, part, "removed").status() == 204 }
     expect trip.split(1, 1).status() == 201
 
-    power_loss()
-    start([])
+    restart_after_power_loss()
     guide = trip.guide()
     expect trip.quantities() == ["1 2", "2 1"]
     expect rows(guide, "items.0.parts", ["answers"])
@@ -1743,7 +1727,7 @@ test "what she has taken off is off in both items, even after a restart" with sc
 test "a withdrawn kind can be split, and split again, and a repeat splits nothing" with scenarios {
   with_server(() => {
     _ = open_yard()
-    trip = bring(sign_up("ann"), [], "toy", 5)
+    trip = bring(sign_up("ann"), "toy", 5)
     expect trip.add("lamp").int_at("number") == 2
     expect trip.resident.delete("{trip.path}/items/2").status() == 204
     expect log_in("max").delete("/catalog/toy").status() == 204
@@ -1756,14 +1740,12 @@ test "a withdrawn kind can be split, and split again, and a repeat splits nothin
   })
 }
 
-fn Trip.under_key(self, key: Str) -> Trip {
-  Trip { ..self, resident: @resident.with_header("idempotency-key", key) }
-}
+fn Trip.under_key(self, key: Str) -> Trip { Trip { ..self, resident: under_key(@resident, key) } }
 
 test "a split needs a good quantity, and an item in an open visit of her own" with scenarios {
   with_server(() => {
     _ = open_yard()
-    trip = bring(sign_up("ann"), [], "toy", 5)
+    trip = bring(sign_up("ann"), "toy", 5)
     before = trip.guide().body
     for quantity in [5, 6, 1_000] { expect is_conflict(trip.split(1, quantity), "too_few") }
     for body in [`{"quantity":0}`, `{"quantity":1.5}`, `{"quantity":1001}`, `{}`] {
@@ -1794,7 +1776,7 @@ test "with no room, a split is refused and changes nothing, but a repeat gets it
     with scenarios {
   with_server(() => {
     _ = open_yard()
-    trip = bring(sign_up("ann"), [], "toy", 5)
+    trip = bring(sign_up("ann"), "toy", 5)
     expect trip.under_key("two").split(1, 2).int_at("number") == 2
     before = trip.guide().body
 
@@ -1811,11 +1793,11 @@ test "a battery that she has reported still counts in the toys that she splits o
   is_struck_first = each(false, true)
   with_server(() => {
     manager = open_yard()
-    trip = bring(sign_up("ann"), [], "toy", 5)
+    trip = bring(sign_up("ann"), "toy", 5)
     expect trip.answer(1, "battery", "present", "yes").status() == 204
-    if is_struck_first { describe_toy(manager, [samples.toy().parts[0]]) }
+    if is_struck_first { strike_out_battery(manager) }
     expect trip.split(1, 3).status() == 201 and trip.split(2, 1).status() == 201
-    describe_toy(manager, [samples.toy().parts[0]])
+    strike_out_battery(manager)
     expect trip.arrive("last").status() == 204
     for item in 1..=3 {
       expect is_conflict(trip.drop(item, "body", "press"), "not_accepted")
@@ -1831,7 +1813,7 @@ test "a battery that she has reported still counts in the toys that she splits o
 
 // She has put the shades of three lamps in the press, and has dropped nothing else.
 fn drop_shades(resident: TestClient) -> Trip {
-  trip = bring(resident, [], "lamp", 3)
+  trip = bring(resident, "lamp", 3)
   trip.answer_for_lamp(1)
   expect trip.report(1, "shade", "removed").status() == 204
   expect trip.arrive("last").status() == 204 and trip.drop(1, "shade", "press").status() == 204
@@ -1849,8 +1831,7 @@ test "what she dropped before a split stays dropped in both items, and is paid f
     expect close(log_in("max"), "press").status() == 204
     expect trip.arrive("south").status() == 204 and trip.split(1, 1).status() == 201
 
-    power_loss()
-    start([])
+    restart_after_power_loss()
     guide = trip.guide()
     expect drop_rows(guide, "dropped") == [`1 2 "shade" "press"`, `2 1 "shade" "press"`]
     expect guide.int_at("fees.dropped_cents") == 1_500 and ann.get("/bill").body == bill
@@ -1870,7 +1851,7 @@ test "a split puts no battery in the press, where she has said that there was no
   with_server(() => {
     (manager, toy) = (open_yard(), samples.toy().parts)
     describe_toy(manager, toy + [samples.teddy(has_battery: false).parts[1]])
-    trip = bring(sign_up("ann"), [], "toy", 5)
+    trip = bring(sign_up("ann"), "toy", 5)
     expect trip.answer(1, "battery", "present", "no").status() == 204
     expect trip.report(1, "bell", "removed").status() == 204
     expect trip.arrive("last").status() == 204 and trip.drop(1, "body", "press").status() == 204
@@ -1885,17 +1866,17 @@ test "a split doesn't shake off what staff found once she had begun to unload" w
   (is_split_first, is_battery) = (each(false, true), each(false, true))
   with_server(() => {
     manager = open_yard()
-    correct_teddy(manager, _ => {})
-    trip = bring(sign_up("ann"), [], "teddy", 3)
-    expect trip.report(1, "badge", "removed").status() == 204
-    expect trip.arrive("first").status() == 204 and trip.drop(1, "badge", "metal").status() == 204
+    describe(manager, "teddy", samples.teddy(has_battery: false))
+    trip = bring(sign_up("ann"), "teddy", 3)
+    expect trip.report(1, "bell", "removed").status() == 204
+    expect trip.arrive("first").status() == 204 and trip.drop(1, "bell", "metal").status() == 204
 
     if is_split_first { expect trip.split(1, 1).status() == 201 }
     if is_battery {
-      correct_teddy(manager, teddy => teddy.parts = teddy.parts + [cell])
-      correct_teddy(manager, _ => {})
+      describe(manager, "teddy", samples.teddy(has_battery: true))
+      describe(manager, "teddy", samples.teddy(has_battery: false))
     } else {
-      correct_teddy(manager, teddy => teddy.parts[0].contaminants = ["asbestos"])
+      correct(manager, "teddy", "body", body => body.contaminants = ["asbestos"])
     }
 
     if not is_split_first { expect trip.split(1, 1).status() == 201 }
@@ -1911,7 +1892,7 @@ test "splits that race with each other and with a drop lose no lamp, and charge 
     with scenarios {
   with_server(() => {
     (_, ann) = (open_yard(), sign_up("ann"))
-    trip = bring(ann, [], "lamp", 3)
+    trip = bring(ann, "lamp", 3)
     expect trip.answer(1, "shade", "material", "glass").status() == 204
     expect trip.report(1, "shade", "removed").status() == 204
       and trip.arrive("last").status() == 204
@@ -1931,7 +1912,7 @@ test "whatever fails, an acknowledged split is kept and a retry doesn't split tw
     with scenarios {
   with_server(() => {
     _ = open_yard()
-    trip = bring(sign_up("ann"), [], "toy", 5)
+    trip = bring(sign_up("ann"), "toy", 5)
     reply = simulate(() => trip.under_key("two").split(1, 2))
     quantities = trip.quantities()
     expect quantities == ["1 3", "2 2"] or (quantities == ["1 5"] and reply.end is not :status(201))
@@ -1940,33 +1921,21 @@ test "whatever fails, an acknowledged split is kept and a retry doesn't split tw
   })
 }
 
-// She stands at the press with five toys and no tools, and has given these answers on the battery.
-fn bring_five_toys(name: Str, answers: [Str]) -> Trip {
-  trip = bring(sign_up(name), [], "toy", 5)
-  for answer in answers {
-    expect trip.answer(1, "battery", "present", answer).status() == 204
-  }
-
-  expect trip.arrive("last").status() == 204
-  trip
-}
-
-fn strike_out_battery() { describe_toy(log_in("max"), [samples.toy().parts[0]]) }
-
 // Checks it before and after a restart.
 fn expect_lasting(checks: fn()) {
   checks()
-  power_loss()
-  start([])
+  restart_after_power_loss()
   checks()
 }
 
 test "being unsure doesn't take back a battery that staff have struck out, but saying no does"
     with scenarios {
   with_server(() => {
-    expect close(open_yard(), "electricals").status() == 204
-    trip = bring_five_toys("ann", ["yes"])
-    strike_out_battery()
+    manager = open_yard()
+    expect close(manager, "electricals").status() == 204
+    trip = bring(sign_up("ann"), "toy", 5).at("last")
+    expect trip.answer(1, "battery", "present", "yes").status() == 204
+    strike_out_battery(manager)
     expect trip.answer(1, "battery", "present", "unsure").status() == 204
     expect_lasting(() => {
       expect rows(trip.guide(), "take_home", ["piece.quantity", "piece.part"]) == [`5 "body"`]
@@ -1982,9 +1951,15 @@ test "being unsure doesn't take back a battery that staff have struck out, but s
 test "a battery that she became unsure of outlasts a correction and a split, if she had reported it"
     with scenarios {
   with_server(() => {
-    expect close(open_yard(), "electricals").status() == 204
-    (hers, his) = (bring_five_toys("ann", ["yes", "unsure"]), bring_five_toys("bo", ["unsure"]))
-    strike_out_battery()
+    manager = open_yard()
+    expect close(manager, "electricals").status() == 204
+    hers = bring(sign_up("ann"), "toy", 5).at("last")
+    his = bring(sign_up("bo"), "toy", 5).at("last")
+    for (trip, answer) in [(hers, "yes"), (hers, "unsure"), (his, "unsure")] {
+      expect trip.answer(1, "battery", "present", answer).status() == 204
+    }
+
+    strike_out_battery(manager)
     expect hers.split(1, 2).status() == 201
     for item in [1, 2] {
       expect is_conflict(hers.drop(item, "body", "press"), "not_accepted")
@@ -1994,25 +1969,16 @@ test "a battery that she became unsure of outlasts a correction and a split, if 
   })
 }
 
-// Staff change how one part of a sample comes off, and nothing else.
-fn correct_removal(kind: Str, part_id: Str, removal: Removal?) {
-  var description = if kind == "lamp" { samples.lamp() } else { samples.toy() }
-  for edit part in description.parts {
-    if part.id == part_id { part.removal = removal }
-  }
-
-  expect log_in("max").put("/catalog/{kind}", json.encode(description)).status() == 204
-}
-
 test "a battery that she has taken out stays out when staff reword how it comes off"
     with scenarios {
   with_server(() => {
-    expect close(open_yard(), "electricals").status() == 204
+    manager = open_yard()
+    expect close(manager, "electricals").status() == 204
     trip = start_trip(sign_up("ann"), ["screwdriver"], ["toy"])
     expect trip.answer(1, "battery", "present", "yes").status() == 204
     expect trip.report(1, "battery", "removed").status() == 204
     reworded = Removal { how: "Unscrew the flap underneath.", tools: ["screwdriver"] }
-    correct_removal("toy", "battery", reworded)
+    correct(manager, "toy", "battery", part => part.removal = reworded)
     expect_lasting(() => {
       guide = trip.guide()
       expect guide.int_at("questions.size") == 0 and guide.int_at("separations.size") == 0
@@ -2042,10 +2008,10 @@ fn Trip.expect_cable_stays_on_base(self) {
 test "a cable that she has cut stays off when staff strike out its removal, until she undoes that"
     with scenarios {
   with_server(() => {
-    _ = open_yard()
+    manager = open_yard()
     trip = bring_lamp_without_shade()
     expect trip.report(1, "cable", "removed").status() == 204
-    correct_removal("lamp", "cable", none)
+    correct(manager, "lamp", "cable", part => part.removal = none)
     expect trip.planned() == [`1 1 "base" "metal"`, `1 1 "shade" "glass"`, `1 1 "cable" "cable"`]
     expect trip.planned_cents() == 0
 
@@ -2057,13 +2023,14 @@ test "a cable that she has cut stays off when staff strike out its removal, unti
 
 test "a half-unloaded lamp's cable only comes off as staff now say" with scenarios {
   with_server(() => {
-    _ = open_yard()
+    manager = open_yard()
     trip = bring_lamp_without_shade()
     expect trip.arrive("north").status() == 204 and trip.drop(1, "shade", "glass").status() == 204
-    correct_removal("lamp", "cable", none)
+    correct(manager, "lamp", "cable", part => part.removal = none)
     trip.expect_cable_stays_on_base()
     how: Text = "Wear gloves, and cut the cable."
-    correct_removal("lamp", "cable", Removal { how, tools: ["gloves", "cutters"] })
+    with_gloves = Removal { how, tools: ["gloves", "cutters"] }
+    correct(manager, "lamp", "cable", part => part.removal = with_gloves)
     trip.expect_cable_stays_on_base()
 
     expect trip.resident.put("{trip.path}/tools", `{"tools":["cutters","gloves"]}`).status() == 204
@@ -2080,15 +2047,19 @@ test "she can report a separation that her copy of a description has, or the lat
     with scenarios {
   (is_in_hers, joint) = (each(true, false), each("removed", "stuck"))
   with_server(() => {
-    (_, removal) = (open_yard(), samples.lamp().parts[2].removal)
-    if not is_in_hers { correct_removal("lamp", "cable", none) }
+    (manager, removal) = (open_yard(), samples.lamp().parts[2].removal)
+    if not is_in_hers {
+      correct(manager, "lamp", "cable", part => part.removal = none)
+    }
+
     trip = bring_lamp_without_shade()
     expect trip.arrive("north").status() == 204 and trip.drop(1, "shade", "glass").status() == 204
-    correct_removal("lamp", "cable", if is_in_hers { none } else { removal })
+    latest = if is_in_hers { none } else { removal }
+    correct(manager, "lamp", "cable", part => part.removal = latest)
     expect trip.guide().int_at("separations.size") == if is_in_hers { 0 } else { 1 }
     expect trip.report(1, "cable", joint).status() == 204
 
-    correct_removal("lamp", "cable", none)
+    correct(manager, "lamp", "cable", part => part.removal = none)
     expect trip.planned_cents() == if joint == "removed" { 0 } else { 200 }
     expect trip.report(1, "cable", "attached").status() == 204
     trip.expect_cable_stays_on_base()
@@ -2102,7 +2073,7 @@ fn key_holders(manager: TestClient) -> List<Text> {
 test "a manager sees who has stored keys, even once her visit has gone" with scenarios {
   with_server(() => {
     (manager, otto, ann) = (open_yard(), hire("otto"), sign_up("ann"))
-    trip = Trip { ..start_trip(ann.with_header("idempotency-key", "a"), [], []), resident: ann }
+    trip = Trip { ..start_trip(under_key(ann, "a"), [], []), resident: ann }
     for _ in 0..2 { expect trip.under_key("b").set_tools().status() == 204 }
     expect trip.under_key("c").add("piano").status() == 404
     expect trip.under_key("d").resident.delete(trip.path).status() == 204
@@ -2179,9 +2150,7 @@ test "a count goes when its last key is a day old, and then starts again" with s
 test "only the 100 with the most keys are listed, and ties go by name" with scenarios {
   with_server(() => {
     _ = open_yard()
-    for number in reverse 100..201 {
-      _ = start_trip(sign_up("r{number}").with_header("idempotency-key", "a"), [], [])
-    }
+    for number in reverse 100..201 { _ = start_trip(under_key(sign_up("r{number}"), "a"), [], []) }
 
     trip = start_trip(sign_up("zoe"), [], [])
     for key in ["a", "b"] { expect trip.under_key(key).set_tools().status() == 204 }
@@ -2242,10 +2211,7 @@ test "the key holders agree with a plain list of the keys that were stored" (act
           expect manager.delete("/accounts/bo").status() == 204
           holders[1] = KeyHolder("bo")
         }
-        :crash => {
-          power_loss()
-          start([])
-        }
+        :crash => restart_after_power_loss()
       }
 
       for edit holder in holders {
@@ -2332,7 +2298,7 @@ test "no resident can tell that Ann has made a visit, and no manager what's in i
   two_worlds.run(with_server, worlds => {
     (manager, ann, bo) = (log_in("max"), sign_up("ann"), sign_up("bo"))
     expect manager.put("/yard", samples.layout_json).status() == 204
-    describe_teddy(manager, has_battery: false)
+    describe(manager, "teddy", samples.teddy(has_battery: false))
     if is_manager { describe_toy(manager, [samples.toy().parts[0]]) }
     outsider = if is_manager { manager } else { bo }
     expect start_trip(outsider, [], ["teddy"]).drop(1, "body", "press").status() == 409
@@ -2374,14 +2340,16 @@ test "no resident can tell that Ann has been charged or has paid" with scenarios
 
 test "once she's unsure again, a battery from before a split counts again" with scenarios {
   with_server(() => {
-    expect close(open_yard(), "electricals").status() == 204
-    trip = bring_five_toys("ann", ["yes"])
+    manager = open_yard()
+    expect close(manager, "electricals").status() == 204
+    trip = bring(sign_up("ann"), "toy", 5).at("last")
+    expect trip.answer(1, "battery", "present", "yes").status() == 204
     expect trip.split(1, 2).status() == 201
     expect trip.answer(2, "battery", "present", "no").status() == 204
     expect trip.planned() == [`2 2 "body" "press"`] and trip.planned_cents() == 1_000
 
     expect trip.answer(2, "battery", "present", "unsure").status() == 204
-    strike_out_battery()
+    strike_out_battery(manager)
     expect_lasting(() => {
       expect column(trip.guide(), "take_home", "piece.item") == ["1", "2"]
       expect trip.planned_cents() == 0
@@ -2395,29 +2363,29 @@ test "once she's unsure again, a battery from before a split counts again" with 
 test "an answer survives a correction that's undone before her next write, but not after"
     with scenarios {
   with_server(() => {
-    expect close(open_yard(), "electricals").status() == 204
-    (manager, trip) = (log_in("max"), start_trip(sign_up("ann"), [], ["toy"]))
+    manager = open_yard()
+    expect close(manager, "electricals").status() == 204
+    trip = start_trip(sign_up("ann"), [], ["toy"])
     expect trip.answer(1, "battery", "present", "no").status() == 204
-    reworded = samples.toy_json.replace(`"Battery"`, `"Cells"`)
-    expect manager.put("/catalog/toy", reworded).status() == 204
+    correct(manager, "toy", "battery", battery => battery.name = "Cells")
     expect trip.guide().text_at("next.step") == "answer"
-    expect manager.put("/catalog/toy", samples.toy_json).status() == 204
+    describe(manager, "toy", samples.toy())
     expect trip.guide().int_at("questions.size") == 0 and trip.planned() == [`1 1 "body" "press"`]
 
-    expect manager.put("/catalog/toy", reworded).status() == 204
+    correct(manager, "toy", "battery", battery => battery.name = "Cells")
     expect trip.arrive("first").status() == 204
-    expect manager.put("/catalog/toy", samples.toy_json).status() == 204
+    describe(manager, "toy", samples.toy())
     expect trip.next() == "answer: Plastic toy: Is there a battery in it?"
   })
 }
 
 test "a half-unloaded lamp's cable stays stuck when staff give it another removal" with scenarios {
   with_server(() => {
-    _ = open_yard()
+    manager = open_yard()
     trip = bring_lamp_without_shade()
     expect trip.report(1, "cable", "stuck").status() == 204
     expect trip.arrive("north").status() == 204 and trip.drop(1, "shade", "glass").status() == 204
-    correct_removal("lamp", "cable", Removal { how: "Unplug it." })
+    correct(manager, "lamp", "cable", part => part.removal = Removal { how: "Unplug it." })
     trip.expect_cable_stays_on_base()
 
     expect trip.report(1, "cable", "attached").status() == 204
@@ -2432,14 +2400,12 @@ test "a part that she has taken off is a reported battery once staff describe it
     manager = open_yard()
     trip = bring_lamp_without_shade()
     expect trip.report(1, "cable", "removed").status() == 204
-    var lamp = samples.lamp()
-    lamp.parts[2].materials = ["battery"]
-    expect manager.put("/catalog/lamp", json.encode(lamp)).status() == 204
+    correct(manager, "lamp", "cable", cable => cable.materials = ["battery"])
     expect trip.planned().has(`1 1 "cable" "batteries"`)
 
     expect trip.arrive("first").status() == 204
-    lamp.parts = lamp.parts.filter(part => part.id != "cable")
-    expect manager.put("/catalog/lamp", json.encode(lamp)).status() == 204
+    parts = samples.lamp().parts.filter(part => part.id != "cable")
+    describe(manager, "lamp", Description { ..samples.lamp(), parts })
     expect column(trip.guide(), "items.0.parts", "id").has("cable")
     expect trip.planned().has(`1 1 "cable" "batteries"`)
   })
@@ -2455,7 +2421,8 @@ fn Trip.expect_warning_keeps_body_from_press(self) {
 test "rewording a dropped battery's removal keeps the rest out of the press for good"
     with scenarios {
   with_server(() => {
-    expect close(open_yard(), "electricals").status() == 204
+    manager = open_yard()
+    expect close(manager, "electricals").status() == 204
     trip = start_trip(sign_up("ann"), ["screwdriver"], ["toy"])
     expect trip.answer(1, "battery", "present", "yes").status() == 204
     expect trip.report(1, "battery", "removed").status() == 204
@@ -2465,7 +2432,7 @@ test "rewording a dropped battery's removal keeps the rest out of the press for 
 
     reworded = Removal { how: "Unscrew the flap underneath.", tools: ["screwdriver"] }
     for removal in [some(reworded), samples.toy().parts[1].removal] {
-      correct_removal("toy", "battery", removal)
+      correct(manager, "toy", "battery", part => part.removal = removal)
       trip.expect_warning_keeps_body_from_press()
     }
   })

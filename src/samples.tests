@@ -2,6 +2,7 @@
 import json
 import ./catalog { Choice, Description, Part, Question, Removal }
 import ./containers { Container }
+import ./names { Label }
 import ./yard { Layout }
 
 // Its lanes fork after the first bay, so one lap can't pass both the north and the south bay.
@@ -46,32 +47,24 @@ pub fn battery_of_either_type() -> Part {
   Part { ..battery, materials: [], questions: battery.questions + [asks_type] }
 }
 
+// A battery that doesn't come off, and that she isn't asked about.
+pub fn cell(holder: Label) -> Part {
+  Part { id: "cell", name: "Cell", materials: ["battery"], attached_to: holder, removal: none }
+}
+
 // Its body may go in the press, unless there's a battery sewn into it.
 pub fn teddy(has_battery: Bool) -> Description {
   body = Part { id: "body", name: "Body", materials: ["textile"], attached_to: none, removal: none }
-  cell = Part {
-    id: "cell",
-    name: "Cell",
-    materials: ["battery"],
-    attached_to: "body",
-    removal: none,
-  }
-
   bell = Part {
-    ..cell,
     id: "bell",
     name: "Bell",
     materials: ["metal"],
+    attached_to: "body",
     removal: Removal { how: "Cut it off." },
   }
 
-  Description { name: "Teddy", parts: if has_battery { [body, bell, cell] } else { [body, bell] } }
-}
-
-pub fn teddy_with_badge() -> Description {
-  var made = teddy(has_battery: false)
-  made.parts[1] = Part { ..made.parts[1], id: "badge", name: "Badge" }
-  made
+  parts: List<Part> = if has_battery { [body, bell, cell("body")] } else { [body, bell] }
+  Description { name: "Teddy", parts }
 }
 
 // It isn't in the sample yard, where a teddy's body can only go in the press.
