@@ -5,35 +5,24 @@ import tasks
 import server/access_test { Customer }
 import server/request_search
 import server/scenarios {
-  Reply, TestClient, anonymous, as_user, becomes_true, day, move_clock, power_loss, start,
-  start_command, stored_rows, wait,
+  anonymous, becomes_true, day, move_clock, Reply, start, start_command, stored_rows, TestClient,
+  wait,
 }
 import server/two_worlds
 import ./catalog { Description, Part, Removal }
 import ./ledger { Method }
 import ./samples
+import ./scenes/clients {
+  column, expect_lasting, is_conflict, log_in, restart_after_power_loss, rows, sign_up, under_key,
+}
+import ./scenes/staff {
+  appoint, close, correct, describe, describe_samples, describe_toy, hire, open_yard, pay,
+  pay_under_key, reopen, strike_out_battery, today, void,
+}
+import ./scenes/trips { bring, charges, drop_rows, drop_toys, owed, start_trip, Trip }
 
-fn with_server(scene: fn()) {
+pub fn with_server(scene: fn()) {
   scenarios.run(main, settings: ["MANAGER_NAME=max", "MANAGER_PASSWORD=max password"], scene)
-}
-
-fn restart_after_power_loss() {
-  power_loss()
-  start([])
-}
-
-// The same client, whose writes all have this idempotency key.
-fn under_key(client: TestClient, key: Str) -> TestClient {
-  client.with_header("idempotency-key", key)
-}
-
-fn sign_up(name: Str) -> TestClient {
-  as_user(name).with_login(anonymous().post("/join", "name={name}&password={name}+password", :form))
-}
-
-fn log_in(name: Str) -> TestClient {
-  as_user(name)
-    .with_login(anonymous().post("/login", "name={name}&password={name}+password", :form))
 }
 
 test "a manager describes the yard, and is told of a mistake" with scenarios {
@@ -46,38 +35,6 @@ test "a manager describes the yard, and is told of a mistake" with scenarios {
     refused = manager.put("/yard", samples.layout_json.replace(`"to": "out"`, `"to": "moon"`))
     expect refused.status() == 400 and refused.text_at("field") == "lanes[5].to"
   })
-}
-
-fn appoint(name: Str, role: Str) -> Reply {
-  log_in("max").put("/roles", json.object().put("name", name).put("role", role).finish())
-}
-
-fn describe_samples(manager: TestClient) {
-  expect manager.put("/yard", samples.layout_json).status() == 204
-  expect manager.put("/catalog/lamp", samples.lamp_json).status() == 204
-  expect manager.put("/catalog/toy", samples.toy_json).status() == 204
-}
-
-// Describes the sample yard and items, and returns the manager, Max.
-fn open_yard() -> TestClient {
-  manager = log_in("max")
-  describe_samples(manager)
-  manager
-}
-
-// Returns a new attendant.
-fn hire(name: Str) -> TestClient {
-  attendant = sign_up(name)
-  expect appoint(name, "attendant").status() == 204
-  attendant
-}
-
-fn close(client: TestClient, container: Str) -> Reply {
-  client.put("/yard/containers/{container}", `{"is_open":false}`)
-}
-
-fn reopen(client: TestClient, container: Str) -> Reply {
-  client.put("/yard/containers/{container}", `{"is_open":true}`)
 }
 
 test "a container stays closed through a crash and a new layout, until it's reopened"
@@ -190,48 +147,6 @@ test "anyone reads the catalog, and a manager edits it" with scenarios {
   })
 }
 
-// A resident, and the path of one of her visits.
-data Trip { resident: TestClient, path: Text }
-
-fn start_trip(resident: TestClient, tools: List<Text>, kinds: [Str]) -> Trip {
-  started = resident.post("/visits", json.object().put("tools", tools).finish())
-  trip = Trip { resident, path: "/visits/{started.text_at("id")}" }
-  for kind in kinds { expect trip.add(kind).status() == 201 }
-  trip
-}
-
-// Starts a visit whose only item is this many of one kind.
-fn bring(resident: TestClient, kind: Str, quantity: Int = 1, tools: List<Text> = []) -> Trip {
-  trip = start_trip(resident, tools, [])
-  expect trip.add(kind, quantity).status() == 201
-  trip
-}
-
-// The same trip, once she has arrived there.
-fn Trip.at(self, place: Str) -> Trip {
-  expect @arrive(place).status() == 204
-  self
-}
-
-fn Trip.guide(self) -> Reply { @resident.get(@path) }
-
-fn Trip.add(self, kind: Str, quantity: Int = 1) -> Reply {
-  @resident.post(
-    "{@path}/items",
-    json.object().put("kind", kind).put("quantity", quantity).finish(),
-  )
-}
-
-fn Trip.answer(self, item: Int, part: Str, question: Str, answer: Str) -> Reply {
-  body = json.object().put("item", item).put("part", part).put("question", question)
-  @resident.post("{@path}/answers", body.put("answer", answer).finish())
-}
-
-fn Trip.report(self, item: Int, part: Str, joint: Str) -> Reply {
-  body = json.object().put("item", item).put("part", part).put("joint", joint)
-  @resident.post("{@path}/separations", body.finish())
-}
-
 test "a resident lists her load, and says what she knows of it" with scenarios {
   with_server(() => {
     ann = sign_up("ann")
@@ -257,17 +172,6 @@ test "a resident lists her load, and says what she knows of it" with scenarios {
     expect ann.get("/visits").int_at("visits.size") == 1
     expect ann.delete(trip.path).status() == 204 and trip.guide().status() == 404
   })
-}
-
-// One field of each entry of a list in the reply.
-fn column(reply: Reply, list: Str, field: Str) -> List<Text> {
-  List.filled_by(reply.int_at("{list}.size"), at => reply.text_at("{list}.{at}.{field}"))
-}
-
-fn Trip.answer_for_lamp(self, item: Int) {
-  expect @answer(item, "base", "oil", "no").status() == 204
-  expect @answer(item, "shade", "material", "glass").status() == 204
-  expect @answer(item, "battery", "present", "yes").status() == 204
 }
 
 test "the guide asks, suggests separations and orders the stops" with scenarios {
@@ -315,17 +219,6 @@ test "closing a container updates the stops, the fees and the take-home list" wi
   })
 }
 
-fn Trip.arrive(self, place: Str) -> Reply {
-  @resident.post("{@path}/arrivals", json.object().put("place", place).finish())
-}
-
-fn Trip.drop(self, item: Int, part: Str, container: Str) -> Reply {
-  body = json.object().put("item", item).put("part", part).put("container", container)
-  @resident.post("{@path}/drops", body.finish())
-}
-
-fn Trip.finish(self) -> Reply { @resident.post("{@path}/finish", "") }
-
 test "a drop needs an open container where she is, and its fee is then fixed" with scenarios {
   with_server(() => {
     (_, otto) = (open_yard(), hire("otto"))
@@ -365,15 +258,6 @@ test "when she finishes early, the rest goes home and she's led to the exit" wit
     expect trip.arrive("out").status() == 204 and trip.guide().text_at("stage") == "left"
     expect is_conflict(trip.arrive("gate"), "finished")
   })
-}
-
-fn Trip.confirm(self, laps: Int) -> Reply {
-  @resident.post("{@path}/laps", json.object().put("laps", laps).finish())
-}
-
-fn Trip.next(self) -> Text {
-  guide = @guide()
-  "{guide.text_at("next.step")}: {guide.text_at("next.text")}"
 }
 
 test "she's led from bay to bay, and told of a second lap before a closure sends her on it"
@@ -509,24 +393,6 @@ test "a battery that staff add to a description keeps an open visit from the com
   })
 }
 
-fn describe(manager: TestClient, kind: Str, description: Description) {
-  expect manager.put("/catalog/{kind}", json.encode(description)).status() == 204
-}
-
-// Describes a kind as its sample is, but for an edit of one part. That undoes any earlier edit.
-fn correct(manager: TestClient, kind: Str, part_id: Str, make_edit: fn(edit Part)) {
-  var description = match kind {
-    "lamp" => samples.lamp()
-    "toy" => samples.toy()
-    "teddy" => samples.teddy(has_battery: false)
-    else => panic("it's a sample")
-  }
-
-  edit part = description.parts.first_where(each => each.id == part_id) else panic("it's a part")
-  make_edit(edit part)
-  describe(manager, kind, description)
-}
-
 // She stands at the press with a teddy that it would take. Its bell is off, and may be dropped.
 fn bring_teddy(manager: TestClient, is_half_unloaded: Bool) -> Trip {
   describe(manager, "teddy", samples.teddy(has_battery: false))
@@ -599,12 +465,6 @@ test "a battery that was struck out before she began to unload doesn't stop her"
     expect trip.arrive("last").status() == 204 and trip.drop(1, "body", "press").status() == 204
   })
 }
-
-fn describe_toy(manager: TestClient, parts: List<Part>) {
-  describe(manager, "toy", Description { name: "Toy", parts })
-}
-
-fn strike_out_battery(manager: TestClient) { describe_toy(manager, [samples.toy().parts[0]]) }
 
 fn Trip.expect_toy_has_its_battery(self) {
   expect @drop(1, "body", "press").status() == 409
@@ -700,10 +560,6 @@ fn drop_bell(manager: TestClient) -> Trip {
   expect trip.arrive("last").status() == 204
   trip.expect_bound_for("textiles")
   trip
-}
-
-fn Trip.expect_bound_for(self, container: Text) {
-  expect column(@guide(), "stops.0.drops", "container.id") == [container]
 }
 
 fn Trip.expect_correction_keeps_body_from(self, container: Str) {
@@ -895,8 +751,6 @@ test "with no room, nothing new is let in, but a repeat still gets its reply" wi
   })
 }
 
-fn Trip.set_tools(self) -> Reply { @resident.put("{@path}/tools", `{"tools":["saw"]}`) }
-
 test "a visit expires after its last write, and reading it doesn't count" with scenarios {
   with_server(() => {
     start(["KEEP_VISITS_SECONDS=4"])
@@ -1057,26 +911,6 @@ test "a resident who writes while she's being removed leaves no visit behind" wi
   })
 }
 
-// She drops this many toys as one item, for 200 each.
-fn drop_toys(resident: TestClient, quantity: Int) -> Trip {
-  trip = bring(resident, "toy", quantity).at("south")
-  expect trip.drop(1, "body", "electricals").status() == 204
-  trip
-}
-
-fn owed(resident: TestClient) -> Int { resident.get("/bill").int_at("owed_cents") }
-
-// Each entry of a list in the reply, as the JSON of these fields with spaces between them.
-fn rows(reply: Reply, list: Str, fields: [Str]) -> List<Text> {
-  List.filled_by(reply.int_at("{list}.size"), at => {
-    fields.map(field => reply.json_at("{list}.{at}.{field}")).join(" ")
-  })
-}
-
-fn charges(bill: Reply) -> List<Text> {
-  rows(bill, "charges", ["piece", "quantity", "container", "cents"])
-}
-
 test "a drop is charged at once, with the names and the fee that applied then" with scenarios {
   with_server(() => {
     (manager, al, ann) = (open_yard(), hire("al"), sign_up("ann"))
@@ -1141,13 +975,6 @@ test "a bill lists the latest 100 charges, and the older ones are still owed" wi
       == List.filled_by(100, at => "{102 - at}")
     expect stored_rows("ledger.charges").size == 100
   })
-}
-
-fn pay(staff: TestClient, name: Str, cents: Int, method: Str) -> Reply {
-  staff.post(
-    "/bills/{name}/payments",
-    json.object().put("cents", cents).put("method", method).finish(),
-  )
 }
 
 fn receipts(bill: Reply) -> List<Text> {
@@ -1229,10 +1056,6 @@ test "of two payments at once of all that she owes, exactly one is taken" with s
   })
 }
 
-fn pay_under_key(staff: TestClient, cents: Int) -> Reply {
-  pay(under_key(staff, "pay-{cents}"), "ann", cents, "cash")
-}
-
 // The simulated shortage is 79%, where the store only takes a manager's additions. The scripts have
 // attendants take payments when room is merely short.
 test "with no room left, a manager still takes a payment, and no key is ignored" with scenarios {
@@ -1261,8 +1084,6 @@ test "whatever fails, an acknowledged receipt is kept and a retry isn't paid twi
     expect rows(ann.get("/bill"), "receipts", ["number"]) == ["2", "1"] and owed(ann) == 399
   })
 }
-
-fn void(staff: TestClient, number: Int) -> Reply { staff.post("/receipts/{number}/void", "") }
 
 // Ann drops three toys, and pays Al 250 in cash and Bea 350 by card.
 fn pay_in_two_parts(ann: TestClient, al: TestClient, bea: TestClient) {
@@ -1304,9 +1125,6 @@ test "voids that race with each other, a payment and a drop leave her bill exact
     expect (statuses[1], owed(ann)) is (201, 0) | (409, 450)
   })
 }
-
-// A scene starts on this date.
-const today = "2027-03-01"
 
 fn takings(staff: TestClient, date: Str) -> List<Text> {
   rows(staff.get("/takings/{date}"), "takings", [
@@ -1630,18 +1448,8 @@ test "bills and takings agree with a plain list of charges and receipts" (action
   })
 }
 
-fn Trip.split(self, item: Int, quantity: Int) -> Reply {
-  @resident.post("{@path}/items/{item}/split", json.object().put("quantity", quantity).finish())
-}
-
 // Each item's number and quantity.
 fn Trip.quantities(self) -> List<Text> { rows(@guide(), "items", ["number", "quantity"]) }
-
-fn Trip.planned_cents(self) -> Int { @guide().int_at("fees.planned_cents") }
-
-fn is_conflict(reply: Reply, code: Str) -> Bool {
-  reply.status() == 409 and reply.text_at("error") == code
-}
 
 test "she splits her toys, and answers for each lot" with scenarios {
   with_server(() => {
@@ -1679,19 +1487,6 @@ test "the toys that she splits off lose her answer, and only the rest are charge
     expect owed(trip.resident) == 1_500
     expect charges(trip.resident.get("/bill")) == [`"Plastic toy: Body" 3 "Bulky waste press" 1500`]
   })
-}
-
-// Each drop in the list, as its item, quantity, main part and container.
-fn drop_rows(guide: Reply, list: Str) -> List<Text> {
-  rows(guide, list, ["piece.item", "piece.quantity", "piece.part", "container.id"])
-}
-
-// The drops at all of her stops.
-fn Trip.planned(self) -> List<Text> {
-  guide = @guide()
-  List
-    .filled_by(guide.int_at("stops.size"), at => at)
-    .flat_map(at => drop_rows(guide, "stops.{at}.drops"))
 }
 
 test "what she has taken off is off in both items, even after a restart" with scenarios {
@@ -1739,8 +1534,6 @@ test "a withdrawn kind can be split, and split again, and a repeat splits nothin
     expect trip.quantities() == ["1 2", "3 2", "4 1"]
   })
 }
-
-fn Trip.under_key(self, key: Str) -> Trip { Trip { ..self, resident: under_key(@resident, key) } }
 
 test "a split needs a good quantity, and an item in an open visit of her own" with scenarios {
   with_server(() => {
@@ -1919,13 +1712,6 @@ test "whatever fails, an acknowledged split is kept and a retry doesn't split tw
     expect trip.under_key("two").split(1, 2).int_at("number") == 2
     expect trip.quantities() == ["1 3", "2 2"]
   })
-}
-
-// Checks it before and after a restart.
-fn expect_lasting(checks: fn()) {
-  checks()
-  restart_after_power_loss()
-  checks()
 }
 
 test "being unsure doesn't take back a battery that staff have struck out, but saying no does"
