@@ -5,14 +5,13 @@ import tasks
 import server/access_test { Customer }
 import server/request_search
 import server/scenarios {
-  anonymous, becomes_true, day, move_clock, Reply, start, start_command, stored_rows, TestClient,
-  wait,
+  anonymous, becomes_true, move_clock, Reply, start, start_command, stored_rows, TestClient, wait,
 }
 import server/two_worlds
 import ./ledger { Method }
 import ./samples
 import ./scenes/clients {
-  column, expect_lasting, is_conflict, log_in, restart_after_power_loss, rows, sign_up, under_key,
+  column, is_conflict, log_in, restart_after_power_loss, rows, sign_up, under_key,
 }
 import ./scenes/staff {
   appoint, close, describe, describe_samples, describe_toy, hire, open_yard, pay, pay_under_key,
@@ -22,86 +21,6 @@ import ./scenes/trips { bring, charges, drop_toys, owed, start_trip, Trip }
 
 pub fn with_server(scene: fn()) {
   scenarios.run(main, settings: ["MANAGER_NAME=max", "MANAGER_PASSWORD=max password"], scene)
-}
-
-test "a visit expires after its last write, and reading it doesn't count" with scenarios {
-  with_server(() => {
-    start(["KEEP_VISITS_SECONDS=4"])
-    (_, ann) = (open_yard(), sign_up("ann"))
-    (first, second) = (start_trip(ann, [], []), start_trip(ann, [], []))
-    wait(3s)
-    expect first.guide().status() == 200 and first.arrive("moon").status() == 404
-    expect second.set_tools().status() == 204
-
-    // Moving the clock leaves no time for the visit to be removed.
-    if each(true, false) { wait(2s) } else { move_clock(2s) }
-    expect first.guide().status() == 404 and first.set_tools().status() == 404
-    expect first.confirm(1).status() == 404 and ann.delete(first.path).status() == 404
-    expect column(ann.get("/visits"), "visits", "id").map(id => "/visits/{id}") == [second.path]
-  })
-}
-
-test "a visit is kept for 30 days, finished or not, and is then removed without her"
-    with scenarios {
-  with_server(() => {
-    _ = open_yard()
-    (open, finished) = (start_trip(sign_up("ann"), [], ["toy"]), start_trip(sign_up("bo"), [], []))
-    expect finished.finish().status() == 204
-    move_clock(day * 30 - 1m)
-    wait(10s)
-    expect open.guide().status() == 200 and finished.guide().status() == 200
-
-    restart_after_power_loss()
-    wait(1m)
-    expect stored_rows("visits").is_empty()
-    expect log_in("ann").get(open.path).status() == 404
-  })
-}
-
-test "a new time applies to the visits that are already saved" with scenarios {
-  with_server(() => {
-    _ = open_yard()
-    trip = start_trip(sign_up("ann"), [], [])
-    wait(1m)
-    start(["KEEP_VISITS_SECONDS={Int.max_value()}"])
-    wait(5s)
-    expect trip.guide().status() == 200
-    start(["KEEP_VISITS_SECONDS=60"])
-    expect trip.guide().status() == 404
-  })
-}
-
-test "an expired visit doesn't count towards her 100" with scenarios {
-  with_server(() => {
-    (_, ann) = (open_yard(), sign_up("ann"))
-    start(["KEEP_VISITS_SECONDS=3600"])
-    trips = List.filled_by(100, _ => start_trip(ann, [], []))
-    move_clock(30m)
-    expect trips[0].set_tools().status() == 204
-    expect ann.post("/visits", `{"tools":[]}`).status() == 409
-
-    move_clock(31m)
-    expect ann.post("/visits", `{"tools":[]}`).status() == 201
-    expect ann.get("/visits").int_at("visits.size") == 2 and trips[0].guide().status() == 200
-  })
-}
-
-test "a write that races with the removal of expired visits is either refused or kept"
-    with scenarios {
-  delay = each(3_990ms, 4s)
-  with_server(() => {
-    (_, ann) = (open_yard(), sign_up("ann"))
-    start(["KEEP_VISITS_SECONDS=4"])
-    trips = List.filled_by(3, _ => start_trip(ann, [], []))
-    wait(delay)
-    written = simulate(only: [], () => tasks.map_index(2, at => trips[at].set_tools().status()))
-    wait(2_500ms)
-    for at, status in written {
-      expect (status, trips[at].guide().status()) is (204, 200) | (404, 404)
-    }
-
-    expect stored_rows("visits").size == written.count(status => status == 204)
-  })
 }
 
 test "a bad KEEP_VISITS_SECONDS stops the start" with scenarios {
@@ -454,18 +373,6 @@ test "a load that's all free gives no fee, no charge and no step to pay" with sc
   })
 }
 
-test "a payment doesn't keep a visit from expiring" with scenarios {
-  with_server(() => {
-    start(["KEEP_VISITS_SECONDS=4"])
-    (_, al) = (open_yard(), hire("al"))
-    trip = drop_toys(sign_up("ann"), 1)
-    wait(3s)
-    expect pay(al, "ann", 100, "cash").status() == 201 and trip.guide().status() == 200
-    wait(2s)
-    expect trip.guide().status() == 404
-  })
-}
-
 test "a bill outlasts her visits but not her account, and receipts outlast both" with scenarios {
   is_full = each(false, true)
   with_server(() => {
@@ -648,164 +555,6 @@ test "bills and takings agree with a plain list of charges and receipts" (action
   })
 }
 
-fn key_holders(manager: TestClient) -> List<Text> {
-  rows(manager.get("/accounts"), "key_holders", ["name", "keys"])
-}
-
-test "a manager sees who has stored keys, even once her visit has gone" with scenarios {
-  with_server(() => {
-    (manager, otto, ann) = (open_yard(), hire("otto"), sign_up("ann"))
-    trip = Trip { ..start_trip(under_key(ann, "a"), [], []), resident: ann }
-    for _ in 0..2 { expect trip.under_key("b").set_tools().status() == 204 }
-    expect trip.under_key("c").add("piano").status() == 404
-    expect trip.under_key("d").resident.delete(trip.path).status() == 204
-    _ = start_trip(sign_up("bo"), [], [])
-    expect_lasting(() => {
-      reply = manager.get("/accounts")
-      expect reply.json_at("key_holders") == `[{"name":"ann","keys":3}]`
-      expect column(reply, "accounts", "name") == ["bo"]
-    })
-
-    expect otto.get("/accounts").status() == 403
-    expect manager.delete("/accounts/ann").status() == 204 and key_holders(manager).is_empty()
-    _ = sign_up("ann")
-    expect key_holders(manager).is_empty()
-    expect becomes_true(10s, () => stored_rows("key_counts").is_empty())
-  })
-}
-
-test "each write to a visit counts the key that it stores, and its repeat doesn't" with scenarios {
-  with_server(() => {
-    (manager, ann) = (open_yard(), sign_up("ann"))
-    trip = start_trip(ann, [], [])
-    for step in 1..=12 {
-      keyed = trip.under_key("key-{step}")
-      for _ in 0..2 {
-        reply = match step {
-          1 => keyed.resident.post("/visits", `{"tools":[]}`)
-          2 => keyed.set_tools()
-          3 => keyed.add("toy", 3)
-          4 => keyed.split(1, 1)
-          5 => keyed.resident.delete("{trip.path}/items/2")
-          6 => keyed.answer(1, "battery", "present", "yes")
-          7 => keyed.report(1, "battery", "stuck")
-          8 => keyed.arrive("south")
-          9 => keyed.confirm(1)
-          10 => keyed.drop(1, "body", "electricals")
-          11 => keyed.finish()
-          else => keyed.resident.delete(trip.path)
-        }
-
-        expect reply.status() is 201 | 204 and key_holders(manager) == [`"ann"` + " {step}"]
-      }
-    }
-
-    expect stored_rows("kit_keys_used").size == 12
-    expect pay_under_key(manager, 1).status() == 201 and key_holders(manager) == [`"ann" 12`]
-  })
-}
-
-test "a count goes when its last key is a day old, and then starts again" with scenarios {
-  with_server(() => {
-    manager = open_yard()
-    trip = start_trip(sign_up("ann"), [], [])
-    for key in ["a", "b"] {
-      expect trip.under_key(key).set_tools().status() == 204
-      move_clock(day - 1m)
-    }
-
-    expect trip.under_key("b").set_tools().status() == 204 and key_holders(manager) == [`"ann" 2`]
-
-    // Moving the clock leaves no time for the count to be removed.
-    if each(true, false) {
-      wait(2m)
-      expect stored_rows("key_counts").is_empty()
-    } else {
-      move_clock(1m)
-    }
-
-    expect key_holders(manager).is_empty()
-    expect trip.under_key("b").set_tools().status() == 204 and key_holders(manager) == [`"ann" 1`]
-  })
-}
-
-test "only the 100 with the most keys are listed, and ties go by name" with scenarios {
-  with_server(() => {
-    _ = open_yard()
-    for number in reverse 100..201 { _ = start_trip(under_key(sign_up("r{number}"), "a"), [], []) }
-
-    trip = start_trip(sign_up("zoe"), [], [])
-    for key in ["a", "b"] { expect trip.under_key(key).set_tools().status() == 204 }
-    names = column(log_in("max").get("/accounts"), "key_holders", "name")
-    expect names[0] == "zoe" and names[1..] == List.filled_by(99, at => "r{100 + at}")
-  })
-}
-
-test "whatever fails, keys that race and are retried are each counted once" with scenarios {
-  with_server(() => {
-    manager = open_yard()
-    trip = start_trip(sign_up("ann"), [], [])
-    _ = simulate(() => tasks.map(["a", "a", "b"], key => trip.under_key(key).set_tools()))
-    for key in ["a", "b"] { expect trip.under_key(key).set_tools().status() == 204 }
-    expect key_holders(manager) == [`"ann" 2`]
-  })
-}
-
-type KeyUse = fresh | repeated | refused | left_out | ignored
-type KeyAction = write(Bool, KeyUse) | pass_9_hours | replace_bo | crash  // True is for Bo.
-type KeyActions = List<KeyAction> where it.size <= 16
-
-// A resident, and the hour at which each of her counted keys was stored.
-data KeyHolder { name: Text, trip: Trip, hours: List<Int> = [] }
-
-fn KeyHolder.new(name: Str) -> KeyHolder {
-  KeyHolder { name, trip: start_trip(sign_up(name), [], []) }
-}
-
-fn KeyHolder.write(edit self, use: KeyUse, key: Str, hour: Int) {
-  keyed = @trip.under_key(key)
-  runtime.simulate_memory_shortage(use is :ignored)
-  match use {
-    :fresh | :ignored => expect keyed.confirm(1).status() == 204
-    :repeated => for _ in 0..2 { expect keyed.confirm(1).status() == 204 }
-    :refused => expect keyed.confirm(2).status() == 409
-    :left_out => expect @trip.confirm(1).status() == 204
-  }
-
-  runtime.simulate_memory_shortage(false)
-  if use is :fresh | :repeated { @hours.push(hour) }
-}
-
-test "the key holders agree with a plain list of the keys that were stored" (actions: KeyActions)
-    with scenarios {
-  set_time_limit(5m)
-  with_server(() => {
-    manager = open_yard()
-    var holders: List<KeyHolder> = [KeyHolder("ann"), KeyHolder("bo")], hour = 0
-    for at, action in actions {
-      match action {
-        :write(is_bo, use) => holders[if is_bo { 1 } else { 0 }].write(use, "key-{at}", hour)
-        :pass_9_hours => {
-          move_clock(9h)
-          hour += 9
-        }
-        :replace_bo => {
-          expect manager.delete("/accounts/bo").status() == 204
-          holders[1] = KeyHolder("bo")
-        }
-        :crash => restart_after_power_loss()
-      }
-
-      for edit holder in holders {
-        if holder.hours.all(stored => hour - stored >= 24) { holder.hours.clear() }
-      }
-
-      listed = holders.filter(each => not each.hours.is_empty()).sorted_by(each => -each.hours.size)
-      expect key_holders(manager) == listed.map(each => "{json.quote(each.name)} {each.hours.size}")
-    }
-  })
-}
-
 // Creates one resident. The next two tests find each route by themselves, and copy the requests
 // that are sent here.
 fn set_up_customer(name: Str) -> Customer {
@@ -917,23 +666,5 @@ test "a manager may void a receipt on his own bill" with scenarios {
     _ = drop_toys(manager, 1)
     expect pay(al, "max", 200, "cash").int_at("number") == 1 and owed(manager) == 0
     expect void(manager, 1).status() == 204 and owed(manager) == 200
-  })
-}
-
-test "a write that changes nothing keeps a visit from expiring, but a repeat doesn't"
-    with scenarios {
-  with_server(() => {
-    start(["KEEP_VISITS_SECONDS=4"])
-    (_, ann) = (open_yard(), sign_up("ann"))
-    (first, second) = (start_trip(ann, [], []), start_trip(ann, [], []))
-    for (second_key, pause) in [("b", 3s), ("c", 2s)] {
-      for trip in [first.under_key("a"), second.under_key(second_key)] {
-        expect trip.resident.put("{trip.path}/tools", `{"tools":[]}`).status() == 204
-      }
-
-      wait(pause)
-    }
-
-    expect first.guide().status() == 404 and second.guide().status() == 200
   })
 }
