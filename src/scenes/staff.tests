@@ -3,7 +3,8 @@ import json
 import server/scenarios { Reply, TestClient }
 import ../catalog { Description, Part }
 import ../samples
-import ./clients { log_in, sign_up, under_key }
+import ./clients { log_in, rows, sign_up, under_key }
+import ./trips { drop_toys }
 
 // Describes the sample yard and items, and returns the manager, Max.
 pub fn open_yard() -> TestClient {
@@ -72,7 +73,20 @@ pub fn pay_under_key(staff: TestClient, cents: Int) -> Reply {
   pay(under_key(staff, "pay-{cents}"), "ann", cents, "cash")
 }
 
+// Ann drops three toys, and pays Al 250 in cash and Bea 350 by card.
+pub fn pay_in_two_parts(ann: TestClient, al: TestClient, bea: TestClient) {
+  _ = drop_toys(ann, 3)
+  expect pay(al, "ann", 250, "cash").status() == 201
+    and pay(bea, "ann", 350, "card").status() == 201
+}
+
 pub fn void(staff: TestClient, number: Int) -> Reply { staff.post("/receipts/{number}/void", "") }
 
 // A scene starts on this date.
 pub const today = "2027-03-01"
+
+pub fn takings(staff: TestClient, date: Str) -> List<Text> {
+  rows(staff.get("/takings/{date}"), "takings", [
+    "taken_by", "cash_cents", "card_cents", "waived_cents",
+  ])
+}
