@@ -5,6 +5,7 @@ import server/members { Member, Members, Permission }
 import server/private_rows { Private, Reader }
 import server/saved_state { Tx }
 import server/verbs
+import ./catalog_terms
 import ./drop_rules
 import ./expiry
 import ./ledger { Charge, Method }
@@ -116,7 +117,7 @@ fn saved_visit(state: State, viewer: Viewer, id: Str, cutoff: Moment) -> Visit {
 // Both the guide and the check of a drop get their visit here, so both see the catalog's latest
 // corrections.
 pub fn visit(state: State, viewer: Viewer, id: Str, cutoff: Moment) -> Visit {
-  claim if succeeds { drop_rules.follows_catalog(state, result) }
+  claim if succeeds { catalog_terms.follows_catalog(state, result) }
   claim if succeeds { result.last_write() > cutoff }
 
   var found = saved_visit(state, viewer, id, cutoff)

@@ -1,8 +1,8 @@
 // How staff describe a kind of item: as parts that are attached to each other, with questions
 // about each part's material and contamination.
 import json { Json }
+import ./catalog_terms
 import ./containers { Container, Makeup }
-import ./drop_rules
 import ./names { check_distinct, check_field, Label, Labels, Wording }
 
 // A resident may give this answer to any question, so no choice may have it as its id.
@@ -49,7 +49,7 @@ pub fn Choice.makeup(self) -> Makeup {
 // All that it lists, in any choice too.
 fn Part.possible_makeup(self) -> Makeup {
   claim every container: Container {
-    container.accepts(result) == drop_rules.takes_part(container, self)
+    container.accepts(result) == catalog_terms.takes_part(container, self)
   }
 
   Makeup.union(@questions.map(question => question.possible_makeup()) + [@makeup()])
@@ -118,7 +118,7 @@ pub fn Description.has_new_battery(self, earlier: [Part]) -> Bool {
 // All that's listed in the parts that have been added or changed since the `earlier` ones.
 pub fn Description.changes_since(self, earlier: [Part]) -> Makeup {
   claim every container: Container {
-    container.accepts(result) == drop_rules.takes_changed_parts(container, earlier, self)
+    container.accepts(result) == catalog_terms.takes_changed_parts(container, earlier, self)
   }
 
   changed = @parts.filter(part => not earlier.any(known => known.is_like(part)))

@@ -8,7 +8,7 @@ pub fn Item.revised(take self, found: Findings) -> Item {
   claim if (old self).has_drops() { drop_rules.has_drops_of(result, old self) }
 
   // Nothing that staff have found is overlooked, and nothing else is suspected.
-  claim result.kind == old @kind and drop_rules.is_up_to_date(result, found)
+  claim result.kind == old @kind and catalog_terms.is_up_to_date(result, found)
 
   // Nor is one that she has told us of, whatever staff have made of it.
   claim result.has_batteries_reported_in(old self)
@@ -57,7 +57,7 @@ fn Item.keeps_old_parts(self, latest: Description) -> Bool {
 // Its parts can't be changed, but what's still in the car can be kept out of the wrong containers,
 // and taken apart as staff now say.
 fn Item.with_old_parts(take self, found: Findings) -> Item {
-  claim drop_rules.is_up_to_date(result, found) and result.has_removals_of(found.description)
+  claim catalog_terms.is_up_to_date(result, found) and result.has_removals_of(found.description)
   claim result.has_batteries_reported_in(old self)
 
   (latest, own) = (found.description, @described_parts())

@@ -1,7 +1,8 @@
 // The rules about drops that every change to a saved visit has to keep. State.rules applies them.
 import server/private_rows { Private }
 import ./access { Viewer }
-import ./catalog { Description, Findings, Part }
+import ./catalog { Findings }
+import ./catalog_terms
 import ./containers { Container }
 import ./item { Item }
 import ./loaded_part { Drop, LoadedPart }
@@ -100,25 +101,6 @@ pub fn share_drops(whole: Item, rest: Item, split_off: Item) -> Bool {
     }
 }
 
-// Whether the item's own copy of its description has every battery that staff have found.
-fn knows_batteries(item: Item, found: Findings) -> Bool {
-  item.battery_alerts >= found.battery_alerts and found.description.parts.all(described => {
-    not described.mentions_battery() or item.parts.any(part => part.described == described)
-  })
-}
-
-// If it doesn't, what's still in the car has to be under a warning. Until the first drop its count
-// is exactly the catalog's, so that any later alert is noticed. What it's suspected of rules out
-// just the containers that the changed parts do.
-pub spec fn is_up_to_date(item: Item, found: Findings) -> Bool {
-  (item.has_drops() or item.battery_alerts == found.battery_alerts)
-    and (knows_batteries(item, found)
-      or every part in item.parts { part.drop is not none or part.has_battery_warning })
-    and every container: Container {
-      container.accepts(item.suspected) == may_take(container, item, found)
-    }
-}
-
 // Whether each part that has been dropped since `was` could go where it did, in this state.
 fn allows_new_drops(state: State, was: Visit?, now: Visit) -> Bool {
   every number, item in now.items {
@@ -133,8 +115,8 @@ fn is_allowed(state: State, was: Visit?, now: Visit, number: Int, item: Item, at
   yard = state.yards.get(the_yard) else return false
   container = yard.layout.container(drop.container) else return false
   is_accepted(yard, now.place, part, drop)
-    and may_take(container, item, state.findings(item.kind))
-    and (not drop.is_compactor or may_crush(item, part, state.findings(item.kind)))
+    and catalog_terms.may_take(container, item, state.findings(item.kind))
+    and (not drop.is_compactor or catalog_terms.may_crush(item, part, state.findings(item.kind)))
 }
 
 fn was_dropped(was: Visit?, number: Int, at: Size) -> Bool {
@@ -179,27 +161,6 @@ fn is_accepted(yard: Yard, place: Label?, part: LoadedPart, drop: Drop) -> Bool 
       and container.fee_cents == drop.fee_cents
       and part.fits(container)
   })
-}
-
-// Whether the container accepts all that's listed in each part of the latest description that her
-// own copy lacks, or has otherwise.
-pub fn takes_changed_parts(container: Container, own: [Part], latest: Description) -> Bool {
-  latest.parts.all(part => own.any(known => known.is_like(part)) or takes_part(container, part))
-}
-
-pub fn takes_part(container: Container, part: Part) -> Bool {
-  container.accepts(part.makeup()) and part.questions.all(question => {
-    question.choices.all(choice => container.accepts(choice.makeup()))
-  })
-}
-
-fn may_take(container: Container, item: Item, found: Findings?) -> Bool {
-  takes_changed_parts(container, item.described_parts(), (found else return true).description)
-}
-
-// A part that she has said is missing isn't really crushed.
-fn may_crush(item: Item, part: LoadedPart, found: Findings?) -> Bool {
-  part.is_missing() or knows_batteries(item, found else return true)
 }
 
 // Nothing is dropped in `now` that wasn't already.
@@ -252,14 +213,6 @@ spec fn keeps_items(was: Visit, now: Visit) -> Bool {
   every number, _ in was.items { now.items.has(number) }
 }
 
-// Until she finishes, each item is up to date with what staff know of its kind.
-pub spec fn follows_catalog(state: State, visit: Visit) -> Bool {
-  opaque
-  visit.stage is not :unloading or every _, item in visit.items {
-    if state.findings(item.kind) is some(found) { is_up_to_date(item, found) }
-  }
-}
-
 // A write first follows the catalog, and then records what she says. The rules compare its ends.
 pub proof fn write_keeps_rules(
   state: State,
@@ -270,7 +223,7 @@ pub proof fn write_keeps_rules(
 ) {
   require state.yards.get(the_yard) is some(stored) and identical(stored, yard)
   require keeps_drops(saved, revised) and adds_no_drops(saved, revised)
-  require follows_catalog(state, revised) and keeps_items(saved, revised)
+  require catalog_terms.follows_catalog(state, revised) and keeps_items(saved, revised)
   require only_splits(revised, edited.items)
     or (keeps_drops(revised, edited)
       and (adds_no_drops(revised, edited) or only_drops(revised, edited, yard)))
@@ -351,12 +304,12 @@ pub proof fn revision_is_free(saved: Visit, revised: Visit, edited: Visit) {
 }
 
 proof fn stays_up_to_date(earlier: Item, later: Item, found: Findings) {
-  require has_drops_of(later, earlier) and is_up_to_date(earlier, found)
-  claim knows_batteries(later, found) or every at, part in later.parts {
+  require has_drops_of(later, earlier) and catalog_terms.is_up_to_date(earlier, found)
+  claim catalog_terms.knows_batteries(later, found) or every at, part in later.parts {
     earlier.parts[at].drop is not none or part.has_battery_warning
   }
 
   claim every container: Container {
-    if container.accepts(earlier.suspected) { may_take(container, later, found) }
+    if container.accepts(earlier.suspected) { catalog_terms.may_take(container, later, found) }
   }
 }

@@ -5,6 +5,7 @@ part corrections
 import error
 import server/store
 import ./catalog { Description, Findings, Part }
+import ./catalog_terms
 import ./containers { Container, Makeup }
 import ./drop_rules
 import ./ledger { Charge }

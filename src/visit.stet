@@ -2,6 +2,7 @@
 // worked out afresh at each request, so it's never out of date.
 import error
 import server/store
+import ./catalog_terms
 import ./drop_rules
 import ./item { Item, Quantity }
 import ./ledger { Charge }
@@ -78,7 +79,7 @@ pub fn Visit.position(self, layout: Layout) -> Size? {
 pub fn Visit.revise(edit self, known: Knowledge) {
   claim if @stage is :unloading {
     every _, item in @items {
-      if known.findings(item.kind) is some(found) { drop_rules.is_up_to_date(item, found) }
+      if known.findings(item.kind) is some(found) { catalog_terms.is_up_to_date(item, found) }
     }
   }
 
