@@ -1,4 +1,6 @@
 // The rules about drops that every change to a saved visit has to keep. State.rules applies them.
+part drop_lemmas
+
 import server/private_rows { Private }
 import ./access { Viewer }
 import ./catalog { Findings }
@@ -15,7 +17,7 @@ import ./yard { Yard }
 pub fn row_keeps_drops(viewer: Viewer, was: Private<Visit>?, now: Private<Visit>?) -> Bool {
   later = viewer.stored_visit(now else return true) else return false
   earlier = viewer.stored_visit(was else return true) else return false
-  keeps_drops(earlier, later) or splits_an_item(earlier, later.items)
+  keeps_drops(earlier, later) or splits_some_item(earlier, later.items)
 }
 
 pub fn row_has_allowed_drops(
@@ -27,7 +29,7 @@ pub fn row_has_allowed_drops(
   later = viewer.stored_visit(now else return true) else return false
   old_row = was else return allows_new_drops(state, none, later)
   earlier = viewer.stored_visit(old_row) else return false
-  allows_new_drops(state, earlier, later) or splits_an_item(earlier, later.items)
+  allows_new_drops(state, earlier, later) or splits_some_item(earlier, later.items)
 }
 
 pub fn row_costs(viewer: Viewer, was: Private<Visit>?, now: Private<Visit>?, cents: Int) -> Bool {
@@ -37,7 +39,7 @@ pub fn row_costs(viewer: Viewer, was: Private<Visit>?, now: Private<Visit>?, cen
   later = viewer.stored_visit(now else return cents == 0) else return false
   old_row = was else return cents == 0 and not later.items.any((_, item) => item.has_drops())
   earlier = viewer.stored_visit(old_row) else return false
-  costs(earlier, later.items, cents) or (cents == 0 and splits_an_item(earlier, later.items))
+  costs(earlier, later.items, cents) or (cents == 0 and splits_some_item(earlier, later.items))
 }
 
 // Whether all that she had dropped is still in the same container, at the same fee.
@@ -66,14 +68,16 @@ fn has_parts_of(later: Item, earlier: Item) -> Bool {
     }
 }
 
-// Whether one item's drops are now shared with a new item, and nothing else has become of any drop.
-fn splits_an_item(was: Visit, now: Map<Int, Item>) -> Bool {
+// Whether `splits_item_into` holds for any old item and any new one.
+fn splits_some_item(was: Visit, now: Map<Int, Item>) -> Bool {
   any to, _ in now {
-    not was.items.has(to) and any from, _ in was.items { is_split(was, now, from, to) }
+    not was.items.has(to) and any from, _ in was.items { splits_item_into(was, now, from, to) }
   }
 }
 
-pub fn is_split(was: Visit, now: Map<Int, Item>, from: Int, to: Int) -> Bool {
+// Whether the drops of item `from` are now shared with the new item `to`, and nothing else has
+// become of any drop.
+pub fn splits_item_into(was: Visit, now: Map<Int, Item>, from: Int, to: Int) -> Bool {
   whole = was.items.get(from) else return false
   rest = now.get(from) else return false
   split_off = now.get(to) else return false
@@ -161,155 +165,4 @@ fn is_accepted(yard: Yard, place: Label?, part: LoadedPart, drop: Drop) -> Bool 
       and container.fee_cents == drop.fee_cents
       and part.fits(container)
   })
-}
-
-// Nothing is dropped in `now` that wasn't already.
-pub spec fn adds_no_drops(was: Visit, now: Visit) -> Bool {
-  opaque
-  every number, item in now.items {
-    every at, part in item.parts { part.drop is none or was_dropped(was, number, at) }
-  }
-}
-
-// The load is the same, and each new drop is in a container that may take it.
-pub spec fn only_drops(was: Visit, now: Visit, yard: Yard) -> Bool {
-  opaque
-  was.stage is :unloading and every number, item in now.items {
-    was.items.get(number) is some(earlier)
-      and has_drops_of(item, earlier)
-      and every at, part in item.parts {
-        if part.drop is some(drop) and earlier.parts[at].drop is none {
-          is_accepted(yard, now.place, part, drop)
-            and yard.layout.container(drop.container) is some(container)
-            and container.accepts(earlier.suspected)
-        }
-      }
-  }
-}
-
-// The piece with this main part has been dropped since `earlier`, and no other has.
-pub spec fn adds_piece(earlier: Item, later: Item, main_part: Str) -> Bool {
-  opaque
-  later.parts.size == earlier.parts.size
-    and later.position_of(main_part) is some(main)
-    and every at, part in later.parts {
-      (part.is_loose() and part.drop is not none and earlier.parts[at].drop is none) == (at == main)
-    }
-}
-
-// `costs`, for the proofs that only pass it on.
-pub spec fn load_costs(was: Visit, now: Map<Int, Item>, cents: Int) -> Bool {
-  opaque
-  costs(was, now, cents)
-}
-
-// `splits_an_item`, for the proofs that only pass it on.
-pub spec fn only_splits(was: Visit, now: Map<Int, Item>) -> Bool {
-  opaque
-  splits_an_item(was, now)
-}
-
-spec fn keeps_items(was: Visit, now: Visit) -> Bool {
-  every number, _ in was.items { now.items.has(number) }
-}
-
-// A write first follows the catalog, and then records what she says. The rules compare its ends.
-pub proof fn write_keeps_rules(
-  state: State,
-  yard: Yard,
-  saved: Visit,
-  revised: Visit,
-  edited: Visit,
-) {
-  require state.yards.get(the_yard) is some(stored) and identical(stored, yard)
-  require keeps_drops(saved, revised) and adds_no_drops(saved, revised)
-  require catalog_terms.follows_catalog(state, revised) and keeps_items(saved, revised)
-  require only_splits(revised, edited.items)
-    or (keeps_drops(revised, edited)
-      and (adds_no_drops(revised, edited) or only_drops(revised, edited, yard)))
-  claim splits_an_item(saved, edited.items)
-    or (keeps_drops(saved, edited) and allows_new_drops(state, saved, edited))
-
-  if only_splits(revised, edited.items) { split_keeps_rules(saved, revised, edited) }
-  if keeps_drops(revised, edited) and only_drops(revised, edited, yard) {
-    prove every number, item in edited.items {
-      every at, part in item.parts { is_allowed(state, saved, edited, number, item, at) }
-    } by {
-      if revised.items.get(number) is some(earlier) {
-        if state.findings(item.kind) is some(found) { stays_up_to_date(earlier, item, found) }
-      }
-    }
-  }
-}
-
-// Following the catalog may change an item's parts, but not once it has drops to share.
-proof fn split_keeps_rules(saved: Visit, revised: Visit, edited: Visit) {
-  require keeps_drops(saved, revised) and adds_no_drops(saved, revised)
-  require keeps_items(saved, revised) and only_splits(revised, edited.items)
-  claim splits_an_item(saved, edited.items)
-    or (keeps_drops(revised, edited) and adds_no_drops(revised, edited))
-
-  prove every from, whole in revised.items {
-    every to, _ in edited.items {
-      if is_split(revised, edited.items, from, to) {
-        if whole.has_drops() {
-          is_split(saved, edited.items, from, to)
-        } else {
-          keeps_drops(revised, edited) and adds_no_drops(revised, edited)
-        }
-      }
-    }
-  }
-}
-
-pub proof fn one_piece_costs(was: Visit, now: Map<Int, Item>, number: Int, main_part: Str) {
-  require now.has(number) and every each, item in now {
-    was.items.get(each) is some(earlier)
-      and if each == number {
-        adds_piece(earlier, item, main_part)
-      } else {
-        identical(earlier, item)
-      }
-  }
-
-  claim now.get(number) is some(item) and load_costs(was, now, item.cost_of(main_part))
-
-  if now.get(number) is some(dropped) and dropped.position_of(main_part) is some(main) {
-    prove is_new_piece(was, number, main, dropped.parts[main])
-    prove every each, item in now {
-      every at, part in item.parts {
-        is_new_piece(was, each, at, part) == (each == number and at == main)
-      }
-    }
-  }
-}
-
-// Following the catalog drops nothing, so a write costs just what her own part of it does.
-pub proof fn revision_is_free(saved: Visit, revised: Visit, edited: Visit) {
-  require keeps_drops(saved, revised) and adds_no_drops(saved, revised)
-  require keeps_items(saved, revised)
-  claim if adds_no_drops(revised, edited) { costs(saved, edited.items, 0) }
-  claim if only_splits(revised, edited.items) {
-    splits_an_item(saved, edited.items) or costs(saved, edited.items, 0)
-  }
-
-  claim every cents: Int {
-    if load_costs(revised, edited.items, cents) { costs(saved, edited.items, cents) }
-  }
-
-  if only_splits(revised, edited.items) { split_keeps_rules(saved, revised, edited) }
-  prove every number: Int, at: Size {
-    was_dropped(saved, number, at) == was_dropped(revised, number, at)
-  }
-}
-
-proof fn stays_up_to_date(earlier: Item, later: Item, found: Findings) {
-  require has_drops_of(later, earlier) and catalog_terms.is_up_to_date(earlier, found)
-  claim catalog_terms.knows_batteries(later, found) or every at, part in later.parts {
-    earlier.parts[at].drop is not none or part.has_battery_warning
-  }
-
-  claim every container: Container {
-    if container.accepts(earlier.suspected) { catalog_terms.may_take(container, later, found) }
-  }
 }

@@ -128,7 +128,7 @@ pub fn Visit.add_item(edit self, take item: Item) -> Int {
 pub fn Visit.split_item(edit self, number: Int, quantity: Quantity) -> Int {
   claim every kind: Label { @count_of(kind) == (old self).count_of(kind) }
   claim if fails { identical(self, old self) }
-  claim if succeeds { drop_rules.only_splits(old self, @items) }
+  claim if succeeds { drop_rules.opaque_splits_some_item(old self, @items) }
 
   claim succeeds
     == (old @stage is :unloading
@@ -151,7 +151,7 @@ pub fn Visit.split_item(edit self, number: Int, quantity: Quantity) -> Int {
   (rest, split_off) = (@items.get(number) else fail no_such_item()).split(quantity)
   new_number = @add_item(split_off)
   @items[number] = rest
-  prove drop_rules.is_split(old self, @items, number, new_number)
+  prove drop_rules.splits_item_into(old self, @items, number, new_number)
   new_number
 }
 
@@ -224,7 +224,7 @@ pub fn Visit.drop(edit self, number: Int, main_part: Str, container_id: Label, y
 
   claim if succeeds {
     @items.get(number) is some(dropped)
-      and drop_rules.load_costs(old self, @items, dropped.cost_of(main_part))
+      and drop_rules.opaque_costs(old self, @items, dropped.cost_of(main_part))
   }
 
   // At an open container, she's only refused a piece that it doesn't take.
