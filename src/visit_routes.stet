@@ -16,6 +16,7 @@ import ./plan { Plan }
 import ./room
 import ./state { database }
 import ./visit { Visit }
+import ./yard { Yard }
 
 pub fn add_routes(edit router: http.Router<Text>) {
   router.read("GET /visits", list)
@@ -32,6 +33,19 @@ pub fn add_routes(edit router: http.Router<Text>) {
   router.write("POST /visits/:id/laps", confirm_laps)
   router.write("POST /visits/:id/drops", drop)
   router.write("POST /visits/:id/finish", finish)
+}
+
+// Makes a change to her visit that adds no item and costs her nothing.
+inline fn record(
+  resident: Resident,
+  request: Request,
+  id: Str,
+  change: fn(edit Visit, Yard) fails error.Error,
+) -> Response {
+  keys.write(request, resident, (state, tx) => {
+    access.edit_visit(edit state, tx, id, change)
+    http.empty(204)
+  })
 }
 
 data Summary { id: Text, started_at: Moment }
@@ -83,10 +97,7 @@ fn delete(resident: Resident, request: Request, id: Str) -> Response {
 }
 
 fn set_tools(resident: Resident, request: Request, id: Str, toolbox: Toolbox) -> Response {
-  keys.write(request, resident, (state, tx) => {
-    access.edit_visit(edit state, tx, id, (visit, _) => visit.set_tools(toolbox.tools))
-    http.empty(204)
-  })
+  record(resident, request, id, (visit, _) => visit.set_tools(toolbox.tools))
 }
 
 data NewItem is Json { kind: Label, quantity: Quantity = 1 }
@@ -126,43 +137,29 @@ fn split_item(
 }
 
 fn remove_item(resident: Resident, request: Request, id: Str, number: Int) -> Response {
-  keys.write(request, resident, (state, tx) => {
-    access.edit_visit(edit state, tx, id, (visit, _) => visit.remove_item(number))
-    http.empty(204)
-  })
+  record(resident, request, id, (visit, _) => visit.remove_item(number))
 }
 
 data Answer is Json { item: Int, part: Label, question: Label, answer: Label }
 
 fn answer(resident: Resident, request: Request, id: Str, given: Answer) -> Response {
-  keys.write(request, resident, (state, tx) => {
-    access.edit_visit(edit state, tx, id, (visit, _) => {
-      visit.answer(given.item, given.part, given.question, given.answer)
-    })
-
-    http.empty(204)
+  record(resident, request, id, (visit, _) => {
+    visit.answer(given.item, given.part, given.question, given.answer)
   })
 }
 
 data JointReport is Json { item: Int, part: Label, joint: Joint }
 
 fn report_joint(resident: Resident, request: Request, id: Str, report: JointReport) -> Response {
-  keys.write(request, resident, (state, tx) => {
-    access.edit_visit(edit state, tx, id, (visit, _) => {
-      visit.report_joint(report.item, report.part, report.joint)
-    })
-
-    http.empty(204)
+  record(resident, request, id, (visit, _) => {
+    visit.report_joint(report.item, report.part, report.joint)
   })
 }
 
 data Arrival is Json { place: Label }
 
 fn arrive(resident: Resident, request: Request, id: Str, arrival: Arrival) -> Response {
-  keys.write(request, resident, (state, tx) => {
-    access.edit_visit(edit state, tx, id, (visit, yard) => visit.arrive(arrival.place, yard.layout))
-    http.empty(204)
-  })
+  record(resident, request, id, (visit, yard) => visit.arrive(arrival.place, yard.layout))
 }
 
 type LapCount = Int where it >= 1
@@ -177,13 +174,7 @@ fn confirm_laps(resident: Resident, request: Request, id: Str, confirmed: Laps) 
     Plan(visit, yard).laps(visit, yard.layout)
   })
 
-  keys.write(request, resident, (state, tx) => {
-    access.edit_visit(edit state, tx, id, (visit, _) => {
-      visit.confirm_laps(confirmed.laps, planned_laps)
-    })
-
-    http.empty(204)
-  })
+  record(resident, request, id, (visit, _) => { visit.confirm_laps(confirmed.laps, planned_laps) })
 }
 
 data NewDrop is Json { item: Int, part: Label, container: Label }
@@ -196,8 +187,5 @@ fn drop(resident: Resident, request: Request, id: Str, new: NewDrop) -> Response
 }
 
 fn finish(resident: Resident, request: Request, id: Str) -> Response {
-  keys.write(request, resident, (state, tx) => {
-    access.edit_visit(edit state, tx, id, (visit, yard) => visit.finish(yard.layout))
-    http.empty(204)
-  })
+  record(resident, request, id, (visit, yard) => visit.finish(yard.layout))
 }
