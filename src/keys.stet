@@ -45,13 +45,19 @@ pub inline fn write(
   write_counted(request, resident, room.has_room_for_keys(), change)
 }
 
-// For a write that adds a visit or an item. When room is short it's refused, key and all.
+// For a write that adds a visit or an item. When room is short it's refused, key and all. Room is
+// checked after the change, so that what it adds counts, and so that its own refusals come first.
 pub inline fn write_new(
   request: Request,
   resident: Resident,
   change: Edit<State, Response>,
 ) -> Response {
-  write_counted(request, resident, keeps_key: true, change)
+  memory = room.memory()
+  write_counted(request, resident, keeps_key: true, (state, tx) => {
+    response = change(edit state, edit tx)
+    memory.check_room_for_new(state)
+    response
+  })
 }
 
 // The store doesn't run the change for a repeat, and saves none of it for a refusal.

@@ -13,7 +13,6 @@ import ./keys
 import ./loaded_part { Joint }
 import ./names { Label, Labels }
 import ./plan { Plan }
-import ./room
 import ./state { database }
 import ./visit { Visit }
 import ./yard { Yard }
@@ -66,14 +65,12 @@ data Toolbox is Json { tools: Labels }
 data Started is Json { id: Text }
 
 fn start(resident: Resident, request: Request, toolbox: Toolbox) -> Response {
-  memory = room.memory()
   keys.write_new(request, resident, (state, tx) => {
     _ = state.yard()
     id = tx.new_id()
     visit = Visit(tx.now, toolbox.tools)
     state.visits.insert(access.writer_for(tx).key(id), Private(tx.user_id, visit))
     access.remove_expired_visits(edit state, tx)  // They don't count towards her limit.
-    memory.check_room_for_new(state)
     Created(Started { id }).respond()
   })
 }
@@ -104,14 +101,12 @@ data NewItem is Json { kind: Label, quantity: Quantity = 1 }
 data AddedItem is Json { number: Int }
 
 fn add_item(resident: Resident, request: Request, id: Str, new: NewItem) -> Response {
-  memory = room.memory()
   keys.write_new(request, resident, (state, tx) => {
     description = state.catalog.get(new.kind) else fail error.not_found("no such kind of item")
     number = access.edit_visit(edit state, tx, id, (visit, _) => {
       visit.add_item(Item(new.kind, description, new.quantity))
     })
 
-    memory.check_room_for_new(state)
     Created(AddedItem { number }).respond()
   })
 }
@@ -125,13 +120,11 @@ fn split_item(
   number: Int,
   split: Split,
 ) -> Response {
-  memory = room.memory()
   keys.write_new(request, resident, (state, tx) => {
     new_number = access.edit_visit(edit state, tx, id, (visit, _) => {
       visit.split_item(number, split.quantity)
     })
 
-    memory.check_room_for_new(state)
     Created(AddedItem { number: new_number }).respond()
   })
 }
