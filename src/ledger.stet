@@ -10,8 +10,11 @@ import server/saved_state { Tx }
 import server/store
 import ./access { Attendant, Payer }
 
-// The most charges, receipts or bills in a list.
-pub const max_listed = 100
+// A bill stores only this many of its latest charges, and lists them all.
+pub const max_stored_charges = 100
+
+// The most receipts or bills in a list.
+const max_listed = 100
 
 // The names are as they were at the drop, and `cents` is for the whole quantity.
 pub data Charge is Json { at: Moment, piece: Text, quantity: Int, container: Text, cents: Int }
@@ -129,7 +132,7 @@ pub fn Ledger.charge(edit self, tx: Tx, charge: Charge) {
   balance.charged_cents += charge.cents
   @balances.put(tx.user_id, balance)
   @charges.insert((tx.user_id, balance.charge_count), charge)
-  @charges.remove((tx.user_id, balance.charge_count - max_listed))
+  @charges.remove((tx.user_id, balance.charge_count - max_stored_charges))
 }
 
 // Records a payment that's taken by whoever the change is for. Returns its receipt, and the number.

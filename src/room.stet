@@ -35,7 +35,7 @@ pub fn needed_by(visit: Visit) -> Size {
     }
   }
 
-  bytes + charge_bytes * min(charges, ledger.max_listed)
+  bytes + charge_bytes * min(charges, ledger.max_stored_charges)
 }
 
 // A change can't ask the runtime, so this is read just before it.

@@ -167,7 +167,7 @@ fn confirm_laps(resident: Resident, request: Request, id: Str, confirmed: Laps) 
     Plan(visit, yard).laps(visit, yard.layout)
   })
 
-  record(resident, request, id, (visit, _) => { visit.confirm_laps(confirmed.laps, planned_laps) })
+  record(resident, request, id, (visit, _) => visit.confirm_laps(confirmed.laps, planned_laps))
 }
 
 data NewDrop is Json { item: Int, part: Label, container: Label }
