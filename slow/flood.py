@@ -39,7 +39,7 @@ def flood(lamps_per_visit):
     attendant = hire(open_yard(layout), "al")
     residents = [join(f"resident-{number}") for number in range(45)]
     trips = [(resident, list_lamps(resident, 10)) for resident in residents[:5]]
-    accomplices = [(resident, list_lamps(resident, 0)) for resident in residents[5:]]
+    accomplices = [(resident, start_visit(resident)) for resident in residents[5:]]
 
     strangers = fill_with_strangers(lamps_per_visit)
     together(lambda accomplice: use_keys(*accomplice), accomplices)
@@ -62,5 +62,4 @@ for lamps_per_visit in [50, 1, 0]:
         flood(lamps_per_visit)
         print(f"passed with {lamps_per_visit} lamps in each visit", flush=True)
     finally:
-        server.kill()
-        server.wait()
+        kill(server)

@@ -25,7 +25,7 @@ try:
     manager, ann = open_yard(example("yard.json")), join("ann")
     visit = list_lamps(ann, 1)
     strangers = {f"stranger-{number}": join(f"stranger-{number}") for number in range(8)}
-    trips = [(stranger, list_lamps(stranger, 0)) for stranger in strangers.values()]
+    trips = [(stranger, start_visit(stranger)) for stranger in strangers.values()]
     together(lambda trip: flood(*trip), trips)
     assert send(ann, "POST", "/visits", {"tools": []})[0] == 507
     call(ann, "POST", f"{visit}/arrivals", {"place": "first"}, key="arrival")
@@ -37,4 +37,4 @@ try:
         call(manager, "DELETE", f"/accounts/{holder['name']}")
     wait_for_room(ann)
 finally:
-    server.kill()
+    kill(server)

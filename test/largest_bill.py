@@ -17,7 +17,7 @@ try:
     call(manager, "PUT", "/catalog/machine", {"name": NAME, "parts": parts})
 
     for _ in range(3):
-        visit = "/visits/" + call(ann, "POST", "/visits", {"tools": []})["id"]
+        visit = start_visit(ann)
         for _ in range(50):
             call(ann, "POST", f"{visit}/items", {"kind": "machine", "quantity": QUANTITY})
         guide = follow_guide(ann, visit)
@@ -26,13 +26,11 @@ try:
     days = {pay_twice(manager, "ann", CENTS)["at"][:10] for _ in range(150)}
     call(manager, "POST", "/receipts/1/void")
 
-    server.kill()
-    server.wait()
-    server = start()
+    server = restart(server)
     bill = call(ann, "GET", "/bill")
     assert bill["owed_cents"] == CENTS and len(bill["charges"]) == len(bill["receipts"]) == 100
     assert bill["charges"][0]["piece"] == f"{NAME}: {' + '.join([NAME] * PARTS)}"
     tills = [call(manager, "GET", f"/takings/{day}")["takings"] for day in days]
     assert sum(row["cash_cents"] for till in tills for row in till) == 149 * CENTS
 finally:
-    server.kill()
+    kill(server)

@@ -20,7 +20,7 @@ try:
         part |= {"attached_to": "part0", "removal": {"how": "h" * 400}}
     call(manager, "PUT", "/catalog/machine", {"name": "n" * 500, "parts": parts})
 
-    visit = "/visits/" + call(ann, "POST", "/visits", {"tools": []})["id"]
+    visit = start_visit(ann)
     call(ann, "POST", f"{visit}/items", {"kind": "machine", "quantity": QUANTITY})
     call(ann, "POST", f"{visit}/arrivals", {"place": "first"})
     for part in parts[1:]:
@@ -46,13 +46,11 @@ try:
     call(ann, "POST", f"{visit}/arrivals", {"place": "first"}, key="corrected")
     print(f"a write after new removals: {time.monotonic() - began:.3f} s", flush=True)
 
-    server.kill()
-    server.wait()
-    server = start()
+    server = restart(server)
     guide = call(ann, "GET", visit)
     assert [item["quantity"] for item in guide["items"]] == [1] * (ITEMS - 1) + [QUANTITY - ITEMS + 1]
     assert len(guide["dropped"]) == ITEMS * (PARTS - 1)
     assert guide["fees"]["dropped_cents"] == guide["fees"]["owed_cents"] == FEE * QUANTITY * (PARTS - 1)
     assert follow_guide(ann, visit)["fees"]["owed_cents"] == FEE * QUANTITY * PARTS
 finally:
-    server.kill()
+    kill(server)

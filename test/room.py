@@ -5,14 +5,12 @@ from service import *
 
 server = start(STET_MEMORY="256M")
 try:
-    open_yard(example("yard.json"))
+    manager = open_yard(example("yard.json"))
     residents = [join(f"resident-{number}") for number in range(20)]
-    attendant = join("otto")
-    manager = call(None, "POST", "/login", MANAGER)["token"]
-    call(manager, "PUT", "/roles", {"name": "otto", "role": "attendant"})
+    attendant = hire(manager, "otto")
     trips = [(resident, list_lamps(resident, 10)) for resident in residents]
     splitter = join("splitter")
-    toys = list_lamps(splitter, 0)
+    toys = start_visit(splitter)
     call(splitter, "POST", f"{toys}/items", {"kind": "toy", "quantity": 1000})
 
     strangers = fill_with_strangers()
@@ -24,7 +22,7 @@ try:
     for guide in together(lambda trip: follow_guide(*trip), trips):
         assert len(guide["dropped"]) == 40
 
-    manager = call(None, "POST", "/login", MANAGER)["token"]
+    manager = log_in_manager()  # A login has to work with no room, too.
     largest = call(manager, "GET", "/accounts")["accounts"][0]
     assert largest == {"name": "stranger-0", "role": "resident", "visits": 100, "items": 5000}
     assert send(attendant, "GET", "/accounts")[0] == 403
@@ -34,4 +32,4 @@ try:
 
     wait_for_room(residents[0])
 finally:
-    server.kill()
+    kill(server)

@@ -5,7 +5,7 @@ from service import *
 
 
 def list_toys(resident):
-    visit = "/visits/" + call(resident, "POST", "/visits", {"tools": []})["id"]
+    visit = start_visit(resident)
     for _ in range(10):
         call(resident, "POST", f"{visit}/items", {"kind": "toy"})
     return resident, visit
@@ -27,4 +27,4 @@ try:
         assert call(resident, "GET", visit)["next"]["step"] == "done"
     assert receipt["number"] == 40
 finally:
-    server.kill()
+    kill(server)

@@ -27,6 +27,17 @@ def start(**settings):
     raise AssertionError("the server didn't start", Path("server.log").read_text()[-2000:])
 
 
+def kill(server):
+    server.kill()
+    server.wait()
+
+
+def restart(server):
+    """Kills the server, and returns a new one that has its data and the default settings."""
+    kill(server)
+    return start()
+
+
 def send(token, method, path, body=None, key=None):
     """Returns the reply's status and its JSON body."""
     headers = {"Content-Type": "application/json"}
@@ -60,9 +71,13 @@ def example(name):
     return json.loads((Path(__file__).resolve().parent.parent / "examples" / name).read_text())
 
 
+def log_in_manager():
+    return call(None, "POST", "/login", MANAGER)["token"]
+
+
 def open_yard(layout):
     """Describes the yard, the lamp and the toy, and returns the manager's token."""
-    manager = call(None, "POST", "/login", MANAGER)["token"]
+    manager = log_in_manager()
     call(manager, "PUT", "/yard", layout)
     call(manager, "PUT", "/catalog/lamp", example("lamp.json"))
     call(manager, "PUT", "/catalog/toy", example("toy.json"))
@@ -80,10 +95,14 @@ def hire(manager, name):
     return token
 
 
+def start_visit(resident, tools=()):
+    """Returns the new visit's path."""
+    return "/visits/" + call(resident, "POST", "/visits", {"tools": tools})["id"]
+
+
 def list_lamps(resident, count):
     """Starts a visit with that many lamps, and returns its path."""
-    tools = {"tools": ["cutters", "screwdriver"]}
-    visit = "/visits/" + call(resident, "POST", "/visits", tools)["id"]
+    visit = start_visit(resident, ["cutters", "screwdriver"])
     for _ in range(count):
         call(resident, "POST", f"{visit}/items", {"kind": "lamp"})
     return visit

@@ -4,7 +4,7 @@
 import random
 import time
 
-from service import MANAGER, call, start
+from service import call, join, kill, log_in_manager, restart, start, start_visit
 
 PLACES, LANES, CONTAINERS, ITEMS, PARTS, QUESTIONS, LABELS = 60, 200, 100, 50, 24, 6, 32
 MATERIALS = [f"m{number}" for number in range(250)]
@@ -70,7 +70,7 @@ def description(question_count):
 
 def full_load(manager, resident, question_count):
     """Starts a visit with as many items as it can have, and returns its path."""
-    visit = "/visits/" + call(resident, "POST", "/visits", {"tools": []})["id"]
+    visit = start_visit(resident)
     for number in range(ITEMS):
         kind = f"kind-{question_count}-{number}"
         call(manager, "PUT", f"/catalog/{kind}", description(question_count))
@@ -93,8 +93,7 @@ def timed(label, action):
 
 server = start()
 try:
-    manager = call(None, "POST", "/login", MANAGER)["token"]
-    ann = call(None, "POST", "/join", {"name": "ann", "password": "another long password"})["token"]
+    manager, ann = log_in_manager(), join("ann")
     call(manager, "PUT", "/yard", largest_yard())
     everything = sorted((item + 1, f"part{at}") for item in range(ITEMS) for at in range(PARTS))
 
@@ -123,9 +122,7 @@ try:
     guide = timed("the most changes", lambda: call(ann, "GET", visit))
     assert "description_changed" in [each["reason"] for each in guide["take_home"]]
 
-    server.kill()
-    server.wait()
-    server = timed("restart", start)
+    server = timed("restart", lambda: restart(server))
     guide = call(ann, "GET", visit)
     assert [each["piece"] for each in guide["dropped"]] == [piece]
     assert listed_parts(guide) == everything
@@ -133,4 +130,4 @@ try:
     server.terminate()
     assert server.wait(20) == 0
 finally:
-    server.kill()
+    kill(server)
