@@ -10,7 +10,7 @@ pub fn Item.revised(take self, found: Findings) -> Item {
   // Nothing that staff have found is overlooked, and nothing else is suspected.
   claim result.kind == old @kind and catalog_terms.is_up_to_date(result, found)
 
-  // Nor is one that she has told us of, whatever staff have made of it.
+  // No battery that she has told us of is lost, whatever staff have made of it.
   claim result.has_batteries_reported_in(old self)
 
   // What she has taken off stays off, for as long as it's described with its id and holder.
