@@ -21,8 +21,8 @@ There are no open questions about the spec.
 8. Nothing goes into a container that doesn't accept what the catalog says it might hold, even if
    I'd begun to unload it.
 9. When room runs short, new accounts, visits and items are refused first. Listed loads can still
-   be answered for, taken apart, dropped, charged, finished and paid for. A payment never ignores
-   its `Idempotency-Key`. The known limits in README.md say when this falls short.
+   be answered for, taken apart, dropped, charged, finished and paid for, except as README.md's
+   known limits say of a full server. A payment never ignores its `Idempotency-Key`.
 10. My visit only disappears when it expires, I delete it, or my account is removed.
 11. What I owe is exactly all my charges less my receipts that aren't void, and is never below zero,
     whatever becomes of my visits. Each drop that has a fee is charged at once, for its quantity.
@@ -40,9 +40,9 @@ There are no open questions about the spec.
 ## Other rules
 
 ### Batteries
-- Rule 2 is for each piece that she holds. A piece is free of its battery only once she has reported
-  the battery removed, or answered that there is none. "Not sure" counts as a battery. It's also free
-  of one that staff strike out, unless she has reported it or has begun to unload the item.
+- Rule 2 is for each piece that she holds. A piece is free of its battery once she has reported the
+  battery removed, or answered that there is none, and "not sure" counts as a battery. The only
+  other way is for staff to strike it out, if she hasn't reported it or begun to unload the item.
 - She *reports* a battery by trying to take it off, by any answer about it other than that there's
   none or that she isn't sure, or by an answer that puts a battery in another part. A part that she
   has taken off counts too, once staff describe it as a battery. She takes a report back by saying
